@@ -1,0 +1,83 @@
+// Round-robin pools: how a field is dealt into pools, and who meets whom in one. A pool's members
+// are counted from 0, best seed first.
+
+// Two members who race each other, one on each of the twin courses.
+pub data Pairing { red: Int, blue: Int, round: Int }
+
+pub spec fn meetings(races: [Pairing], a: Int, b: Int) -> Int {
+  races.count(race => (race.red == a and race.blue == b) or (race.red == b and race.blue == a))
+}
+
+pub fn pairings(size: Size) -> List<Pairing> {
+  // Every pair meets exactly once.
+  claim every b in 0..size {
+    every a in 0..b { meetings(result, a, b) == 1 }
+  }
+
+  // Nobody races alone, or against someone from outside the pool.
+  claim every pairing in result {
+    pairing.red != pairing.blue and 0 <= pairing.red < size and 0 <= pairing.blue < size
+  }
+
+  var found = List<Pairing>()
+  for lower in 0..size {
+    invariant every b in 0..size {
+      every a in 0..b { meetings(found, a, b) == Int(b < lower) }
+    }
+
+    for higher in 0..lower {
+      invariant every b in 0..size {
+        every a in 0..b {
+          meetings(found, a, b) == Int(b < lower or (b == lower and a < higher))
+        }
+      }
+
+      found.push(pair(size, higher, lower))
+    }
+  }
+
+  found
+}
+
+// The courses alternate like the squares of a chessboard, so each member gets both about equally.
+fn pair(size: Size, higher: Size, lower: Size) -> Pairing {
+  require higher < lower < size
+
+  round = round_of(size, higher, lower)
+  if (higher + lower) % 2 == 1 {
+    Pairing { red: higher, blue: lower, round }
+  } else {
+    Pairing { red: lower, blue: higher, round }
+  }
+}
+
+// This is the circle method. Members whose numbers have the same sum, round the circle, race in the
+// same round. In a pool of even size, the last member meets whoever would have sat out. The rounds
+// are shifted so that the top two seeds meet last.
+fn round_of(size: Size, higher: Size, lower: Size) -> Int {
+  require higher < lower < size
+
+  circle = if size % 2 == 1 { size } else { size - 1 }
+  sum: Int = if lower == circle { 2 * higher } else { higher + lower }
+  (sum - 2).floor_mod(circle)
+}
+
+// Deals the seeds into as few pools as will hold them. The deal goes back and forth, as in A B C C
+// B A, so that the pools are about equally strong.
+pub fn deal<T: Copy + Equal>(seeds: [T], largest: Size) -> List<List<T>> {
+  require largest > 0
+
+  // Nobody is left out, and nobody is in two pools.
+  claim every seed: T {
+    result.sum(pool => pool.count_of(seed)) == seeds.count_of(seed)
+  }
+
+  count = seeds.size.ceil_div(largest)
+  var pools = List.filled(count, List<T>())
+  for at, seed in seeds {
+    is_forward = (at / count) % 2 == 0
+    pools[if is_forward { at % count } else { count - 1 - at % count }].push(seed)
+  }
+
+  pools
+}
