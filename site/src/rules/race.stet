@@ -1,0 +1,32 @@
+// The sheets are printed before anyone has run, so most runners are known only by how they qualify.
+
+// A stage is a block as it has been drawn, and is named by the block's position in the plan.
+pub data PoolId { stage: Size, index: Size }
+pub data MatchId { stage: Size, id: Size }
+
+pub type Runner = entrant(Size) | placed(pool: PoolId, rank: Int) | winner(MatchId) | loser(MatchId)
+
+pub type Fixture = pool(id: PoolId, round: Int) | knockout(MatchId)
+
+// The twin courses are called red and blue.
+pub data Race { fixture: Fixture, red: Runner, blue: Runner }
+
+// A place in a pool depends on every race in that pool.
+pub fn Runner.depends_on(self, fixture: Fixture) -> Bool {
+  match self {
+    :entrant(_) => false
+    :placed(pool, _) => fixture is :pool(id, _) and id == pool
+    :winner(id) | :loser(id) => fixture == :knockout(id)
+  }
+}
+
+pub fn Race.supplies(self, other: Race) -> Bool {
+  other.red.depends_on(@fixture) or other.blue.depends_on(@fixture)
+}
+
+pub fn Race.has(self, runner: Runner) -> Bool { @red == runner or @blue == runner }
+
+// Whether a dog from this race may be in `next` too.
+pub fn Race.may_share_a_dog(self, next: Race) -> Bool {
+  @supplies(next) or @has(next.red) or @has(next.blue)
+}

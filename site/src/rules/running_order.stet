@@ -1,0 +1,80 @@
+// Puts the day's races in the order in which they're run, which gives them their numbers.
+import ./bracket
+import ./race { Race }
+
+// No race supplies a runner to itself, or to one that comes before it.
+pub spec fn is_in_order(races: [Race]) -> Bool {
+  every later in 0..races.size {
+    every earlier in 0..=later { not races[later].supplies(races[earlier]) }
+  }
+}
+
+// `draft` has one block's races after another's. That would do, but would tire the dogs, so this
+// weaves the pools and the brackets together.
+pub fn arrange(draft: [Race]) -> List<Race> {
+  proved require is_in_order(draft)
+  claim is_in_order(result)
+  claim is_permutation(result, draft)
+
+  var waiting = draft.list(), order = List<Race>()
+  while not waiting.is_empty() {
+    invariant is_in_order(order) and is_in_order(waiting)
+    invariant every race in waiting {
+      every numbered in order { not race.supplies(numbered) }
+    }
+
+    invariant is_permutation(order + waiting, draft)
+
+    next = choose_next(waiting, order.last())
+    order.push(waiting.remove(next))
+  }
+
+  order
+}
+
+// The position of the most urgent race that isn't waiting for one ahead of it. The first never is.
+fn choose_next(waiting: [Race], previous: Race?) -> Size {
+  require not waiting.is_empty()
+  claim result < waiting.size
+  claim every ahead in 0..result { not waiting[ahead].supplies(waiting[result]) }
+
+  var best: Size = 0, best_priority = priority(waiting[0], previous)
+  for at, race in waiting {
+    invariant best < waiting.size
+    invariant every ahead in 0..best { not waiting[ahead].supplies(waiting[best]) }
+
+    candidate = priority(race, previous)
+    if candidate < best_priority and not waiting[..at].any(ahead => ahead.supplies(race)) {
+      best = at
+      best_priority = candidate
+    }
+  }
+
+  best
+}
+
+// The lowest goes first, and each field only settles a tie in those before it.
+type Priority { is_unrested: Bool, is_knockout: Bool, round: Int, stage: Int, is_final: Bool }
+Priority is Ordered
+
+// Brackets keep in step by how far they are from their finals. The first in the plan is taken to be
+// the main one, so its final ends the day.
+fn priority(race: Race, previous: Race?) -> Priority {
+  is_unrested = previous is some(last) and last.may_share_a_dog(race)
+  match race.fixture {
+    :pool(pool, round) => Priority {
+      is_unrested,
+      is_knockout: false,
+      round,
+      stage: pool.stage,
+      is_final: false,
+    }
+    :knockout(it) => Priority {
+      is_unrested,
+      is_knockout: true,
+      round: -bracket.round_size(it.id),
+      stage: -it.stage,
+      is_final: it.id == bracket.final,
+    }
+  }
+}
