@@ -1,0 +1,78 @@
+// The list of entrants, and how it's read from whatever the secretary pastes.
+import json { Json }
+import unicode
+
+// A bracket of this many takes seventeen sheets, which is as far as one can be split.
+pub const max_entrants = 256
+
+pub data Entrant { key id: Int, dog: Text, handler: Text = "" }
+pub Entrant is Json
+
+// The order is the seeding, best first.
+pub type Entrants = List<Entrant> where it.size <= max_entrants and has_distinct_ids(it)
+
+fn has_distinct_ids(entrants: [Entrant]) -> Bool {
+  Set.of(entrants.map(it => it.id)).size == entrants.size
+}
+
+const headings: List<Text> = ["#", "no", "no.", "dog", "handler", "nr", "startnr", "hund", "förare"]
+
+// Reads a dog and its handler from each line. Blank lines, a row of headings, numbering and any
+// further columns are left out.
+pub fn read(text: Str) -> List<Entrant> {
+  var found = List<Entrant>()
+  for line in text.lines() {
+    (dog, handler) = read_line(line) else continue
+    if found.is_empty() and is_heading(dog) and is_heading(handler) { continue }
+
+    found.push(Entrant { id: found.size, dog, handler })
+  }
+
+  found
+}
+
+fn is_heading(cell: Str) -> Bool { headings.has(unicode.lower(cell)) }
+
+fn read_line(line: Str) -> (Text, Text)? {
+  separator: Ascii = if line.has('\t') { '\t' } else if line.has(';') { ';' } else { ',' }
+  var cells: List<Text> = []
+  for cell in line.split(separator) {
+    words = unicode.trim(cell)
+    name = if cells.is_empty() { without_numbering(words) } else { words }
+    if not (cells.is_empty() and name.is_empty()) { cells.push(name) }
+  }
+
+  (try cells.first(), cells.get(1) else "")
+}
+
+// Takes "12." or "12)" off the front, and gives nothing for a cell that's only a number.
+fn without_numbering(cell: Str) -> Str {
+  (digits, rest) = unicode.split_prefix_where(cell, c => c.is_digit())
+  if digits.is_empty() or rest.is_empty() { return rest }
+  unicode.trim(rest.strip_prefix(".") else rest.strip_prefix(")") else cell)
+}
+
+// The list as text to edit, which `read` takes back.
+pub fn write(entrants: [Entrant]) -> Text { entrants.map(write_line).join("\n") }
+
+fn write_line(entrant: Entrant) -> Text {
+  both = entrant.dog + entrant.handler
+  if both.has(',') or both.has(';') { return "{entrant.dog}\t{entrant.handler}" }
+  entrant.label()
+}
+
+pub fn Entrant.label(self) -> Text {
+  if @handler.is_empty() { @dog } else { "{@dog}, {@handler}" }
+}
+
+// For a list that has the handlers first. A lone name is still taken to be the dog's.
+pub fn Entrant.swapped(self) -> Entrant {
+  if @handler.is_empty() { self } else { Entrant { id: @id, dog: @handler, handler: @dog } }
+}
+
+// Those who seem to be listed more than once. Two dogs may well share a name, but hardly a handler
+// too.
+pub fn repeated(entrants: [Entrant]) -> List<Text> {
+  groups = entrants.group_by(it => unicode.name_key(it.label()))
+  groups.values().filter(group => group.size > 1).map(group => group[0].label())
+}

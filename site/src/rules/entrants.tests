@@ -1,0 +1,15 @@
+fn pairs(text: Str) -> List<Text> { read(text).map(it => "{it.dog}|{it.handler}") }
+
+expect pairs("Zorro, Anna Lind\r\n\n  Båtsman  \n") == ["Zorro|Anna Lind", "Båtsman|"]
+expect pairs("Hund;Förare\nZorro;Lind, Anna;Large") == ["Zorro|Lind, Anna"]
+expect pairs("Nr\tHund\tFörare\n1\tZorro\tAnna\n2\tMolly\t\tSmall") == ["Zorro|Anna", "Molly|"]
+expect pairs("1. Zorro, Anna\n2) Molly\n50 Cent") == ["Zorro|Anna", "Molly|", "50 Cent|"]
+expect pairs(" \n,,\n\t\n\u{a0}").is_empty()
+
+test "a list that's written out reads back the same" {
+  listed = read("Zorro\tLind, Anna\nMolly\nRex; the Bold\t\nSigge, Åke")
+  expect listed.size == 4 and read(write(listed)) == listed
+}
+
+expect write(read("Anna, Zorro\nMolly").map(it => it.swapped())) == "Zorro, Anna\nMolly"
+expect repeated(read("Molly, Åsa\nMolly, Bo\nmolly, åsa\nMOLLY, ÅSA")) == ["Molly, Åsa"]
