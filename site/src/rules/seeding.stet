@@ -1,0 +1,81 @@
+// Which places go into a block, and in what order.
+import ./blocks { Block, Source }
+import ./bracket
+import ./race { Runner }
+
+// A place in the list of entrants, or at the finish of a block. Several may share a rank.
+pub data Place { source: Source, rank: Int, runner: Runner }
+
+pub fn Place.qualifies_for(self, block: Block) -> Bool {
+  block.feeds.any(feed => feed.covers(@source, @rank))
+}
+
+pub fn Place.ties_with(self, other: Place) -> Bool {
+  @source == other.source and @rank == other.rank
+}
+
+// The places in `open` that feed a block, best seed first.
+pub fn seeds_for(block: Block, open: [Place]) -> List<Place> {
+  claim is_permutation(result, open.filter(place => place.qualifies_for(block)))
+
+  // So a bye can't go to a worse place while a better one has to run.
+  claim every at in 1..result.size { merit(result[at - 1], block) <= merit(result[at], block) }
+
+  var seeds = open.filter(place => place.qualifies_for(block))
+  seeds.sort_by(place => merit(place, block))
+  if block.kind is :knockout(_) { keep_pools_apart(edit seeds) }
+  seeds
+}
+
+// The lower this is, the higher the seed.
+pub fn merit(place: Place, block: Block) -> (Int, Int) {
+  feed = block.feeds.find_where(it => it.covers(place.source, place.rank)) else block.feeds.size
+  (feed, place.rank)
+}
+
+// Nothing ranks the runner-up of one pool above that of another. So such places trade seeds, for as
+// long as that puts off a rematch between two dogs from the same pool.
+fn keep_pools_apart(edit seeds: List<Place>) {
+  claim is_permutation(seeds, old seeds)
+  claim every at, seed in seeds { seed.ties_with((old seeds)[at]) }
+
+  var has_improved = true
+  while has_improved {
+    has_improved = false
+    for a in reverse 0..seeds.size {
+      for b in reverse 0..a {
+        if not seeds[a].ties_with(seeds[b]) { break }
+        if is_better_swapped(seeds, a, b) {
+          seeds.swap(a, b)
+          has_improved = true
+        }
+      }
+    }
+  }
+}
+
+fn is_better_swapped(seeds: [Place], a: Size, b: Size) -> Bool {
+  now = rematch_cost(seeds, a, a) + rematch_cost(seeds, b, b)
+  now > 0 and rematch_cost(seeds, a, b) + rematch_cost(seeds, b, a) < now
+}
+
+// How soon the place at `from` could meet the others from its pool, if it had seed `to`. The final
+// costs nothing, and each round before it costs far more than the one that follows.
+fn rematch_cost(seeds: [Place], from: Size, to: Size) -> Int {
+  :placed(pool, _) = seeds[from].runner else return 0
+  var cost = 0
+  for at, seed in seeds {
+    if at != from and seed.runner is :placed(other, _) and other == pool {
+      cost += (meeting_round(at, to) - 2).pow(4)
+    }
+  }
+
+  cost
+}
+
+// The size of the round in which two different seeds would meet.
+fn meeting_round(a: Size, b: Size) -> Int {
+  (higher, lower) = (min(a, b), max(a, b))
+  rival = bracket.favorite(lower)
+  if rival == higher { bracket.round_size(lower) } else { meeting_round(higher, rival) }
+}
