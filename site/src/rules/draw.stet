@@ -1,0 +1,72 @@
+// The draw for a whole day: every block filled from its feeds, and every race numbered.
+import ./blocks { Block }
+import ./race { Race }
+import ./running_order { is_in_order }
+import ./seeding { Place }
+import ./stage { Stage, origin, stage_of }
+
+pub type Draw {
+  pub readonly stages: List<Stage>,  // There's one for each block.
+  pub readonly races: List<Race>,    // A race's number is its position here, plus one.
+  pub readonly places: List<Place>,  // These are the entrants, and then each stage's finishers.
+  pub readonly open: List<Place>,    // These are the places that go no further.
+}
+  // A race is always numbered after the races that supply its runners.
+  claim is_in_order(@races)
+  // Every qualifying place feeds exactly one position, and no other place feeds any.
+  claim every place in @places {
+    positions_fed(@stages, place) == Int(qualifies(@stages, place))
+  }
+  // No runner holds two places, so nobody is ever sent to two blocks at once.
+  claim @places.all_distinct(place => place.runner)
+
+spec fn positions_fed(stages: [Stage], place: Place) -> Int {
+  stages.sum(it => it.seeds.count_of(place))
+}
+
+spec fn qualifies(stages: [Stage], place: Place) -> Bool {
+  any at, it in stages { origin(place.runner) < at and place.qualifies_for(it.block) }
+}
+
+// If two blocks ask for the same place, it goes to the first.
+pub fn Draw.new(entrant_count: Size, blocks: [Block]) -> Draw {
+  claim result.stages.size == blocks.size
+  claim every at, it in result.stages { it.block == blocks[at] }
+
+  var places = List.filled_by(entrant_count, n => Place {
+    source: :entrants,
+    rank: n + 1,
+    runner: :entrant(n),
+  })
+
+  var open = copy places, stages = List<Stage>(), draft = List<Race>()
+  for at, block in blocks {
+    invariant stages.size == at and is_in_order(draft)
+    invariant every race in draft {
+      stage_of(race.fixture) < at and origin(race.red) < at and origin(race.blue) < at
+    }
+
+    invariant places.all_distinct(place => place.runner)
+    invariant every place in places { origin(place.runner) < at }
+    invariant every place in open { origin(place.runner) < at }
+    invariant every place: Place {
+      positions_fed(stages, place) + open.count_of(place) == places.count_of(place)
+    }
+
+    invariant every place: Place {
+      if qualifies(stages, place) {
+        open.count_of(place) == 0
+      } else {
+        positions_fed(stages, place) == 0
+      }
+    }
+
+    drawn = Stage(at, block, seeding.seeds_for(block, open))
+    open = open.filter(place => not place.qualifies_for(block)) + drawn.places
+    places.extend(drawn.places)
+    draft.extend(drawn.races)
+    stages.push(drawn)
+  }
+
+  Draw { stages, races: running_order.arrange(draft), places, open }
+}
