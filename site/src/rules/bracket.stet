@@ -50,11 +50,11 @@ pub fn finisher(position: Size, with_bronze: Bool) -> (Slot, Int) {
   }
 }
 
-spec fn runs_in(field: Size, slot: Slot, id: Int) -> Bool {
+pub spec fn runs_in(field: Size, slot: Slot, id: Int) -> Bool {
   1 <= id < field and (match_of(field, id).upper == slot or match_of(field, id).lower == slot)
 }
 
-spec fn runs_in_one_match(field: Size, slot: Slot) -> Bool {
+pub spec fn runs_in_one_match(field: Size, slot: Slot) -> Bool {
   (any id in 1..field { runs_in(field, slot, id) }) and every a in 1..field {
     every b in 1..a { not (runs_in(field, slot, a) and runs_in(field, slot, b)) }
   }
@@ -110,7 +110,7 @@ proof fn starts_somewhere(field: Size, seed: Size, id: Size) {
   }
 }
 
-proof fn all_rounds_double(field: Size) {
+pub proof fn all_rounds_double(field: Size) {
   claim every a in 0..field {
     every b in 0..field {
       round_size(a) <= round_size(b) or round_size(a) >= 2 * round_size(b)

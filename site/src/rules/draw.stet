@@ -1,9 +1,9 @@
 // The draw for a whole day: every block filled from its feeds, and every race numbered.
 import ./blocks { Block }
-import ./race { Race }
+import ./race { Race, origin, stage_of }
 import ./running_order { is_in_order }
 import ./seeding { Place }
-import ./stage { Stage, origin, stage_of }
+import ./stage { Stage }
 
 pub type Draw {
   pub readonly stages: List<Stage>,  // There's one for each block.
@@ -17,6 +17,11 @@ pub type Draw {
   claim every place in @places {
     positions_fed(@stages, place) == Int(qualifies(@stages, place))
   }
+  // Every pair in a pool meets exactly once, and byes go to the highest seeds.
+  claim every at, it in @stages { stage.has_fair_pools(it, at) }
+  claim every it in @stages { stage.has_fair_bracket(it) }
+  // The races that are numbered are just those of the stages.
+  claim is_permutation(@races, @stages.flat_map(it => it.races))
   // No runner holds two places, so nobody is ever sent to two blocks at once.
   claim @places.all_distinct(place => place.runner)
 
@@ -47,6 +52,7 @@ pub fn Draw.new(entrant_count: Size, blocks: [Block]) -> Draw {
     }
 
     invariant places.all_distinct(place => place.runner)
+    invariant open.all_distinct(place => place.runner)
     invariant every place in places { origin(place.runner) < at }
     invariant every place in open { origin(place.runner) < at }
     invariant every place: Place {

@@ -72,12 +72,30 @@ pub fn deal<T: Copy + Equal>(seeds: [T], largest: Size) -> List<List<T>> {
     result.sum(pool => pool.count_of(seed)) == seeds.count_of(seed)
   }
 
+  // Each pool has its members in the order of their seeding.
+  claim every pool in result { keeps_order(pool, seeds, seeds.size) }
+
   count = seeds.size.ceil_div(largest)
   var pools = List.filled(count, List<T>())
   for at, seed in seeds {
+    invariant every pool in pools { keeps_order(pool, seeds, at) }
+
     is_forward = (at / count) % 2 == 0
     pools[if is_forward { at % count } else { count - 1 - at % count }].push(seed)
   }
 
   pools
+}
+
+// The members are some of the first `dealt` seeds, in the same order.
+spec fn keeps_order<T: Exact>(members: [T], seeds: [T], dealt: Int) -> Bool {
+  require dealt <= seeds.size
+
+  every j in 0..members.size {
+    any b in 0..dealt {
+      identical(members[j], seeds[b]) and every i in 0..j {
+        any a in 0..b { identical(members[i], seeds[a]) }
+      }
+    }
+  }
 }

@@ -30,3 +30,23 @@ pub fn Race.has(self, runner: Runner) -> Bool { @red == runner or @blue == runne
 pub fn Race.may_share_a_dog(self, next: Race) -> Bool {
   @supplies(next) or @has(next.red) or @has(next.blue)
 }
+
+// The stage that settles who a runner is. The entrants come before them all.
+pub spec fn origin(runner: Runner) -> Int {
+  match runner {
+    :entrant(_) => -1
+    :placed(it, _) => it.stage
+    :winner(it) | :loser(it) => it.stage
+  }
+}
+
+pub spec fn stage_of(fixture: Fixture) -> Int {
+  match fixture {
+    :pool(it, _) => it.stage
+    :knockout(it) => it.stage
+  }
+}
+
+pub spec fn belongs_to(race: Race, at: Int) -> Bool {
+  stage_of(race.fixture) == at and origin(race.red) <= at and origin(race.blue) <= at
+}

@@ -18,8 +18,8 @@ pub fn Place.ties_with(self, other: Place) -> Bool {
 pub fn seeds_for(block: Block, open: [Place]) -> List<Place> {
   claim is_permutation(result, open.filter(place => place.qualifies_for(block)))
 
-  // So a bye can't go to a worse place while a better one has to run.
-  claim every at in 1..result.size { merit(result[at - 1], block) <= merit(result[at], block) }
+  claim is_by_merit(result, block)
+  claim if open.all_distinct(it => it.runner) { result.all_distinct(it => it.runner) }
 
   var seeds = open.filter(place => place.qualifies_for(block))
   seeds.sort_by(place => merit(place, block))
@@ -31,6 +31,10 @@ pub fn seeds_for(block: Block, open: [Place]) -> List<Place> {
 pub fn merit(place: Place, block: Block) -> (Int, Int) {
   feed = block.feeds.find_where(it => it.covers(place.source, place.rank)) else block.feeds.size
   (feed, place.rank)
+}
+
+pub spec fn is_by_merit(seeds: [Place], block: Block) -> Bool {
+  every at in 1..seeds.size { merit(seeds[at - 1], block) <= merit(seeds[at], block) }
 }
 
 // Nothing ranks the runner-up of one pool above that of another. So such places trade seeds, for as

@@ -1,0 +1,77 @@
+// The races and the places of a block of pools, with its real runners.
+import ./blocks { Block }
+import ./pool
+import ./race { PoolId, Race, Runner, origin, stage_of }
+import ./seeding { Place }
+
+spec fn meetings(races: [Race], pool_id: PoolId, a: Runner, b: Runner) -> Int {
+  races.count(
+    race => race.fixture is :pool(id, _) and id == pool_id and race.has(a) and race.has(b)
+  )
+}
+
+pub spec fn all_meet_once(races: [Race], id: PoolId, members: [Place]) -> Bool {
+  every b in 0..members.size {
+    every a in 0..b {
+      meetings(races, id, members[a].runner, members[b].runner) == 1
+    }
+  }
+}
+
+pub fn pool_races(at: Size, pools: [List<Place>]) -> List<Race> {
+  proved require every members in pools {
+    members.all_distinct(it => it.runner) and every member in members { origin(member.runner) < at }
+  }
+
+  claim every race in result {
+    stage_of(race.fixture) == at and origin(race.red) < at and origin(race.blue) < at
+  }
+
+  claim every index, members in pools {
+    all_meet_once(result, PoolId { stage: at, index }, members)
+  }
+
+  var races = List<Race>()
+  for index, members in pools {
+    invariant every race in races { race.fixture is :pool(id, _) and id.index < index }
+    invariant every done in 0..index {
+      all_meet_once(races, PoolId { stage: at, index: done }, pools[done])
+    }
+
+    races.extend(round_robin(PoolId { stage: at, index }, members))
+  }
+
+  races
+}
+
+fn round_robin(id: PoolId, members: [Place]) -> List<Race> {
+  proved require members.all_distinct(it => it.runner)
+  claim all_meet_once(result, id, members)
+
+  pool.pairings(members.size).map(it => Race {
+    fixture: :pool(id, it.round),
+    red: members[it.red].runner,
+    blue: members[it.blue].runner,
+  })
+}
+
+pub fn pool_places(at: Size, block: Block, pools: [List<Place>]) -> List<Place> {
+  claim every place in result { origin(place.runner) == at }
+  claim result.all_distinct(place => place.runner)
+
+  var places = List<Place>()
+  for index, members in pools {
+    invariant every it in places { it.runner is :placed(id, _) and id.index < index }
+
+    for rank in 1..=members.size {
+      invariant every it in places {
+        it.runner is :placed(id, earlier) and (id.index, earlier) < (index, rank)
+      }
+
+      runner = Runner.placed(PoolId { stage: at, index }, rank)
+      places.push(Place { source: :block(block.id), rank, runner })
+    }
+  }
+
+  places
+}
