@@ -1,0 +1,63 @@
+// All that the secretary decides. Everything on the sheets is worked out from this.
+import json { Json }
+import ./blocks { Blocks }
+import ./entrants { Entrants }
+import ./formats { Format }
+import ./words { Language }
+
+pub type Paper = a4 | a3
+
+pub data Plan {
+  title: Text = "",
+  details: Text = "",
+  entrants: Entrants,
+  blocks: Blocks,
+  language: Language = :english,
+  paper: Paper = :a4,
+}
+
+pub Paper is Json
+pub Plan is Json
+
+pub fn Plan.set_language(edit self, language: Language) {
+  @blocks =
+    @blocks.map(it => blocks.Block { ..it, name: words.translate(it.name, @language, language) })
+  @language = language
+}
+
+// The next event is likely to be printed in the same way.
+pub fn Plan.emptied(self) -> Plan {
+  Plan {
+    entrants: [],
+    blocks: Format.one_cup.blocks(@language),
+    language: @language,
+    paper: @paper,
+  }
+}
+
+// The first visit opens on this, to show what the page makes.
+pub fn example() -> Plan {
+  Plan {
+    title: "Vårduellen",
+    details: "Björkhaga Agilityklubb · 15 May 2027",
+    entrants: entrants.read(example_entrants),
+    blocks: Format.two_cups.blocks(:english),
+  }
+}
+
+const example_entrants = """
+  Zorro, Anna Lindqvist
+  Tindra, Erik Sjöberg
+  Båtsman, Malin Åkesson
+  Ronja, Johan Ek
+  Sigge, Sara Nyström
+  Vilda, Oskar Holm
+  Loke, Elin Bergström
+  Smilla, Amir Haddad
+  Kanel, Karin Öberg
+  Blixten, Nils Forsberg
+  Doris, Linnéa Wall
+  Frasse, Mikko Laine
+  Lakrits, Ingrid Dahl
+  Pippi, Gustav Hedlund
+  """

@@ -1,0 +1,21 @@
+import ./draw { Draw }
+
+test "each format fills its blocks" {
+  sizes = Format.all.map(it => Draw(12, it.blocks(:english)).stages.map(stage => stage.seeds.size))
+  expect sizes == [[12, 6, 6, 3], [12, 6, 3], [12, 3], [12, 8, 3], [12, 3], [12, 3, 3]]
+  expect Format.all.all(it => blocks.is_connected(it.blocks(:swedish)))
+}
+
+test "suggested names follow the language, and typed ones stay" {
+  var plan = example()
+  plan.blocks[2].name = "Korvcupen"
+  plan.set_language(:swedish)
+  expect plan.blocks.map(it => it.name) == ["Gruppspel", "A-slutspel", "Korvcupen", "Prispall"]
+}
+
+test "a plan reads back from JSON, unless its blocks have come apart" {
+  text = json.encode(example())
+  expect json.try_decode<Plan>(text) == example()
+  expect json.try_decode<Plan>(text.replace(`{"block":2}`, `{"block":9}`)) is none
+  expect json.try_decode<Plan>("\{}") is none
+}
