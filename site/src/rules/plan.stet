@@ -20,6 +20,7 @@ pub Paper is Json
 pub Plan is Json
 
 pub fn Plan.set_language(edit self, language: Language) {
+  // allow(slow-guard): a plan has only a handful of blocks.
   @blocks =
     @blocks.map(it => blocks.Block { ..it, name: words.translate(it.name, @language, language) })
   @language = language

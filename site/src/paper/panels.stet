@@ -1,0 +1,126 @@
+// Cuts the draw into panels, each of which fits on a sheet. Lengths are millimeters of A4, lying
+// down. An A3 sheet is the same drawing, enlarged.
+import ../rules/bracket
+import ../rules/draw { Draw }
+import ../rules/race { PoolId }
+import ../rules/stage { Stage }
+
+pub const body_width = 277.0
+pub const body_height = 174
+pub const heading_height = 10
+
+pub type Height = Int where 0 <= it <= body_height
+
+// The rows from `first` up to `end`, of a list that may run over several sheets.
+pub data Rows { first: Size, end: Size }
+
+// The match `root` and the rounds that lead to it. In a bracket that's too large for one sheet, the
+// early rounds have a `part` each, counted from 1, and the last rounds have none.
+pub data Branch { stage: Size, root: Size, rounds: Size, part: Int? = none, parts: Int = 0 }
+
+pub type Content = pool(PoolId) | bracket(Branch) | podium(stage: Size, rows: Rows)
+
+// A panel takes the sheet's whole width, and grows towards `most` if there's room.
+pub data Panel { content: Content, least: Height, most: Int } where least <= most
+
+const rounds_per_sheet = 4
+pub const podium_steps = 4
+pub const steps_height = 72
+pub const podium_columns = 3
+const list_row = 9
+
+pub fn panels_for(draw: Draw) -> List<Panel> {
+  var panels = List<Panel>()
+  for at, stage in draw.stages {
+    match stage.block.kind {
+      :podium => panels.append(podium_panels(at, stage.seeds.size))
+      _ if stage.races.is_empty() => {}
+      :pools(_) => panels.append(pool_panels(at, stage))
+      :knockout(_) =>
+        panels.append(branches(at, stage.seeds.size).map(it => bracket_panel(it, stage)))
+    }
+  }
+
+  panels
+}
+
+fn panel(content: Content, least: Int, most: Int) -> Panel {
+  Panel { content, least: heading_height + least, most: heading_height + max(least, most) }
+}
+
+fn pool_panels(at: Size, stage: Stage) -> List<Panel> {
+  List.filled_by(stage.pools.size, index => {
+    rows = stage.pools[index].size
+    panel(:pool(PoolId { stage: at, index }), 7 + 12 * rows, 7 + 17 * rows)
+  })
+}
+
+fn branches(stage: Size, field: Size) -> List<Branch> {
+  rounds = count_rounds(field)
+  if rounds <= rounds_per_sheet { return [Branch { stage, root: bracket.final, rounds }] }
+
+  last = Branch { stage, root: bracket.final, rounds: rounds - rounds_per_sheet }
+  roots = feeders(last.columns()[0])
+  var all = List.filled_by(roots.size, at => Branch {
+    stage,
+    root: roots[at],
+    rounds: rounds_per_sheet,
+    part: at + 1,
+    parts: roots.size,
+  })
+
+  all.push(Branch { ..last, parts: roots.size })
+  all
+}
+
+fn count_rounds(field: Size) -> Size {
+  if field <= 1 { 0 } else { 1 + count_rounds(field.ceil_div(2)) }
+}
+
+fn feeders(round: [Size]) -> List<Size> {
+  round.flat_map(id => [
+    Size(bracket.feeder(id, bracket.favorite(id))),
+    Size(bracket.feeder(id, id)),
+  ])
+}
+
+// The matches and byes in each round, from left to right and from top to bottom.
+pub fn Branch.columns(self) -> List<List<Size>> {
+  var columns: List<List<Size>> = [[@root]]
+  while columns.size < @rounds { columns.insert(0, feeders(columns[0])) }
+  columns
+}
+
+pub fn Branch.has_bronze(self, stage: Stage) -> Bool {
+  @root == bracket.final
+    and stage.block.kind is :knockout(is_wanted)
+    and bracket.has_bronze(stage.seeds.size, is_wanted)
+}
+
+fn bracket_panel(branch: Branch, stage: Stage) -> Panel {
+  rows = branch.columns()[0].size
+
+  // The race for third place goes under the final, which is halfway down.
+  least = max(19 * rows, if branch.has_bronze(stage) { 100 } else { 30 })
+  panel(:bracket(branch), 6 + least, 6 + 40 * rows)
+}
+
+fn podium_panels(stage: Size, count: Size) -> List<Panel> {
+  in_runs(count, podium_steps + 9 * podium_columns).map(rows => {
+    (steps, listed) = if rows.first == 0 {
+      (steps_height, max(rows.end - podium_steps, 0))
+    } else {
+      (0, rows.end - rows.first)
+    }
+
+    least = steps + list_row * listed.ceil_div(podium_columns)
+    panel(:podium(stage, rows), least, least + steps)
+  })
+}
+
+fn in_runs(count: Size, longest: Size) -> List<Rows> {
+  List.filled_by(count.ceil_div(longest), n => Rows {
+    first: n * longest,
+    end: min((n + 1) * longest, count),
+  })
+}
