@@ -1,6 +1,7 @@
 // The blocks that the secretary arranges, and the places that she says feed each one.
 import json { Json }
 import ./entrants { max_entrants }
+import ./words { Language, Word }
 
 pub type Rank = Int where 1 <= it <= max_entrants, "Give a place from 1 to 256."
 
@@ -37,6 +38,19 @@ pub fn is_connected(blocks: [Block]) -> Bool {
   }
 
   true
+}
+
+pub fn Kind.word(self) -> Word {
+  match self {
+    :pools(_) => :pools
+    :knockout(_) => :knockout
+    :podium => :podium
+  }
+}
+
+// A block whose name has been rubbed out goes by its kind.
+pub fn Block.title(self, language: Language) -> Text {
+  if @name.is_blank() { language.say(@kind.word()) } else { @name.trim() }
 }
 
 pub fn Feed.covers(self, source: Source, rank: Int) -> Bool {

@@ -74,3 +74,8 @@ pub fn Stage.byes(self) -> Int {
   if @block.kind is not :knockout(_) or @seeds.size < 2 { return 0 }
   bracket.round_size(@seeds.size - 1) - @seeds.size
 }
+
+// The step of a podium that a seed stands on, counted from 1. Those who tied share one.
+pub fn Stage.step_of(self, position: Size) -> Int {
+  (@seeds.find_where(it => it.ties_with(@seeds[position])) else position) + 1
+}

@@ -1,0 +1,82 @@
+// The words that tie the sheets together: where each runner comes from, and where they go next.
+import ../rules/bracket
+import ../rules/race { Fixture, Runner }
+import ../rules/words
+import ./wall { Wall }
+
+// Where a reference is printed. It names a page or a block only if that's another one.
+pub data Spot { page: Int, stage: Size? = none }
+
+fn page_note(wall: Wall, page: Int, spot: Spot) -> Text {
+  if page == spot.page { "" } else { ", {wall.say(:short_page)} {page}" }
+}
+
+// Such as "Zorro", "2nd in pool B" or "Winner of race 12".
+pub fn runner_name(wall: Wall, runner: Runner) -> Text {
+  match runner {
+    :entrant(at) => wall.plan.entrants[at].dog
+    :placed(pool, rank) =>
+      "{wall.plan.language.ordinal(rank)} {wall.say(:within)} {wall.pool_name(pool)}"
+    :winner(id) => "{wall.say(:winner_of)} {wall.say(:race)} {wall.number_of(id)}"
+    :loser(id) => "{wall.say(:loser_of)} {wall.say(:race)} {wall.number_of(id)}"
+  }
+}
+
+// Such as "2nd in pool B, p. 1".
+pub fn comes_from(wall: Wall, runner: Runner, spot: Spot) -> Text {
+  page = match runner {
+    :entrant(_) => spot.page
+    :placed(pool, _) => wall.page_of_pool(pool)
+    :winner(id) | :loser(id) => wall.page_of(:knockout(id))
+  }
+
+  runner_name(wall, runner) + page_note(wall, page, spot)
+}
+
+// `stage` is the block that it points to, and is none for a runner who goes no further.
+pub data Onward { text: Text, stage: Size? }
+
+// Such as "race 21, p. 3 (Main cup)". The block's name is last, since a long one gets cut short.
+pub fn goes_to(wall: Wall, runner: Runner, spot: Spot) -> Onward {
+  (position, page, stage) = match wall.destination(runner) {
+    :pool(id) => (wall.pool_name(id), wall.page_of_pool(id), id.stage)
+    :knockout(id) =>
+      ("{wall.say(:race)} {wall.number_of(id)}", wall.page_of(:knockout(id)), id.stage)
+    :podium(at, step, on_page) => (step_name(wall, at, step), on_page, at)
+    :finished(rank, is_shared) => return Onward {
+      text: farewell(wall, runner, rank, is_shared),
+      stage: none,
+    }
+  }
+
+  block = if spot.stage == stage { "" } else { " ({wall.block_name(stage)})" }
+  Onward { text: position + page_note(wall, page, spot) + block, stage }
+}
+
+fn farewell(wall: Wall, runner: Runner, rank: Int, is_shared: Bool) -> Text {
+  match runner {
+    :entrant(_) => wall.say(:not_racing)
+    :placed(_, _) => wall.say(:finished)
+    :winner(_) | :loser(_) => place_name(wall, rank, is_shared)
+  }
+}
+
+fn step_name(wall: Wall, stage: Size, position: Size) -> Text {
+  podium = wall.draw.stages[stage]
+  is_shared = podium.seeds.count(it => it.ties_with(podium.seeds[position])) > 1
+  place_name(wall, podium.step_of(position), is_shared)
+}
+
+fn place_name(wall: Wall, rank: Int, is_shared: Bool) -> Text {
+  name = "{wall.plan.language.ordinal(rank)} {wall.say(:place)}"
+  if is_shared { "{wall.say(:shared)} {name}" } else { name }
+}
+
+// Such as "Pool B" or "Semifinal".
+pub fn round_name(wall: Wall, fixture: Fixture) -> Text {
+  match fixture {
+    :pool(id, _) => words.capitalized(wall.pool_name(id))
+    :knockout(it) if it.id == bracket.bronze => wall.say(:bronze)
+    :knockout(it) => wall.plan.language.round_name(bracket.round_size(it.id))
+  }
+}

@@ -1,0 +1,46 @@
+import ../rules/entrants { Entrant }
+import ../rules/formats { Format }
+import ../rules/plan { Plan }
+import ../rules/race { MatchId, PoolId }
+
+fn wall_for(format: Format, field: Size, language: words.Language = :english) -> Wall {
+  dogs = List.filled_by(field, id => Entrant { id, dog: "Dog {id + 1}" })
+  Wall(Plan { entrants: dogs, blocks: format.blocks(language), language })
+}
+
+// Eight dogs make two pools on page 1, with twelve races. The semifinals are 13 and 14, on page 2.
+test "a reference names the page and the block only when they're others" {
+  sheets = wall_for(:one_cup, 8)
+  (in_pool, in_cup) = (Spot { page: 1, stage: 0 }, Spot { page: 2, stage: 1 })
+  pool_a = PoolId { stage: 0, index: 0 }
+  semifinal = MatchId { stage: 1, id: 3 }
+  expect goes_to(sheets, :placed(pool_a, 1), in_pool).text == "race 13, p. 2 (Knockout)"
+  expect goes_to(sheets, :placed(pool_a, 2), in_pool).text == "race 14, p. 2 (Knockout)"
+  expect goes_to(sheets, :placed(pool_a, 3), in_pool)
+    == Onward { text: "Finished for the day", stage: none }
+  expect comes_from(sheets, :placed(pool_a, 2), in_cup) == "2nd in pool A, p. 1"
+  expect comes_from(sheets, :loser(semifinal), in_cup) == "Loser of race 13"
+  expect goes_to(sheets, :loser(semifinal), in_cup).text == "race 15"
+  expect goes_to(sheets, :winner(semifinal), in_cup).text == "race 16"
+  expect goes_to(sheets, :winner(MatchId { stage: 1, id: 0 }), in_cup).text
+    == "3rd place, p. 3 (Podium)"
+  expect goes_to(sheets, :loser(MatchId { stage: 1, id: 0 }), in_cup).text == "4th place"
+}
+
+test "a split bracket points on to its last rounds, in Swedish too" {
+  sheets = wall_for(:knockout, 32, :swedish)
+  spot = Spot { page: 1, stage: 0 }
+  expect goes_to(sheets, :winner(MatchId { stage: 0, id: 3 }), spot).text == "lopp 32, s. 3"
+  expect goes_to(sheets, :loser(MatchId { stage: 0, id: 7 }), spot).text == "delad 5:e plats"
+}
+
+test "every runner has somewhere to come from and to go" {
+  sheets = wall_for(Format.all[each(0..6)], each(1, 2, 3, 5, 9, 17, 40))
+  spot = Spot { page: 0 }
+  runners =
+    sheets.draw.places.map(it => it.runner) + sheets.draw.races.flat_map(it => [it.red, it.blue])
+  for runner in runners {
+    expect not comes_from(sheets, runner, spot).is_empty()
+    expect not goes_to(sheets, runner, spot).text.is_empty()
+  }
+}
