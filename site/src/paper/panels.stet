@@ -101,7 +101,7 @@ fn bracket_panel(branch: Branch, stage: Stage) -> Panel {
   rows = branch.columns()[0].size
 
   // The race for third place goes under the final, which is halfway down.
-  least = max(19 * rows, if branch.has_bronze(stage) { 100 } else { 30 })
+  least = max(19 * rows, if branch.has_bronze(stage) { 116 } else { 32 })
   panel(:bracket(branch), 6 + least, 6 + 40 * rows)
 }
 

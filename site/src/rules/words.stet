@@ -34,7 +34,6 @@ pub table Word    | english: Str           | swedish: Str {
   within          | "in"                   | "i"
   place           | "place"                | "plats"
   shared          | "shared"               | "delad"
-  seed            | "seed"                 | "seed"
   winner          | "Winner"               | "Vinnare"
   loser           | "Loser"                | "Förlorare"
   winner_of       | "Winner of"            | "Vinnare i"

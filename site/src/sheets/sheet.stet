@@ -2,6 +2,7 @@
 import ../paper/paging { Placed }
 import ../paper/panels { body_width, heading_height }
 import ../paper/wall { Wall }
+import ./bracket_panel { BracketPanel }
 import ./marks { Course, CourseTab, Label }
 import ./pool_panel { PoolPanel }
 
@@ -40,6 +41,7 @@ view Panel(wall: Wall, panel: Placed, page: Int) {
 
   match panel.content {
     :pool(id) => <PoolPanel wall={wall} id={id} page={page} height={height}/>
+    :bracket(branch) => <BracketPanel wall={wall} branch={branch} page={page} height={height}/>
     else => {}
   }
 }

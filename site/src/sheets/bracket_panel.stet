@@ -1,0 +1,113 @@
+// A knockout, or a part of one, as a tree that runs from left to right.
+import ../paper/panels { Branch, body_width, heading_height }
+import ../paper/references { Spot }
+import ../paper/wall { Wall }
+import ../rules/bracket
+import ../rules/race { MatchId }
+import ./marks { Heading, Label }
+import ./race_card { ByeCard, RaceCard }
+
+const gutter = 10.0
+const round_title_height = 6.0
+const tallest_lane = 12.0
+const signposts_height = 6.6
+
+// The race for third place is this far below the final.
+const bronze_drop = 42.0
+
+pub view BracketPanel(wall: Wall, branch: Branch, page: Int, height: F64) {
+  spot = Spot { page, stage: branch.stage }
+  width = min((body_width + gutter) / F64(branch.rounds) - gutter, 130.0)
+
+  <g class="bracket tone-{marks.tone(wall, branch.stage)}">
+    <Heading title={wall.block_name(branch.stage)} summary={summary(wall, branch)}/>
+    for at, ids in branch.columns() key at {
+      <g transform="translate({F64(at) * (width + gutter)} {F64(heading_height) + round_title_height})">
+        <Round
+          wall={wall}
+          branch={branch}
+          ids={ids}
+          spot={spot}
+          width={width}
+          height={height - round_title_height}
+        />
+      </g>
+    }
+  </g>
+}
+
+fn summary(wall: Wall, branch: Branch) -> Text {
+  stage = wall.draw.stages[branch.stage]
+  language = wall.plan.language
+  var facts: List<Text> = [
+    language.count(stage.seeds.size, :dog, :dogs),
+    language.count(stage.races.size, :race, :races),
+  ]
+  if stage.byes() > 0 { facts.push(language.count(stage.byes(), :bye, :byes)) }
+  if branch.part is some(part) {
+    facts.push("{wall.say(:part)} {part} {wall.say(:out_of)} {branch.parts}")
+  } else if branch.parts > 0 {
+    facts.push(wall.say(:last_rounds))
+  }
+
+  facts.join(" · ")
+}
+
+view Round(wall: Wall, branch: Branch, ids: [Size], spot: Spot, width: F64, height: F64) {
+  stage = wall.draw.stages[branch.stage]
+  pitch = height / F64(ids.size)
+  lane = min((pitch - signposts_height) / 2.0, tallest_lane)
+
+  // The signposts hang below a card, so the whole tree is lifted by half their height.
+  first_middle = (pitch - signposts_height) / 2.0
+
+  <RoundTitle
+    wall={wall}
+    id={MatchId { stage: branch.stage, id: ids[0] }}
+    y={first_middle - lane - 1.8}
+    width={width}
+  />
+  for row, id in ids key id {
+    <g transform="translate(0 {first_middle + F64(row) * pitch})">
+      if id != branch.root {
+        turn = if row % 2 == 0 { pitch / 2.0 } else { -pitch / 2.0 }
+        <path class="connector" d="M{width} 0h{gutter / 2.0}v{turn}h{gutter / 2.0}"/>
+      }
+      if id < stage.seeds.size {
+        <RaceCard
+          wall={wall}
+          id={MatchId { stage: branch.stage, id }}
+          spot={spot}
+          width={width}
+          lane={lane}
+        />
+      } else {
+        <ByeCard
+          wall={wall}
+          runner={stage.seeds[bracket.favorite(id)].runner}
+          spot={spot}
+          width={width}
+          lane={lane}
+        />
+      }
+    </g>
+  }
+  if ids[0] == bracket.final and branch.has_bronze(stage) {
+    bronze = MatchId { stage: branch.stage, id: bracket.bronze }
+    <g transform="translate(0 {first_middle + bronze_drop})">
+      <RoundTitle wall={wall} id={bronze} y={-lane - 1.8} width={width}/>
+      <RaceCard wall={wall} id={bronze} spot={spot} width={width} lane={lane}/>
+    </g>
+  }
+}
+
+view RoundTitle(wall: Wall, id: MatchId, y: F64, width: F64) {
+  <Label
+    text={references.round_name(wall, :knockout(id))}
+    x={0.0}
+    y={y}
+    size={3.8}
+    width={width}
+    look="round bold"
+  />
+}
