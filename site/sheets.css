@@ -36,3 +36,8 @@
 .wall-sheet .write-here { stroke: #8b948f; stroke-width: 0.25; stroke-dasharray: 0.4 0.8; }
 .wall-sheet .dashed { stroke-dasharray: 1.2 0.8; }
 .wall-sheet .connector { fill: none; stroke: var(--tone); stroke-width: 0.5; stroke-linejoin: round; }
+
+.rosette-1 { --tone: #e3ac1c; }
+.rosette-2 { --tone: #a3abb3; }
+.rosette-3 { --tone: #bd7a42; }
+.rosette .ribbon { fill: color-mix(in srgb, var(--tone) 78%, black); }

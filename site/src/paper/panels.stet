@@ -25,9 +25,9 @@ pub data Panel { content: Content, least: Height, most: Int } where least <= mos
 
 const rounds_per_sheet = 4
 pub const podium_steps = 4
-pub const steps_height = 72
+const steps_height = 72
 pub const podium_columns = 3
-const list_row = 9
+pub const list_row = 9
 
 pub fn panels_for(draw: Draw) -> List<Panel> {
   var panels = List<Panel>()

@@ -4,6 +4,7 @@ import ../paper/panels { body_width, heading_height }
 import ../paper/wall { Wall }
 import ./bracket_panel { BracketPanel }
 import ./marks { Course, CourseTab, Label }
+import ./podium_panel { PodiumPanel }
 import ./pool_panel { PoolPanel }
 
 pub view Sheet(wall: Wall, number: Int) {
@@ -42,6 +43,12 @@ view Panel(wall: Wall, panel: Placed, page: Int) {
   match panel.content {
     :pool(id) => <PoolPanel wall={wall} id={id} page={page} height={height}/>
     :bracket(branch) => <BracketPanel wall={wall} branch={branch} page={page} height={height}/>
-    else => {}
+    :podium(stage, rows) => <PodiumPanel
+      wall={wall}
+      stage={stage}
+      rows={rows}
+      page={page}
+      height={height}
+    />
   }
 }
