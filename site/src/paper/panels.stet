@@ -18,7 +18,12 @@ pub data Rows { first: Size, end: Size }
 // early rounds have a `part` each, counted from 1, and the last rounds have none.
 pub data Branch { stage: Size, root: Size, rounds: Size, part: Int? = none, parts: Int = 0 }
 
-pub type Content = pool(PoolId) | bracket(Branch) | podium(stage: Size, rows: Rows)
+pub type Content =
+  | pool(PoolId)
+  | bracket(Branch)
+  | podium(stage: Size, rows: Rows)
+  | start_list(Rows)
+  | running_order(Rows)
 
 // A panel takes the sheet's whole width, and grows towards `most` if there's room.
 pub data Panel { content: Content, least: Height, most: Int } where least <= most
@@ -116,6 +121,18 @@ fn podium_panels(stage: Size, count: Size) -> List<Panel> {
     least = steps + list_row * listed.ceil_div(podium_columns)
     panel(:podium(stage, rows), least, least + steps)
   })
+}
+
+// The start list and the running order, each in two columns.
+pub fn lists_for(entrants: Size, races: Size) -> List<Panel> {
+  per_sheet = 2 * ((body_height - heading_height) / list_row)
+  in_runs(entrants, per_sheet).map(rows => list_panel(:start_list(rows), rows))
+    + in_runs(races, per_sheet).map(rows => list_panel(:running_order(rows), rows))
+}
+
+fn list_panel(content: Content, rows: Rows) -> Panel {
+  lines = (rows.end - rows.first).ceil_div(2)
+  panel(content, list_row * lines, 2 * list_row * lines)
 }
 
 fn in_runs(count: Size, longest: Size) -> List<Rows> {

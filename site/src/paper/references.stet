@@ -80,3 +80,8 @@ pub fn round_name(wall: Wall, fixture: Fixture) -> Text {
     :knockout(it) => wall.plan.language.round_name(bracket.round_size(it.id))
   }
 }
+
+// Where a race's result is written, such as "p. 3 (Main cup)".
+pub fn sheet_name(wall: Wall, fixture: Fixture) -> Text {
+  "{wall.say(:short_page)} {wall.page_of(fixture)} ({wall.block_name(fixture.stage())})"
+}

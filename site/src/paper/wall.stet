@@ -27,7 +27,11 @@ pub type Wall {
 
 pub fn Wall.new(plan: Plan) -> Wall {
   day = Draw(plan.entrants.size, plan.blocks)
-  pages = paging.paginate(panels.panels_for(day))
+  var pages = paging.paginate(panels.panels_for(day))
+  if plan.has_lists {
+    pages.append(paging.paginate(panels.lists_for(plan.entrants.size, day.races.size)))
+  }
+
   var wall = Wall { plan, draw: day, pages }
 
   // A place is the end of the day, unless a panel or a race turns out to have it.
@@ -47,6 +51,7 @@ pub fn Wall.new(plan: Plan) -> Wall {
 
 fn Wall.index_panel(edit self, day: Draw, content: Content, page: Int) {
   match content {
+    :start_list(_) | :running_order(_) => {}
     :pool(id) => {
       @pool_pages[id] = page
       for member in day.stages[id.stage].pools[id.index] {

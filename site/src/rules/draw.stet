@@ -1,6 +1,6 @@
 // The draw for a whole day: every block filled from its feeds, and every race numbered.
 import ./blocks { Block }
-import ./race { Race, origin, stage_of }
+import ./race { Race, origin }
 import ./running_order { is_in_order }
 import ./seeding { Place }
 import ./stage { Stage }
@@ -48,7 +48,7 @@ pub fn Draw.new(entrant_count: Size, blocks: [Block]) -> Draw {
   for at, block in blocks {
     invariant stages.size == at and is_in_order(draft)
     invariant every race in draft {
-      stage_of(race.fixture) < at and origin(race.red) < at and origin(race.blue) < at
+      race.fixture.stage() < at and origin(race.red) < at and origin(race.blue) < at
     }
 
     invariant places.all_distinct(place => place.runner)

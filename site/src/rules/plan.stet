@@ -1,11 +1,13 @@
 // All that the secretary decides. Everything on the sheets is worked out from this.
 import json { Json }
+import time
 import ./blocks { Blocks }
 import ./entrants { Entrants }
 import ./formats { Format }
 import ./words { Language }
 
 pub type Paper = a4 | a3
+pub type Minutes = Int where 1 <= it <= 60, "Give from 1 to 60 minutes."
 
 pub data Plan {
   title: Text = "",
@@ -14,6 +16,9 @@ pub data Plan {
   blocks: Blocks,
   language: Language = :english,
   paper: Paper = :a4,
+  has_lists: Bool = true,
+  first_race: time.TimeOfDay? = none,
+  minutes_per_race: Minutes = 3,
 }
 
 pub Paper is Json
@@ -24,6 +29,12 @@ pub fn Plan.set_language(edit self, language: Language) {
   @blocks =
     @blocks.map(it => blocks.Block { ..it, name: words.translate(it.name, @language, language) })
   @language = language
+}
+
+// When a race is expected to start, such as "10:06", if the day has a starting time.
+pub fn Plan.start_of(self, number: Int) -> Text? {
+  start = (try @first_race).plus(1m * (@minutes_per_race * (number - 1)))
+  "{Int(start.hour).zero_pad(2)}:{Int(start.minute).zero_pad(2)}"
 }
 
 // The next event is likely to be printed in the same way.
@@ -43,6 +54,7 @@ pub fn example() -> Plan {
     details: "Björkhaga Agilityklubb · 15 May 2027",
     entrants: entrants.read(example_entrants),
     blocks: Format.two_cups.blocks(:english),
+    first_race: time.TimeOfDay.of(10, 0, 0),
   }
 }
 

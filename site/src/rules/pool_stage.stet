@@ -1,7 +1,7 @@
 // The races and the places of a block of pools, with its real runners.
 import ./blocks { Block }
 import ./pool
-import ./race { PoolId, Race, Runner, origin, stage_of }
+import ./race { PoolId, Race, Runner, origin }
 import ./seeding { Place }
 
 spec fn meetings(races: [Race], pool_id: PoolId, a: Runner, b: Runner) -> Int {
@@ -24,7 +24,7 @@ pub fn pool_races(at: Size, pools: [List<Place>]) -> List<Race> {
   }
 
   claim every race in result {
-    stage_of(race.fixture) == at and origin(race.red) < at and origin(race.blue) < at
+    race.fixture.stage() == at and origin(race.red) < at and origin(race.blue) < at
   }
 
   claim every index, members in pools {

@@ -11,6 +11,13 @@ pub type Fixture = pool(id: PoolId, round: Int) | knockout(MatchId)
 // The twin courses are called red and blue.
 pub data Race { fixture: Fixture, red: Runner, blue: Runner }
 
+pub fn Fixture.stage(self) -> Size {
+  match self {
+    :pool(it, _) => it.stage
+    :knockout(it) => it.stage
+  }
+}
+
 // A place in a pool depends on every race in that pool.
 pub fn Runner.depends_on(self, fixture: Fixture) -> Bool {
   match self {
@@ -40,13 +47,6 @@ pub spec fn origin(runner: Runner) -> Int {
   }
 }
 
-pub spec fn stage_of(fixture: Fixture) -> Int {
-  match fixture {
-    :pool(it, _) => it.stage
-    :knockout(it) => it.stage
-  }
-}
-
 pub spec fn belongs_to(race: Race, at: Int) -> Bool {
-  stage_of(race.fixture) == at and origin(race.red) <= at and origin(race.blue) <= at
+  race.fixture.stage() == at and origin(race.red) <= at and origin(race.blue) <= at
 }

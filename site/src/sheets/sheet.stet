@@ -3,6 +3,7 @@ import ../paper/paging { Placed }
 import ../paper/panels { body_width, heading_height }
 import ../paper/wall { Wall }
 import ./bracket_panel { BracketPanel }
+import ./list_panels { RunningOrder, StartList }
 import ./marks { Course, CourseTab, Label }
 import ./podium_panel { PodiumPanel }
 import ./pool_panel { PoolPanel }
@@ -50,5 +51,7 @@ view Panel(wall: Wall, panel: Placed, page: Int) {
       page={page}
       height={height}
     />
+    :start_list(rows) => <StartList wall={wall} rows={rows} page={page} height={height}/>
+    :running_order(rows) => <RunningOrder wall={wall} rows={rows} page={page} height={height}/>
   }
 }

@@ -1,0 +1,137 @@
+// The start list, where handlers look up their dogs, and the running order, which the starter ticks
+// off.
+import ../paper/panels { Rows, body_width, heading_height }
+import ../paper/references { Spot }
+import ../paper/wall { Wall }
+import ./marks { Course, CourseTab, Heading, Label, RunnerBox, Signpost }
+
+const column_width = 135.0
+
+// `row` is given a position in the list, and its height.
+view TwoColumns(rows: Rows, height: F64, row: view(Size, F64)) {
+  per_column = (rows.end - rows.first).ceil_div(2)
+  pitch = height / F64(per_column)
+
+  for position in rows.first..rows.end {
+    at = position - rows.first
+    x = F64(at / per_column) * (body_width - column_width)
+    <g transform="translate({x} {F64(heading_height) + F64(at % per_column) * pitch})">
+      <rect class="box" width={column_width} height={pitch}/>
+      <rect class="box tinted" width="12" height={pitch}/>
+      row(position, pitch)
+    </g>
+  }
+}
+
+pub view StartList(wall: Wall, rows: Rows, page: Int, height: F64) {
+  spot = Spot { page }
+
+  <g class="start-list">
+    <Heading
+      title={wall.say(:start_list)}
+      summary={wall.plan.language.count(wall.plan.entrants.size, :dog, :dogs)}
+    />
+    <TwoColumns rows={rows} height={height}>
+      view row(at, pitch) {
+        <Label
+          text="{at + 1}"
+          x={6.0}
+          y={pitch / 2.0 + 1.5}
+          size={4.2}
+          width={10.0}
+          look="bold centered"
+        />
+        <RunnerBox
+          wall={wall}
+          runner={:entrant(at)}
+          spot={spot}
+          x={14.5}
+          width={55.0}
+          height={pitch}
+        />
+        <Signpost
+          wall={wall}
+          runner={:entrant(at)}
+          spot={spot}
+          x={72.0}
+          y={pitch / 2.0 + 1.2}
+          size={3.6}
+          width={61.0}
+        />
+      }
+    </TwoColumns>
+  </g>
+}
+
+pub view RunningOrder(wall: Wall, rows: Rows, page: Int, height: F64) {
+  <g class="running-order">
+    <Heading
+      title={wall.say(:running_order)}
+      summary={wall.plan.language.count(wall.draw.races.size, :race, :races)}
+    />
+    <TwoColumns rows={rows} height={height}>
+      view row(at, pitch) {
+        <RaceLine wall={wall} number={at + 1} spot={Spot { page }} height={pitch}/>
+      }
+    </TwoColumns>
+  </g>
+}
+
+view RaceLine(wall: Wall, number: Int, spot: Spot, height: F64) {
+  race = wall.draw.races[number - 1]
+  middle = height / 2.0
+  start = wall.plan.start_of(number)
+
+  <Label
+    text="{number}"
+    x={6.0}
+    y={middle + if start is none { 1.5 } else { 0.2 }}
+    size={4.2}
+    width={10.0}
+    look="bold centered"
+  />
+  if start is some(clock) {
+    <Label
+      text={clock}
+      x={6.0}
+      y={middle + 3.2}
+      size={2.6}
+      width={10.0}
+      look="clock soft centered"
+    />
+  }
+  <g class="fixture tone-{marks.tone(wall, race.fixture.stage())}">
+    <Label
+      text={references.round_name(wall, race.fixture)}
+      x={13.5}
+      y={middle - 0.2}
+      size={3.4}
+      width={30.0}
+      look="bold solid"
+    />
+    <Label
+      text={references.sheet_name(wall, race.fixture)}
+      x={13.5}
+      y={middle + 3.0}
+      size={2.6}
+      width={30.0}
+      look="soft"
+    />
+  </g>
+  for at, course in Course.all key at {
+    <g transform="translate({45 + 41 * at} 0)">
+      <g transform="translate(0 {middle - 2.1})">
+        <CourseTab course={course} text={course.letter} width={4.2} height={4.2}/>
+      </g>
+      <RunnerBox
+        wall={wall}
+        runner={if course == :red { race.red } else { race.blue }}
+        spot={spot}
+        x={5.6}
+        width={34.0}
+        height={height}
+      />
+    </g>
+  }
+  <rect class="box" x={column_width - 6.5} y={middle - 2.25} width="4.5" height="4.5"/>
+}
