@@ -26,6 +26,16 @@ pub fn favorite(id: Size) -> Size { round_size(id) - 1 - id }
 // The match in the round before `id` in which `seed` is due to run. It may turn out to be a bye.
 pub fn feeder(id: Size, seed: Size) -> Int { 2 * round_size(id) - 1 - seed }
 
+// The match that the winner of this one goes on to.
+fn next_match(id: Size) -> Size { max(favorite(id), round_size(id / 2) - 1 - favorite(id)) }
+
+// How far down its round a match is drawn. A favorite's feeder is above an underdog's.
+pub fn row_of(id: Size) -> Int {
+  if id <= final { return 0 }
+  next = next_match(id)
+  2 * row_of(next) + Int(next == favorite(id))
+}
+
 // Who takes `seed`'s position in a match.
 fn slot_for(field: Size, id: Size, seed: Size) -> Slot {
   if feeder(id, seed) < field { :winner(feeder(id, seed)) } else { :seed(seed) }
@@ -76,8 +86,7 @@ pub proof fn every_winner_goes_on_once(field: Size, won: Size) {
   claim runs_in_one_match(field, :winner(won))
 
   all_rounds_double(field)
-  next = max(favorite(won), round_size(won / 2) - 1 - favorite(won))
-  prove runs_in(field, :winner(won), next)
+  prove runs_in(field, :winner(won), next_match(won))
 }
 
 // Byes go to the highest seeds. Nobody starts in an earlier round than a lower seed does, and

@@ -54,7 +54,7 @@ fn choose_next(waiting: [Race], previous: Race?) -> Size {
 }
 
 // The lowest goes first, and each field only settles a tie in those before it.
-type Priority { is_unrested: Bool, is_knockout: Bool, round: Int, stage: Int, is_final: Bool }
+type Priority { is_unrested: Bool, is_knockout: Bool, round: Int, stage: Int, turn: Int }
 Priority is Ordered
 
 // Brackets keep in step by how far they are from their finals. The first in the plan is taken to be
@@ -67,14 +67,14 @@ fn priority(race: Race, previous: Race?) -> Priority {
       is_knockout: false,
       round,
       stage: pool.stage,
-      is_final: false,
+      turn: pool.index,
     }
     :knockout(it) => Priority {
       is_unrested,
       is_knockout: true,
       round: -bracket.round_size(it.id),
       stage: -it.stage,
-      is_final: it.id == bracket.final,
+      turn: if it.id == bracket.bronze { -1 } else { bracket.row_of(it.id) },
     }
   }
 }

@@ -69,7 +69,7 @@ pub view RunnerBox(wall: Wall, runner: Runner, spot: Spot, x: F64, width: F64, h
         />
       }
     } else {
-      size = min(height * 0.32, 2.7)
+      size = (height * 0.26).clamp(2.1, 3.6)
       <Label
         text={references.comes_from(wall, runner, spot)}
         x={x}

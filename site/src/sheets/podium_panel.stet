@@ -12,7 +12,8 @@ pub view PodiumPanel(wall: Wall, stage: Size, rows: Rows, page: Int, height: F64
   spot = Spot { page, stage }
   steps = if rows.first == 0 { min(rows.end, podium_steps) } else { 0 }
   first_listed = rows.first + steps
-  floor = height - F64(list_row * (rows.end - first_listed).ceil_div(podium_columns))
+  list_height = list_row * (rows.end - first_listed).ceil_div(podium_columns)
+  floor = height + F64(heading_height - list_height)
   left = (body_width - F64(steps) * step_width) / 2.0
   column = body_width / F64(podium_columns)
 
