@@ -1,4 +1,47 @@
 @import "stet/look";
 @import "./sheets.css";
+@import "./print.css";
 
 @palette { color: #1f7a4a; gray: warm }
+
+:root { --font-size: 15px; }
+
+.sidebar { display: flex; flex-direction: column; gap: 0.25rem; padding: 0.5rem 1rem 1.5rem; }
+.field-pair { display: grid; grid-template-columns: 1fr 1fr; gap: 0.75rem; }
+.field-pair :is(input, select) { width: 100%; min-width: 0; }
+
+@media screen {
+  /* The sheets hang on the boards of a clubhouse wall, which is of course Falu red. */
+  .board {
+    min-height: 100%;
+    padding: 1rem 1.5rem 2rem;
+    background:
+      repeating-linear-gradient(90deg, #0000 0 7rem, #0003 7rem 7.12rem, #ffffff0d 7.12rem 8.2rem, #0003 8.2rem 8.4rem),
+      light-dark(#7d2c24, #3d1814);
+  }
+
+  .wall {
+    display: grid;
+    grid-template-columns: repeat(auto-fill, minmax(min(100%, max(22rem, 34%)), 1fr));
+    gap: 1.5rem;
+  }
+
+  .pinned { position: relative; box-shadow: 0 0.3rem 0.9rem #0007; }
+
+  .pinned::before {
+    content: "";
+    position: absolute;
+    top: -0.5rem;
+    left: 43%;
+    width: 14%;
+    height: 1.1rem;
+    background: #ecdfb8d9;
+    rotate: -2deg;
+  }
+
+  .pinned:nth-child(3n + 2)::before { rotate: 1.5deg; }
+}
+
+@media screen and (min-width: 760px) {
+  .app { display: grid; grid-template: auto minmax(0, 1fr) / minmax(0, 1fr); height: 100dvh; }
+}

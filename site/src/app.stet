@@ -1,10 +1,56 @@
-import ./sheets/sheet { Sheet }
+import extra/panes { Pane, Panes }
+import widgets/shortcuts
+import widgets/toasts
+import widgets/tooltips
+import ./editor/sidebar { Sidebar }
+import ./editor/top_bar { TopBar }
+import ./editor/wall_view { WallView }
 import ./state
 
+type Shortcut = undo | redo
+
+const commands: List<shortcuts.Command<Shortcut>> = [
+  shortcuts.Command { id: Shortcut.undo, label: "Undo", keys: "mod+z" },
+  shortcuts.Command { id: Shortcut.redo, label: "Redo", keys: "mod+shift+z" },
+]
+
+const layout = [Pane { label: "Plan", size: 390, least: 340 }, Pane { label: "Wall", least: 360 }]
+const wide_screen = "(min-width: 760px)"
+
+var is_wide = Window.matches_media(wide_screen)
+
+task follow_window {
+  loop {
+    await Window.wait_for(["resize"])
+    @is_wide = Window.matches_media(wide_screen)
+  }
+}
+
 view Page() {
-  <main class="wall">
-    for number in 1..=state.sheets.pages.size {
-      <Sheet wall={state.sheets} number={number}/>
-    }
-  </main>
+  var keys = shortcuts.Listener()
+
+  <div
+    class="app"
+    on.keydown={match @keys.press(event, commands) {
+      some(:undo) => state.undo_change()
+      some(:redo) => state.redo_change()
+      none => {}
+    }}
+  >
+    <TopBar/>
+    <main>
+      if @is_wide {
+        <Panes panes={layout}>
+          view pane(index) {
+            if index == 0 { <Sidebar/> } else { <WallView/> }
+          }
+        </Panes>
+      } else {
+        <Sidebar/>
+        <WallView/>
+      }
+    </main>
+    <toasts.ToastList/>
+    <tooltips.Tooltips/>
+  </div>
 }

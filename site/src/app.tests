@@ -7,3 +7,21 @@ test "the first visit shows an example's sheets" {
   expect tab.texts(css(".event"))[0] == "Vårduellen"
   expect tab.texts(css(".pool .title")) == ["Pool A", "Pool B", "Pool C", "Pool D"]
 }
+
+test "a printout has the sheets and nothing else" {
+  tab = open_tab("/")
+  expect tab.is_visible("Print") and tab.is_visible(css(".sidebar"))
+  tab.set_printing(true)
+  expect not tab.is_visible("Print") and not tab.is_visible(css(".sidebar"))
+
+  // A4 is 1,122 by 793 pixels.
+  sheets = tab.bounding_boxes(css(".wall-sheet"))
+  expect sheets.size == 7
+  expect sheets.all(it => it.x == 0.0 and 1110.0 < it.width < 1123.0 and it.height < 793.0)
+}
+
+test "the page fits a phone" {
+  tab = open_tab("/")
+  tab.resize(360, 740)
+  expect not tab.overflows_horizontally(css("html")) and tab.count(css(".wall-sheet")) == 7
+}

@@ -1,9 +1,45 @@
-// The plan that's being worked on, which is saved in the browser.
+// The plan that's being worked on. It's saved in the browser, and every change can be undone.
 import storage
+import extra/undo
 import ./paper/wall { Wall }
-import ./rules/plan
+import ./rules/plan { Plan }
 
-live saved = storage.slot("plan", plan.example(), area: :unsent)
+var history = undo.History<Plan>.new(max_steps: 200)
+
+// The field that the last change was typed in, so that a burst of typing is undone as one step.
+var last_field: Text? = none
+
+// Undoing after another tab has changed the plan would erase that tab's work.
+live saved =
+  storage.slot("plan", plan.example(), area: :unsent, on.outside_change: forget_history())
 
 pub live current = @saved.value
 pub live sheets = Wall(@current)
+pub live can_undo = @history.can_undo()
+pub live can_redo = @history.can_redo()
+
+pub fn change(make_change: fn(edit Plan), field: Text? = none) {
+  var next = copy @current
+  make_change(edit next)
+  if next == @current { return }
+  if field is none or field != @last_field { @history.record(@current) }
+  @last_field = field
+  @saved.set(next)
+}
+
+pub fn undo_change() {
+  var earlier = copy @current
+  if @history.undo(edit earlier) { @saved.set(earlier) }
+  @last_field = none
+}
+
+pub fn redo_change() {
+  var later = copy @current
+  if @history.redo(edit later) { @saved.set(later) }
+  @last_field = none
+}
+
+fn forget_history() {
+  @history.clear()
+  @last_field = none
+}

@@ -1,0 +1,56 @@
+import test_tabs { css, open_tab }
+
+with test_tabs
+
+test "the event's name is on every sheet, and is kept" {
+  tab = open_tab("/")
+  tab.type("Name of the event", "Höstduellen")
+  tab.type("Club, place and date", "Umeå")
+  tab.reload()
+  expect tab.texts(css(".event")) == List.filled(7, "Höstduellen")
+  expect tab.texts(css(".details")) == List.filled(7, "Umeå")
+}
+
+test "the sheets can be in Swedish" {
+  tab = open_tab("/")
+  tab.type("Language", "Svenska")
+  expect tab.texts(css(".title"))[3..]
+    == ["Grupp D", "A-slutspel", "B-slutspel", "Prispall", "Startlista", "Körschema"]
+  expect tab.texts(css(".folio"))[0] == "Sida 1 av 7"
+  expect tab.texts(css(".race-19 .who"))[0] == "1:a i grupp A, s. 1"
+}
+
+test "the times follow the settings, and a pace that makes no sense is turned down" {
+  tab = open_tab("/")
+  tab.type("First race at", "09:30")
+  tab.type("Minutes per race", "2")
+  tab.press("enter")
+  expect tab.texts(css(".clock"))[30] == "10:30"
+  tab.type("Minutes per race", "0")
+  tab.press("enter")
+  expect tab.texts(css(".clock"))[30] == "10:30"
+  tab.type("First race at", "")
+  tab.press("enter")
+  expect tab.count(css(".clock")) == 0
+  tab.click("Add a start list and a running order")
+  expect tab.texts(css(".folio")).last() == "Page 5 of 5"
+}
+
+test "a burst of typing is undone in one step, and redone" {
+  tab = open_tab("/")
+  expect tab.is_disabled("Undo")
+  for name in ["H", "Hö", "Höst"] { tab.type("Name of the event", name) }
+  tab.click("Undo")
+  expect tab.value("Name of the event") == "Vårduellen" and tab.is_disabled("Undo")
+  tab.press("ctrl+shift+z")
+  expect tab.texts(css(".event"))[0] == "Höst" and tab.is_disabled("Redo")
+}
+
+test "two tabs share the plan, and Undo in one can't erase the other's work" {
+  tab = open_tab("/")
+  other = open_tab("/")
+  tab.type("Name of the event", "Mine")
+  other.type("Club, place and date", "Theirs")
+  expect other.texts(css(".event"))[0] == "Mine" and tab.texts(css(".details"))[0] == "Theirs"
+  expect tab.is_disabled("Undo")
+}

@@ -1,0 +1,5 @@
+import ./settings { Settings }
+
+pub view Sidebar() {
+  <aside class="sidebar" aria-label="Plan"><Settings/></aside>
+}
