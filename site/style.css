@@ -7,6 +7,8 @@
 :root { --font-size: 15px; }
 
 .sidebar { display: flex; flex-direction: column; gap: 0.25rem; padding: 0.5rem 1rem 1.5rem; }
+.sidebar [role="tab"] { flex: 1; justify-content: center; }
+.actions { --gap: 0.25rem; }
 .field-pair { display: grid; grid-template-columns: 1fr 1fr; gap: 0.75rem; }
 .field-pair :is(input, select) { width: 100%; min-width: 0; }
 

@@ -1,9 +1,15 @@
-import test_tabs { css, open_tab }
+import test_tabs { BrowserTab, css, open_tab }
 
 with test_tabs
 
-test "the event's name is on every sheet, and is kept" {
+fn open_settings() -> BrowserTab {
   tab = open_tab("/")
+  tab.click("Event")
+  tab
+}
+
+test "the event's name is on every sheet, and is kept" {
+  tab = open_settings()
   tab.type("Name of the event", "Höstduellen")
   tab.type("Club, place and date", "Umeå")
   tab.reload()
@@ -12,7 +18,7 @@ test "the event's name is on every sheet, and is kept" {
 }
 
 test "the sheets can be in Swedish" {
-  tab = open_tab("/")
+  tab = open_settings()
   tab.type("Language", "Svenska")
   expect tab.texts(css(".title"))[3..]
     == ["Grupp D", "A-slutspel", "B-slutspel", "Prispall", "Startlista", "Körschema"]
@@ -21,7 +27,7 @@ test "the sheets can be in Swedish" {
 }
 
 test "the times follow the settings, and a pace that makes no sense is turned down" {
-  tab = open_tab("/")
+  tab = open_settings()
   tab.type("First race at", "09:30")
   tab.type("Minutes per race", "2")
   tab.press("enter")
@@ -37,7 +43,7 @@ test "the times follow the settings, and a pace that makes no sense is turned do
 }
 
 test "a burst of typing is undone in one step, and redone" {
-  tab = open_tab("/")
+  tab = open_settings()
   expect tab.is_disabled("Undo")
   for name in ["H", "Hö", "Höst"] { tab.type("Name of the event", name) }
   tab.click("Undo")
@@ -47,8 +53,8 @@ test "a burst of typing is undone in one step, and redone" {
 }
 
 test "two tabs share the plan, and Undo in one can't erase the other's work" {
-  tab = open_tab("/")
-  other = open_tab("/")
+  tab = open_settings()
+  other = open_settings()
   tab.type("Name of the event", "Mine")
   other.type("Club, place and date", "Theirs")
   expect other.texts(css(".event"))[0] == "Mine" and tab.texts(css(".details"))[0] == "Theirs"

@@ -1,5 +1,30 @@
+import widgets/tabs
+import ./entrant_list { EntrantList }
 import ./settings { Settings }
 
+table Step | label: Str {
+  entrants | "Entrants"
+  event    | "Event"
+}
+
+var step = Step.entrants
+
 pub view Sidebar() {
-  <aside class="sidebar" aria-label="Plan"><Settings/></aside>
+  <aside class="sidebar" aria-label="Plan">
+    <tabs.Tabs
+      id="steps"
+      aria-label="Steps"
+      items={Step.all}
+      selected={@step}
+      on.select={@step = value}
+    >
+      view label(tab) { {tab.label} }
+    </tabs.Tabs>
+    <tabs.Panel id="steps">
+      match @step {
+        :entrants => <EntrantList/>
+        :event => <Settings/>
+      }
+    </tabs.Panel>
+  </aside>
 }

@@ -76,3 +76,9 @@ pub fn repeated(entrants: [Entrant]) -> List<Text> {
   groups = entrants.group_by(it => unicode.name_key(it.label()))
   groups.values().filter(group => group.size > 1).map(group => group[0].label())
 }
+
+// The newcomers are seeded last, and get ids that aren't in use.
+pub fn joined(listed: [Entrant], newcomers: [Entrant]) -> List<Entrant> {
+  next_id = (listed.map(it => it.id).max() else -1) + 1
+  listed + List.filled_by(newcomers.size, at => Entrant { ..newcomers[at], id: next_id + at })
+}

@@ -1,0 +1,110 @@
+// The entrants, in the order of their seeding.
+import icons { Icon }
+import random
+import extra/sortable { Sortable }
+import widgets/toasts
+import ../rules/entrants { Entrant, Entrants, max_entrants }
+import ../rules/words
+import ../sheets/marks
+import ../state
+import ./paste_dialog { PasteDialog, Purpose }
+
+// Returns false if there are too many.
+fn set_entrants(list: [Entrant]) -> ignorable Bool {
+  accepted = Entrants.of(list.list()) else {
+    toasts.show("There's room for {max_entrants} dogs at most.", kind: :warning)
+    return false
+  }
+
+  state.change(it => it.entrants = accepted)
+  true
+}
+
+fn shuffle() {
+  var list: List<Entrant> = copy state.current.entrants
+  var dice = random.new(Random.below(1 << 50))
+  dice.shuffle(edit list)
+  set_entrants(list)
+}
+
+fn reseed(move: sortable.Move<Int>) {
+  var list: List<Entrant> = copy state.current.entrants
+  move.apply(edit list, it => it.id)
+  set_entrants(list)
+}
+
+pub view EntrantList() {
+  var dialog: Purpose? = none
+  live list = state.current.entrants
+
+  <div class="stack">
+    <div class="row actions">
+      <button on.click={@dialog = :paste}>
+        <Icon name={icons.clipboard_paste}/>"Paste a list"
+      </button>
+      <button class="ghost" disabled={@list.is_empty()} on.click={@dialog = :correct}>
+        <Icon name={icons.pencil}/>"Edit"
+      </button>
+      <button class="ghost" disabled={@list.size < 2} on.click={shuffle()}>
+        <Icon name={icons.shuffle}/>"Shuffle"
+      </button>
+    </div>
+    if @list.is_empty() {
+      <p class="muted">
+        "No dogs yet. Paste a list from an email or a spreadsheet, or add them one by one."
+      </p>
+    } else {
+      <small class="muted">"The order is the seeding, best first. Drag a dog to move it."</small>
+      <Sortable
+        class="entrants"
+        items={@list}
+        id={it => it.id}
+        name={it => it.label()}
+        label="Seeding"
+        on.move={reseed(value)}
+      >
+        view row(entrant) { <EntrantRow entrant={entrant}/> }
+      </Sortable>
+    }
+    <AddOne/>
+  </div>
+  if @dialog is some(purpose) {
+    <PasteDialog
+      purpose={purpose}
+      on.accept={if set_entrants(value) { @dialog = none }}
+      on.close={@dialog = none}
+    />
+  }
+}
+
+view EntrantRow(entrant: Entrant) {
+  at = state.current.entrants.find_where(it => it.id == entrant.id) else return
+
+  <span class="seed-number">{at + 1}</span>
+  <span class="names"><b>{entrant.dog}</b> " " <span class="muted">{entrant.handler}</span></span>
+  if state.sheets.destination(:entrant(at)) is :pool(pool) {
+    <span class="tag tone-{marks.tone(state.sheets, pool.stage)}">
+      {words.capitalized(state.sheets.pool_name(pool))}
+    </span>
+  }
+  <button
+    class="ghost icon small"
+    aria-label="Remove {entrant.label()}"
+    on.click={set_entrants(state.current.entrants.filter(it => it.id != entrant.id))}
+  >
+    <Icon name={icons.x}/>
+  </button>
+}
+
+view AddOne() {
+  var typed = ""
+  live found = entrants.read(@typed)
+
+  <form
+    class="add-one"
+    on.submit={if set_entrants(entrants.joined(state.current.entrants, @found)) { @typed = "" }}
+  >
+    <input aria-label="One more dog" placeholder="Dog, handler" value={edit @typed}/>
+    <button disabled={@found.is_empty()}>"Add"</button>
+  </form>
+}

@@ -1,0 +1,70 @@
+import test_tabs { BrowserTab, css }
+import ../helpers { open_with, plan_for }
+
+with test_tabs
+
+fn printed(tab: BrowserTab) -> List<Text> { tab.texts(css(".start-list .who")) }
+
+test "a pasted list replaces the entrants, and the blocks resize to it" {
+  tab = open_with(plan_for(:one_cup, 12))
+  tab.click("Paste a list")
+  expect tab.is_disabled("Replace the list")
+  tab.paste("One dog to a line", "Förare\tHund\nÅsa\tRex\n\nBo\tMolly\nCia\tSigge\n")
+  tab.click("The handler comes first")
+  expect tab.is_visible("Found 3 dogs. The first is Rex, handled by Åsa.")
+  tab.click("Replace the list")
+  expect tab.texts(css(".names")) == ["Rex Åsa", "Molly Bo", "Sigge Cia"]
+  expect tab.texts(css(".pool .who")) == ["Rex", "Molly", "Sigge"]
+  expect tab.texts(css(".round")) == ["Final"]
+  tab.click("Undo")
+  expect printed(tab).size == 12
+}
+
+test "latecomers are seeded last, whether they're pasted or typed" {
+  tab = open_with(plan_for(:one_cup, 3))
+  tab.click("Remove D1")
+  tab.click("Paste a list")
+  tab.paste("One dog to a line", "Rex\nMolly")
+  tab.click("Add to the list")
+  tab.type("One more dog", "Sigge, Cia")
+  tab.press("enter")
+  tab.press("enter")
+  expect printed(tab) == ["D2", "D3", "Rex", "Molly", "Sigge"]
+  expect tab.texts(css(".tag")) == ["Pool A", "Pool B", "Pool B", "Pool A", "Pool A"]
+}
+
+test "a name can be corrected, and a canceled edit is forgotten" {
+  tab = open_with(plan_for(:one_cup, 2))
+  tab.click("Edit")
+  tab.type("One dog to a line", "oops")
+  tab.press("escape")
+  tab.click("Edit")
+  expect tab.value("One dog to a line") == "D1\nD2"
+  tab.type("One dog to a line", "D1\nDoris")
+  tab.click("Use this list")
+  expect printed(tab) == ["D1", "Doris"]
+}
+
+test "moving a dog to the top gives it the bye" {
+  tab = open_with(plan_for(:knockout, 3))
+  expect tab.texts(css(".bye .who")) == ["D1"]
+  tab.drag(css(".names", text: "D3"), css(".names", text: "D1"))
+  expect printed(tab) == ["D3", "D1", "D2"] and tab.texts(css(".bye .who")) == ["D3"]
+}
+
+test "a shuffle keeps every dog" {
+  tab = open_with(plan_for(:knockout, 9))
+  before = printed(tab)
+  tab.click("Shuffle")
+  expect printed(tab) != before and printed(tab).sorted() == before
+}
+
+test "too long a list is refused whole, and stays to be shortened" {
+  tab = open_with(plan_for(:knockout, 2))
+  tab.click("Paste a list")
+  tab.paste("One dog to a line", "Rex\n".repeat(max_entrants - 1))
+  tab.click("Add to the list")
+  expect tab.is_visible("There's room for 256 dogs at most.")
+  tab.click("Cancel")
+  expect printed(tab) == ["D1", "D2"]
+}

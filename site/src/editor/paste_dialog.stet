@@ -1,0 +1,56 @@
+// Takes a list of entrants as text, and shows how it's understood before anything changes.
+import widgets/dialog
+import ../rules/entrants { Entrant }
+import ../state
+
+pub type Purpose = paste | correct
+
+pub view PasteDialog(purpose: Purpose, on.accept: List<Entrant>, on.close) {
+  var text = if purpose == :correct { entrants.write(state.current.entrants) } else { "" }
+  var is_handler_first = false
+  live found = entrants.read(@text).map(it => if @is_handler_first { it.swapped() } else { it })
+  live title = if purpose == :paste { "Paste the entrants" } else { "Edit the entrants" }
+  live can_add = purpose == :paste and not state.current.entrants.is_empty()
+
+  <dialog.AlertDialog aria-label={@title} on.close={on.close()}>
+    <form on.submit={on.accept(@found)}>
+      <h2>{@title}</h2>
+      <label>
+        "One dog to a line"
+        <textarea
+          autofocus
+          rows="10"
+          spellcheck="false"
+          placeholder="Zorro, Anna Lindqvist\nTindra, Erik Sjöberg"
+          value={edit @text}
+        ></textarea>
+      </label>
+      <label>
+        <input type="checkbox" checked={edit @is_handler_first}/>"The handler comes first"
+      </label>
+      <p class="reading muted" role="status">{describe(@found)}</p>
+      <footer>
+        <button type="button" class="ghost" on.click={on.close()}>"Cancel"</button>
+        if @can_add {
+          <button
+            type="button"
+            disabled={@found.is_empty()}
+            on.click={on.accept(entrants.joined(state.current.entrants, @found))}
+          >
+            "Add to the list"
+          </button>
+        }
+        <button class="primary" disabled={@found.is_empty()}>
+          if @can_add { "Replace the list" } else { "Use this list" }
+        </button>
+      </footer>
+    </form>
+  </dialog.AlertDialog>
+}
+
+fn describe(found: [Entrant]) -> Text {
+  first = found.first()
+    else return "Put a comma, a semicolon or a tab before the handler. Columns copied from a spreadsheet work as they are."
+  handler = if first.handler.is_empty() { "" } else { ", handled by {first.handler}" }
+  "Found {found.size.with_noun("dog", "dogs")}. The first is {first.dog}{handler}."
+}
