@@ -1,0 +1,39 @@
+import ./formats { Format }
+
+fn day_of(it: Plan) -> Draw { Draw(it.entrants.size, it.blocks) }
+fn notes(it: Plan) -> List<Text> { for_blocks(it, day_of(it)) }
+
+expect notes(plan.example()).is_empty() and notes(plan.example().emptied()).is_empty()
+
+test "an overlap and a gap between two cups are both pointed out" {
+  var changed = plan.example()
+  changed.blocks[1].feeds[0].last = 3
+  expect notes(changed)
+    == ["Consolation cup: 4 of these places go to Main cup instead, which is higher in the list."]
+  changed.blocks[1].feeds[0].last = 1
+  expect notes(changed) == ["Pools: Place 2 goes no further, though a lower place does."]
+}
+
+test "dogs without a block, and blocks without dogs, are pointed out" {
+  var changed = plan.example()
+  changed.blocks[0].feeds[0].last = 5
+  expect notes(changed) == [
+    "9 entrants feed no block.",
+    "Consolation cup: Only one dog reaches this block, so it isn't printed.",
+  ]
+}
+
+test "a league that has outgrown its one pool has no single winner" {
+  league = Plan { ..plan.example(), blocks: Format.league.blocks(:english) }
+  expect notes(league)
+    == ["Podium: Several dogs would share the top step. A knockout before it would settle that."]
+}
+
+test "a new block is offered the places that are left" {
+  day = Draw(16, Format.one_cup.blocks(:english))
+  expect suggest_feed(day, 2, :knockout(false)) == Feed { source: :block(1), first: 3 }
+  expect suggest_feed(day_of(plan.example()), 4, :podium) == Feed { source: :block(3), last: 3 }
+  expect suggest_feed(Draw(9, []), 0, :pools(4)) == Feed { source: :entrants }
+}
+
+expect ranks_for(day_of(plan.example()), Feed { source: :block(3), last: 9 }) == [1, 2, 3, 5, 9]
