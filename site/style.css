@@ -6,8 +6,10 @@
 
 :root { --font-size: 15px; }
 
-.sidebar { display: flex; flex-direction: column; gap: 0.25rem; padding: 0.5rem 1rem 1.5rem; }
+.sidebar { display: flex; flex-direction: column; gap: 0.9rem; padding: 0.5rem 1rem 1.5rem; }
+.sidebar .stack { --gap: 0.75rem; }
 .sidebar [role="tab"] { flex: 1; justify-content: center; }
+.note { padding: 0.45rem 0.6rem; font-size: 0.85rem; overflow-wrap: anywhere; }
 .actions { --gap: 0.25rem; }
 .field-pair { display: grid; grid-template-columns: 1fr 1fr; gap: 0.75rem; }
 .field-pair :is(input, select) { width: 100%; min-width: 0; }

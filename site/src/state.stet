@@ -2,6 +2,7 @@
 import storage
 import extra/undo
 import ./paper/wall { Wall }
+import ./rules/blocks { Block, Blocks }
 import ./rules/plan { Plan }
 
 var history = undo.History<Plan>.new(max_steps: 200)
@@ -42,4 +43,17 @@ pub fn redo_change() {
 fn forget_history() {
   @history.clear()
   @last_field = none
+}
+
+// Returns false, and changes nothing, if a block would come before one that feeds it.
+pub fn set_blocks(list: [Block], field: Text? = none) -> ignorable Bool {
+  connected = Blocks.of(list.list()) else return false
+  change(it => it.blocks = connected, field: field)
+  true
+}
+
+pub fn change_block(id: Int, make_change: fn(edit Block), field: Text? = none) {
+  var list: List<Block> = copy @current.blocks
+  if edit list.first_where(it => it.id == id) is some(block) { make_change(edit block) }
+  set_blocks(list, field: field)
 }

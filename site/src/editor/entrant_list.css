@@ -1,4 +1,4 @@
-.seed-number { min-width: 1.3rem; color: var(--muted-foreground); font-size: 0.8rem; text-align: end; }
+.seed-number { min-width: 1.1rem; margin-inline-end: 0.3rem; color: var(--muted-foreground); font-size: 0.8rem; text-align: end; }
 .names { flex: 1; min-width: 0; overflow: hidden; text-overflow: ellipsis; white-space: nowrap; }
 
 .tag {

@@ -3,10 +3,12 @@ import icons { Icon }
 import random
 import extra/sortable { Sortable }
 import widgets/toasts
+import ../rules/advice
 import ../rules/entrants { Entrant, Entrants, max_entrants }
 import ../rules/words
 import ../sheets/marks
 import ../state
+import ./notes { Notes }
 import ./paste_dialog { PasteDialog, Purpose }
 
 // Returns false if there are too many.
@@ -49,12 +51,13 @@ pub view EntrantList() {
         <Icon name={icons.shuffle}/>"Shuffle"
       </button>
     </div>
+    <Notes notes={advice.for_entrants(state.current)}/>
     if @list.is_empty() {
       <p class="muted">
         "No dogs yet. Paste a list from an email or a spreadsheet, or add them one by one."
       </p>
     } else {
-      <small class="muted">"The order is the seeding, best first. Drag a dog to move it."</small>
+      <small class="muted">"The top dog is seeded first. Drag one to move it."</small>
       <Sortable
         class="entrants"
         items={@list}

@@ -1,9 +1,11 @@
 import widgets/tabs
+import ./block_list { BlockList }
 import ./entrant_list { EntrantList }
 import ./settings { Settings }
 
 table Step | label: Str {
   entrants | "Entrants"
+  blocks   | "Blocks"
   event    | "Event"
 }
 
@@ -23,6 +25,7 @@ pub view Sidebar() {
     <tabs.Panel id="steps">
       match @step {
         :entrants => <EntrantList/>
+        :blocks => <BlockList/>
         :event => <Settings/>
       }
     </tabs.Panel>

@@ -59,6 +59,17 @@ pub fn Feed.covers(self, source: Source, rank: Int) -> Bool {
 
 pub fn unused_id(blocks: [Block]) -> Int { (blocks.map(it => it.id).max() else 0) + 1 }
 
+// Such as "Podium 2", if there's a "Podium" already.
+pub fn unused_name(blocks: [Block], wanted: Str) -> Text {
+  var name: Text = wanted, number = 1
+  while blocks.any(it => it.name == name) {
+    number += 1
+    name = "{wanted} {number}"
+  }
+
+  name
+}
+
 // Where a new block goes. Podiums stay at the end, so that they can be fed from it.
 pub fn position_for(blocks: [Block], kind: Kind) -> Size {
   if kind is :podium { return blocks.size }
