@@ -24,6 +24,17 @@
       light-dark(#7d2c24, #3d1814);
   }
 
+  .board > header {
+    display: flex;
+    flex-wrap: wrap;
+    align-items: center;
+    justify-content: space-between;
+    gap: 0.75rem;
+    margin: -1rem -1.5rem 1.5rem;
+    padding: 0.6rem 1.5rem;
+    background: light-dark(#571d17, #2a100d);
+  }
+
   .wall {
     display: grid;
     grid-template-columns: repeat(auto-fill, minmax(min(100%, max(22rem, 34%)), 1fr));

@@ -1,0 +1,15 @@
+import test_tabs { css }
+import ../helpers { open_with, plan_for }
+import ../rules/formats { Format }
+
+fn figures(format: Format, field: Size) -> List<Text> {
+  open_with(plan_for(format, field)).texts(css(".figures dd"))
+}
+
+test "the figures are the dogs, races, races per dog, length and sheets" with test_tabs {
+  expect figures(:two_cups, 14) == ["14", "31", "3–6", "1 h 33 min", "7"]
+  expect figures(:knockout, 20) == ["20", "20", "1–5", "1 h", "6"]
+  expect figures(:league, 5) == ["5", "10", "4", "30 min", "2"]
+  expect figures(:final_pool, 12) == ["12", "21", "3–5", "1 h 3 min", "5"]
+  expect figures(:one_cup, 0) == ["0", "0", "0", "0 min", "0"]
+}

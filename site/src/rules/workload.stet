@@ -1,0 +1,37 @@
+// How much running the day asks of a dog.
+import ./draw { Draw }
+import ./race { Runner }
+
+pub data Runs { fewest: Int, most: Int }
+
+// The fewest and the most races that any dog could have, however the results fall.
+pub fn runs_per_dog(day: Draw) -> Runs {
+  var so_far = Map<Runner, Runs>()
+  for race in day.races {
+    match race.fixture {
+      :knockout(id) => {
+        runs = after(so_far, [race.red, race.blue], 1)
+        so_far[:winner(id)] = runs
+        so_far[:loser(id)] = runs
+      }
+      // By a pool's last race, all of its members are known.
+      :pool(id, _) => {
+        members = day.stages[id.stage].pools[id.index].map(it => it.runner)
+        runs = after(so_far, members, members.size - 1)
+        for rank in 1..=members.size { so_far[:placed(id, rank)] = runs }
+      }
+    }
+  }
+
+  finishers = day.open + day.stages.filter(it => it.races.is_empty()).flat_map(it => it.seeds)
+  after(so_far, finishers.map(it => it.runner), 0)
+}
+
+// What one of these runners will have done after `more` races. An entrant has done none so far.
+fn after(so_far: Map<Runner, Runs>, runners: [Runner], more: Int) -> Runs {
+  before = runners.map(it => so_far.get(it) else Runs { fewest: 0, most: 0 })
+  Runs {
+    fewest: (before.map(it => it.fewest).min() else 0) + more,
+    most: (before.map(it => it.most).max() else 0) + more,
+  }
+}
