@@ -14,4 +14,5 @@
 
   .wall { max-width: 100%; }
   .pinned { break-inside: avoid; }
+  .unprinted { display: none; }
 }

@@ -55,6 +55,21 @@
   }
 
   .pinned:nth-child(3n + 2)::before { rotate: 1.5deg; }
+
+  .enlarge { position: absolute; inset: 0; display: grid; place-content: center; width: 100%; height: 100%; background: none; cursor: zoom-in; }
+
+  .enlarge > * {
+    width: 3rem;
+    height: 3rem;
+    padding: 0.7rem;
+    border-radius: 50%;
+    background: #1d2420b3;
+    color: white;
+    opacity: 0;
+    transition: opacity 0.15s;
+  }
+
+  .enlarge:is(:hover, :focus-visible) > * { opacity: 1; }
 }
 
 @media screen and (min-width: 760px) {

@@ -3,7 +3,10 @@ import ../helpers { open_with, plan_for }
 import ../rules/formats { Format }
 
 fn figures(format: Format, field: Size) -> List<Text> {
-  open_with(plan_for(format, field)).texts(css(".figures dd"))
+  tab = open_with(plan_for(format, field))
+  shown = tab.texts(css(".figures dd"))
+  tab.close()
+  shown
 }
 
 test "the figures are the dogs, races, races per dog, length and sheets" with test_tabs {

@@ -29,9 +29,9 @@ view Margins(wall: Wall, number: Int) {
   <Label text={wall.plan.title} x={0.0} y={17.0} size={8.5} width={215.0} look="event bold"/>
   <Label text={folio} x={body_width} y={17.0} size={6.0} width={55.0} look="folio bold to-end"/>
   <path class="rule" d="M0 20.2H{body_width}"/>
-  <Label text={wall.plan.details} x={0.0} y={203.2} size={3.1} width={200.0} look="details soft"/>
+  <Label text={wall.plan.details} x={62.0} y={203.2} size={3.1} width={200.0} look="details soft"/>
   for at, course in Course.all key at {
-    <g transform="translate({225 + 28 * at} 200)">
+    <g transform="translate({28 * at} 200)">
       <CourseTab course={course} text={course.letter} width={4.2} height={4.2}/>
       <Label text={wall.say(course.word)} x={5.6} y={3.2} size={3.1} width={21.0} look="soft"/>
     </g>
