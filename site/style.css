@@ -35,6 +35,10 @@
     background: light-dark(#571d17, #2a100d);
   }
 
+  .board > header button { background: #fff2; color: white; }
+  .board > header button:hover { background: #fff4; }
+  .board :focus-visible { outline-color: white; }
+
   .wall {
     display: grid;
     grid-template-columns: repeat(auto-fill, minmax(min(100%, max(22rem, 34%)), 1fr));

@@ -3,10 +3,12 @@ import icons { Icon }
 import ../sheets/sheet { Sheet }
 import ../state
 import ./figures { Figures }
+import ./race_finder { RaceFinder }
 import ./viewer { Viewer }
 
-// This is out here so that it outlasts a change of layout, as when a phone is turned.
+// These are out here so that they outlast a change of layout, as when a phone is turned.
 var enlarged: Size? = none
+var is_finding = false
 
 // Another tab may take away the page that's being looked at.
 task close_missing_page {
@@ -17,7 +19,12 @@ task close_missing_page {
 
 pub view WallView() {
   <section class="board" aria-label="Wall sheets">
-    <header><Figures/></header>
+    <header>
+      <Figures/>
+      if not state.sheets.draw.races.is_empty() {
+        <button on.click={@is_finding = true}><Icon name={icons.search}/>"Find a race"</button>
+      }
+    </header>
     if state.sheets.pages.is_empty() {
       <div class="card empty">
         <Icon name={icons.paw_print}/>
@@ -40,6 +47,9 @@ pub view WallView() {
       }
     </div>
   </section>
+  if @is_finding {
+    <RaceFinder on.open={@enlarged = value} on.close={@is_finding = false}/>
+  }
   if @enlarged is some(number) {
     <Viewer number={number} on.turn={@enlarged = value} on.close={@enlarged = none}/>
   }

@@ -1,0 +1,91 @@
+// Answers the question that the secretary hears all day: "When does my dog run?"
+import fields
+import icons { Icon }
+import extra/data_table
+import widgets/dialog
+import ../paper/references
+import ../paper/wall { Wall }
+import ../rules/race { Runner }
+import ../state
+
+pub data Listing {
+  number: Int,
+  time: Text,
+  round: Text,
+  red: Text,
+  blue: Text,
+  page: Size,
+  is_hurried: Bool,
+}
+
+pub Listing is fields.Fields
+
+fn listing(wall: Wall, at: Size) -> Listing {
+  heat = wall.draw.races[at]
+  Listing {
+    number: at + 1,
+    time: wall.plan.start_of(at + 1) else "",
+    round: "{references.round_name(wall, heat.fixture)} · {wall.block_name(heat.fixture.stage())}",
+    red: full_name(wall, heat.red),
+    blue: full_name(wall, heat.blue),
+    page: wall.page_of(heat.fixture),
+    is_hurried: at > 0 and wall.draw.races[at - 1].may_share_a_dog(heat),
+  }
+}
+
+fn full_name(wall: Wall, runner: Runner) -> Text {
+  if runner is :entrant(at) {
+    wall.plan.entrants[at].label()
+  } else {
+    references.runner_name(wall, runner)
+  }
+}
+
+pub view RaceFinder(on.open: Size, on.close) {
+  live rows = List.filled_by(state.sheets.draw.races.size, at => listing(state.sheets, at))
+  live columns = [
+    data_table.column("number", "Race"),
+    data_table.column("time", "Time", hidden: state.current.first_race is none, searchable: false),
+    data_table.column("round", "Round"),
+    data_table.column("red", "Red course"),
+    data_table.column("blue", "Blue course"),
+    data_table.column("page", "Sheet", searchable: false),
+  ]
+  live table = data_table.table(@rows, it => "{it.number}", @columns, is_paged: false)
+
+  <dialog.Dialog class="finder" aria-label="Races" on.close={on.close()}>
+    <header>
+      <h2>"Races"</h2>
+      <button class="ghost icon" aria-label="Close" on.click={on.close()}>
+        <Icon name={icons.x}/>
+      </button>
+    </header>
+    <data_table.Search table={@table} label="Dog, handler or round" autofocus/>
+    <data_table.Table
+      table={@table}
+      label="All races"
+      empty="No race matches."
+      style.max-height="62dvh"
+    >
+      view cell(row, field) {
+        if field == "page" {
+          <button
+            class="link"
+            aria-label="Page {row.page}, for race {row.number}"
+            on.click={on.open(row.page)}
+          >
+            "Page {row.page}"
+          </button>
+        } else {
+          "{@table.cell_text(row, field)}"
+        }
+        if field == "number" and row.is_hurried { " " <span class="badge warning">"No rest"</span> }
+      }
+    </data_table.Table>
+    if @rows.any(it => it.is_hurried) {
+      <small class="muted">
+        "“No rest” means that a dog may come straight from the race before, so allow a pause."
+      </small>
+    }
+  </dialog.Dialog>
+}

@@ -1,0 +1,25 @@
+import test_tabs { css, open_tab, wait }
+import ../helpers { open_with, plan_for }
+
+with test_tabs
+
+test "a handler's races can be found, and their sheet opened" {
+  tab = open_tab("/")
+  tab.click("Find a race")
+  tab.type("Dog, handler or round", "malin")
+  wait(1s)
+  (hers, pool) = ("Båtsman, Malin Åkesson", "Pool C · Pools")
+  expect tab.texts(css("td")).chunks(6).list().map(row => row.join(" | ")) == [
+    "3 | 10:06 | {pool} | Doris, Linnéa Wall | {hers} | Page 2",
+    "10 | 10:27 | {pool} | {hers} | Pippi, Gustav Hedlund | Page 2",
+    "15 | 10:42 | {pool} | {hers} | Vilda, Oskar Holm | Page 2",
+  ]
+  tab.click("Page 2, for race 10")
+  expect tab.texts(css("dialog .title")) == ["Pool C", "Pool D"]
+}
+
+test "a race is marked if a dog may come straight from the one before" {
+  tab = open_with(plan_for(:knockout, 4))
+  tab.click("Find a race")
+  expect tab.texts(css("td:first-child")) == ["1", "2", "3 No rest", "4"]
+}
