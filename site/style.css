@@ -14,6 +14,22 @@
 .field-pair { display: grid; grid-template-columns: 1fr 1fr; gap: 0.75rem; }
 .field-pair :is(input, select) { width: 100%; min-width: 0; }
 
+.file-menu { --popover-width: 14rem; padding: 0.3rem; }
+.file-menu button { justify-content: start; width: 100%; }
+
+.welcome {
+  display: flex;
+  align-items: center;
+  gap: 0.75rem;
+  margin-top: 0.4rem;
+  padding: 0.6rem 0.75rem;
+  border-radius: var(--radius);
+  background: color-mix(in srgb, var(--primary) 13%, transparent);
+  font-size: 0.85rem;
+}
+
+.welcome button { flex: none; background: var(--card); }
+
 @media screen {
   /* The sheets hang on the boards of a clubhouse wall, which is of course Falu red. */
   .board {

@@ -1,4 +1,5 @@
 import test_tabs { css, open_tab }
+import ./helpers { open_with, plan_for }
 
 with test_tabs
 
@@ -24,4 +25,11 @@ test "the page fits a phone" {
   tab = open_tab("/")
   tab.resize(360, 740)
   expect not tab.overflows_horizontally(css("html")) and tab.count(css(".wall-sheet")) == 7
+}
+
+test "random use never breaks the page" {
+  set_time_limit(3m)
+  tab = open_with(plan_for(:two_cups, 6))
+  tab.click(each("Entrants", "Blocks"))
+  tab.run_random_steps(50)
 }

@@ -1,6 +1,10 @@
 import widgets/tabs
+import ../rules/advice
+import ../rules/plan
+import ../state
 import ./block_list { BlockList }
 import ./entrant_list { EntrantList }
+import ./file_menu
 import ./settings { Settings }
 
 table Step | label: Str {
@@ -11,8 +15,30 @@ table Step | label: Str {
 
 var step = Step.entrants
 
+fn note_count(tab: Step) -> Int {
+  match tab {
+    :entrants => advice.for_entrants(state.current).size
+    :blocks => advice.for_blocks(state.current, state.sheets.draw).size
+    :event => 0
+  }
+}
+
 pub view Sidebar() {
   <aside class="sidebar" aria-label="Plan">
+    if state.current == plan.example() {
+      <div class="welcome">
+        <p>"This is an example day. Try changing it, and watch the sheets follow."</p>
+        <button
+          class="small"
+          on.click={
+            file_menu.start_afresh()
+            @step = :entrants
+          }
+        >
+          "Start your own"
+        </button>
+      </div>
+    }
     <tabs.Tabs
       id="steps"
       aria-label="Steps"
@@ -20,7 +46,12 @@ pub view Sidebar() {
       selected={@step}
       on.select={@step = value}
     >
-      view label(tab) { {tab.label} }
+      view label(tab) {
+        {tab.label}
+        if note_count(tab) > 0 {
+          <span class="badge warning" aria-hidden="true">{note_count(tab)}</span>
+        }
+      }
     </tabs.Tabs>
     <tabs.Panel id="steps">
       match @step {

@@ -1,5 +1,21 @@
 import icons { Icon }
+import widgets/dialog
+import ../rules/advice
 import ../state
+import ./file_menu { FileMenu }
+
+action print_all() {
+  skip if running
+
+  notes = advice.for_entrants(state.current) + advice.for_blocks(state.current, state.sheets.draw)
+  is_wanted = notes.is_empty()
+    or await dialog.confirm(
+      "Is this what you meant?",
+      detail: notes.join(" "),
+      accept: "Print anyway",
+    )
+  if is_wanted { Window.print() }
+}
 
 pub view TopBar() {
   <header class="top-bar">
@@ -23,7 +39,8 @@ pub view TopBar() {
     >
       <Icon name={icons.redo_2}/>
     </button>
-    <button class="primary" disabled={state.sheets.pages.is_empty()} on.click={Window.print()}>
+    <FileMenu/>
+    <button class="primary" disabled={state.sheets.pages.is_empty()} on.click={print_all()}>
       <Icon name={icons.printer}/>"Print"
     </button>
   </header>

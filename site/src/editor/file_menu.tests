@@ -1,0 +1,39 @@
+import test_tabs { BrowserTab, css, open_tab }
+import ../helpers { open_with, plan_for }
+
+with test_tabs
+
+fn open_file(tab: BrowserTab, contents: [u8]) {
+  tab.click("File")
+  tab.add_file("day.json", "application/json", contents)
+  tab.type("Open a saved plan", "day.json")
+}
+
+test "a plan that's saved to a file comes back after a new event" {
+  tab = open_with(Plan { ..plan_for(:league, 3), title: "Höst" })
+  tab.click("File")
+  tab.click("Save to a file")
+  saved = tab.downloads()
+  expect saved.map(it => it.name) == ["Höst.json"]
+  tab.click("File")
+  tab.click("New event")
+  expect tab.is_visible("The wall is bare")
+  open_file(tab, saved[0].body)
+  expect tab.texts(css(".pool .who")) == ["D1", "D2", "D3"]
+    and tab.texts(css(".event"))[0] == "Höst"
+}
+
+test "some other file changes nothing" {
+  tab = open_with(plan_for(:league, 3))
+  open_file(tab, `{"name": "package"}`)
+  expect tab.is_visible("day.json isn't a plan that was saved from this page.")
+  expect tab.count(css(".pool .who")) == 3 and tab.is_disabled("Undo")
+}
+
+test "the example offers a fresh start, which can be undone" {
+  tab = open_tab("/")
+  tab.click("Start your own")
+  expect tab.is_disabled("Print") and not tab.is_visible("Start your own")
+  tab.click("Undo")
+  expect tab.count(css(".wall-sheet")) == 7
+}
