@@ -17,7 +17,7 @@ var step = Step.entrants
 
 fn note_count(tab: Step) -> Int {
   match tab {
-    :entrants => advice.for_entrants(state.current).size
+    :entrants => advice.for_entrants(state.current, state.sheets.draw).size
     :blocks => advice.for_blocks(state.current, state.sheets.draw).size
     :event => 0
   }

@@ -5,8 +5,19 @@ import ./entrants
 import ./plan { Plan }
 import ./stage { Stage }
 
-pub fn for_entrants(plan: Plan) -> List<Text> {
-  entrants.repeated(plan.entrants).map(name => "“{name}” is listed more than once.")
+pub fn for_entrants(plan: Plan, day: Draw) -> List<Text> {
+  var notes = entrants.repeated(plan.entrants).map(name => "“{name}” is listed more than once.")
+  var told = Set<Text>()
+  for at, race in day.races {
+    (:entrant(red), :entrant(blue)) = (race.red, race.blue) else continue
+    handler = plan.entrants[red].handler
+    if plan.entrants[red].shares_handler(plan.entrants[blue]) and not told.has(handler) {
+      told.add(handler)
+      notes.push("{handler} has both dogs in race {at + 1}. Move one, or find a stand-in.")
+    }
+  }
+
+  notes
 }
 
 // What's amiss with the blocks as a whole.

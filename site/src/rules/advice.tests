@@ -37,3 +37,10 @@ test "a new block is offered the places that are left" {
 }
 
 expect ranks_for(day_of(plan.example()), Feed { source: :block(3), last: 9 }) == [1, 2, 3, 5, 9]
+
+test "a handler can't run both courses at once" {
+  dogs = entrants.read("Rex, Åsa\nMolly\nSigge\nZorro, åsa")
+  cup = Plan { entrants: dogs, blocks: Format.knockout.blocks(:english) }
+  expect for_entrants(cup, day_of(cup))
+    == ["Åsa has both dogs in race 1. Move one, or find a stand-in."]
+}

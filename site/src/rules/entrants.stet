@@ -65,6 +65,10 @@ pub fn Entrant.label(self) -> Text {
   if @handler.is_empty() { @dog } else { "{@dog}, {@handler}" }
 }
 
+pub fn Entrant.shares_handler(self, other: Entrant) -> Bool {
+  not @handler.is_empty() and unicode.equals_no_case(@handler, other.handler)
+}
+
 // For a list that has the handlers first. A lone name is still taken to be the dog's.
 pub fn Entrant.swapped(self) -> Entrant {
   if @handler.is_empty() { self } else { Entrant { id: @id, dog: @handler, handler: @dog } }
