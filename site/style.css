@@ -14,7 +14,7 @@
 .field-pair { display: grid; grid-template-columns: 1fr 1fr; gap: 0.75rem; }
 .field-pair :is(input, select) { width: 100%; min-width: 0; }
 
-.file-menu { --popover-width: 14rem; padding: 0.3rem; }
+.file-menu { --popover-width: 14rem; }
 .file-menu button { justify-content: start; width: 100%; }
 
 .welcome {
@@ -28,6 +28,7 @@
   font-size: 0.85rem;
 }
 
+.welcome p { margin: 0; }
 .welcome button { flex: none; background: var(--card); }
 
 @media screen {

@@ -33,3 +33,9 @@ test "random use never breaks the page" {
   tab.click(each("Entrants", "Blocks"))
   tab.run_random_steps(50)
 }
+
+test "the page says so if what was saved can't be read" {
+  tab = open_tab("/")
+  tab.store(:unsent, "plan", "[1, 2")
+  expect tab.is_visible("The plan that was saved in this browser couldn't be read.")
+}

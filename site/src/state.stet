@@ -16,6 +16,7 @@ live saved =
 
 pub live current = @saved.value
 pub live sheets = Wall(@current)
+pub live is_unreadable = @saved.is_unreadable
 pub live can_undo = @history.can_undo()
 pub live can_redo = @history.can_redo()
 

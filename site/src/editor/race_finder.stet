@@ -44,12 +44,18 @@ fn full_name(wall: Wall, runner: Runner) -> Text {
 pub view RaceFinder(on.open: Size, on.close) {
   live rows = List.filled_by(state.sheets.draw.races.size, at => listing(state.sheets, at))
   live columns = [
-    data_table.column("number", "Race"),
-    data_table.column("time", "Time", hidden: state.current.first_race is none, searchable: false),
+    data_table.column("number", "Race", width: 120),
+    data_table.column(
+      "time",
+      "Time",
+      hidden: state.current.first_race is none,
+      width: 84,
+      searchable: false,
+    ),
     data_table.column("round", "Round"),
     data_table.column("red", "Red course"),
     data_table.column("blue", "Blue course"),
-    data_table.column("page", "Sheet", searchable: false),
+    data_table.column("page", "Sheet", width: 90, searchable: false),
   ]
   live table = data_table.table(@rows, it => "{it.number}", @columns, is_paged: false)
 

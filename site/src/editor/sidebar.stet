@@ -1,6 +1,5 @@
 import widgets/tabs
 import ../rules/advice
-import ../rules/plan
 import ../state
 import ./block_list { BlockList }
 import ./entrant_list { EntrantList }
@@ -25,9 +24,12 @@ fn note_count(tab: Step) -> Int {
 
 pub view Sidebar() {
   <aside class="sidebar" aria-label="Plan">
-    if state.current == plan.example() {
+    if state.is_unreadable {
+      <p class="alert warning">"The plan that was saved in this browser couldn't be read."</p>
+    }
+    if state.current.is_example() {
       <div class="welcome">
-        <p>"This is an example day. Try changing it, and watch the sheets follow."</p>
+        <p>"This day is an example. Change it, and the sheets follow."</p>
         <button
           class="small"
           on.click={

@@ -58,6 +58,12 @@ pub fn example() -> Plan {
   }
 }
 
+// It's still the example after some playing about, until it gets another name or other dogs.
+pub fn Plan.is_example(self) -> Bool {
+  original = example()
+  @title == original.title and @entrants.any(it => original.entrants.has(it))
+}
+
 const example_entrants = """
   Zorro, Anna Lindqvist
   Tindra, Erik Sjöberg
