@@ -15,6 +15,8 @@ fn has_distinct_ids(entrants: [Entrant]) -> Bool {
   Set.of(entrants.map(it => it.id)).size == entrants.size
 }
 
+// A line is split at the first of these that it has, so a name may hold any of the later ones.
+const separators: List<Text> = ["\t", ";", ",", " – ", " - "]
 const headings: List<Text> = ["#", "no", "no.", "dog", "handler", "nr", "startnr", "hund", "förare"]
 
 // Reads a dog and its handler from each line. Blank lines, a row of headings, numbering and any
@@ -34,9 +36,9 @@ pub fn read(text: Str) -> List<Entrant> {
 fn is_heading(cell: Str) -> Bool { headings.has(unicode.lower(cell)) }
 
 fn read_line(line: Str) -> (Text, Text)? {
-  separator: Ascii = if line.has('\t') { '\t' } else if line.has(';') { ';' } else { ',' }
+  separator = separators.first_where(it => line.contains(it)) else separators[0]
   var cells: List<Text> = []
-  for cell in line.split(separator) {
+  for cell in line.split_text(separator) {
     words = unicode.trim(cell)
     name = if cells.is_empty() { without_numbering(words) } else { words }
     if not (cells.is_empty() and name.is_empty()) { cells.push(name) }
@@ -57,7 +59,7 @@ pub fn write(entrants: [Entrant]) -> Text { entrants.map(write_line).join("\n") 
 
 fn write_line(entrant: Entrant) -> Text {
   both = entrant.dog + entrant.handler
-  if both.has(',') or both.has(';') { return "{entrant.dog}\t{entrant.handler}" }
+  if separators.any(it => both.contains(it)) { return "{entrant.dog}\t{entrant.handler}" }
   entrant.label()
 }
 

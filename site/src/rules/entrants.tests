@@ -5,6 +5,7 @@ expect pairs("Hund;Förare\nZorro;Lind, Anna;Large") == ["Zorro|Lind, Anna"]
 expect pairs("Nr\tHund\tFörare\n1\tZorro\tAnna\n2\tMolly\t\tSmall") == ["Zorro|Anna", "Molly|"]
 expect pairs("1. Zorro, Anna\n2) Molly\n50 Cent") == ["Zorro|Anna", "Molly|", "50 Cent|"]
 expect pairs(" \n,,\n\t\n\u{a0}").is_empty()
+expect pairs("Zorro - Anna-Lena\nMolly – Bo") == ["Zorro|Anna-Lena", "Molly|Bo"]
 
 test "a list that's written out reads back the same" {
   listed = read("Zorro\tLind, Anna\nMolly\nRex; the Bold\t\nSigge, Åke")
