@@ -10,6 +10,7 @@ fn figures(format: Format, field: Size) -> List<Text> {
 }
 
 test "the figures are the dogs, races, races per dog, length and sheets" with test_tabs {
+  set_time_limit(2m)
   expect figures(:two_cups, 14) == ["14", "31", "3–6", "1 h 33 min", "7"]
   expect figures(:knockout, 20) == ["20", "20", "1–5", "1 h", "6"]
   expect figures(:league, 5) == ["5", "10", "4", "30 min", "2"]

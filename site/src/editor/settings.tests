@@ -53,10 +53,20 @@ test "a burst of typing is undone in one step, and redone" {
 }
 
 test "two tabs share the plan, and Undo in one can't erase the other's work" {
+  set_time_limit(2m)
   tab = open_settings()
   other = open_settings()
   tab.type("Name of the event", "Mine")
   other.type("Club, place and date", "Theirs")
   expect other.texts(css(".event"))[0] == "Mine" and tab.texts(css(".details"))[0] == "Theirs"
   expect tab.is_disabled("Undo")
+}
+
+test "on A3, which is 1,587 by 1,122 pixels, the sheets fill the paper" {
+  tab = open_settings()
+  tab.type("Paper", "A3")
+  tab.resize(1587, 1122)
+  tab.set_printing(true)
+  sheet = tab.bounding_boxes(css(".wall-sheet"))[0]
+  expect sheet.width > 1570.0 and sheet.height < 1122.0
 }

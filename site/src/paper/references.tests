@@ -1,4 +1,4 @@
-import ../rules/entrants { Entrant }
+import ../rules/entrants { Entrant, max_entrants }
 import ../rules/formats { Format }
 import ../rules/plan { Plan }
 import ../rules/race { MatchId, PoolId }
@@ -43,4 +43,14 @@ test "every runner has somewhere to come from and to go" {
     expect not comes_from(sheets, runner, spot).is_empty()
     expect not goes_to(sheets, runner, spot).text.is_empty()
   }
+}
+
+test "the largest field is drawn, and its references hold" {
+  set_time_limit(2m)
+  sheets = wall_for(:two_cups, max_entrants)
+
+  // There are 64 pools of six races, two to a sheet, and then two cups of nine sheets each.
+  expect sheets.draw.races.size == 64 * 6 + 128 + 127
+  champion = Runner.winner(MatchId { stage: 1, id: bracket.final })
+  expect comes_from(sheets, champion, Spot { page: 1 }) == "Winner of race 639, p. 41"
 }
