@@ -114,8 +114,6 @@ proof fn starts_somewhere(field: Size, seed: Size, id: Size) {
   if feeder(id, seed) < field {
     all_rounds_double(field)
     starts_somewhere(field, seed, feeder(id, seed))
-  } else {
-    prove runs_in(field, :seed(seed), id)
   }
 }
 

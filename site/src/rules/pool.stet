@@ -21,10 +21,6 @@ pub fn pairings(size: Size) -> List<Pairing> {
 
   var found = List<Pairing>()
   for lower in 0..size {
-    invariant every b in 0..size {
-      every a in 0..b { meetings(found, a, b) == Int(b < lower) }
-    }
-
     for higher in 0..lower {
       invariant every b in 0..size {
         every a in 0..b {

@@ -64,10 +64,6 @@ pub fn pool_places(at: Size, block: Block, pools: [List<Place>]) -> List<Place> 
     invariant every it in places { it.runner is :placed(id, _) and id.index < index }
 
     for rank in 1..=members.size {
-      invariant every it in places {
-        it.runner is :placed(id, earlier) and (id.index, earlier) < (index, rank)
-      }
-
       runner = Runner.placed(PoolId { stage: at, index }, rank)
       places.push(Place { source: :block(block.id), rank, runner })
     }

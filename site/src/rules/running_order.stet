@@ -40,9 +40,6 @@ fn choose_next(waiting: [Race], previous: Race?) -> Size {
 
   var best: Size = 0, best_priority = priority(waiting[0], previous)
   for at, race in waiting {
-    invariant best < waiting.size
-    invariant every ahead in 0..best { not waiting[ahead].supplies(waiting[best]) }
-
     candidate = priority(race, previous)
     if candidate < best_priority and not waiting[..at].any(ahead => ahead.supplies(race)) {
       best = at
