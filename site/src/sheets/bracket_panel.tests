@@ -8,6 +8,7 @@ test "six dogs: the top two have byes, and every race says where its dogs go" {
   expect tab.texts(css(".bracket .summary")) == ["6 dogs · 6 races · 2 byes"]
   expect tab.texts(css(".round")) == ["Quarterfinal", "Semifinal", "Final", "Third place"]
   expect tab.texts(css(".bye text")) == ["D1", "#1", "Bye → race 3", "D2", "#2", "Bye → race 4"]
+  expect tab.texts(css(".race-1 .course, .race-1 .who")) == ["R", "D4", "B", "D5"]
   expect tab.texts(css(".race-number")) == ["1", "2", "3", "4", "6", "5"]
   expect tab.texts(css(".race .who")).chunks(2).list().map(it => it.join(" v ")) == [
     "D4 v D5",

@@ -88,7 +88,7 @@ view RaceLine(wall: Wall, number: Int, spot: Spot, height: F64) {
     y={middle + if start is none { 1.5 } else { 0.2 }}
     size={4.2}
     width={10.0}
-    look="bold centered"
+    look="turn bold centered"
   />
   if start is some(clock) {
     <Label

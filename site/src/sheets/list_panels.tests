@@ -20,6 +20,7 @@ test "the running order has every race, with its time and its sheet" {
   expect tab.texts(css(".running-order .who")) == ["D2", "D3", "D1", "Winner of race 1, p. 1"]
   expect tab.texts(css(".fixture text"))
     == ["Semifinal", "p. 1 (Knockout)", "Final", "p. 1 (Knockout)"]
+  expect tab.texts(css(".turn, .running-order .course")) == ["1", "R", "B", "2", "R", "B"]
   expect tab.texts(css(".clock")) == ["09:58", "10:02"]
 }
 

@@ -13,6 +13,7 @@ test "the standings say where each place goes" with test_tabs {
   tab = open_with(plan_for(:one_cup, 7))
   expect tab.texts(css(".pool .title")) == ["Pool A", "Pool B"]
   expect tab.texts(css(".pool .who")) == ["D1", "D4", "D5", "D2", "D3", "D6", "D7"]
+  expect tab.texts(css(".standing > text")) == ["1st", "2nd", "3rd", "1st", "2nd", "3rd", "4th"]
   (first, second) = ("→ race 10, p. 2 (Knockout)", "→ race 11, p. 2 (Knockout)")
   out = "Finished for the day"
   expect tab.texts(css(".standing .signpost")) == [first, second, out, second, first, out, out]
