@@ -1,5 +1,7 @@
 import ./blocks { Feed, Kind, PoolSize, Rank, Source }
+import ./formats { Format }
 import ./race { MatchId, PoolId, Runner }
+import ./sketches { Field, Sketch, blocks_from }
 
 fn block(id: Int, kind: Kind, source: Source, first: Rank = 1, last: Rank? = none) -> Block {
   Block { id, name: "", kind, feeds: [Feed { source, first, last }] }
@@ -35,31 +37,9 @@ test "a place that two blocks ask for goes to the first" {
 
 expect Draw(0, two_cups(4)).races.is_empty() and Draw(1, two_cups(4)).races.is_empty()
 
-type Few = Int where 1 <= it <= 5
-type Field = Int where 0 <= it <= 40
-data Wish { back: Few, first: Few, last: Few? }
-data Sketch { kind: Kind, wish: Wish, second_wish: Wish? }
-
-fn blocks_from(sketches: [Sketch]) -> List<Block> {
-  List.filled_by(min(sketches.size, 6), id => {
-    feeds = [some(sketches[id].wish), sketches[id].second_wish]
-      .filter_map(it => it)
-      .map(wish => Feed {
-        source: if wish.back > id { :entrants } else { :block(id - wish.back) },
-        first: wish.first,
-        last: wish.last.map(more => Rank(wish.first + more - 1)),
-      })
-
-    Block { id, name: "", kind: sketches[id].kind, feeds }
-  })
-}
-
-// This runs the day with real dogs, as the stewards would, knowing only the results so far.
-test "any day can be run in order, and every dog ends it in one place" (
-  field: Field,
-  sketches: List<Sketch>,
-) {
-  day = Draw(field, blocks_from(sketches))
+// Runs the day with real dogs, as the stewards would, knowing only the results so far. It returns
+// the dog that each runner turned out to be. A pool finishes in the reverse of its seeding.
+fn play(day: Draw, field: Size) -> Map<Runner, Int> {
   var dogs = Map<Runner, Int>(), met = Map<PoolId, List<(Int, Int)>>()
   for dog in 0..field { dogs[:entrant(dog)] = dog }
 
@@ -85,6 +65,74 @@ test "any day can be run in order, and every dog ends it in one place" (
     }
   }
 
+  dogs
+}
+
+fn dog_of(dogs: Map<Runner, Int>, runner: Runner) -> Int {
+  dogs.get(runner) else panic("no result says who this is")
+}
+
+data Result { winner: Int, loser: Int }
+
+// How many more races the winner of this one needs to win for the title.
+fn races_left(results: [Result], at: Size) -> Int {
+  winner = results[at].winner
+  gap = results[at + 1..].find_where(it => it.winner == winner or it.loser == winner) else return 0
+  1 + races_left(results, at + 1 + gap)
+}
+
+// The lower this is, the better a dog did. Only the race for third gives anyone a second loss.
+fn shortfall(results: [Result], dog: Int) -> (Int, Int) {
+  first_loss = results.find_where(it => it.loser == dog) else return (0, 0)
+  (races_left(results, first_loss), results.count(it => it.loser == dog))
+}
+
+// Each dog in a block with the rank that its results earn it, which owes nothing to `Stage.places`.
+fn earned_ranks(drawn: Stage, dogs: Map<Runner, Int>) -> List<(Int, Int)> {
+  results = drawn.races.filter_map(race => {
+    :knockout(id) = race.fixture else return none
+    some(Result { winner: dog_of(dogs, :winner(id)), loser: dog_of(dogs, :loser(id)) })
+  })
+
+  var ranks = List<(Int, Int)>()
+  for members in drawn.pools {
+    for n, member in members { ranks.push((dog_of(dogs, member.runner), members.size - n)) }
+  }
+
+  rivals = Set.of(results.flat_map(it => [it.winner, it.loser])).keys()
+  shortfalls = rivals.map(dog => shortfall(results, dog))
+  for n, dog in rivals {
+    ranks.push((dog, 1 + shortfalls.count(it => it < shortfalls[n])))
+  }
+
+  ranks
+}
+
+fn check_day(field: Size, plan: [Block]) {
+  day = Draw(field, plan)
+  dogs = play(day, field)
+  for drawn in day.stages {
+    expect drawn.places.map(it => (dog_of(dogs, it.runner), it.rank)).sorted()
+      == earned_ranks(drawn, dogs).sorted()
+    expect drawn.places.all(it => it.source == :block(drawn.block.id))
+  }
+
+  entered =
+    List.filled_by(field, n => Place { source: :entrants, rank: n + 1, runner: :entrant(n) })
+  expect day.places == entered + day.stages.flat_map(it => it.places)
+
   ends = day.open + day.stages.filter(it => it.races.is_empty()).flat_map(it => it.seeds)
-  expect ends.map(it => dogs.get(it.runner) else -1).sorted() == List.filled_by(field, dog => dog)
+  expect ends.map(it => dog_of(dogs, it.runner)).sorted() == List.filled_by(field, dog => dog)
+}
+
+test "any day can be run in order, and every dog ends it in one place, with the rank that it earned" (
+  field: Field,
+  sketched: List<Sketch>,
+) {
+  check_day(field, blocks_from(sketched))
+}
+
+test "so can each of the formats, with every field up to 40" {
+  format = Format.all[each(0..Format.all.size)]
+  for field in 0..=40 { check_day(field, format.blocks(:english)) }
 }

@@ -1,0 +1,22 @@
+// Generated plans, for the tests that have to hold of any day. Small numbers make the feeds
+// overlap.
+import ./blocks { Block, Feed, Kind, Rank }
+
+pub type Few = Int where 1 <= it <= 5
+pub type Field = Int where 0 <= it <= 40
+pub data Wish { back: Few, first: Few, last: Few? }
+pub data Sketch { kind: Kind, wish: Wish, second_wish: Wish? }
+
+pub fn blocks_from(sketches: [Sketch]) -> List<Block> {
+  List.filled_by(min(sketches.size, 6), id => {
+    feeds = [some(sketches[id].wish), sketches[id].second_wish]
+      .filter_map(it => it)
+      .map(wish => Feed {
+        source: if wish.back > id { :entrants } else { :block(id - wish.back) },
+        first: wish.first,
+        last: wish.last.map(more => Rank(wish.first + more - 1)),
+      })
+
+    Block { id, name: "", kind: sketches[id].kind, feeds }
+  })
+}
