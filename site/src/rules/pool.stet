@@ -71,10 +71,16 @@ pub fn deal<T: Copy + Equal>(seeds: [T], largest: Size) -> List<List<T>> {
   // Each pool has its members in the order of their seeding.
   claim every pool in result { keeps_order(pool, seeds, seeds.size) }
 
+  // Nobody is left alone in a pool.
+  claim if largest >= 3 and seeds.size >= 2 {
+    every pool in result { pool.size >= 2 }
+  }
+
   count = seeds.size.ceil_div(largest)
   var pools = List.filled(count, List<T>())
   for at, seed in seeds {
     invariant every pool in pools { keeps_order(pool, seeds, at) }
+    invariant every n, pool in pools { pool.size >= Int(n < at) + Int(2 * count - 1 - n < at) }
 
     is_forward = (at / count) % 2 == 0
     pools[if is_forward { at % count } else { count - 1 - at % count }].push(seed)

@@ -18,6 +18,20 @@ pub spec fn all_meet_once(races: [Race], id: PoolId, members: [Place]) -> Bool {
   }
 }
 
+pub spec fn has_runner(places: [Place], runner: Runner) -> Bool {
+  any place in places { place.runner == runner }
+}
+
+// The race is between two members of the pool that it counts towards.
+pub spec fn is_within_a_pool(race: Race, at: Size, pools: [List<Place>]) -> Bool {
+  :pool(id, _) = race.fixture else return false
+  id.stage == at
+    and id.index < pools.size
+    and race.red != race.blue
+    and has_runner(pools[id.index], race.red)
+    and has_runner(pools[id.index], race.blue)
+}
+
 pub fn pool_races(at: Size, pools: [List<Place>]) -> List<Race> {
   proved require every members in pools {
     members.all_distinct(it => it.runner) and every member in members { origin(member.runner) < at }
@@ -30,6 +44,8 @@ pub fn pool_races(at: Size, pools: [List<Place>]) -> List<Race> {
   claim every index, members in pools {
     all_meet_once(result, PoolId { stage: at, index }, members)
   }
+
+  claim every race in result { is_within_a_pool(race, at, pools) }
 
   var races = List<Race>()
   for index, members in pools {

@@ -3,7 +3,7 @@ import ./blocks { Block }
 import ./bracket
 import ./knockout_stage { is_seeded_fairly, knockout_places, knockout_races }
 import ./pool
-import ./pool_stage { all_meet_once, pool_places, pool_races }
+import ./pool_stage { all_meet_once, is_within_a_pool, pool_places, pool_races }
 import ./race { PoolId, Race, belongs_to, origin }
 import ./running_order { is_in_order }
 import ./seeding { Place }
@@ -16,14 +16,16 @@ pub data Stage {
   places: List<Place>,
 }
 
-// Each seed is in one pool, and meets each of the others there exactly once.
+// Each seed is in one pool, is never alone there, and meets each of the others exactly once. There
+// are no other races.
 pub spec fn has_fair_pools(stage: Stage, at: Size) -> Bool {
   if stage.block.kind is :pools(_) and stage.seeds.size >= 2 {
     (every seed: Place {
       stage.pools.sum(it => it.count_of(seed)) == stage.seeds.count_of(seed)
     })
+      and (every race in stage.races { is_within_a_pool(race, at, stage.pools) })
       and every index, members in stage.pools {
-        all_meet_once(stage.races, PoolId { stage: at, index }, members)
+        members.size >= 2 and all_meet_once(stage.races, PoolId { stage: at, index }, members)
       }
   } else {
     true
