@@ -27,7 +27,7 @@ pub fn favorite(id: Size) -> Size { round_size(id) - 1 - id }
 pub fn feeder(id: Size, seed: Size) -> Int { 2 * round_size(id) - 1 - seed }
 
 // The match that the winner of this one goes on to.
-fn next_match(id: Size) -> Size { max(favorite(id), round_size(id / 2) - 1 - favorite(id)) }
+pub fn next_match(id: Size) -> Size { max(favorite(id), round_size(id / 2) - 1 - favorite(id)) }
 
 // How far down its round a match is drawn. A favorite's feeder is above an underdog's.
 pub fn row_of(id: Size) -> Int {
@@ -103,6 +103,30 @@ pub proof fn byes_go_to_the_highest_seeds(
   claim 2 * round_size(a) >= round_size(field - 1)
 
   all_rounds_double(field)
+}
+
+// A match is one of the two that feed the next.
+pub proof fn next_match_is_fed(id: Size) {
+  require id >= 2
+  claim 1 <= next_match(id) < id and 2 * round_size(next_match(id)) == round_size(id)
+  claim id == feeder(next_match(id), next_match(id))
+    or id == feeder(next_match(id), favorite(next_match(id)))
+
+  rounds_double(next_match(id), id / 2)
+  rounds_double(id / 2, next_match(id))
+}
+
+// The two that feed a match feed no other.
+pub proof fn feeders_lead_back(id: Size) {
+  require id >= 1
+  claim every from: Size {
+    if from == feeder(id, id) or from == feeder(id, favorite(id)) {
+      from >= 2 and next_match(from) == id
+    }
+  } by {
+    rounds_double(from / 2, id)
+    rounds_double(id, from / 2)
+  }
 }
 
 // Following a seed back from any match that it's due to run in leads to the one where it starts.

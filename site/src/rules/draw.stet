@@ -19,7 +19,7 @@ pub type Draw {
   }
   // Every pair in a pool meets exactly once, and byes go to the highest seeds.
   claim every at, it in @stages { stage.has_fair_pools(it, at) }
-  claim every it in @stages { stage.has_fair_bracket(it) }
+  claim every at, it in @stages { stage.has_fair_bracket(it, at) }
   // The races that are numbered are just those of the stages.
   claim is_permutation(@races, @stages.flat_map(it => it.races))
   // No runner holds two places, so nobody is ever sent to two blocks at once.

@@ -38,6 +38,11 @@ pub fn Race.may_share_a_dog(self, next: Race) -> Bool {
   @supplies(next) or @has(next.red) or @has(next.blue)
 }
 
+// How many places on a start line a runner has in these races.
+pub spec fn starts(races: [Race], runner: Runner) -> Int {
+  races.count(it => it.red == runner) + races.count(it => it.blue == runner)
+}
+
 // The stage that settles who a runner is. The entrants come before them all.
 pub spec fn origin(runner: Runner) -> Int {
   match runner {
@@ -49,4 +54,13 @@ pub spec fn origin(runner: Runner) -> Int {
 
 pub spec fn belongs_to(race: Race, at: Int) -> Bool {
   race.fixture.stage() == at and origin(race.red) <= at and origin(race.blue) <= at
+}
+
+pub proof fn starts_once(races: [Race], runner: Runner, only: Size) {
+  require only < races.size and races[only].red != races[only].blue
+  require every n, it in races { it.has(runner) == (n == only) }
+  claim starts(races, runner) == 1
+
+  count_differs_at(races, only, it => it.red == runner, _ => false)
+  count_differs_at(races, only, it => it.blue == runner, _ => false)
 }

@@ -32,10 +32,15 @@ pub spec fn has_fair_pools(stage: Stage, at: Size) -> Bool {
   }
 }
 
-// The seeds are in order of merit, each has one position, and the byes go to the highest.
-pub spec fn has_fair_bracket(stage: Stage) -> Bool {
-  if stage.block.kind is :knockout(_) and stage.seeds.size >= 2 {
-    seeding.is_by_merit(stage.seeds, stage.block) and is_seeded_fairly(stage.races, stage.seeds)
+// The seeds are in order of merit, each has one position, and the byes go to the highest. From
+// there, winners go on and losers go out.
+pub spec fn has_fair_bracket(stage: Stage, at: Size) -> Bool {
+  if stage.block.kind is :knockout(wants_bronze) and stage.seeds.size >= 2 {
+    seeding.is_by_merit(stage.seeds, stage.block)
+      and is_seeded_fairly(stage.races, stage.seeds)
+      and knockout_stage.has_short_byes(stage.races, stage.seeds)
+      and knockout_stage.winners_go_on(stage.races, at)
+      and knockout_stage.losers_go_out(stage.races, at, wants_bronze and stage.seeds.size >= 4)
   } else {
     true
   }
@@ -46,7 +51,7 @@ pub fn Stage.new(at: Size, block: Block, seeds: [Place]) -> Stage {
   proved require every seed in seeds { origin(seed.runner) < at }
   proved require seeds.all_distinct(seed => seed.runner) and seeding.is_by_merit(seeds, block)
   claim result.block == block and result.seeds == seeds
-  claim has_fair_pools(result, at) and has_fair_bracket(result)
+  claim has_fair_pools(result, at) and has_fair_bracket(result, at)
   claim is_in_order(result.races) and every race in result.races { belongs_to(race, at) }
   claim every place in result.places { origin(place.runner) == at }
   claim result.places.all_distinct(place => place.runner)
