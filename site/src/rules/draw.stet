@@ -1,8 +1,8 @@
 // The draw for a whole day: every block filled from its feeds, and every race numbered.
 import ./blocks { Block }
-import ./race { Race, origin }
+import ./race { Race, Runner, has_distinct_matches, is_settled, origin, settles }
 import ./running_order { is_in_order }
-import ./seeding { Place }
+import ./seeding { Place, has_runner }
 import ./stage { Stage }
 
 pub type Draw {
@@ -13,6 +13,19 @@ pub type Draw {
 }
   // A race is always numbered after the races that supply its runners.
   claim is_in_order(@races)
+  // Nobody waits at the start for a race that hasn't been run, or that isn't in the draw at all.
+  claim every at, race in @races {
+    is_known_by(@races, at, race.red) and is_known_by(@races, at, race.blue)
+  }
+  claim has_distinct_matches(@races)
+  // Every seed is a place, and the places are the results that a stage has no more use for.
+  claim every it in @stages {
+    every seed in it.seeds { @places.has(seed) }
+  }
+  claim every at, it in @stages {
+    stage.has_all_places(it, at) and every place in it.places { @places.has(place) }
+  }
+  claim every place in @places { is_settled(place.runner, @races) }
   // Every qualifying place feeds exactly one position, and no other place feeds any.
   claim every place in @places {
     positions_fed(@stages, place) == Int(qualifies(@stages, place))
@@ -24,6 +37,12 @@ pub type Draw {
   claim is_permutation(@races, @stages.flat_map(it => it.races))
   // No runner holds two places, so nobody is ever sent to two blocks at once.
   claim @places.all_distinct(place => place.runner)
+
+spec fn is_known_by(races: [Race], at: Size, runner: Runner) -> Bool {
+  is_settled(runner, races) and every n, race in races {
+    if settles(race, runner) { n < at }
+  }
+}
 
 spec fn positions_fed(stages: [Stage], place: Place) -> Int {
   stages.sum(it => it.seeds.count_of(place))
@@ -37,6 +56,9 @@ spec fn qualifies(stages: [Stage], place: Place) -> Bool {
 pub fn Draw.new(entrant_count: Size, blocks: [Block]) -> Draw {
   claim result.stages.size == blocks.size
   claim every at, it in result.stages { it.block == blocks[at] }
+  claim every n: Size {
+    has_runner(result.places, :entrant(n)) == (n < entrant_count)
+  }
 
   var places = List.filled_by(entrant_count, n => Place {
     source: :entrants,
@@ -51,6 +73,10 @@ pub fn Draw.new(entrant_count: Size, blocks: [Block]) -> Draw {
       race.fixture.stage() < at and origin(race.red) < at and origin(race.blue) < at
     }
 
+    invariant has_distinct_matches(draft)
+    invariant every race in draft { is_settled(race.red, draft) and is_settled(race.blue, draft) }
+    invariant every place in places { is_settled(place.runner, draft) }
+    invariant every place in open { places.has(place) }
     invariant places.all_distinct(place => place.runner)
     invariant open.all_distinct(place => place.runner)
     invariant every place in places { origin(place.runner) < at }

@@ -1,9 +1,12 @@
 // The races and the places of a knockout, with its real runners.
 import ./blocks { Block }
 import ./bracket { Slot }
-import ./race { MatchId, Race, Runner, belongs_to, origin, starts, starts_once }
+import ./race {
+  MatchId, Race, Runner, belongs_to, has_distinct_matches, is_settled, origin, settles, starts,
+  starts_once,
+}
 import ./running_order { is_in_order }
-import ./seeding { Place }
+import ./seeding { Place, has_runner }
 
 part proofs/knockout_stage
 
@@ -76,6 +79,23 @@ spec fn round_of(race: Race) -> Int {
   if race.fixture is :knockout(it) { bracket.round_size(it.id) } else { 0 }
 }
 
+// The runner is the winner or the loser of one of a bracket's matches.
+pub spec fn is_result(runner: Runner, at: Size, field: Size, with_bronze: Bool) -> Bool {
+  match runner {
+    :winner(it) | :loser(it) => it.stage == at and Int(not with_bronze) <= it.id < field
+    :entrant(_) | :placed(_, _) => false
+  }
+}
+
+// The runner is a result that the same bracket has another race for.
+pub spec fn runs_again(runner: Runner, at: Size, field: Size, with_bronze: Bool) -> Bool {
+  match runner {
+    :winner(it) => it.stage == at and 2 <= it.id < field
+    :loser(it) => it.stage == at and with_bronze and 2 <= it.id <= 3
+    :entrant(_) | :placed(_, _) => false
+  }
+}
+
 // A match is only fed by those with greater ids, so counting down puts them in order.
 pub fn knockout_races(at: Size, seeds: [Place], with_bronze: Bool) -> List<Race> {
   require seeds.size >= 2
@@ -87,6 +107,14 @@ pub fn knockout_races(at: Size, seeds: [Place], with_bronze: Bool) -> List<Race>
   claim has_short_byes(result, seeds)
   claim winners_go_on(result, at)
   claim losers_go_out(result, at, with_bronze)
+  claim has_distinct_matches(result)
+  claim every it: Runner {
+    is_settled(it, result) == (it is :entrant(_) or is_result(it, at, seeds.size, with_bronze))
+  }
+
+  claim every it: Runner {
+    starts(result, it) == Int(has_runner(seeds, it) or runs_again(it, at, seeds.size, with_bronze))
+  }
 
   proof bracket.all_rounds_double(seeds.size)
   prove every seed in 0..seeds.size { bracket.runs_in_one_match(seeds.size, :seed(seed)) } by {
@@ -103,6 +131,14 @@ pub fn knockout_races(at: Size, seeds: [Place], with_bronze: Bool) -> List<Race>
     one_loser_goes_out(races, at, seeds, with_bronze, n)
   }
 
+  proof matches_are_run_once(races, at, seeds, with_bronze)
+  prove is_seeded_fairly(races, seeds)
+  prove every it: Runner {
+    starts(races, it) == Int(has_runner(seeds, it) or runs_again(it, at, seeds.size, with_bronze))
+  } by {
+    count_starts(races, at, seeds, with_bronze, it)
+  }
+
   races
 }
 
@@ -116,13 +152,28 @@ fn knockout_race(at: Size, seeds: [Place], id: Size) -> Race {
 }
 
 pub fn knockout_places(at: Size, block: Block, seeds: [Place], with_bronze: Bool) -> List<Place> {
+  proved require seeds.size >= if with_bronze { 4 } else { 2 }
   claim every place in result { origin(place.runner) == at }
   claim result.all_distinct(place => place.runner)
+  claim every it: Runner {
+    has_runner(result, it)
+      == (is_result(it, at, seeds.size, with_bronze)
+        and not runs_again(it, at, seeds.size, with_bronze))
+  }
 
-  List.filled_by(seeds.size, position => {
+  places = List.filled_by(seeds.size, position => {
     (slot, rank) = bracket.finisher(position, with_bronze)
     Place { source: :block(block.id), rank, runner: runner_in(at, seeds, slot) }
   })
+
+  prove every it: Runner {
+    if is_result(it, at, seeds.size, with_bronze)
+        and not runs_again(it, at, seeds.size, with_bronze) {
+      places[finishing_position(it)].runner == it
+    }
+  }
+
+  places
 }
 
 fn runner_in(at: Size, seeds: [Place], slot: Slot) -> Runner {

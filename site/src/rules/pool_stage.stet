@@ -1,8 +1,8 @@
 // The races and the places of a block of pools, with its real runners.
 import ./blocks { Block }
 import ./pool
-import ./race { PoolId, Race, Runner, origin }
-import ./seeding { Place }
+import ./race { PoolId, Race, Runner, is_settled, origin }
+import ./seeding { Place, has_runner }
 
 spec fn meetings(races: [Race], pool_id: PoolId, a: Runner, b: Runner) -> Int {
   races.count(
@@ -16,10 +16,6 @@ pub spec fn all_meet_once(races: [Race], id: PoolId, members: [Place]) -> Bool {
       meetings(races, id, members[a].runner, members[b].runner) == 1
     }
   }
-}
-
-pub spec fn has_runner(places: [Place], runner: Runner) -> Bool {
-  any place in places { place.runner == runner }
 }
 
 // The race is between two members of the pool that it counts towards.
@@ -71,15 +67,51 @@ fn round_robin(id: PoolId, members: [Place]) -> List<Race> {
   })
 }
 
+// A pool's first two members meet, so there's a race behind each of its places.
+pub proof fn standings_are_settled(races: [Race], at: Size, pools: [List<Place>], runner: Runner) {
+  require every index, members in pools {
+    members.size >= 2 and all_meet_once(races, PoolId { stage: at, index }, members)
+  }
+
+  require is_in_standings(runner, at, pools)
+  claim is_settled(runner, races)
+
+  if runner is :placed(id, _) {
+    prove meetings(races, id, pools[id.index][0].runner, pools[id.index][1].runner) == 1
+  }
+}
+
+// The runner is one of the places in these pools.
+pub spec fn is_in_standings(runner: Runner, at: Size, pools: [List<Place>]) -> Bool {
+  :placed(id, rank) = runner else return false
+  id.stage == at and id.index < pools.size and 1 <= rank <= pools[id.index].size
+}
+
 pub fn pool_places(at: Size, block: Block, pools: [List<Place>]) -> List<Place> {
   claim every place in result { origin(place.runner) == at }
   claim result.all_distinct(place => place.runner)
+  claim every runner: Runner {
+    has_runner(result, runner) == is_in_standings(runner, at, pools)
+  }
 
   var places = List<Place>()
   for index, members in pools {
+    invariant every it in places { is_in_standings(it.runner, at, pools) }
+    invariant every it: Runner {
+      if is_in_standings(it, at, pools[..index]) { has_runner(places, it) }
+    }
+
     invariant every it in places { it.runner is :placed(id, _) and id.index < index }
 
-    for rank in 1..=members.size {
+    for rank in 1..members.size + 1 {
+      invariant every it: Runner {
+        if is_in_standings(it, at, pools)
+            and it is :placed(id, earned)
+            and (id.index < index or (id.index == index and earned < rank)) {
+          has_runner(places, it)
+        }
+      }
+
       runner = Runner.placed(PoolId { stage: at, index }, rank)
       places.push(Place { source: :block(block.id), rank, runner })
     }

@@ -43,6 +43,24 @@ pub spec fn starts(races: [Race], runner: Runner) -> Int {
   races.count(it => it.red == runner) + races.count(it => it.blue == runner)
 }
 
+// Whether a race has a say in who a runner is. The claims use this, and the code has `depends_on`,
+// so that one slip can't change both.
+pub spec fn settles(heat: Race, runner: Runner) -> Bool {
+  match heat.fixture {
+    :pool(id, _) => runner is :placed(from, _) and from == id
+    :knockout(id) => runner == :winner(id) or runner == :loser(id)
+  }
+}
+
+pub spec fn is_settled(runner: Runner, races: [Race]) -> Bool {
+  runner is :entrant(_) or any it in races { settles(it, runner) }
+}
+
+// No match is run twice, so its winner and its loser are never in doubt.
+pub spec fn has_distinct_matches(races: [Race]) -> Bool {
+  every id: MatchId { races.count(it => it.fixture == :knockout(id)) <= 1 }
+}
+
 // The stage that settles who a runner is. The entrants come before them all.
 pub spec fn origin(runner: Runner) -> Int {
   match runner {

@@ -14,6 +14,10 @@ pub fn Place.ties_with(self, other: Place) -> Bool {
   @source == other.source and @rank == other.rank
 }
 
+pub spec fn has_runner(places: [Place], runner: Runner) -> Bool {
+  any place in places { place.runner == runner }
+}
+
 // The places in `open` that feed a block, best seed first.
 pub fn seeds_for(block: Block, open: [Place]) -> List<Place> {
   claim is_permutation(result, open.filter(place => place.qualifies_for(block)))

@@ -4,9 +4,9 @@ import ./bracket
 import ./knockout_stage { is_seeded_fairly, knockout_places, knockout_races }
 import ./pool
 import ./pool_stage { all_meet_once, is_within_a_pool, pool_places, pool_races }
-import ./race { PoolId, Race, belongs_to, origin }
+import ./race { PoolId, Race, Runner, belongs_to, has_distinct_matches, is_settled, origin }
 import ./running_order { is_in_order }
-import ./seeding { Place }
+import ./seeding { Place, has_runner }
 
 pub data Stage {
   block: Block,
@@ -46,12 +46,41 @@ pub spec fn has_fair_bracket(stage: Stage, at: Size) -> Bool {
   }
 }
 
+// Whether one of a stage's result boxes is for this runner.
+pub spec fn yields(stage: Stage, at: Size, runner: Runner) -> Bool {
+  match runner {
+    :entrant(_) => false
+    :placed(_, _) => pool_stage.is_in_standings(runner, at, stage.pools)
+    :winner(_) | :loser(_) => is_settled(runner, stage.races)
+  }
+}
+
+// The finishing places are just the results that lead to no further race in the stage.
+pub spec fn has_all_places(stage: Stage, at: Size) -> Bool {
+  every runner: Runner {
+    has_runner(stage.places, runner)
+      == (yields(stage, at, runner) and every it in stage.races { not it.has(runner) })
+  }
+}
+
+// Every runner who doesn't come in as a seed comes from one of the stage's own races.
+pub spec fn is_supplied(stage: Stage) -> Bool {
+  (every place in stage.places { is_settled(place.runner, stage.races) })
+    and every race in stage.races {
+      (has_runner(stage.seeds, race.red) or is_settled(race.red, stage.races))
+        and (has_runner(stage.seeds, race.blue) or is_settled(race.blue, stage.races))
+    }
+}
+
 // With fewer than two runners there's nothing to race, so no places come out.
 pub fn Stage.new(at: Size, block: Block, seeds: [Place]) -> Stage {
   proved require every seed in seeds { origin(seed.runner) < at }
   proved require seeds.all_distinct(seed => seed.runner) and seeding.is_by_merit(seeds, block)
   claim result.block == block and result.seeds == seeds
   claim has_fair_pools(result, at) and has_fair_bracket(result, at)
+  claim is_supplied(result)
+  claim has_all_places(result, at)
+  claim has_distinct_matches(result.races)
   claim is_in_order(result.races) and every race in result.races { belongs_to(race, at) }
   claim every place in result.places { origin(place.runner) == at }
   claim result.places.all_distinct(place => place.runner)
@@ -64,11 +93,23 @@ pub fn Stage.new(at: Size, block: Block, seeds: [Place]) -> Stage {
       stage.pools = pool.deal(seeds, largest)
       stage.races = pool_races(at, stage.pools)
       stage.places = pool_places(at, block, stage.pools)
+      prove every place in stage.places { is_settled(place.runner, stage.races) } by {
+        pool_stage.standings_are_settled(stage.races, at, stage.pools, place.runner)
+      }
+
+      prove is_supplied(stage)
+      prove has_all_places(stage, at)
     }
     :knockout(wants_bronze) => {
       with_bronze = bracket.has_bronze(seeds.size, wants_bronze)
       stage.races = knockout_races(at, seeds, with_bronze)
       stage.places = knockout_places(at, block, seeds, with_bronze)
+      prove every it in stage.races {
+        race.starts(stage.races, it.red) > 0 and race.starts(stage.races, it.blue) > 0
+      }
+
+      prove is_supplied(stage)
+      prove has_all_places(stage, at)
     }
     :podium => {}
   }

@@ -56,3 +56,54 @@ proof fn one_loser_goes_out(races: [Race], at: Size, seeds: [Place], with_bronze
     prove starts(races, loser) == 0
   }
 }
+
+proof fn matches_are_run_once(races: [Race], at: Size, seeds: [Place], with_bronze: Bool) {
+  require is_bracket(races, at, seeds, with_bronze)
+  claim has_distinct_matches(races)
+  claim every it: Runner {
+    is_settled(it, races) == (it is :entrant(_) or is_result(it, at, seeds.size, with_bronze))
+  }
+
+  prove every n, race in races { is_match(race, at, seeds.size - 1 - n) }
+  prove every id: MatchId { races.count(it => it.fixture == :knockout(id)) <= 1 } by {
+    if 0 <= seeds.size - 1 - id.id < races.size {
+      count_differs_at(races, seeds.size - 1 - id.id, it => it.fixture == :knockout(id), _ => false)
+    }
+  }
+
+  prove every it: Runner {
+    if is_result(it, at, seeds.size, with_bronze) and it is :winner(id) | :loser(id) {
+      settles(races[seeds.size - 1 - id.id], it)
+    }
+  }
+}
+
+proof fn count_starts(races: [Race], at: Size, seeds: [Place], with_bronze: Bool, runner: Runner) {
+  require is_bracket(races, at, seeds, with_bronze) and is_seeded_fairly(races, seeds)
+  require seeds.all_distinct(seed => seed.runner)
+  claim starts(races, runner)
+    == Int(has_runner(seeds, runner) or runs_again(runner, at, seeds.size, with_bronze))
+
+  if seeds.find_where(it => it.runner == runner) is some(seed) {
+    if races.find_where(it => it.has(runner)) is some(n) {
+      bracket.every_seed_starts_once(seeds.size, seed)
+      starts_once(races, runner, n)
+    }
+  } else if not runs_again(runner, at, seeds.size, with_bronze) {
+    prove every race in races { not race.has(runner) }
+  } else if runner is :winner(it) {
+    one_winner_goes_on(races, at, seeds, with_bronze, seeds.size - 1 - it.id)
+  } else if runner is :loser(it) {
+    prove bracket.round_size(it.id) == 4
+    one_loser_goes_out(races, at, seeds, with_bronze, seeds.size - 1 - it.id)
+  }
+}
+
+// This undoes `bracket.finisher`.
+spec fn finishing_position(runner: Runner) -> Int {
+  match runner {
+    :winner(it) => if it.id == bracket.bronze { 2 } else { 0 }
+    :loser(it) => if it.id == bracket.bronze { 3 } else { it.id }
+    :entrant(_) | :placed(_, _) => 0
+  }
+}
