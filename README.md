@@ -56,7 +56,8 @@ The Swedish hasn't been read by a native speaker, and printing was checked as PD
 
 - Results are written on the paper, and never entered. How to break a tie in a pool is up to the club.
 - Places in a block of pools mean those places in every pool. A block is fed only from above it, and if
-  two ask for the same place, the higher one gets it.
+  two ask for the same place, the higher one gets it. A block that isn't printed takes no place, so a
+  later block can have its one dog.
 - An earlier feed is seeded above a later one, and a better place above a worse. Equal places go by
   pool letter, but trade seeds to put off a rematch, which can decide which of them has a bye.
 - Dogs that go out in the same round share a place. So without a race for third, "1st to 3rd" is four

@@ -37,9 +37,9 @@ pub const list_row = 9
 pub fn panels_for(draw: Draw) -> List<Panel> {
   var panels = List<Panel>()
   for at, stage in draw.stages {
+    if not stage.is_printed() { continue }
     match stage.block.kind {
       :podium => panels.append(podium_panels(at, stage.seeds.size))
-      _ if stage.races.is_empty() => {}
       :pools(_) => panels.append(pool_panels(at, stage))
       :knockout(_) =>
         panels.append(branches(at, stage.seeds.size).map(it => bracket_panel(it, stage)))

@@ -22,7 +22,10 @@ pub fn for_entrants(plan: Plan, day: Draw) -> List<Text> {
 
 // What's amiss with the blocks as a whole.
 pub fn for_day(day: Draw) -> List<Text> {
-  idle = day.open.count(it => it.source == :entrants)
+  // An entrant who's alone in a block is pointed out there.
+  idle = day.open.count(
+    it => it.source == :entrants and not day.stages.any(stage => stage.seeds.has(it))
+  )
   if idle == 0 {
     []
   } else {
@@ -58,7 +61,7 @@ pub fn for_blocks(plan: Plan, day: Draw) -> List<Text> {
 fn taken_places(plan: Plan, day: Draw, at: Size) -> List<Text> {
   day.stages[..at].filter_map(earlier => {
     taken = earlier.seeds.count(it => it.qualifies_for(day.stages[at].block))
-    if taken == 0 { return none }
+    if taken == 0 or not earlier.is_printed() { return none }
     some(
       "{taken.with_noun("of these places goes", "of these places go")} to {earlier.block.title(plan.language)} instead, which is higher in the list."
     )

@@ -23,6 +23,16 @@ test "dogs without a block, and blocks without dogs, are pointed out" {
   ]
 }
 
+test "a block that isn't printed isn't said to take a place" {
+  var changed = plan.example()
+  changed.blocks[0].feeds[0].last = 1
+  changed.blocks[1].feeds[0] = Feed { source: :entrants, first: each(1, 2) }
+  expect notes(changed) == [
+    "Pools: Only one dog reaches this block, so it isn't printed.",
+    "Consolation cup: No dog reaches this block, so it isn't printed.",
+  ]
+}
+
 test "a league that has outgrown its one pool has no single winner" {
   league = Plan { ..plan.example(), blocks: Format.league.blocks(:english) }
   expect notes(league)

@@ -28,8 +28,16 @@ pub type Draw {
   claim every place in @places { is_settled(place.runner, @races) }
   // Every qualifying place feeds exactly one position, and no other place feeds any.
   claim every place in @places {
-    positions_fed(@stages, place) == Int(qualifies(@stages, place))
+    positions_fed(@stages, place.runner) == Int(qualifies(@stages, place))
   }
+  // Nobody is expected in two positions, and the places that are expected in none are left open.
+  claim every runner: Runner { positions_fed(@stages, runner) <= 1 }
+  claim every place in @places {
+    @open.has(place) == (positions_fed(@stages, place.runner) == 0)
+  }
+  // A block gets every place that it asks for, unless a printed block above it asks too.
+  claim every at in 0..@stages.size { gets_its_places(@stages, at, @places) }
+  claim every at, it in @stages { stage.places_everyone(it, at) }
   // Every pair in a pool meets exactly once, and byes go to the highest seeds.
   claim every at, it in @stages { stage.has_fair_pools(it, at) }
   claim every at, it in @stages { stage.has_fair_bracket(it, at) }
@@ -44,15 +52,28 @@ spec fn is_known_by(races: [Race], at: Size, runner: Runner) -> Bool {
   }
 }
 
-spec fn positions_fed(stages: [Stage], place: Place) -> Int {
-  stages.sum(it => it.seeds.count_of(place))
+pub spec fn positions_fed(stages: [Stage], runner: Runner) -> Int {
+  stages.sum(it => stage.positions(it, runner))
+}
+
+spec fn is_asked_for(place: Place, drawn: Stage, at: Size) -> Bool {
+  origin(place.runner) < at and place.qualifies_for(drawn.block)
 }
 
 spec fn qualifies(stages: [Stage], place: Place) -> Bool {
-  any at, it in stages { origin(place.runner) < at and place.qualifies_for(it.block) }
+  any at, it in stages { it.is_printed() and is_asked_for(place, it, at) }
 }
 
-// If two blocks ask for the same place, it goes to the first.
+spec fn gets_its_places(stages: [Stage], at: Size, places: [Place]) -> Bool {
+  require at < stages.size
+
+  every place in places {
+    stages[at].seeds.has(place)
+      == (is_asked_for(place, stages[at], at) and not qualifies(stages[..at], place))
+  }
+}
+
+// If two blocks ask for the same place, it goes to the first that has enough dogs to be printed.
 pub fn Draw.new(entrant_count: Size, blocks: [Block]) -> Draw {
   claim result.stages.size == blocks.size
   claim every at, it in result.stages { it.block == blocks[at] }
@@ -81,20 +102,39 @@ pub fn Draw.new(entrant_count: Size, blocks: [Block]) -> Draw {
     invariant open.all_distinct(place => place.runner)
     invariant every place in places { origin(place.runner) < at }
     invariant every place in open { origin(place.runner) < at }
-    invariant every place: Place {
-      positions_fed(stages, place) + open.count_of(place) == places.count_of(place)
+    invariant every runner: Runner { positions_fed(stages, runner) <= Int(origin(runner) < at) }
+    invariant every place in places { open.has(place) == not qualifies(stages, place) }
+    invariant every place in places {
+      positions_fed(stages, place.runner) == Int(not open.has(place))
     }
 
-    invariant every place: Place {
-      if qualifies(stages, place) {
-        open.count_of(place) == 0
-      } else {
-        positions_fed(stages, place) == 0
-      }
+    invariant every it in stages {
+      every seed in it.seeds { places.has(seed) }
     }
+
+    invariant every done in 0..stages.size { gets_its_places(stages, done, places) }
 
     drawn = Stage(at, block, seeding.seeds_for(block, open))
-    open = open.filter(place => not place.qualifies_for(block)) + drawn.places
+    prove every seed in drawn.seeds { places.has(seed) }
+    prove every place in places {
+      drawn.seeds.has(place) == (open.has(place) and place.qualifies_for(block))
+    }
+
+    prove every place in places {
+      has_runner(drawn.seeds, place.runner) == drawn.seeds.has(place)
+    }
+
+    prove every runner: Runner {
+      if stage.yields(drawn, at, runner) { origin(runner) == at }
+    }
+
+    prove every place in places {
+      stage.positions(drawn, place.runner) == Int(drawn.is_printed() and drawn.seeds.has(place))
+    }
+
+    prove every place in drawn.places { stage.positions(drawn, place.runner) == 0 }
+    if drawn.is_printed() { open = open.filter(place => not place.qualifies_for(block)) }
+    open.extend(drawn.places)
     places.extend(drawn.places)
     draft.extend(drawn.races)
     stages.push(drawn)

@@ -35,6 +35,16 @@ test "a place that two blocks ask for goes to the first" {
     == [[1, 2, 3, 4, 5], [6, 7, 8]]
 }
 
+test "a block that one dog reaches doesn't keep that dog from a later block" {
+  lonely = [
+    block(1, :pools(4), :entrants),
+    block(2, each(Kind.pools(12), Kind.knockout(false)), :block(1), last: 1),
+    block(3, :podium, :block(1), last: 3),
+  ]
+  expect Draw(4, lonely).stages[2].seeds.map(it => it.rank) == [1, 2, 3]
+  expect Draw(4, lonely[..2]).open.map(it => it.rank) == [1, 2, 3, 4]
+}
+
 expect Draw(0, two_cups(4)).races.is_empty() and Draw(1, two_cups(4)).races.is_empty()
 
 // Runs the day with real dogs, as the stewards would, knowing only the results so far. It returns
@@ -121,7 +131,7 @@ fn check_day(field: Size, plan: [Block]) {
     List.filled_by(field, n => Place { source: :entrants, rank: n + 1, runner: :entrant(n) })
   expect day.places == entered + day.stages.flat_map(it => it.places)
 
-  ends = day.open + day.stages.filter(it => it.races.is_empty()).flat_map(it => it.seeds)
+  ends = day.open + day.stages.filter(it => it.block.kind is :podium).flat_map(it => it.seeds)
   expect ends.map(it => dog_of(dogs, it.runner)).sorted() == List.filled_by(field, dog => dog)
 }
 

@@ -119,3 +119,26 @@ pub fn pool_places(at: Size, block: Block, pools: [List<Place>]) -> List<Place> 
 
   places
 }
+
+// What `pool.deal` claims of the seeds holds of their runners too.
+pub proof fn dealt_once(pools: [List<Place>], seeds: [Place], runner: Runner) {
+  require seeds.all_distinct(it => it.runner)
+  require every seed: Place { pools.sum(it => it.count_of(seed)) == seeds.count_of(seed) }
+  claim pools.sum(members => members.count(it => it.runner == runner))
+    == Int(has_runner(seeds, runner))
+
+  prove every members in pools {
+    every member in members { seeds.count_of(member) > 0 }
+  }
+
+  if seeds.first_where(it => it.runner == runner) is some(seed) {
+    prove seeds.count_of(seed) == 1
+    prove every members in pools {
+      members.count(it => it.runner == runner) == members.count_of(seed)
+    } by {
+      prove every it in members { (it.runner == runner) == (it == seed) }
+    }
+  } else {
+    prove every members in pools { members.count(it => it.runner == runner) == 0 }
+  }
+}

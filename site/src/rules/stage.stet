@@ -72,6 +72,25 @@ pub spec fn is_supplied(stage: Stage) -> Bool {
     }
 }
 
+// How many lines of a pool table, lanes of a bracket or steps of a podium a runner has in a stage.
+pub spec fn positions(stage: Stage, runner: Runner) -> Int {
+  match stage.block.kind {
+    :pools(_) => stage.pools.sum(members => members.count(it => it.runner == runner))
+    :knockout(_) => race.starts(stage.races, runner)
+    :podium => stage.seeds.count(it => it.runner == runner)
+  }
+}
+
+// Each seed has one position, if the stage is printed. Any other is for a result that runs again.
+pub spec fn places_everyone(stage: Stage, at: Size) -> Bool {
+  every runner: Runner {
+    positions(stage, runner) == Int(
+      (stage.is_printed() and has_runner(stage.seeds, runner))
+        or (yields(stage, at, runner) and not has_runner(stage.places, runner))
+    )
+  }
+}
+
 // With fewer than two runners there's nothing to race, so no places come out.
 pub fn Stage.new(at: Size, block: Block, seeds: [Place]) -> Stage {
   proved require every seed in seeds { origin(seed.runner) < at }
@@ -80,12 +99,14 @@ pub fn Stage.new(at: Size, block: Block, seeds: [Place]) -> Stage {
   claim has_fair_pools(result, at) and has_fair_bracket(result, at)
   claim is_supplied(result)
   claim has_all_places(result, at)
+  claim places_everyone(result, at)
   claim has_distinct_matches(result.races)
   claim is_in_order(result.races) and every race in result.races { belongs_to(race, at) }
   claim every place in result.places { origin(place.runner) == at }
   claim result.places.all_distinct(place => place.runner)
 
   var stage = Stage { block, seeds, pools: [], races: [], places: [] }
+  proof seeding.runners_count_once(seeds)
   if seeds.size < 2 { return stage }
 
   match block.kind {
@@ -99,6 +120,11 @@ pub fn Stage.new(at: Size, block: Block, seeds: [Place]) -> Stage {
 
       prove is_supplied(stage)
       prove has_all_places(stage, at)
+      prove every runner: Runner { positions(stage, runner) == Int(has_runner(seeds, runner)) } by {
+        pool_stage.dealt_once(stage.pools, seeds, runner)
+      }
+
+      prove places_everyone(stage, at)
     }
     :knockout(wants_bronze) => {
       with_bronze = bracket.has_bronze(seeds.size, wants_bronze)
@@ -110,11 +136,19 @@ pub fn Stage.new(at: Size, block: Block, seeds: [Place]) -> Stage {
 
       prove is_supplied(stage)
       prove has_all_places(stage, at)
+      prove places_everyone(stage, at)
     }
     :podium => {}
   }
 
   stage
+}
+
+// A podium needs one dog, and a race needs two. A block with too few takes none of them.
+pub fn Stage.is_printed(self) -> Bool {
+  claim result == (@seeds.size >= 2 or (@seeds.size == 1 and @block.kind is :podium))
+
+  @seeds.size >= if @block.kind is :podium { 1 } else { 2 }
 }
 
 // The highest seeds of a knockout, as many as this, skip its first round.

@@ -23,7 +23,7 @@ pub fn runs_per_dog(day: Draw) -> Runs {
     }
   }
 
-  finishers = day.open + day.stages.filter(it => it.races.is_empty()).flat_map(it => it.seeds)
+  finishers = day.open + day.stages.filter(it => it.block.kind is :podium).flat_map(it => it.seeds)
   after(so_far, finishers.map(it => it.runner), 0)
 }
 
