@@ -10,7 +10,24 @@ pub fn paginate(all: [Panel]) -> List<Page> {
   // No panel runs off its sheet, or into another.
   claim every page in result { fits(page.panels) }
 
-  group(all).map(sheet => Page { panels: stack(sheet) })
+  // No panel is lost, repeated or put out of order.
+  claim contents(result) == all.map(it => it.content)
+
+  sheets = group(all)
+  var pages = List<Page>()
+  for at, sheet in sheets {
+    invariant contents(pages) == sheets[..at].flat_map(it => it).map(it => it.content)
+
+    placed = stack(sheet)
+    prove placed.map(it => it.content) == sheet.map(it => it.content)
+    pages.push(Page { panels: placed })
+  }
+
+  pages
+}
+
+pub spec fn contents(pages: [Page]) -> [Content] {
+  pages.flat_map(page => page.panels.map(it => it.content))
 }
 
 spec fn fits(placed: [Placed]) -> Bool {

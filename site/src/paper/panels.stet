@@ -4,6 +4,7 @@ import ../rules/bracket
 import ../rules/draw { Draw }
 import ../rules/race { PoolId }
 import ../rules/stage { Stage }
+import ./items { Item, has_row, is_drawn, is_in_stage, is_listed, shows }
 
 part proofs/panels
 
@@ -37,16 +38,34 @@ const steps_height = 72
 pub const podium_columns = 3
 pub const list_row = 9
 
+pub spec fn times_shown(stages: [Stage], all: [Panel], item: Item) -> Int {
+  all.count(it => shows(stages, it.content, item))
+}
+
+spec fn shows_stage(all: [Panel], stages: [Stage], at: Size) -> Bool {
+  at < stages.size and every item: Item {
+    times_shown(stages, all, item) == Int(is_in_stage(item, stages[at], at))
+  }
+}
+
 pub fn panels_for(draw: Draw) -> List<Panel> {
+  // Every pool, race, bye and podium place is in exactly one panel, and nothing else is in any.
+  claim every item: Item {
+    times_shown(draw.stages, result, item) == Int(is_drawn(item, draw.stages))
+  }
+
   var panels = List<Panel>()
   for at, stage in draw.stages {
-    if not stage.is_printed() { continue }
-    match stage.block.kind {
-      :podium => panels.append(podium_panels(at, stage.seeds.size))
-      :pools(_) => panels.append(pool_panels(at, stage))
-      :knockout(_) =>
-        panels.append(branches(at, stage.seeds.size).map(it => bracket_panel(it, stage)))
+    invariant every item: Item {
+      times_shown(draw.stages, panels, item) == Int(is_drawn(item, draw.stages[..at]))
     }
+
+    if not stage.is_printed() { continue }
+    panels.append(match stage.block.kind {
+      :pools(_) => pool_panels(draw.stages, at)
+      :knockout(_) => bracket_panels(draw.stages, at)
+      :podium => podium_panels(draw.stages, at)
+    })
   }
 
   panels
@@ -56,11 +75,40 @@ fn panel(content: Content, least: Int, most: Int) -> Panel {
   Panel { content, least: heading_height + least, most: heading_height + max(least, most) }
 }
 
-fn pool_panels(at: Size, stage: Stage) -> List<Panel> {
-  List.filled_by(stage.pools.size, index => {
-    rows = stage.pools[index].size
+fn pool_panels(stages: [Stage], at: Size) -> List<Panel> {
+  proved require at < stages.size and stages[at].block.kind is :pools(_)
+  claim shows_stage(result, stages, at)
+
+  all = List.filled_by(stages[at].pools.size, index => {
+    rows = stages[at].pools[index].size
     panel(:pool(PoolId { stage: at, index }), 7 + 12 * rows, 7 + 17 * rows)
   })
+
+  prove every item: Item {
+    times_shown(stages, all, item) == Int(is_in_stage(item, stages[at], at))
+  } by {
+    if item is :pool(id) and id.index < all.size {
+      count_differs_at(all, id.index, it => shows(stages, it.content, item), _ => false)
+    }
+  }
+
+  all
+}
+
+fn bracket_panels(stages: [Stage], at: Size) -> List<Panel> {
+  proved require at < stages.size and stages[at].block.kind is :knockout(_)
+  proved require stages[at].seeds.size >= 2 and stages[at].pools.is_empty()
+  claim shows_stage(result, stages, at)
+
+  parts = branches(at, stages[at].seeds.size)
+  all = parts.map(it => bracket_panel(it, stages[at]))
+  prove every item: Item {
+    times_shown(stages, all, item) == Int(is_in_stage(item, stages[at], at))
+  } by {
+    branches_show_once(all, parts, stages, at, item)
+  }
+
+  all
 }
 
 // How many rounds a match comes before the final.
@@ -194,6 +242,8 @@ pub fn Branch.has_bronze(self, stage: Stage) -> Bool {
 }
 
 fn bracket_panel(branch: Branch, stage: Stage) -> Panel {
+  claim result.content == :bracket(branch)
+
   rows = branch.columns()[0].size
 
   // The race for third place goes under the final, which is halfway down.
@@ -201,8 +251,13 @@ fn bracket_panel(branch: Branch, stage: Stage) -> Panel {
   panel(:bracket(branch), 6 + least, 6 + 40 * rows)
 }
 
-fn podium_panels(stage: Size, count: Size) -> List<Panel> {
-  in_runs(count, podium_steps + 9 * podium_columns).map(rows => {
+fn podium_panels(stages: [Stage], at: Size) -> List<Panel> {
+  proved require at < stages.size
+    and stages[at].block.kind is :podium
+    and stages[at].pools.is_empty()
+  claim shows_stage(result, stages, at)
+
+  in_runs(stages[at].seeds.size, podium_steps + 9 * podium_columns).map(rows => {
     (steps, listed) = if rows.first == 0 {
       (steps_height, max(rows.end - podium_steps, 0))
     } else {
@@ -210,15 +265,36 @@ fn podium_panels(stage: Size, count: Size) -> List<Panel> {
     }
 
     least = steps + list_row * listed.ceil_div(podium_columns)
-    panel(:podium(stage, rows), least, least + steps)
+    panel(:podium(at, rows), least, least + steps)
   })
 }
 
 // The start list and the running order, each in two columns.
-pub fn lists_for(entrants: Size, races: Size) -> List<Panel> {
+pub fn lists_for(entrants: Size, draw: Draw) -> List<Panel> {
+  // Every entrant and every race has exactly one line.
+  claim every item: Item {
+    times_shown(draw.stages, result, item) == Int(is_listed(item, entrants, draw.races.size))
+  }
+
   per_sheet = 2 * ((body_height - heading_height) / list_row)
-  in_runs(entrants, per_sheet).map(rows => list_panel(:start_list(rows), rows))
-    + in_runs(races, per_sheet).map(rows => list_panel(:running_order(rows), rows))
+  (dog_rows, race_rows) = (in_runs(entrants, per_sheet), in_runs(draw.races.size, per_sheet))
+  start_list = dog_rows.map(rows => list_panel(:start_list(rows), rows))
+  running_order = race_rows.map(rows => list_panel(:running_order(rows), rows))
+  prove every item: Item {
+    times_shown(draw.stages, start_list, item) == Int(is_listed(item, entrants, 0))
+  } by {
+    if item is :entrant(row) { rows_show_once(start_list, dog_rows, draw.stages, item, row) }
+  }
+
+  prove every item: Item {
+    times_shown(draw.stages, running_order, item) == Int(is_listed(item, 0, draw.races.size))
+  } by {
+    if item is :turn(row) {
+      rows_show_once(running_order, race_rows, draw.stages, item, row)
+    }
+  }
+
+  start_list + running_order
 }
 
 fn list_panel(content: Content, rows: Rows) -> Panel {
@@ -227,8 +303,18 @@ fn list_panel(content: Content, rows: Rows) -> Panel {
 }
 
 fn in_runs(count: Size, longest: Size) -> List<Rows> {
-  List.filled_by(count.ceil_div(longest), n => Rows {
-    first: n * longest,
-    end: min((n + 1) * longest, count),
-  })
+  require longest > 0
+  claim every row: Size { result.count(it => has_row(it, row)) == Int(row < count) }
+
+  var runs = List<Rows>(), first: Size = 0
+  while first < count {
+    invariant first <= count
+      and every row: Size { runs.count(it => has_row(it, row)) == Int(row < first) }
+
+    end = min(first + longest, count)
+    runs.push(Rows { first, end })
+    first = end
+  }
+
+  runs
 }

@@ -29,7 +29,7 @@ pub fn Wall.new(plan: Plan) -> Wall {
   day = Draw(plan.entrants.size, plan.blocks)
   var pages = paging.paginate(panels.panels_for(day))
   if plan.has_lists {
-    pages.append(paging.paginate(panels.lists_for(plan.entrants.size, day.races.size)))
+    pages.append(paging.paginate(panels.lists_for(plan.entrants.size, day)))
   }
 
   var wall = Wall { plan, draw: day, pages }

@@ -43,6 +43,7 @@ pub type Draw {
   claim every at, it in @stages { stage.has_fair_bracket(it, at) }
   // The races that are numbered are just those of the stages.
   claim is_permutation(@races, @stages.flat_map(it => it.races))
+  claim every at, it in @stages { stage.has_own_races(it, at) }
   // No runner holds two places, so nobody is ever sent to two blocks at once.
   claim @places.all_distinct(place => place.runner)
 

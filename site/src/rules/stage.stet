@@ -46,6 +46,20 @@ pub spec fn has_fair_bracket(stage: Stage, at: Size) -> Bool {
   }
 }
 
+// A stage has only the pools and the races that its kind of block calls for.
+pub spec fn has_own_races(stage: Stage, at: Size) -> Bool {
+  (stage.pools.is_empty() or (stage.block.kind is :pools(_) and stage.seeds.size >= 2))
+    and every it in stage.races { it.fixture.stage() == at and calls_for(stage, it.fixture) }
+}
+
+pub spec fn calls_for(stage: Stage, fixture: race.Fixture) -> Bool {
+  match fixture {
+    :pool(id, _) => id.index < stage.pools.size
+    :knockout(it) => stage.block.kind is :knockout(wants_bronze) and it.id < stage.seeds.size
+      and (it.id != bracket.bronze or (wants_bronze and stage.seeds.size >= 4))
+  }
+}
+
 // Whether one of a stage's result boxes is for this runner.
 pub spec fn yields(stage: Stage, at: Size, runner: Runner) -> Bool {
   match runner {
@@ -97,6 +111,7 @@ pub fn Stage.new(at: Size, block: Block, seeds: [Place]) -> Stage {
   proved require seeds.all_distinct(seed => seed.runner) and seeding.is_by_merit(seeds, block)
   claim result.block == block and result.seeds == seeds
   claim has_fair_pools(result, at) and has_fair_bracket(result, at)
+  claim has_own_races(result, at)
   claim is_supplied(result)
   claim has_all_places(result, at)
   claim places_everyone(result, at)

@@ -62,10 +62,53 @@ proof fn parts_cover_once(parts: [Branch], roots: [Size], level: Int, id: Size) 
     leads_to_every_round(root, 0)
     prove roots.count_of(root) == 1
     prove every at, it in parts { covers(it, id) == (roots[at] == root) }
-    prove every n in 0..=parts.size {
-      parts[..n].count(it => covers(it, id)) == roots[..n].count_of(root)
-    }
+    count_in_step(parts, it => covers(it, id), roots, it => it == root)
   } else {
     prove every it in parts { not covers(it, id) }
+  }
+}
+
+proof fn count_in_step<A: Exact, B: Exact>(a: [A], f: fn(A) -> Bool, b: [B], g: fn(B) -> Bool) {
+  require a.size == b.size and every at in 0..a.size { f(a[at]) == g(b[at]) }
+  claim a.count(f) == b.count(g)
+
+  prove every n in 0..=a.size { a[..n].count(f) == b[..n].count(g) }
+}
+
+proof fn rows_show_once(all: [Panel], runs: [Rows], stages: [Stage], item: Item, row: Size) {
+  require all.size == runs.size
+  require every at, it in all { shows(stages, it.content, item) == has_row(runs[at], row) }
+  claim times_shown(stages, all, item) == runs.count(it => has_row(it, row))
+
+  count_in_step(all, it => shows(stages, it.content, item), runs, it => has_row(it, row))
+}
+
+proof fn branches_show_once(all: [Panel], parts: [Branch], stages: [Stage], at: Size, item: Item) {
+  require at < stages.size and all.size == parts.size
+  require every n, it in all { it.content == :bracket(parts[n]) and parts[n].stage == at }
+  claim times_shown(stages, all, item)
+    == if item is :card(card) and card.stage == at {
+      if card.id != bracket.bronze {
+        parts.count(it => covers(it, card.id))
+      } else if is_in_stage(item, stages[at], at) {
+        parts.count(it => it.root == bracket.final)
+      } else {
+        0
+      }
+    } else {
+      0
+    }
+
+  if item is :card(card) and card.stage == at {
+    if card.id != bracket.bronze {
+      count_in_step(all, it => shows(stages, it.content, item), parts, it => covers(it, card.id))
+    } else if is_in_stage(item, stages[at], at) {
+      count_in_step(
+        all,
+        it => shows(stages, it.content, item),
+        parts,
+        it => it.root == bracket.final,
+      )
+    }
   }
 }
