@@ -1,5 +1,6 @@
-// What has to be printed, and what each panel prints. Only the claims use these.
+// What has to be printed, and what each panel prints.
 import ../rules/bracket
+import ../rules/draw { Draw }
 import ../rules/race { Fixture, MatchId, PoolId }
 import ../rules/stage { Stage }
 import ./panels { Content, Rows }
@@ -66,5 +67,14 @@ pub spec fn is_listed(item: Item, entrants: Size, races: Size) -> Bool {
     :entrant(row) => row < entrants
     :turn(row) => row < races
     :pool(_) | :card(_) | :step(_, _) => false
+  }
+}
+
+pub proof fn races_are_drawn(day: Draw) {
+  claim every race in day.races { is_drawn(item_for(race.fixture), day.stages) } by {
+    prove any stage in day.stages { stage.races.has(race) }
+    if day.stages.find_where(it => it.races.has(race)) is some(at) {
+      prove is_in_stage(item_for(race.fixture), day.stages[at], at)
+    }
   }
 }

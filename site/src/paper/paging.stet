@@ -1,4 +1,6 @@
 // Stacks the panels on sheets, in order, and shares out the room that's left on each.
+import ../rules/stage { Stage }
+import ./items { Item, shows }
 import ./panels { Content, Panel, body_height }
 
 const gap = 6
@@ -26,7 +28,7 @@ pub fn paginate(all: [Panel]) -> List<Page> {
   pages
 }
 
-pub spec fn contents(pages: [Page]) -> [Content] {
+spec fn contents(pages: [Page]) -> [Content] {
   pages.flat_map(page => page.panels.map(it => it.content))
 }
 
@@ -71,4 +73,35 @@ fn stack(sheet: [Panel]) -> List<Placed> {
   }
 
   placed
+}
+
+pub spec fn times_printed(stages: [Stage], pages: [Page], item: Item) -> Int {
+  pages.sum(page => page.panels.count(it => shows(stages, it.content, item)))
+}
+
+// Pages are numbered from 1.
+pub spec fn is_on_page(stages: [Stage], pages: [Page], item: Item, number: Int) -> Bool {
+  1 <= number <= pages.size
+    and any it in pages[number - 1].panels { shows(stages, it.content, item) }
+}
+
+pub proof fn prints_every_panel(stages: [Stage], pages: [Page], all: [Panel]) {
+  require contents(pages) == all.map(it => it.content)
+  claim every item: Item {
+    times_printed(stages, pages, item) == panels.times_shown(stages, all, item)
+  } by {
+    prove every n in 0..=pages.size {
+      times_printed(stages, pages[..n], item)
+        == contents(pages[..n]).count(it => shows(stages, it, item))
+    }
+  }
+}
+
+pub proof fn is_on_one_page(stages: [Stage], pages: [Page], item: Item, only: Int) {
+  require times_printed(stages, pages, item) <= 1 and is_on_page(stages, pages, item, only)
+  claim every number: Int { is_on_page(stages, pages, item, number) == (number == only) }
+
+  prove pages == pages[..only - 1] + [pages[only - 1]] + pages[only..]
+  prove times_printed(stages, pages[..only - 1], item) == 0
+  prove times_printed(stages, pages[only..], item) == 0
 }

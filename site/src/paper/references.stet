@@ -26,7 +26,7 @@ pub fn runner_name(wall: Wall, runner: Runner) -> Text {
 pub fn comes_from(wall: Wall, runner: Runner, spot: Spot) -> Text {
   page = match runner {
     :entrant(_) => spot.page
-    :placed(pool, _) => wall.page_of_pool(pool)
+    :placed(pool, _) => wall.page_of_item(:pool(pool))
     :winner(id) | :loser(id) => wall.page_of(:knockout(id))
   }
 
@@ -39,10 +39,10 @@ pub data Onward { text: Text, stage: Size? }
 // Such as "race 21, p. 3 (Main cup)". The block's name is last, since a long one gets cut short.
 pub fn goes_to(wall: Wall, runner: Runner, spot: Spot) -> Onward {
   (position, page, stage) = match wall.destination(runner) {
-    :pool(id) => (wall.pool_name(id), wall.page_of_pool(id), id.stage)
+    :pool(id) => (wall.pool_name(id), wall.page_of_item(:pool(id)), id.stage)
     :knockout(id) =>
       ("{wall.say(:race)} {wall.number_of(id)}", wall.page_of(:knockout(id)), id.stage)
-    :podium(at, step, on_page) => (step_name(wall, at, step), on_page, at)
+    :podium(at, step) => (step_name(wall, at, step), wall.page_of_item(:step(at, step)), at)
     :finished(rank, is_shared) => return Onward {
       text: farewell(wall, runner, rank, is_shared),
       stage: none,

@@ -35,6 +35,7 @@ pub type Draw {
   claim every place in @places {
     @open.has(place) == (positions_fed(@stages, place.runner) == 0)
   }
+  claim every place in @open { @places.has(place) }
   // A block gets every place that it asks for, unless a printed block above it asks too.
   claim every at in 0..@stages.size { gets_its_places(@stages, at, @places) }
   claim every at, it in @stages { stage.places_everyone(it, at) }
