@@ -9,6 +9,8 @@ import ./items { Item, shows }
 import ./paging { Page, is_on_page }
 import ./panels { Branch, Content, Rows }
 
+part proofs/index
+
 pub data Numbers { by_runners: Map<(Runner, Runner), Int>, by_match: Map<MatchId, Int> }
 
 pub spec fn has_numbers(numbers: Numbers, races: [Race]) -> Bool {
@@ -141,6 +143,22 @@ pub spec fn is_next_for(next: Destination, runner: Runner, day: Draw) -> Bool {
           and place.rank == rank
           and is_shared == (day.places.count(other => other.ties_with(place)) > 1)
       }
+  }
+}
+
+// A runner is never printed next in two places, so one signpost is enough.
+pub proof fn has_one_next(a: Destination, b: Destination, runner: Runner, day: Draw) {
+  require is_next_for(a, runner, day) and is_next_for(b, runner, day)
+  claim a == b and (a is :finished(_, _)) == (positions_fed(day.stages, runner) == 0)
+
+  if a is not :finished(_, _) { is_in_its_stage(a, runner, day) }
+  if b is not :finished(_, _) { is_in_its_stage(b, runner, day) }
+  if a != b and a is not :finished(_, _) and b is not :finished(_, _) {
+    if stage_of(a) == stage_of(b) {
+      two_take_two_positions(a, b, runner, day.stages[stage_of(a)])
+    } else {
+      sum_has_both(day.stages, it => positions(it, runner), stage_of(a), stage_of(b))
+    }
   }
 }
 

@@ -119,8 +119,21 @@ pub fn Wall.page_of(self, fixture: Fixture) -> Int {
 
 pub fn Wall.destination(self, runner: Runner) -> Destination {
   claim index.is_next_for(result, runner, @draw)
+  claim every it: Destination {
+    if index.is_next_for(it, runner, @draw) { it == result }
+  }
 
-  @destinations.get(runner) else panic("this runner isn't in the draw")
+  claim (result is :finished(_, _)) == (draw.positions_fed(@draw.stages, runner) == 0)
+
+  next = @destinations.get(runner) else panic("this runner isn't in the draw")
+  proof index.has_one_next(next, next, runner, @draw)
+  prove every it: Destination {
+    if index.is_next_for(it, runner, @draw) { it == next }
+  } by {
+    index.has_one_next(it, next, runner, @draw)
+  }
+
+  next
 }
 
 // The letters run on from one block to the next, so that no two pools share one.
