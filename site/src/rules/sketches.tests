@@ -17,6 +17,6 @@ pub fn blocks_from(sketches: [Sketch]) -> List<Block> {
         last: wish.last.map(more => Rank(wish.first + more - 1)),
       })
 
-    Block { id, name: "", kind: sketches[id].kind, feeds }
+    Block { id, name: "B{id}", kind: sketches[id].kind, feeds }
   })
 }

@@ -1,4 +1,5 @@
 // A pool: a cross table with a box for each dog's time in each race, and the standings beside it.
+import ../paper/fitting
 import ../paper/panels { body_width, heading_height }
 import ../paper/references { Spot }
 import ../paper/wall { Wall }
@@ -11,6 +12,8 @@ const table_width = 194.0
 const wins_width = 14.0
 const standings_width = 77.0
 const header_height = 7.0
+const header_size = 3.2
+const header_padding = 2.0
 
 pub view PoolPanel(wall: Wall, id: PoolId, page: Int, height: F64) {
   members = wall.draw.stages[id.stage].pools[id.index]
@@ -50,9 +53,7 @@ view CrossTable(wall: Wall, members: [Place], spot: Spot, row: F64) {
   cell = (table_width - name_width - wins_width) / F64(members.size)
 
   <ColumnHeader text={wall.say(:dog_and_handler)} x={0.0} width={name_width}/>
-  for at, rival in members key at {
-    // A narrow column has room only for the number of the rival's row.
-    name = if cell < 17.0 { "{at + 1}" } else { references.runner_name(wall, rival.runner) }
+  for at, name in column_names(wall, members, cell) key at {
     <ColumnHeader text={name} x={name_width + F64(at) * cell} width={cell}/>
   }
   <ColumnHeader text={wall.say(:wins)} x={table_width - wins_width} width={wins_width}/>
@@ -88,6 +89,19 @@ view CrossTable(wall: Wall, members: [Place], spot: Spot, row: F64) {
   }
 }
 
+// Narrow columns have room only for the numbers of the rivals' rows. A dog's name can still be told
+// if it's cut short, but "Loser of rac…" can't.
+fn column_names(wall: Wall, members: [Place], width: F64) -> List<Text> {
+  cuts_a_reference = members.any(it => {
+    name = references.runner_name(wall, it.runner)
+    it.runner is not :entrant(_)
+      and fitting.fit(name, header_size, width - header_padding).text != name
+  })
+
+  if width < 17.0 or cuts_a_reference { return List.filled_by(members.size, at => "{at + 1}") }
+  members.map(it => references.runner_name(wall, it.runner))
+}
+
 // The race in which a runner meets a rival, and the course that the runner has.
 fn meeting(wall: Wall, runner: Runner, rival: Runner) -> (Int, Course)? {
   if wall.number_between(runner, rival) is some(number) { return (number, :red) }
@@ -100,8 +114,8 @@ view ColumnHeader(text: Str, x: F64, width: F64) {
     text={text}
     x={x + width / 2.0}
     y={4.7}
-    size={3.2}
-    width={width - 2.0}
+    size={header_size}
+    width={width - header_padding}
     look="column-name bold centered"
   />
 }

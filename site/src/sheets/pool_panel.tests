@@ -18,3 +18,10 @@ test "the standings say where each place goes" with test_tabs {
   out = "Finished for the day"
   expect tab.texts(css(".standing .signpost")) == [first, second, out, second, first, out, out]
 }
+
+test "a column has its rival's row number if a reference would be cut short" with test_tabs {
+  (field, heading) = each((7, "Loser of race 1"), (11, "1"))
+  var plan = plan_for(:second_chance, field)
+  plan.blocks[1].kind = :pools(7)
+  expect open_with(plan).texts(css(".pool .column-name"))[1] == heading
+}
