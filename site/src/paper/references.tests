@@ -2,10 +2,14 @@ import ../rules/entrants { Entrant, max_entrants }
 import ../rules/formats { Format }
 import ../rules/plan { Plan }
 import ../rules/race { MatchId, PoolId }
+import ../rules/sketches { Field, Sketch, blocks_from }
+
+fn dogs(field: Size) -> List<Entrant> {
+  List.filled_by(field, id => Entrant { id, dog: "Dog {id + 1}" })
+}
 
 fn wall_for(format: Format, field: Size, language: words.Language = :english) -> Wall {
-  dogs = List.filled_by(field, id => Entrant { id, dog: "Dog {id + 1}" })
-  Wall(Plan { entrants: dogs, blocks: format.blocks(language), language })
+  Wall(Plan { entrants: dogs(field), blocks: format.blocks(language), language })
 }
 
 // Eight dogs make two pools on page 1, with twelve races. The semifinals are 13 and 14, on page 2.
@@ -34,8 +38,8 @@ test "a split bracket points on to its last rounds, in Swedish too" {
   expect goes_to(sheets, :loser(MatchId { stage: 0, id: 7 }), spot).text == "delad 5:e plats"
 }
 
-test "every runner has somewhere to come from and to go" {
-  sheets = wall_for(Format.all[each(0..6)], each(1, 2, 3, 5, 9, 17, 40))
+// The claims say what a reference is, for calls that return. This shows that they do.
+fn look_up_everyone(sheets: Wall) {
   spot = Spot { page: 0 }
   runners =
     sheets.draw.places.map(it => it.runner) + sheets.draw.races.flat_map(it => [it.red, it.blue])
@@ -43,6 +47,16 @@ test "every runner has somewhere to come from and to go" {
     expect not comes_from(sheets, runner, spot).is_empty()
     expect not goes_to(sheets, runner, spot).text.is_empty()
   }
+
+  for heat in sheets.draw.races { expect not sheet_name(sheets, heat.fixture).is_empty() }
+}
+
+test "every runner has somewhere to come from and to go" {
+  look_up_everyone(wall_for(Format.all[each(0..6)], each(1, 2, 3, 5, 9, 17, 40)))
+}
+
+test "so has every runner in any plan" (field: Field, sketched: List<Sketch>, has_lists: Bool) {
+  look_up_everyone(Wall(Plan { entrants: dogs(field), blocks: blocks_from(sketched), has_lists }))
 }
 
 test "the largest field is drawn, and its references hold" {
