@@ -17,34 +17,38 @@ pub type Draw {
   claim every at, race in @races {
     is_known_by(@races, at, race.red) and is_known_by(@races, at, race.blue)
   }
+  // The races that are numbered are just those of the stages, and no match is among them twice.
+  claim is_permutation(@races, @stages.flat_map(it => it.races))
   claim has_distinct_matches(@races)
-  // Every seed is a place, and the places are the results that a stage has no more use for.
-  claim every it in @stages {
-    every seed in it.seeds { @places.has(seed) }
-  }
-  claim every at, it in @stages {
-    stage.has_all_places(it, at) and every place in it.places { @places.has(place) }
-  }
-  claim every place in @places { is_settled(place.runner, @races) }
+  claim every at, it in @stages { stage.has_own_races(it, at) }
   // Every qualifying place feeds exactly one position, and no other place feeds any.
   claim every place in @places {
     positions_fed(@stages, place.runner) == Int(qualifies(@stages, place))
   }
-  // Nobody is expected in two positions, and the places that are expected in none are left open.
+  // Nobody is expected in two positions, and no position waits for a runner who'll never come.
   claim every runner: Runner { positions_fed(@stages, runner) <= 1 }
+  claim every at, it in @stages { stage.places_everyone(it, at) }
+  // The open places are just those that feed nothing.
   claim every place in @places {
     @open.has(place) == (positions_fed(@stages, place.runner) == 0)
   }
   claim every place in @open { @places.has(place) }
-  // A block gets every place that it asks for, unless a printed block above it asks too.
+  // A block's seeds are the places that it asks for and no printed block above it does, best first.
   claim every at in 0..@stages.size { gets_its_places(@stages, at, @places) }
-  claim every at, it in @stages { stage.places_everyone(it, at) }
+  claim every it in @stages {
+    seeding.is_by_merit(it.seeds, it.block) and every seed in it.seeds { @places.has(seed) }
+  }
   // Every pair in a pool meets exactly once, and byes go to the highest seeds.
   claim every at, it in @stages { stage.has_fair_pools(it, at) }
   claim every at, it in @stages { stage.has_fair_bracket(it, at) }
-  // The races that are numbered are just those of the stages.
-  claim is_permutation(@races, @stages.flat_map(it => it.races))
-  claim every at, it in @stages { stage.has_own_races(it, at) }
+  // Apart from the entrants, the places are just the results that a stage has no more races for.
+  claim every at, it in @stages {
+    stage.has_all_places(it, at) and every place in it.places { @places.has(place) }
+  }
+  claim every place in @places {
+    place.runner is :entrant(_) or any it in @stages { it.places.has(place) }
+  }
+  claim every place in @places { is_settled(place.runner, @races) }
   // No runner holds two places, so nobody is ever sent to two blocks at once.
   claim @places.all_distinct(place => place.runner)
 

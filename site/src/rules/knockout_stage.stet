@@ -108,7 +108,10 @@ pub fn knockout_races(at: Size, seeds: [Place], with_bronze: Bool) -> List<Race>
   claim winners_go_on(result, at)
   claim losers_go_out(result, at, with_bronze)
   claim has_distinct_matches(result)
-  claim every race in result { race.fixture is :knockout(it) and Int(not with_bronze) <= it.id < seeds.size }
+  claim every race in result {
+    race.fixture is :knockout(it) and Int(not with_bronze) <= it.id < seeds.size
+  }
+
   claim every it: Runner {
     is_settled(it, result) == (it is :entrant(_) or is_result(it, at, seeds.size, with_bronze))
   }

@@ -55,7 +55,9 @@ pub spec fn has_own_races(stage: Stage, at: Size) -> Bool {
 pub spec fn calls_for(stage: Stage, fixture: race.Fixture) -> Bool {
   match fixture {
     :pool(id, _) => id.index < stage.pools.size
-    :knockout(it) => stage.block.kind is :knockout(wants_bronze) and stage.seeds.size >= 2 and it.id < stage.seeds.size
+    :knockout(it) => stage.block.kind is :knockout(wants_bronze)
+      and stage.seeds.size >= 2
+      and it.id < stage.seeds.size
       and (it.id != bracket.bronze or (wants_bronze and stage.seeds.size >= 4))
   }
 }
