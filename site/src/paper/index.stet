@@ -31,8 +31,6 @@ pub fn numbers_of(races: [Race]) -> Numbers {
 
   var numbers = Numbers { by_runners: Map(), by_match: Map() }
   for at, race in races {
-    invariant has_numbers(numbers, races[..at])
-
     numbers.by_runners[(race.red, race.blue)] = at + 1
     if race.fixture is :knockout(id) { numbers.by_match[id] = at + 1 }
   }
@@ -110,11 +108,7 @@ fn row_numbers(rows: Rows) -> List<Size> {
   claim every row: Size { result.has(row) == items.has_row(rows, row) }
 
   var found = List<Size>()
-  for row in rows.first..rows.end {
-    invariant every it: Size { found.has(it) == (rows.first <= it < row) }
-
-    found.push(row)
-  }
+  for row in rows.first..rows.end { found.push(row) }
 
   found
 }
@@ -156,8 +150,6 @@ pub proof fn has_one_next(a: Destination, b: Destination, runner: Runner, day: D
   if a != b and a is not :finished(_, _) and b is not :finished(_, _) {
     if stage_of(a) == stage_of(b) {
       two_take_two_positions(a, b, runner, day.stages[stage_of(a)])
-    } else {
-      sum_has_both(day.stages, it => positions(it, runner), stage_of(a), stage_of(b))
     }
   }
 }

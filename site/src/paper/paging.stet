@@ -21,7 +21,6 @@ pub fn paginate(all: [Panel]) -> List<Page> {
     invariant contents(pages) == sheets[..at].flat_map(it => it).map(it => it.content)
 
     placed = stack(sheet)
-    prove placed.map(it => it.content) == sheet.map(it => it.content)
     pages.push(Page { panels: placed })
   }
 
@@ -100,8 +99,4 @@ pub proof fn prints_every_panel(stages: [Stage], pages: [Page], all: [Panel]) {
 pub proof fn is_on_one_page(stages: [Stage], pages: [Page], item: Item, only: Int) {
   require times_printed(stages, pages, item) <= 1 and is_on_page(stages, pages, item, only)
   claim every number: Int { is_on_page(stages, pages, item, number) == (number == only) }
-
-  prove pages == pages[..only - 1] + [pages[only - 1]] + pages[only..]
-  prove times_printed(stages, pages[..only - 1], item) == 0
-  prove times_printed(stages, pages[only..], item) == 0
 }

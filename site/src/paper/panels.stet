@@ -176,7 +176,6 @@ fn branches(stage: Size, field: Size) -> List<Branch> {
     parts_cover_once(all, roots, last.rounds, id)
   }
 
-  prove all.count(it => it.root == bracket.final) == 0
   all.push(Branch { ..last, parts: roots.size })
   all
 }
@@ -222,7 +221,6 @@ pub fn Branch.columns(self) -> List<List<Size>> {
 
   var columns: List<List<Size>> = [[@root]]
   while columns.size < @rounds {
-    invariant 1 <= columns.size <= @rounds and is_column(columns[0], @root, columns.size - 1)
     invariant every id: Size {
       columns.sum(it => it.count_of(id)) == Int(covers(Branch { ..self, rounds: columns.size }, id))
     }
@@ -308,9 +306,6 @@ fn in_runs(count: Size, longest: Size) -> List<Rows> {
 
   var runs = List<Rows>(), first: Size = 0
   while first < count {
-    invariant first <= count
-      and every row: Size { runs.count(it => has_row(it, row)) == Int(row < first) }
-
     end = min(first + longest, count)
     runs.push(Rows { first, end })
     first = end

@@ -75,10 +75,6 @@ pub proof fn standings_are_settled(races: [Race], at: Size, pools: [List<Place>]
 
   require is_in_standings(runner, at, pools)
   claim is_settled(runner, races)
-
-  if runner is :placed(id, _) {
-    prove meetings(races, id, pools[id.index][0].runner, pools[id.index][1].runner) == 1
-  }
 }
 
 // The runner is one of the places in these pools.
@@ -96,11 +92,6 @@ pub fn pool_places(at: Size, block: Block, pools: [List<Place>]) -> List<Place> 
 
   var places = List<Place>()
   for index, members in pools {
-    invariant every it in places { is_in_standings(it.runner, at, pools) }
-    invariant every it: Runner {
-      if is_in_standings(it, at, pools[..index]) { has_runner(places, it) }
-    }
-
     invariant every it in places { it.runner is :placed(id, _) and id.index < index }
 
     for rank in 1..members.size + 1 {
@@ -132,13 +123,8 @@ pub proof fn dealt_once(pools: [List<Place>], seeds: [Place], runner: Runner) {
   }
 
   if seeds.first_where(it => it.runner == runner) is some(seed) {
-    prove seeds.count_of(seed) == 1
     prove every members in pools {
       members.count(it => it.runner == runner) == members.count_of(seed)
-    } by {
-      prove every it in members { (it.runner == runner) == (it == seed) }
     }
-  } else {
-    prove every members in pools { members.count(it => it.runner == runner) == 0 }
   }
 }

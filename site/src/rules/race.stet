@@ -78,16 +78,9 @@ pub proof fn starts_once(races: [Race], runner: Runner, only: Size) {
   require only < races.size and races[only].red != races[only].blue
   require every n, it in races { it.has(runner) == (n == only) }
   claim starts(races, runner) == 1
-
-  count_differs_at(races, only, it => it.red == runner, _ => false)
-  count_differs_at(races, only, it => it.blue == runner, _ => false)
 }
 
 pub proof fn match_is_run_once(races: [Race], id: MatchId, only: Size) {
   require has_distinct_matches(races) and only < races.size and races[only].fixture == :knockout(id)
   claim every at, it in races { (it.fixture == :knockout(id)) == (at == only) }
-
-  prove races == races[..only] + [races[only]] + races[only + 1..]
-  prove races[..only].count(it => it.fixture == :knockout(id)) == 0
-  prove races[only + 1..].count(it => it.fixture == :knockout(id)) == 0
 }

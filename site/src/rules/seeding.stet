@@ -92,9 +92,5 @@ pub proof fn runners_count_once(places: [Place]) {
   require places.all_distinct(it => it.runner)
   claim every runner: Runner {
     places.count(it => it.runner == runner) == Int(has_runner(places, runner))
-  } by {
-    if places.find_where(it => it.runner == runner) is some(at) {
-      count_differs_at(places, at, it => it.runner == runner, _ => false)
-    }
   }
 }

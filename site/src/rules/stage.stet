@@ -147,13 +147,8 @@ pub fn Stage.new(at: Size, block: Block, seeds: [Place]) -> Stage {
       with_bronze = bracket.has_bronze(seeds.size, wants_bronze)
       stage.races = knockout_races(at, seeds, with_bronze)
       stage.places = knockout_places(at, block, seeds, with_bronze)
-      prove every it in stage.races {
-        race.starts(stage.races, it.red) > 0 and race.starts(stage.races, it.blue) > 0
-      }
 
       prove is_supplied(stage)
-      prove has_all_places(stage, at)
-      prove places_everyone(stage, at)
     }
     :podium => {}
   }

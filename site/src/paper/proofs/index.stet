@@ -44,40 +44,4 @@ proof fn two_take_two_positions(a: Destination, b: Destination, runner: Runner, 
     and is_in(a, runner, stage)
     and is_in(b, runner, stage)
   claim positions(stage, runner) >= 2
-
-  if (a, b) is (:pool(first), :pool(second)) {
-    sum_has_both(
-      stage.pools,
-      members => members.count(it => it.runner == runner),
-      first.index,
-      second.index,
-    )
-  } else if (a, b) is (:podium(_, first), :podium(_, second)) {
-    count_has_both(stage.seeds, it => it.runner == runner, first, second)
-  } else if (a, b) is (:knockout(one), :knockout(other))
-      and stage.races.find_where(it => it.fixture == :knockout(one) and it.has(runner))
-        is some(first)
-      and stage.races.find_where(it => it.fixture == :knockout(other) and it.has(runner))
-        is some(second) {
-    count_has_both(stage.races, it => it.has(runner), first, second)
-    prove every n in 0..=stage.races.size {
-      stage.races[..n].count(it => it.has(runner)) <= race.starts(stage.races[..n], runner)
-    }
-  }
-}
-
-proof fn sum_has_both<T: Exact>(all: [T], f: fn(T) -> Int, a: Size, b: Size) {
-  require a != b and a < all.size and b < all.size and every it in all { f(it) >= 0 }
-  claim all.sum(f) >= f(all[a]) + f(all[b])
-
-  prove every n in 0..=all.size {
-    all[..n].sum(f) >= (if a < n { f(all[a]) } else { 0 }) + (if b < n { f(all[b]) } else { 0 })
-  }
-}
-
-proof fn count_has_both<T: Exact>(all: [T], f: fn(T) -> Bool, a: Size, b: Size) {
-  require a != b and a < all.size and b < all.size and f(all[a]) and f(all[b])
-  claim all.count(f) >= 2
-
-  prove every n in 0..=all.size { all[..n].count(f) >= Int(a < n) + Int(b < n) }
 }

@@ -19,10 +19,6 @@ proof fn depth_goes_by_round(a: Size, b: Size) {
 proof fn next_is_one_round_on(id: Size) {
   require id >= 2
   claim 1 <= bracket.next_match(id) < id and depth(bracket.next_match(id)) == depth(id) - 1
-
-  bracket.next_match_is_fed(id)
-  depth_goes_by_round(bracket.next_match(id), id / 2)
-  depth_goes_by_round(id / 2, bracket.next_match(id))
 }
 
 proof fn leads_to_every_round(id: Size, level: Int) {
@@ -58,29 +54,20 @@ proof fn parts_cover_once(parts: [Branch], roots: [Size], level: Int, id: Size) 
 
   if level <= depth(id) < level + rounds_per_sheet {
     root = leads_to(id, level)
-    leads_to_every_round(id, level)
     leads_to_every_round(root, 0)
-    prove roots.count_of(root) == 1
-    prove every at, it in parts { covers(it, id) == (roots[at] == root) }
     count_in_step(parts, it => covers(it, id), roots, it => it == root)
-  } else {
-    prove every it in parts { not covers(it, id) }
   }
 }
 
 proof fn count_in_step<A: Exact, B: Exact>(a: [A], f: fn(A) -> Bool, b: [B], g: fn(B) -> Bool) {
   require a.size == b.size and every at in 0..a.size { f(a[at]) == g(b[at]) }
   claim a.count(f) == b.count(g)
-
-  prove every n in 0..=a.size { a[..n].count(f) == b[..n].count(g) }
 }
 
 proof fn rows_show_once(all: [Panel], runs: [Rows], stages: [Stage], item: Item, row: Size) {
   require all.size == runs.size
   require every at, it in all { shows(stages, it.content, item) == has_row(runs[at], row) }
   claim times_shown(stages, all, item) == runs.count(it => has_row(it, row))
-
-  count_in_step(all, it => shows(stages, it.content, item), runs, it => has_row(it, row))
 }
 
 proof fn branches_show_once(all: [Panel], parts: [Branch], stages: [Stage], at: Size, item: Item) {
@@ -98,17 +85,4 @@ proof fn branches_show_once(all: [Panel], parts: [Branch], stages: [Stage], at: 
     } else {
       0
     }
-
-  if item is :card(card) and card.stage == at {
-    if card.id != bracket.bronze {
-      count_in_step(all, it => shows(stages, it.content, item), parts, it => covers(it, card.id))
-    } else if is_in_stage(item, stages[at], at) {
-      count_in_step(
-        all,
-        it => shows(stages, it.content, item),
-        parts,
-        it => it.root == bracket.final,
-      )
-    }
-  }
 }

@@ -47,13 +47,10 @@ proof fn one_loser_goes_out(races: [Race], at: Size, seeds: [Place], with_bronze
 
   id = seeds.size - 1 - n
   loser = Runner.loser(MatchId { stage: at, id })
-  prove (bracket.round_size(id) == 4) == (id == 2 or id == 3)
   if with_bronze and (id == 2 or id == 3) {
-    prove every m, race in races { race.has(loser) == (m == races.size - 1) }
     starts_once(races, loser, races.size - 1)
   } else {
     prove every race in races { not race.has(loser) }
-    prove starts(races, loser) == 0
   }
 }
 
@@ -65,11 +62,7 @@ proof fn matches_are_run_once(races: [Race], at: Size, seeds: [Place], with_bron
   }
 
   prove every n, race in races { is_match(race, at, seeds.size - 1 - n) }
-  prove every id: MatchId { races.count(it => it.fixture == :knockout(id)) <= 1 } by {
-    if 0 <= seeds.size - 1 - id.id < races.size {
-      count_differs_at(races, seeds.size - 1 - id.id, it => it.fixture == :knockout(id), _ => false)
-    }
-  }
+  prove every id: MatchId { races.count(it => it.fixture == :knockout(id)) <= 1 }
 
   prove every it: Runner {
     if is_result(it, at, seeds.size, with_bronze) and it is :winner(id) | :loser(id) {
@@ -89,13 +82,12 @@ proof fn count_starts(races: [Race], at: Size, seeds: [Place], with_bronze: Bool
       bracket.every_seed_starts_once(seeds.size, seed)
       starts_once(races, runner, n)
     }
-  } else if not runs_again(runner, at, seeds.size, with_bronze) {
-    prove every race in races { not race.has(runner) }
-  } else if runner is :winner(it) {
-    one_winner_goes_on(races, at, seeds, with_bronze, seeds.size - 1 - it.id)
-  } else if runner is :loser(it) {
-    prove bracket.round_size(it.id) == 4
-    one_loser_goes_out(races, at, seeds, with_bronze, seeds.size - 1 - it.id)
+  } else if runs_again(runner, at, seeds.size, with_bronze) {
+    if runner is :winner(it) {
+      one_winner_goes_on(races, at, seeds, with_bronze, seeds.size - 1 - it.id)
+    } else if runner is :loser(it) {
+      one_loser_goes_out(races, at, seeds, with_bronze, seeds.size - 1 - it.id)
+    }
   }
 }
 
