@@ -27,27 +27,49 @@ reloaded, or another tab changes the plan.
 These are **proved** of every draw that's made, for any number of entrants and any blocks. The claims
 are on `Draw`, in [draw.stet](site/src/rules/draw.stet).
 
-- Each dog in a block of pools is in one pool, and every pair in a pool meets exactly once.
-- Every qualifying place feeds exactly one position in one block, and no other place feeds any. In a
-  knockout, each seed starts in exactly one race.
-- Byes go to the highest seeds: nobody starts in an earlier round than a lower seed does.
-- A race is numbered after the races that supply its runners. For a place in a pool, that's every
-  race in the pool. Numbering neither drops nor repeats a race.
+- Each dog in a block of pools is in one pool, and is never alone there. Every pair in a pool meets
+  exactly once, and the block has no other races.
+- Every qualifying place feeds exactly one position, and no other place feeds any. A position is a line
+  in a pool, a lane in a bracket or a place on a podium. A place qualifies if a printed block asks for
+  it, and goes to the highest one that does.
+- Byes go to the highest seeds: nobody starts in an earlier round than a lower seed does, and nobody
+  skips more than the first round.
+- Until the final, each winner goes on to exactly one race, in the next round. Only the beaten
+  semifinalists race again, and only if there's a race for third.
+- Every other result, and each rank in a pool, is exactly one of its block's finishing places.
+- The races that supply a race's runners are in the draw, and are numbered before it. For a place in a
+  pool, that's every race in the pool. Numbering neither drops nor repeats a race.
 
 Pools and knockouts need two dogs. One that gets just one has no races and isn't printed, and the page
 warns of that.
 
-It's also proved that each match's winner goes on to exactly one match until the final, and that the
-room given to a panel stays on its sheet and clear of the others.
+These are **proved** of the layout and the wording that the sheets are drawn from, for any plan. The
+claims are in [wall.stet](site/src/paper/wall.stet), [references.stet](site/src/paper/references.stet)
+and [paging.stet](site/src/paper/paging.stet).
 
-These are **only tested**:
+- Every pool, race, bye and podium place is given to exactly one panel on one sheet, even in a split
+  bracket. So is each line of the start list and the running order, if those are wanted.
+- A signpost names the race, pool or podium place where its runner is next, and the page and the block
+  if they're others. It points nowhere just when no position waits for that runner.
+- A caption names the race or the pool that its runner comes from, and the page if that's another. The
+  running order names the page on which each race's result is written.
+- The room given to a panel stays on its sheet and clear of the others.
 
-- The definitions that the claims share with the code: which places a feed covers, how places rank as
-  seeds, which round a match is in, and which races a runner depends on.
-- That a block's finishing places are the right ones, that every race that's referred to exists, and
-  that making a draw never panics. A test plays generated days through, dog by dog.
+The proofs stop short of these, which are **only tested**:
+
+- **The drawing.** No claim says that a view draws what its panel was given, or puts a reference in the
+  right box, uncut. [sheet.tests](site/src/sheets/sheet.tests) reads the drawn sheets as a steward would,
+  and follows every reference there and back: in each format, in a dozen tangled plans and with 256 dogs.
+- **Never panicking.** The claims are about calls that return. The index is proved to be complete, but
+  that a view only looks up what's in the draw, and that a panel is no taller than a sheet, are checked
+  at run time. Tests make the draws and the references of generated plans.
+- **The ranks of finishing places,** which decide who qualifies. A test plays generated days and every
+  format through, dog by dog, and compares each dog's rank with the one that its results earn.
+- **The definitions that the claims share with the code:** which places a feed covers, how places rank as
+  seeds and which of them tie, which round a match is in, and which matches feed which. So are the words
+  in a reference, the pools' letters, the numbers on a podium's steps, and what a signpost says to a dog
+  that has finished.
 - Even pool sizes, a fair share of each course, rest between races, and keeping pool mates apart.
-- All that's drawn and printed, including the references between pages.
 - Reading pasted lists, the warnings, the figures, saving and undo.
 
 The Swedish hasn't been read by a native speaker, and printing was checked as PDF, not on paper.
@@ -64,6 +86,7 @@ The Swedish hasn't been read by a native speaker, and printing was checked as PD
   dogs.
 - Pools and cups are woven together to rest the dogs. Where a dog may still have to run twice in a
   row, "Find a race" marks it.
+- A pool's columns are headed by row numbers if they're narrow, or if a reference would be cut short.
 - A pool has up to 12 dogs, which fills a sheet. A bracket of over 16 is split across sheets, which
   works for up to 256 entrants.
 
@@ -72,7 +95,8 @@ The Swedish hasn't been read by a native speaker, and printing was checked as PD
 | In site/src | |
 |-|-|
 | rules/ | The plan and the draw, with their claims. It has no vars or views |
-| paper/ | What goes on which sheet, and the wording of references. It has none either |
+| paper/ | What goes on which sheet, and the wording of references, with their claims. It has none either |
+| rules/proofs/, paper/proofs/ | Lemmas for the module of the same name |
 | sheets/ | The sheets, as SVG |
 | editor/ | The controls round them |
 | state.stet | The saved plan, and undo |

@@ -94,6 +94,7 @@ pub fn pool_places(at: Size, block: Block, pools: [List<Place>]) -> List<Place> 
   for index, members in pools {
     invariant every it in places { it.runner is :placed(id, _) and id.index < index }
 
+    // With `..=`, the invariant wouldn't be known after the last rank.
     for rank in 1..members.size + 1 {
       invariant every it: Runner {
         if is_in_standings(it, at, pools)
