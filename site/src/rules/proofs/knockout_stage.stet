@@ -86,8 +86,13 @@ proof fn count_starts(races: [Race], at: Size, seeds: [Place], with_bronze: Bool
     if runner is :winner(it) {
       one_winner_goes_on(races, at, seeds, with_bronze, seeds.size - 1 - it.id)
     } else if runner is :loser(it) {
+      // A loser who runs again has lost a semifinal.
+      prove bracket.round_size(it.id) == 4
       one_loser_goes_out(races, at, seeds, with_bronze, seeds.size - 1 - it.id)
     }
+  } else {
+    // Every lane is for a seed, or for a result that runs again.
+    prove every race in races { not race.has(runner) }
   }
 }
 
