@@ -68,3 +68,13 @@ test "too long a list is refused whole, and stays to be shortened" {
   tab.click("Cancel")
   expect printed(tab) == ["D1", "D2"]
 }
+
+test "a list that's being typed is still there when a phone is turned" {
+  tab = open_with(plan_for(:knockout, 2))
+  tab.resize(390, 844)
+  tab.click("Paste a list")
+  tab.type("One dog to a line", "Rex\nMolly")
+  tab.resize(844, 390)
+  tab.click("Add to the list")
+  expect printed(tab) == ["D1", "D2", "Rex", "Molly"]
+}
