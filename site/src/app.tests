@@ -1,4 +1,4 @@
-import test_tabs { css, open_tab }
+import test_tabs { css, open_tab, wait }
 import ./helpers { open_with, plan_for }
 
 with test_tabs
@@ -25,6 +25,25 @@ test "the page fits a phone" {
   tab = open_tab("/")
   tab.resize(360, 740)
   expect not tab.overflows_horizontally(css("html")) and tab.count(css(".wall-sheet")) == 7
+}
+
+test "whatever is open or half typed stays so, at any width of window" {
+  set_time_limit(2m)
+  (button, field) = each(
+    ("Entrants", "One more dog"),
+    ("Edit", "One dog to a line"),
+    ("Blocks", "Name of block 1"),
+    ("Event", "Minutes per race"),
+    ("Find a race", "Dog, handler or round"),
+  )
+  tab = open_with(plan_for(:knockout, 3))
+  tab.click(button)
+  tab.type(field, "2")
+  wait(1s)
+  for width in [360, 1400] {
+    tab.resize(width, 800)
+    expect tab.value(field) == "2" and tab.is_focused(field)
+  }
 }
 
 test "random use never breaks the page" {
