@@ -96,3 +96,9 @@
 @media screen and (min-width: 760px) {
   .app { display: grid; grid-template: auto minmax(0, 1fr) / minmax(0, 1fr); height: 100dvh; }
 }
+
+/* The wall goes under the plan, and the whole page scrolls. */
+@media screen and (width < 760px) {
+  .app :is(.panes, .pane) { display: contents; }
+  .app .panes-divider { display: none; }
+}

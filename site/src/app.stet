@@ -16,16 +16,6 @@ const commands: List<shortcuts.Command<Shortcut>> = [
 ]
 
 const layout = [Pane { label: "Plan", size: 390, least: 340 }, Pane { label: "Wall", least: 360 }]
-const wide_screen = "(min-width: 760px)"
-
-var is_wide = Window.matches_media(wide_screen)
-
-task follow_window {
-  loop {
-    await Window.wait_for(["resize"])
-    @is_wide = Window.matches_media(wide_screen)
-  }
-}
 
 view Page() {
   var keys = shortcuts.Listener()
@@ -40,16 +30,13 @@ view Page() {
   >
     <TopBar/>
     <main>
-      if @is_wide {
-        <Panes panes={layout}>
-          view pane(index) {
-            if index == 0 { <Sidebar/> } else { <WallView/> }
-          }
-        </Panes>
-      } else {
-        <Sidebar/>
-        <WallView/>
-      }
+      // On a narrow screen, style.css stacks the panes. Drawing them afresh would lose what's
+      // typed.
+      <Panes panes={layout}>
+        view pane(index) {
+          if index == 0 { <Sidebar/> } else { <WallView/> }
+        }
+      </Panes>
     </main>
     <dialog.ConfirmDialog/>
     <toasts.ToastList/>

@@ -25,6 +25,8 @@ test "the page fits a phone" {
   tab = open_tab("/")
   tab.resize(360, 740)
   expect not tab.overflows_horizontally(css("html")) and tab.count(css(".wall-sheet")) == 7
+  (sidebar, board) = (tab.bounding_box(css(".sidebar")), tab.bounding_box(css(".board")))
+  expect board.y > sidebar.y + sidebar.height - 1.0 and board.width == sidebar.width
 }
 
 test "whatever is open or half typed stays so, at any width of window" {

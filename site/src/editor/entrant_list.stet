@@ -99,8 +99,10 @@ view EntrantRow(entrant: Entrant) {
   </button>
 }
 
+// This is outside the view, so that it outlasts a look at another tab of the sidebar.
+var typed = ""
+
 view AddOne() {
-  var typed = ""
   live found = entrants.read(@typed)
 
   <form

@@ -78,3 +78,11 @@ test "a list that's being typed is still there when a phone is turned" {
   tab.click("Add to the list")
   expect printed(tab) == ["D1", "D2", "Rex", "Molly"]
 }
+
+test "a half-typed latecomer is still there after a look at the blocks" {
+  tab = open_with(plan_for(:knockout, 2))
+  tab.type("One more dog", "Rex, Å")
+  tab.click("Blocks")
+  tab.click("Entrants")
+  expect tab.value("One more dog") == "Rex, Å"
+}

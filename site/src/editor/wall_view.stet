@@ -6,7 +6,6 @@ import ./figures { Figures }
 import ./race_finder { RaceFinder }
 import ./viewer { Viewer }
 
-// These are out here so that they outlast a change of layout, as when a phone is turned.
 var enlarged: Size? = none
 var is_finding = false
 
