@@ -14,3 +14,7 @@ test "a list that's written out reads back the same" {
 
 expect write(read("Anna, Zorro\nMolly").map(it => it.swapped())) == "Zorro, Anna\nMolly"
 expect repeated(read("Molly, Åsa\nMolly, Bo\nmolly, åsa\nMOLLY, ÅSA")) == ["Molly, Åsa"]
+
+test "a dog whose name looks like numbering is still there after an edit" {
+  expect pairs(write(read("1. 007, Anna\n2. 101\n3. 2.Pac"))) == ["007|Anna", "101|", "2.Pac|"]
+}
