@@ -18,3 +18,19 @@ expect repeated(read("Molly, Åsa\nMolly, Bo\nmolly, åsa\nMOLLY, ÅSA")) == ["M
 test "a dog whose name looks like numbering is still there after an edit" {
   expect pairs(write(read("1. 007, Anna\n2. 101\n3. 2.Pac"))) == ["007|Anna", "101|", "2.Pac|"]
 }
+
+// Whatever means something to the reader, and a name that doesn't.
+const pieces: List<Text> = ["Rex", "7", ".", ")", "Hund", "#", " ", "-", "–", ",", ";", "\u{200b}"]
+
+type Piece = Int where 0 <= it < 12
+
+fn spell(name: [Piece]) -> Text { name.first_items(4).map(it => pieces[it]).join("") }
+
+test "any list that could have been pasted is the same after an edit" (
+  lines: List<(List<Piece>, List<Piece>)>,
+  is_handler_first: Bool,
+) {
+  pasted = lines.map(((dog, handler)) => "1. {spell(dog)}\t{spell(handler)}").join("\n")
+  listed = read(pasted).map(it => if is_handler_first { it.swapped() } else { it })
+  expect read(write(listed)) == listed
+}
