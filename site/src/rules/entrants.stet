@@ -25,12 +25,17 @@ pub fn read(text: Str) -> List<Entrant> {
   var found = List<Entrant>()
   for line in text.lines() {
     (dog, handler) = read_line(line) else continue
-    if found.is_empty() and is_heading(dog) and is_heading(handler) { continue }
+    if found.is_empty() and is_heading_row(line, dog, handler) { continue }
 
     found.push(Entrant { id: found.size, dog, handler })
   }
 
   found
+}
+
+// A line that's numbered is an entrant's, whatever it says.
+fn is_heading_row(line: Str, dog: Str, handler: Str) -> Bool {
+  is_heading(dog) and is_heading(handler) and not line[0].is_digit()
 }
 
 fn is_heading(cell: Str) -> Bool { headings.has(unicode.lower(cell)) }
@@ -55,12 +60,15 @@ fn without_numbering(cell: Str) -> Str {
 }
 
 // The list as text to edit, which `read` takes back.
-pub fn write(entrants: [Entrant]) -> Text { entrants.map(write_line).join("\n") }
+pub fn write(entrants: [Entrant]) -> Text {
+  List.filled_by(entrants.size, at => write_line(entrants[at], at + 1)).join("\n")
+}
 
-fn write_line(entrant: Entrant) -> Text {
-  both = entrant.dog + entrant.handler
-  if separators.any(it => both.contains(it)) { return "{entrant.dog}\t{entrant.handler}" }
-  entrant.label()
+// A dog such as "007" would be taken for numbering, unless its line has a number already.
+fn write_line(entrant: Entrant, number: Int) -> Text {
+  has_separator = separators.any(it => entrant.dog.contains(it) or entrant.handler.contains(it))
+  line = if has_separator { "{entrant.dog}\t{entrant.handler}" } else { entrant.label() }
+  if read(line) == [Entrant { ..entrant, id: 0 }] { line } else { "{number}. {line}" }
 }
 
 pub fn Entrant.label(self) -> Text {
