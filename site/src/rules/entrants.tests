@@ -34,3 +34,6 @@ test "any list that could have been pasted is the same after an edit" (
   listed = read(pasted).map(it => if is_handler_first { it.swapped() } else { it })
   expect read(write(listed)) == listed
 }
+
+expect pairs("Hund\nZorro\nMolly") == ["Zorro|", "Molly|"]
+expect pairs("Zorro, Anna\n\u{200b}\nMolly") == ["Zorro|Anna", "Molly|"]
