@@ -37,3 +37,10 @@ test "any list that could have been pasted is the same after an edit" (
 
 expect pairs("Hund\nZorro\nMolly") == ["Zorro|", "Molly|"]
 expect pairs("Zorro, Anna\n\u{200b}\nMolly") == ["Zorro|Anna", "Molly|"]
+
+test "a list has the same dogs, whatever headings and blank-looking lines come with it" {
+  heading = each("", "Hund", "Dog\t", "Nr\tHund", "#,Dog,Handler", "\u{200b}Hund;Förare")
+  blank = each("", "\u{a0}", "\u{200b}", " \u{200e}\u{2060} ", "\u{ad}\t\u{200c}", "3.\u{200b}")
+  expect pairs([blank, heading, blank, "Zorro", blank, "No, Bo", "Rex ❤\u{fe0f}", blank].join("\n"))
+    == ["Zorro|", "No|Bo", "Rex ❤\u{fe0f}|"]
+}
