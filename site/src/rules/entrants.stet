@@ -35,7 +35,7 @@ pub fn read(text: Str) -> List<Entrant> {
 
 // A line that's numbered is an entrant's, whatever it says.
 fn is_heading_row(line: Str, dog: Str, handler: Str) -> Bool {
-  is_heading(dog) and is_heading(handler) and not line[0].is_digit()
+  is_heading(dog) and (handler.is_empty() or is_heading(handler)) and not line[0].is_digit()
 }
 
 fn is_heading(cell: Str) -> Bool { headings.has(unicode.lower(cell)) }
@@ -44,7 +44,7 @@ fn read_line(line: Str) -> (Text, Text)? {
   separator = separators.first_where(it => line.contains(it)) else separators[0]
   var cells: List<Text> = []
   for cell in line.split_text(separator) {
-    words = unicode.trim(cell)
+    words = trimmed(cell)
     name = if cells.is_empty() { without_numbering(words) } else { words }
     if not (cells.is_empty() and name.is_empty()) { cells.push(name) }
   }
@@ -52,11 +52,16 @@ fn read_line(line: Str) -> (Text, Text)? {
   (try cells.first(), cells.get(1) else "")
 }
 
+// Emails leave zero-width spaces and marks of direction about, which `unicode.trim` would keep.
+fn trimmed(cell: Str) -> Str {
+  unicode.trim_where(cell, c => c.is_space() or unicode.category(c) == :format)
+}
+
 // Takes "12." or "12)" off the front, and gives nothing for a cell that's only a number.
 fn without_numbering(cell: Str) -> Str {
   (digits, rest) = unicode.split_prefix_where(cell, c => c.is_digit())
   if digits.is_empty() or rest.is_empty() { return rest }
-  unicode.trim(rest.strip_prefix(".") else rest.strip_prefix(")") else cell)
+  trimmed(rest.strip_prefix(".") else rest.strip_prefix(")") else cell)
 }
 
 // The list as text to edit, which `read` takes back.
