@@ -54,3 +54,13 @@ test "a handler can't run both courses at once" {
   expect for_entrants(cup, day_of(cup))
     == ["Åsa has both dogs in race 1. Move one, or find a stand-in."]
 }
+
+test "a handler is the same person, however a name that looks the same was typed" {
+  other = each("A\u{30a}sa Ek", "Åsa\u{a0}Ek", "Åsa  Ek")
+  dogs = entrants.read("Rex, Åsa Ek\nRex, {other}")
+  cup = Plan { entrants: dogs, blocks: Format.knockout.blocks(:english) }
+  expect for_entrants(cup, day_of(cup)) == [
+    "“Rex, Åsa Ek” is listed more than once.",
+    "Åsa Ek has both dogs in race 1. Move one, or find a stand-in.",
+  ]
+}
