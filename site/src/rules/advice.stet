@@ -11,8 +11,8 @@ pub fn for_entrants(plan: Plan, day: Draw) -> List<Text> {
   for at, race in day.races {
     (:entrant(red), :entrant(blue)) = (race.red, race.blue) else continue
     handler = plan.entrants[red].handler
-    if plan.entrants[red].shares_handler(plan.entrants[blue]) and not told.has(handler) {
-      told.add(handler)
+    if plan.entrants[red].shares_handler(plan.entrants[blue])
+        and told.add(entrants.key_of(handler)) {
       notes.push("{handler} has both dogs in race {at + 1}. Move one, or find a stand-in.")
     }
   }

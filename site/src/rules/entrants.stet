@@ -38,7 +38,7 @@ fn is_heading_row(line: Str, dog: Str, handler: Str) -> Bool {
   is_heading(dog) and (handler.is_empty() or is_heading(handler)) and not line[0].is_digit()
 }
 
-fn is_heading(cell: Str) -> Bool { headings.has(unicode.lower(cell)) }
+fn is_heading(cell: Str) -> Bool { headings.has(key_of(cell)) }
 
 fn read_line(line: Str) -> (Text, Text)? {
   separator = separators.first_where(it => line.contains(it)) else separators[0]
@@ -80,8 +80,11 @@ pub fn Entrant.label(self) -> Text {
   if @handler.is_empty() { @dog } else { "{@dog}, {@handler}" }
 }
 
+// Names have the same key if they differ only in case, in spacing or in how an accent was typed.
+pub fn key_of(name: Str) -> Text { unicode.words(unicode.name_key(name)).join(" ") }
+
 pub fn Entrant.shares_handler(self, other: Entrant) -> Bool {
-  not @handler.is_empty() and unicode.equals_no_case(@handler, other.handler)
+  not @handler.is_empty() and key_of(@handler) == key_of(other.handler)
 }
 
 // For a list that has the handlers first. A lone name is still taken to be the dog's.
@@ -92,7 +95,7 @@ pub fn Entrant.swapped(self) -> Entrant {
 // Those who seem to be listed more than once. Two dogs may well share a name, but hardly a handler
 // too.
 pub fn repeated(entrants: [Entrant]) -> List<Text> {
-  groups = entrants.group_by(it => unicode.name_key(it.label()))
+  groups = entrants.group_by(it => key_of(it.label()))
   groups.values().filter(group => group.size > 1).map(group => group[0].label())
 }
 
