@@ -287,3 +287,11 @@ test "a block's long name is cut from a signpost before its race or its page is"
   expect sign.starts_with("Loser → race 4, p. 2 (The") and sign.ends_with("…")
   expect tab.texts(css(".race-4 .who")).has("Loser of race 1, p. 1")
 }
+
+// Sixteen pools of twelve have 1,056 races.
+test "a race number of four digits is printed whole" {
+  set_time_limit(5m)
+  var day = Plan { ..plan_for(:one_cup, 192), has_lists: false }
+  day.blocks[0].kind = :pools(12)
+  expect open_with(day).texts(css(".race-number")).sorted() == List.filled_by(32, n => "{1057 + n}")
+}
