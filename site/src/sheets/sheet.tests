@@ -3,7 +3,7 @@ import random
 import test_tabs { BrowserTab, css }
 import ../helpers { open_with, plan_for }
 import ../rules/blocks { Block, Feed, Kind }
-import ../rules/entrants { max_entrants }
+import ../rules/entrants { Entrant, max_entrants }
 import ../rules/formats { Format }
 import ../rules/plan { Plan }
 import ../rules/sketches { Sketch, Wish, blocks_from }
@@ -294,4 +294,26 @@ test "a race number of four digits is printed whole" {
   var day = Plan { ..plan_for(:one_cup, 192), has_lists: false }
   day.blocks[0].kind = :pools(12)
   expect open_with(day).texts(css(".race-number")).sorted() == List.filled_by(32, n => "{1057 + n}")
+}
+
+// Everything that the secretary types is a long row of Qs.
+fn with_long_names(day: Plan) -> Plan {
+  long = "Q".repeat(50)
+  Plan {
+    ..day,
+    title: long,
+    details: long + long,
+    entrants: day.entrants.map(it => Entrant { id: it.id, dog: long, handler: long }),
+    blocks: day.blocks.map(it => Block { ..it, name: long }),
+  }
+}
+
+test "only what the secretary typed is ever cut short" {
+  set_time_limit(5m)
+  var day = Plan { ..plan_for(:two_cups, each(9, 20, 192)), language: :swedish }
+  day.blocks[0].kind = :pools(12)
+  day.has_lists = day.entrants.size < 192
+  if day.has_lists { day.blocks = tangled_blocks(day.entrants.size) }
+  cut = open_with(with_long_names(day)).texts(css(".wall-sheet text", showing: "…"))
+  expect not cut.is_empty() and Set.of(cut.filter(it => not it.ends_with("Q…"))).keys() == []
 }
