@@ -6,10 +6,15 @@ pub data Fitted { text: Text, size: F64 }
 // Text shrinks to this share of its size before any of it is cut off.
 const smallest = 0.7
 
-pub fn fit(text: Str, size: F64, width: F64) -> Fitted {
+// Text that may not be cut shrinks as far as it has to.
+pub fn fit(text: Str, size: F64, width: F64, may_cut: Bool) -> Fitted {
+  claim may_cut or result.text == text
+
   needed = ems(text)
   if needed * size <= width { return Fitted { text, size } }
-  if needed * size * smallest <= width { return Fitted { text, size: width / needed } }
+  if not may_cut or needed * size * smallest <= width {
+    return Fitted { text, size: width / needed }
+  }
 
   var kept = "", room = width / (size * smallest) - ems("…")
   for letter in unicode.graphemes(text) {
@@ -41,6 +46,8 @@ fn letter_width(letter: Char) -> F64 {
   }
 }
 
-expect fit("Zorro", 4.0, 40.0) == Fitted { text: "Zorro", size: 4.0 }
-expect fit("Zorro", 4.0, 10.0).text == "Zorro" and 3.5 < fit("Zorro", 4.0, 10.0).size < 3.6
-expect fit("Zorro the Magnificent", 4.0, 12.0).text == "Zorro…"
+expect fit("Zorro", 4.0, 40.0, may_cut: true) == Fitted { text: "Zorro", size: 4.0 }
+expect fit("Zorro", 4.0, 10.0, may_cut: true).text == "Zorro"
+expect 3.5 < fit("Zorro", 4.0, 10.0, may_cut: true).size < 3.6
+expect fit("Zorro the Magnificent", 4.0, 12.0, may_cut: true).text == "Zorro…"
+expect 3.5 < fit("1057", 5.2, 8.0, may_cut: false).size < 3.6

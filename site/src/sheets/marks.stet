@@ -19,19 +19,37 @@ pub fn tone(wall: Wall, stage: Size?) -> Int {
   (wall.draw.stages[at].block.id - 1).floor_mod(6) + 1
 }
 
-pub view Label(text: Str, x: F64, y: F64, size: F64, width: F64, look: Literal = "") {
-  live fitted = fitting.fit(text, size, width)
+// `may_cut` is for text that ends in something that the secretary typed, which can be of any
+// length.
+pub view Label(
+  text: Str,
+  x: F64,
+  y: F64,
+  size: F64,
+  width: F64,
+  look: Literal = "",
+  may_cut: Bool = false,
+) {
+  live fitted = fitting.fit(text, size, width, may_cut)
 
   <text class={look} x={x} y={y} font-size={@fitted.size}>{@fitted.text}</text>
 }
 
-pub view Heading(title: Str, summary: Str, hint: Str = "") {
+pub view Heading(title: Str, summary: Str, may_cut_summary: Bool = false, hint: Str = "") {
   live end = min(fitting.ems(title) * 5.0, 100.0) + 7.0
 
   <g class="heading">
     <path class="solid" d="M0 0H{@end}l3 3.9l-3 3.9H0z"/>
-    <Label text={title} x={3.0} y={5.7} size={5.0} width={100.0} look="title bold white"/>
-    <Label text={summary} x={@end + 6.0} y={5.3} size={3.6} width={165.0 - @end} look="summary"/>
+    <Label text={title} x={3.0} y={5.7} size={5.0} width={100.0} look="title bold white" may_cut/>
+    <Label
+      text={summary}
+      x={@end + 6.0}
+      y={5.3}
+      size={3.6}
+      width={165.0 - @end}
+      look="summary"
+      may_cut={may_cut_summary}
+    />
     <Label text={hint} x={body_width} y={5.3} size={2.9} width={100.0} look="soft to-end"/>
   </g>
 }
@@ -49,6 +67,7 @@ pub view RunnerBox(wall: Wall, runner: Runner, spot: Spot, x: F64, width: F64, h
           size={size}
           width={width}
           look="who bold"
+          may_cut
         />
       } else {
         <Label
@@ -58,6 +77,7 @@ pub view RunnerBox(wall: Wall, runner: Runner, spot: Spot, x: F64, width: F64, h
           size={size}
           width={width}
           look="who bold"
+          may_cut
         />
         <Label
           text={entrant.handler}
@@ -66,6 +86,7 @@ pub view RunnerBox(wall: Wall, runner: Runner, spot: Spot, x: F64, width: F64, h
           size={size * 0.66}
           width={width}
           look="soft"
+          may_cut
         />
       }
     } else {
@@ -110,6 +131,7 @@ pub view Signpost(
       size={size}
       width={width}
       look="solid"
+      may_cut
     />
   </g>
 }

@@ -26,10 +26,26 @@ pub view Sheet(wall: Wall, number: Int) {
 view Margins(wall: Wall, number: Int) {
   folio = "{wall.say(:page)} {number} {wall.say(:out_of)} {wall.pages.size}"
 
-  <Label text={wall.plan.title} x={0.0} y={17.0} size={8.5} width={215.0} look="event bold"/>
+  <Label
+    text={wall.plan.title}
+    x={0.0}
+    y={17.0}
+    size={8.5}
+    width={215.0}
+    look="event bold"
+    may_cut
+  />
   <Label text={folio} x={body_width} y={17.0} size={6.0} width={55.0} look="folio bold to-end"/>
   <path class="rule" d="M0 20.2H{body_width}"/>
-  <Label text={wall.plan.details} x={62.0} y={203.2} size={3.1} width={200.0} look="details soft"/>
+  <Label
+    text={wall.plan.details}
+    x={62.0}
+    y={203.2}
+    size={3.1}
+    width={200.0}
+    look="details soft"
+    may_cut
+  />
   for at, course in Course.all key at {
     <g transform="translate({28 * at} 200)">
       <CourseTab course={course} text={course.letter} width={4.2} height={4.2}/>
