@@ -25,3 +25,12 @@ test "a podium for everyone runs on to another sheet" {
   tab = open_with(plan)
   expect tab.count(css(".podium")) == 2 and Set.of(tab.texts(css(".podium .who"))).size == 33
 }
+
+test "the winner's box doesn't cover the podium's name" {
+  var plan = plan_for(:knockout, 4)
+  plan.blocks[0].kind = :knockout(false)
+  plan.blocks[1].name = "Prispall för small och medium"
+  tab = open_with(plan)
+  title = tab.bounding_box(css(".podium .title"))
+  expect not tab.bounding_boxes(css(".podium .box")).any(it => it.overlaps(title))
+}
