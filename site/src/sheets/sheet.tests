@@ -1,6 +1,6 @@
 // Reads the wall as a steward would, and follows every reference. It knows only what's printed.
 import random
-import test_tabs { BrowserTab, css }
+import test_tabs { BoundingBox, BrowserTab, css }
 import ../helpers { open_with, plan_for }
 import ../rules/blocks { Block, Feed, Kind }
 import ../rules/entrants { Entrant, max_entrants }
@@ -316,4 +316,24 @@ test "only what the secretary typed is ever cut short" {
   if day.has_lists { day.blocks = tangled_blocks(day.entrants.size) }
   cut = open_with(with_long_names(day)).texts(css(".wall-sheet text", showing: "…"))
   expect not cut.is_empty() and Set.of(cut.filter(it => not it.ends_with("Q…"))).keys() == []
+}
+
+fn is_inside(inner: BoundingBox, outer: BoundingBox) -> Bool {
+  outer.x < inner.x < outer.x + outer.width - inner.width
+    and outer.y < inner.y < outer.y + outer.height - inner.height
+}
+
+test "every box is on the paper, clear of the headings and the margins" {
+  set_time_limit(3m)
+  format = Format.all[each(0..Format.all.size)]
+  var day = plan_for(format, 5 + 3 * Int(format))
+  day.blocks[day.blocks.size - 1].feeds[0].last = none
+  tab = open_with(with_long_names(day))
+  (sheets, boxes) =
+    (tab.bounding_boxes(css(".wall-sheet")), tab.bounding_boxes(css(".wall-sheet .box")))
+  margins = tab.bounding_boxes(css(".heading > path, .event, .folio, .details"))
+  expect not boxes.is_empty()
+  for box in boxes {
+    expect sheets.any(it => is_inside(box, it)) and not margins.any(it => it.overlaps(box))
+  }
 }
