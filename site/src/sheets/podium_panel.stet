@@ -7,6 +7,10 @@ import ./marks { Heading, Label, RunnerBox }
 const step_width = 68.0
 const name_height = 18.0
 
+// The room under the steps, and between a step and the box for its name.
+const floor_gap = 3.0
+const name_gap = 2.0
+
 pub view PodiumPanel(wall: Wall, stage: Size, rows: Rows, page: Int, height: F64) {
   podium = wall.draw.stages[stage]
   spot = Spot { page, stage }
@@ -22,13 +26,13 @@ pub view PodiumPanel(wall: Wall, stage: Size, rows: Rows, page: Int, height: F64
     for position in 0..steps {
       // The winner stands between the second and the third.
       from_left = if position < 2 and steps > 1 { 1 - position } else { position }
-      <g transform="translate({left + F64(from_left) * step_width} {floor - 3.0})">
+      <g transform="translate({left + F64(from_left) * step_width} {floor - floor_gap})">
         <Step
           wall={wall}
           stage={stage}
           position={position}
           spot={spot}
-          tallest={floor - name_height - 7.0}
+          tallest={floor - floor_gap - name_gap - name_height - F64(heading_height)}
         />
       </g>
     }
@@ -74,7 +78,7 @@ view Step(wall: Wall, stage: Size, position: Size, spot: Spot, tallest: F64) {
   <g transform="translate({step_width / 2.0} {tallest * 0.21 - height}) scale({tallest / 70.0})">
     <Rosette rank={rank}/>
   </g>
-  <g transform="translate(2 {-height - name_height - 2.0})">
+  <g transform="translate(2 {-height - name_height - name_gap})">
     <rect class="box" width={step_width - 4.0} height={name_height} rx="1.5"/>
     <RunnerBox
       wall={wall}
