@@ -13,6 +13,13 @@ test "suggested names follow the language, and typed ones stay" {
   expect plan.blocks.map(it => it.name) == ["Gruppspel", "A-slutspel", "Korvcupen", "Prispall"]
 }
 
+test "a second podium's suggested name follows the language too" {
+  var plan = example()
+  plan.blocks[2].name = blocks.unused_name(plan.blocks, "Podium")
+  plan.set_language(:swedish)
+  expect plan.blocks[2].name == "Prispall 2"
+}
+
 test "a plan reads back from JSON, unless its blocks have come apart" {
   text = json.encode(example())
   expect json.try_decode<Plan>(text) == example()
