@@ -20,6 +20,28 @@ test "a second podium's suggested name follows the language too" {
   expect plan.blocks[2].name == "Prispall 2"
 }
 
+// A format with blocks added to it, named as the page names them.
+fn built_in(language: Language, format: Format, added: [blocks.Kind]) -> Plan {
+  var list = format.blocks(language)
+  for kind in added {
+    name = blocks.unused_name(list, language.say(kind.word()))
+    list.push(blocks.Block { id: blocks.unused_id(list), name, kind, feeds: [] })
+  }
+
+  Plan { entrants: [], blocks: list, language }
+}
+
+test "it makes no difference whether the language is chosen first or last" (
+  from: Language,
+  to: Language,
+  format: Format,
+  added: List<blocks.Kind>,
+) {
+  var plan = built_in(from, format, added)
+  plan.set_language(to)
+  expect plan == built_in(to, format, added)
+}
+
 test "a plan reads back from JSON, unless its blocks have come apart" {
   text = json.encode(example())
   expect json.try_decode<Plan>(text) == example()
