@@ -90,10 +90,12 @@ pub fn Language.round_name(self, round_size: Int) -> Text {
   }
 }
 
-// A name that the page suggested follows the language. One that was typed stays as it is.
+// A name that's one of the sheets' own words follows the language, even with a number after it, as
+// in "Podium 2". Any other stays as it is.
 pub fn translate(name: Str, from: Language, to: Language) -> Text {
-  word = Word.all.first_where(it => from.say(it) == name) else return name
-  to.say(word)
+  (stem, number) = unicode.split_suffix_where(name, c => c == ' ' or c.is_digit())
+  word = Word.all.first_where(it => from.say(it) == stem) else return name
+  to.say(word) + number
 }
 
 pub fn capitalized(text: Str) -> Text {
