@@ -49,6 +49,12 @@ pub type Draw {
     place.runner is :entrant(_) or any it in @stages { it.places.has(place) }
   }
   claim every place in @places { is_settled(place.runner, @races) }
+  // A feed that asks for "2nd in Pools" gets just that, and the entrants are seeded as they're
+  // listed.
+  claim every place in @places { seeding.has_true_rank(place) }
+  claim every it in @stages {
+    every place in it.places { place.source == :block(it.block.id) }
+  }
   // No runner holds two places, so nobody is ever sent to two blocks at once.
   claim @places.all_distinct(place => place.runner)
 

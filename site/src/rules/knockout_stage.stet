@@ -158,6 +158,10 @@ fn knockout_race(at: Size, seeds: [Place], id: Size) -> Race {
 pub fn knockout_places(at: Size, block: Block, seeds: [Place], with_bronze: Bool) -> List<Place> {
   proved require seeds.size >= if with_bronze { 4 } else { 2 }
   claim every place in result { origin(place.runner) == at }
+  claim every place in result {
+    place.source == :block(block.id) and seeding.has_true_rank(place)
+  }
+
   claim result.all_distinct(place => place.runner)
   claim every it: Runner {
     has_runner(result, it)

@@ -85,6 +85,10 @@ pub spec fn is_in_standings(runner: Runner, at: Size, pools: [List<Place>]) -> B
 
 pub fn pool_places(at: Size, block: Block, pools: [List<Place>]) -> List<Place> {
   claim every place in result { origin(place.runner) == at }
+  claim every place in result {
+    place.source == :block(block.id) and seeding.has_true_rank(place)
+  }
+
   claim result.all_distinct(place => place.runner)
   claim every runner: Runner {
     has_runner(result, runner) == is_in_standings(runner, at, pools)

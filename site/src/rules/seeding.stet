@@ -18,6 +18,19 @@ pub spec fn has_runner(places: [Place], runner: Runner) -> Bool {
   any place in places { place.runner == runner }
 }
 
+// A place's rank is the one that its runner is called by: the fifth entrant is 5th, and so is "5th
+// in pool A". A knockout's loser comes next after those who got further, and a race for third
+// settles 3rd and 4th.
+pub spec fn has_true_rank(place: Place) -> Bool {
+  match place.runner {
+    :entrant(n) => place.source == :entrants and place.rank == n + 1
+    :placed(_, rank) => place.rank == rank
+    :winner(it) => place.rank == if it.id == bracket.final { 1 } else { 3 }
+    :loser(it) => place.rank
+      == if it.id == bracket.bronze { 4 } else { bracket.round_size(it.id) / 2 + 1 }
+  }
+}
+
 // The places in `open` that feed a block, best seed first.
 pub fn seeds_for(block: Block, open: [Place]) -> List<Place> {
   claim is_permutation(result, open.filter(place => place.qualifies_for(block)))

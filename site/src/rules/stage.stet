@@ -120,6 +120,10 @@ pub fn Stage.new(at: Size, block: Block, seeds: [Place]) -> Stage {
   claim has_distinct_matches(result.races)
   claim is_in_order(result.races) and every race in result.races { belongs_to(race, at) }
   claim every place in result.places { origin(place.runner) == at }
+  claim every place in result.places {
+    place.source == :block(block.id) and seeding.has_true_rank(place)
+  }
+
   claim result.places.all_distinct(place => place.runner)
 
   var stage = Stage { block, seeds, pools: [], races: [], places: [] }
