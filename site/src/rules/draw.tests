@@ -146,3 +146,22 @@ test "so can each of the formats, with every field up to 40" {
   format = Format.all[each(0..Format.all.size)]
   for field in 0..=40 { check_day(field, format.blocks(:english)) }
 }
+
+// The claims would allow the top two seeds to meet in the first round.
+test "if the better seed always wins, each round has the best dogs, and its best meets its worst" {
+  field = each(2, 3, 6, 13, 32, 100, 256)
+  var dogs = Map<Runner, Int>(), results = List<Result>()
+  for dog in 0..field { dogs[:entrant(dog)] = dog }
+
+  for race in Draw(field, [block(1, :knockout(false), :entrants)]).races {
+    :knockout(id) = race.fixture else panic("there are no pools")
+    (red, blue) = (dog_of(dogs, race.red), dog_of(dogs, race.blue))
+    results.push(Result { winner: min(red, blue), loser: max(red, blue) })
+    dogs[:winner(id)] = min(red, blue)
+  }
+
+  expect results.size == field - 1
+  for at, it in results {
+    expect it.winner + it.loser == (2 << races_left(results, at)) - 1
+  }
+}
