@@ -7,6 +7,26 @@ blank for a pen, and each says where its dog goes next, by race number and page.
 It runs in the browser with no server. It's written in Stet, whose pages are experimental, and has
 only been tried in Chromium.
 
+## Questions for the owner
+
+The brief doesn't settle these, and the claims allow either answer.
+
+1. **Should avoiding a rematch decide a bye?** Today it can, among equal places. With 7 dogs in "Pools
+   and two cups", 3rd in pool B has the consolation cup's bye, and 3rd in pool A doesn't. Byes could go
+   strictly by pool letter, at the price of some early rematches.
+2. **Should rematches be put off everywhere?** Today that's only done from pools into a knockout. If
+   four pools send two dogs each to two more pools, every dog meets its pool mate again. With 9 dogs,
+   the second chance is likely to open with a rematch of race 1.
+3. **Should a knockout share out the courses?** Today the better seed's side of the bracket always has
+   red, so the top seed never runs blue. Only pools alternate.
+4. **Should a podium always count from 1?** Today it does, whatever feeds it, and with no warning. A
+   second podium in "Pools and a knockout" is offered the knockout's 4th place, and calls that "1st
+   place". It could keep each dog's own rank.
+5. **Should every race in which a handler has both dogs be named?** Today the warning names each
+   handler's first, and only where both dogs are known before the day.
+6. **Should Escape ask before it discards a typed list?** Today it acts as Cancel, and Undo can't bring
+   the text back.
+
 ## Using it
 
     stet run --watch    # serves it at http://127.0.0.1:8080
@@ -34,6 +54,8 @@ are on `Draw`, in [draw.stet](site/src/rules/draw.stet).
   it, and goes to the highest one that does.
 - Byes go to the highest seeds: nobody starts in an earlier round than a lower seed does, and nobody
   skips more than the first round.
+- The entrants are ranked as they're listed, and "2nd in pool A" has rank 2 in its own block. A
+  knockout's loser is ranked by its round, unless it races for third.
 - Until the final, each winner goes on to exactly one race, in the next round. Only the beaten
   semifinalists race again, and only if there's a race for third.
 - Every other result, and each rank in a pool, is exactly one of its block's finishing places.
@@ -60,16 +82,19 @@ The proofs stop short of these, which are **only tested**:
 - **The drawing.** No claim says that a view draws what its panel was given, or puts a reference in the
   right box, uncut. [sheet.tests](site/src/sheets/sheet.tests) reads the drawn sheets as a steward would,
   and follows every reference there and back: in each format, in a dozen tangled plans and with 256 dogs.
+  It also checks that only typed names are cut short, and that no box covers a heading.
 - **Never panicking.** The claims are about calls that return. The index is proved to be complete, but
   that a view only looks up what's in the draw, and that a panel is no taller than a sheet, are checked
   at run time. Tests make the draws and the references of generated plans.
-- **The ranks of finishing places,** which decide who qualifies. A test plays generated days and every
-  format through, dog by dog, and compares each dog's rank with the one that its results earn.
+- **That a round's rank is the one that its losers have earned,** which decides who qualifies. A test
+  plays generated days and every format through, dog by dog, and compares each dog's rank with its results.
+- **Who meets whom in a bracket.** A test shows that the best seeds are kept apart for as long as they can be.
 - **The definitions that the claims share with the code:** which places a feed covers, how places rank as
   seeds and which of them tie, which round a match is in, and which matches feed which. So are the words
   in a reference, the pools' letters, the numbers on a podium's steps, and what a signpost says to a dog
   that has finished.
-- Even pool sizes, a fair share of each course, rest between races, and keeping pool mates apart.
+- Even pool sizes, a fair share of each course in a pool, rest between races, and keeping pool mates
+  apart in a knockout.
 - Reading pasted lists, the warnings, the figures, saving and undo.
 
 The Swedish hasn't been read by a native speaker, and printing was checked as PDF, not on paper.
@@ -81,11 +106,14 @@ The Swedish hasn't been read by a native speaker, and printing was checked as PD
   two ask for the same place, the higher one gets it. A block that isn't printed takes no place, so a
   later block can have its one dog.
 - An earlier feed is seeded above a later one, and a better place above a worse. Equal places go by
-  pool letter, but trade seeds to put off a rematch, which can decide which of them has a bye.
+  pool letter. In a knockout they trade seeds to put off a rematch between pool mates.
 - Dogs that go out in the same round share a place. So without a race for third, "1st to 3rd" is four
   dogs.
 - Pools and cups are woven together to rest the dogs. Where a dog may still have to run twice in a
   row, "Find a race" marks it.
+- A pasted list may begin with a row of headings, such as "Hund" or "Dog, Handler". A number at the
+  start of a line is taken for numbering, so a dog called 007 needs one before it: "1. 007".
+- A long name shrinks, and is then cut short. Race numbers and captions only shrink.
 - A pool's columns are headed by row numbers if they're narrow, or if a reference would be cut short.
 - A pool has up to 12 dogs, which fills a sheet. A bracket of over 16 is split across sheets, which
   works for up to 256 entrants.

@@ -55,7 +55,7 @@ type Priority { is_unrested: Bool, is_knockout: Bool, round: Int, stage: Int, tu
 Priority is Ordered
 
 // Brackets keep in step by how far they are from their finals. The first in the plan is taken to be
-// the main one, so its final ends the day.
+// the main one, so its final ends the day, unless running it sooner gives another dog a rest.
 fn priority(race: Race, previous: Race?) -> Priority {
   is_unrested = previous is some(last) and last.may_share_a_dog(race)
   match race.fixture {
