@@ -7,26 +7,6 @@ blank for a pen, and each says where its dog goes next, by race number and page.
 It runs in the browser with no server. It's written in Stet, whose pages are experimental, and has
 only been tried in Chromium.
 
-## Questions for the owner
-
-The brief doesn't settle these, and the claims allow either answer.
-
-1. **Should avoiding a rematch decide a bye?** Today it can, among equal places. With 7 dogs in "Pools
-   and two cups", 3rd in pool B has the consolation cup's bye, and 3rd in pool A doesn't. Byes could go
-   strictly by pool letter, at the price of some early rematches.
-2. **Should rematches be put off everywhere?** Today that's only done from pools into a knockout. If
-   four pools send two dogs each to two more pools, every dog meets its pool mate again. With 9 dogs,
-   the second chance is likely to open with a rematch of race 1.
-3. **Should a knockout share out the courses?** Today the better seed's side of the bracket always has
-   red, so the top seed never runs blue. Only pools alternate.
-4. **Should a podium always count from 1?** Today it does, whatever feeds it, and with no warning. A
-   second podium in "Pools and a knockout" is offered the knockout's 4th place, and calls that "1st
-   place". It could keep each dog's own rank.
-5. **Should every race in which a handler has both dogs be named?** Today the warning names each
-   handler's first, and only where both dogs are known before the day.
-6. **Should Escape ask before it discards a typed list?** Today it acts as Cancel, and Undo can't bring
-   the text back.
-
 ## Using it
 
     stet run --watch    # serves it at http://127.0.0.1:8080
@@ -106,14 +86,20 @@ The Swedish hasn't been read by a native speaker, and printing was checked as PD
   two ask for the same place, the higher one gets it. A block that isn't printed takes no place, so a
   later block can have its one dog.
 - An earlier feed is seeded above a later one, and a better place above a worse. Equal places go by
-  pool letter. In a knockout they trade seeds to put off a rematch between pool mates.
+  pool letter. In a knockout they trade seeds to put off a rematch between pool mates, which may decide
+  who has a bye.
+- A second chance may open with a rematch, since nobody knows beforehand who will lose.
+- In a knockout, the better seed's side keeps the red course. Only pools alternate.
 - Dogs that go out in the same round share a place. So without a race for third, "1st to 3rd" is four
   dogs.
 - Pools and cups are woven together to rest the dogs. Where a dog may still have to run twice in a
   row, "Find a race" marks it.
 - A pasted list may begin with a row of headings, such as "Hund" or "Dog, Handler". A number at the
   start of a line is taken for numbering, so a dog called 007 needs one before it: "1. 007".
-- A long name shrinks, and is then cut short. Race numbers and captions only shrink.
+- A long name shrinks, and is then cut. A dog's name loses its middle, and keeps its whole last word if
+  that fits beside the "…". Other typed text loses its end. Race numbers and captions only shrink.
+- Wherever a bracket needs a name written in, there's a space free of print, at least 6 mm high and
+  25 mm wide on A4.
 - A pool's columns are headed by row numbers if they're narrow, or if a reference would be cut short.
 - A pool has up to 12 dogs, which fills a sheet. A bracket of over 16 is split across sheets, which
   works for up to 256 entrants.
