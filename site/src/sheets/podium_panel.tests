@@ -1,5 +1,8 @@
 import test_tabs { css }
 import ../helpers { open_with, plan_for }
+import ../rules/blocks { Block, Feed }
+import ../rules/formats { Format }
+import ../rules/plan { Plan }
 
 with test_tabs
 
@@ -33,4 +36,38 @@ test "the winner's box doesn't cover the podium's name" {
   tab = open_with(plan)
   title = tab.bounding_box(css(".podium .title"))
   expect not tab.bounding_boxes(css(".podium .box")).any(it => it.overlaps(title))
+}
+
+fn with_second_podium(format: Format, feed: Feed) -> Plan {
+  day = plan_for(format, 16)
+  Plan { ..day, blocks: day.blocks + [Block { id: 9, name: "Rest", kind: :podium, feeds: [feed] }] }
+}
+
+test "a podium for 4th place and below counts from 4" {
+  tab = open_with(with_second_podium(:one_cup, Feed { source: :block(2), first: 4 }))
+  expect tab.texts(css(".step")) == ["1", "2", "3", "4", "5", "5", "5", "5"]
+  expect tab.texts(css(".podium .who"))[3..]
+    == [31, 25, 28, 27, 26].map(race => "Loser of race {race}, p. 3")
+  expect tab.texts(css(".race-31 .signpost"))[1] == "Loser → 4th place, p. 4 (Rest)"
+  for race in 25..=28 {
+    expect tab.texts(css(".race-{race} .signpost"))[1] == "Loser → shared 5th place, p. 4 (Rest)"
+  }
+}
+
+test "beaten quarterfinalists share 5th place on a podium of their own, with no warning" {
+  tab = open_with(with_second_podium(:knockout, Feed { source: :block(1), first: 5, last: 8 }))
+  expect tab.texts(css(".step")) == ["1", "2", "3", "5", "5", "5", "5"]
+  expect tab.texts(css(".podium .who"))[3..]
+    == [9, 12, 11, 10].map(race => "Loser of race {race}, p. 1")
+  tab.click("Blocks")
+  expect tab.count(css(".note")) == 0
+}
+
+test "a podium with two feeds counts on from the first" {
+  var day = plan_for(:two_cups, 16)
+  day.blocks[3].feeds = [Feed { source: :block(2), last: 2 }, Feed { source: :block(3), last: 1 }]
+  tab = open_with(day)
+  expect tab.texts(css(".step")) == ["1", "2", "3"]
+  expect tab.texts(css(".podium .who"))
+    == ["Winner of race 39, p. 3", "Loser of race 39, p. 3", "Winner of race 37, p. 4"]
 }
