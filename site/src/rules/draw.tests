@@ -147,6 +147,18 @@ test "so can each of the formats, with every field up to 40" {
   for field in 0..=40 { check_day(field, format.blocks(:english)) }
 }
 
+test "a podium counts from its top dog's place, and on by the number of dogs that are ahead" (
+  field: Field,
+  sketched: List<Sketch>,
+) {
+  for podium in Draw(field, blocks_from(sketched)).stages.filter(it => it.block.kind is :podium) {
+    merits = podium.seeds.map(it => seeding.merit(it, podium.block))
+    for at, own in merits {
+      expect podium.step_of(at) == podium.seeds[0].rank + merits.count(it => it < own)
+    }
+  }
+}
+
 // The claims would allow the top two seeds to meet in the first round.
 test "if the better seed always wins, each round has the best dogs, and its best meets its worst" {
   field = each(2, 3, 6, 13, 32, 100, 256)

@@ -4,7 +4,7 @@ import ./bracket
 import ./race { Runner }
 
 // A place in the list of entrants, or at the finish of a block. Several may share a rank.
-pub data Place { source: Source, rank: Int, runner: Runner }
+pub data Place { source: Source, rank: Int, runner: Runner } where rank >= 1
 
 pub fn Place.qualifies_for(self, block: Block) -> Bool {
   block.feeds.any(feed => feed.covers(@source, @rank))

@@ -175,5 +175,13 @@ pub fn Stage.byes(self) -> Int {
 
 // The step of a podium that a seed stands on, counted from 1. Those who tied share one.
 pub fn Stage.step_of(self, position: Size) -> Int {
+  require position < @seeds.size
+
+  // The top dog keeps the place that it came with, and so does any that tied with it.
+  claim if @seeds[position].ties_with(@seeds[0]) { result == @seeds[position].rank }
+
+  // Nobody is called 1st who didn't come 1st.
+  claim if result == 1 { @seeds[position].rank == 1 }
+
   (@seeds.find_where(it => it.ties_with(@seeds[position])) else position) + 1
 }
