@@ -41,6 +41,8 @@ are on `Draw`, in [draw.stet](site/src/rules/draw.stet).
 - Every other result, and each rank in a pool, is exactly one of its block's finishing places.
 - The races that supply a race's runners are in the draw, and are numbered before it. For a place in a
   pool, that's every race in the pool. Numbering neither drops nor repeats a race.
+- A podium's top dog keeps the place that it came with, and no dog is called 1st unless it came 1st in
+  what feeds that podium. These two claims are on `step_of`, in [stage.stet](site/src/rules/stage.stet).
 
 Pools and knockouts need two dogs. One that gets just one has no races and isn't printed, and the page
 warns of that.
@@ -71,8 +73,8 @@ The proofs stop short of these, which are **only tested**:
 - **Who meets whom in a bracket.** A test shows that the best seeds are kept apart for as long as they can be.
 - **The definitions that the claims share with the code:** which places a feed covers, how places rank as
   seeds and which of them tie, which round a match is in, and which matches feed which. So are the words
-  in a reference, the pools' letters, the numbers on a podium's steps, and what a signpost says to a dog
-  that has finished.
+  in a reference, the pools' letters, the numbers below a podium's top step, and what a signpost says to
+  a dog that has finished.
 - Even pool sizes, a fair share of each course in a pool, rest between races, and keeping pool mates
   apart in a knockout.
 - Reading pasted lists, the warnings, the figures, saving and undo.
@@ -92,6 +94,8 @@ The Swedish hasn't been read by a native speaker, and printing was checked as PD
 - In a knockout, the better seed's side keeps the red course. Only pools alternate.
 - Dogs that go out in the same round share a place. So without a race for third, "1st to 3rd" is four
   dogs.
+- A podium counts from the place that its top dog has in whatever feeds it, and then on by one for each
+  dog, whichever feed it came by. The page warns of a shared top step only if that's 1st place.
 - Pools and cups are woven together to rest the dogs. Where a dog may still have to run twice in a
   row, "Find a race" marks it.
 - A pasted list may begin with a row of headings, such as "Hund" or "Dog, Handler". A number at the

@@ -173,7 +173,8 @@ pub fn Stage.byes(self) -> Int {
   bracket.round_size(@seeds.size - 1) - @seeds.size
 }
 
-// The step of a podium that a seed stands on, counted from 1. Those who tied share one.
+// The step of a podium that a seed stands on, counted from the top dog's own place. Those who tied
+// share one.
 pub fn Stage.step_of(self, position: Size) -> Int {
   require position < @seeds.size
 
@@ -183,5 +184,5 @@ pub fn Stage.step_of(self, position: Size) -> Int {
   // Nobody is called 1st who didn't come 1st.
   claim if result == 1 { @seeds[position].rank == 1 }
 
-  (@seeds.find_where(it => it.ties_with(@seeds[position])) else position) + 1
+  (@seeds.find_where(it => it.ties_with(@seeds[position])) else position) + @seeds[0].rank
 }

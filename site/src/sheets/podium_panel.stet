@@ -24,7 +24,7 @@ pub view PodiumPanel(wall: Wall, stage: Size, rows: Rows, page: Int, height: F64
   <g class="podium tone-{marks.tone(wall, stage)}">
     <Heading title={wall.block_name(stage)} summary=""/>
     for position in 0..steps {
-      // The winner stands between the second and the third.
+      // The top dog stands between the second and the third.
       from_left = if position < 2 and steps > 1 { 1 - position } else { position }
       <g transform="translate({left + F64(from_left) * step_width} {floor - floor_gap})">
         <Step
@@ -61,10 +61,10 @@ pub view PodiumPanel(wall: Wall, stage: Size, rows: Rows, page: Int, height: F64
   </g>
 }
 
-table step_height(rank: Int) -> F64 {
-  1    => 1.0
-  2    => 0.82
-  3    => 0.68
+table step_height(places_below_top: Int) -> F64 {
+  0    => 1.0
+  1    => 0.82
+  2    => 0.68
   else => 0.56
 }
 
@@ -72,7 +72,7 @@ table step_height(rank: Int) -> F64 {
 view Step(wall: Wall, stage: Size, position: Size, spot: Spot, tallest: F64) {
   podium = wall.draw.stages[stage]
   rank = podium.step_of(position)
-  height = tallest * step_height(rank)
+  height = tallest * step_height(rank - podium.step_of(0))
 
   <rect class="box tinted" y={-height} width={step_width} height={height}/>
   <g transform="translate({step_width / 2.0} {tallest * 0.21 - height}) scale({tallest / 70.0})">

@@ -47,10 +47,10 @@ test "a podium for 4th place and below counts from 4" {
   tab = open_with(with_second_podium(:one_cup, Feed { source: :block(2), first: 4 }))
   expect tab.texts(css(".step")) == ["1", "2", "3", "4", "5", "5", "5", "5"]
   expect tab.texts(css(".podium .who"))[3..]
-    == [31, 25, 28, 27, 26].map(race => "Loser of race {race}, p. 3")
-  expect tab.texts(css(".race-31 .signpost"))[1] == "Loser → 4th place, p. 4 (Rest)"
+    == [31, 26, 28, 27, 25].map(race => "Loser of race {race}, p. 3")
+  expect tab.texts(css(".race-31 .signpost"))[1] == "Loser → 4th place, p. 5 (Rest)"
   for race in 25..=28 {
-    expect tab.texts(css(".race-{race} .signpost"))[1] == "Loser → shared 5th place, p. 4 (Rest)"
+    expect tab.texts(css(".race-{race} .signpost"))[1] == "Loser → shared 5th place, p. 5 (Rest)"
   }
 }
 
@@ -58,7 +58,7 @@ test "beaten quarterfinalists share 5th place on a podium of their own, with no 
   tab = open_with(with_second_podium(:knockout, Feed { source: :block(1), first: 5, last: 8 }))
   expect tab.texts(css(".step")) == ["1", "2", "3", "5", "5", "5", "5"]
   expect tab.texts(css(".podium .who"))[3..]
-    == [9, 12, 11, 10].map(race => "Loser of race {race}, p. 1")
+    == [10, 12, 11, 9].map(race => "Loser of race {race}, p. 1")
   tab.click("Blocks")
   expect tab.count(css(".note")) == 0
 }
