@@ -1,4 +1,5 @@
 import ./blocks { Feed }
+import ./draw { Draw }
 import ./race { PoolId }
 
 fn pool_places(pools: Size, size: Size) -> List<Place> {
@@ -42,3 +43,27 @@ test "with three or four from each pool, no first round has a rematch" {
     expect names([seeds[id]])[0] != names([seeds[bracket.favorite(id)]])[0]
   }
 }
+
+// Pools of up to 4, whose 1st and 2nd feed more pools of up to 4.
+fn later_pools(field: Size) -> List<List<Place>> {
+  Draw(field, [
+    Block { id: 1, name: "", kind: :pools(4), feeds: [Feed { source: :entrants }] },
+    Block { id: 2, name: "", kind: :pools(4), feeds: [Feed { source: :block(1), last: 2 }] },
+  ]).stages[1].pools
+}
+
+// How many pairs of former pool mates are in one pool again.
+fn reunions(pools: [List<Place>]) -> Int {
+  pools.sum(members => {
+    origins = members.filter_map(it => if it.runner is :placed(id, _) { some(id) } else { none })
+    origins.sum(own => origins.count(it => it == own) - 1) / 2
+  })
+}
+
+test "later pools have two winners and two runners-up, from four different pools" {
+  expect reunions(later_pools(16)) == 0
+  expect later_pools(16).map(members => members.map(it => it.rank)) == [[1, 1, 2, 2], [1, 1, 2, 2]]
+}
+
+expect reunions(later_pools(each(12, 20, 24, 64))) == 0
+expect later_pools(8).map(names) == ["A1 B1 A2 B2"]
