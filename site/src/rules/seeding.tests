@@ -1,6 +1,9 @@
-import ./blocks { Feed }
+import ./blocks { Feed, PoolSize }
 import ./draw { Draw }
+import ./entrants { max_entrants }
+import ./pool
 import ./race { PoolId }
+import ./sketches { Few, Field }
 
 fn pool_places(pools: Size, size: Size) -> List<Place> {
   List.filled_by(pools * size, at => {
@@ -14,7 +17,7 @@ fn knockout(feeds: List<Feed>) -> Block { Block { id: 2, name: "", kind: :knocko
 fn names(seeds: [Place]) -> Text {
   seeds
     .map(seed => match seed.runner {
-      :placed(pool, rank) => "{Char('A' + u8(pool.index))}{rank}"
+      :placed(id, rank) => "{Char('A' + u8(id.index))}{rank}"
       else => "#{seed.rank}"
     })
     .join(" ")
@@ -67,3 +70,65 @@ test "later pools have two winners and two runners-up, from four different pools
 
 expect reunions(later_pools(each(12, 20, 24, 64))) == 0
 expect later_pools(8).map(names) == ["A1 B1 A2 B2"]
+
+// This is every case of the rule, since 256 dogs make 86 pools at most.
+test "if only 1st and 2nd go on, to two pools or more, no pool mates meet again" {
+  set_time_limit(3m)
+  largest = each(3..=12)
+  (first, second) =
+    (Feed { source: :block(1), last: 1 }, Feed { source: :block(1), first: 2, last: 2 })
+  feeds: List<Feed> = if each(true, false) { [first, second] } else { [second, first] }
+  block = Block { id: 2, name: "", kind: :pools(largest), feeds }
+  for earlier in largest / 2 + 1..=max_entrants.ceil_div(3) {
+    expect reunions(pool.deal(seeds_for(block, pool_places(earlier, 2)), largest)) == 0
+  }
+}
+
+// Two blocks of pools share the field. Some places in each, and any dogs left over, feed a third.
+data Merger { field: Field, sizes: (PoolSize, PoolSize), from: Few, to: Few?, largest: PoolSize }
+
+fn Merger.draw(self) -> Draw {
+  feeds: List<Feed> = [
+    Feed { source: :block(1), first: @from, last: @to.map(more => blocks.Rank(@from + more)) },
+    Feed { source: :entrants },
+    Feed { source: :block(2) },
+  ]
+  Draw(@field + 14, [
+    Block {
+      id: 1,
+      name: "",
+      kind: :pools(@sizes.0),
+      feeds: [Feed { source: :entrants, first: 15 }],
+    },
+    Block {
+      id: 2,
+      name: "",
+      kind: :pools(@sizes.1),
+      feeds: [Feed { source: :entrants, first: 4 }],
+    },
+    Block { id: 3, name: "", kind: :pools(@largest), feeds },
+  ])
+}
+
+test "equal places trade seeds until no trade would part more pool mates" (merger: Merger) {
+  day = merger.draw()
+  later = day.stages[2]
+  for a, seed in later.seeds {
+    for b in 0..a {
+      if not seed.ties_with(later.seeds[b]) { continue }
+      var traded = copy later.seeds
+      traded.swap(a, b)
+      expect reunions(pool.deal(traded, merger.largest)) >= reunions(later.pools)
+    }
+  }
+
+  // Only equal places have moved, and only if that parted somebody.
+  by_letter = day.places.filter(it => later.seeds.has(it)).sorted_by(it => merit(it, later.block))
+  plain = pool.deal(by_letter, merger.largest)
+  expect later.pools.map(standings) == plain.map(standings)
+  expect later.pools == plain or reunions(later.pools) < reunions(plain)
+}
+
+fn standings(members: List<Place>) -> List<(Source, Int)> {
+  members.map(it => (it.source, it.rank))
+}
