@@ -76,7 +76,7 @@ The proofs stop short of these, which are **only tested**:
   in a reference, the pools' letters, the numbers below a podium's top step, and what a signpost says to
   a dog that has finished.
 - Even pool sizes, a fair share of each course in a pool, rest between races, and keeping pool mates
-  apart in a knockout.
+  apart in a knockout or in later pools. The rule for 1st and 2nd is tried at every size that there can be.
 - Reading pasted lists, the warnings, the figures, saving and undo.
 
 The Swedish hasn't been read by a native speaker, and printing was checked as PDF, not on paper.
@@ -89,7 +89,10 @@ The Swedish hasn't been read by a native speaker, and printing was checked as PD
   later block can have its one dog.
 - An earlier feed is seeded above a later one, and a better place above a worse. Equal places go by
   pool letter. In a knockout they trade seeds to put off a rematch between pool mates, which may decide
-  who has a bye.
+  who has a bye. In a block of pools they trade until no trade of two would leave fewer pairs of former
+  pool mates together. So if only 1st and 2nd in one block of pools feed it, and it makes two pools or
+  more, none are together. Pool mates are places in the same pool, since who else has met isn't known
+  beforehand.
 - A second chance may open with a rematch, since nobody knows beforehand who will lose.
 - In a knockout, the better seed's side keeps the red course. Only pools alternate.
 - Dogs that go out in the same round share a place. So without a race for third, "1st to 3rd" is four

@@ -58,8 +58,15 @@ fn round_of(size: Size, higher: Size, lower: Size) -> Int {
   (sum - 2).floor_mod(circle)
 }
 
-// Deals the seeds into as few pools as will hold them. The deal goes back and forth, as in A B C C
-// B A, so that the pools are about equally strong.
+// The pool that a seed is dealt to, among as few as will hold the field. The deal goes back and
+// forth, as in A B C C B A, so that the pools are about equally strong.
+pub fn dealt_to(seed: Size, field: Size, largest: Size) -> Int {
+  require seed < field and largest > 0
+
+  count = field.ceil_div(largest)
+  if (seed / count) % 2 == 0 { seed % count } else { count - 1 - seed % count }
+}
+
 pub fn deal<T: Copy + Equal>(seeds: [T], largest: Size) -> List<List<T>> {
   require largest > 0
 
@@ -82,8 +89,7 @@ pub fn deal<T: Copy + Equal>(seeds: [T], largest: Size) -> List<List<T>> {
     invariant every pool in pools { keeps_order(pool, seeds, at) }
     invariant every n, pool in pools { pool.size >= Int(n < at) + Int(2 * count - 1 - n < at) }
 
-    is_forward = (at / count) % 2 == 0
-    pools[if is_forward { at % count } else { count - 1 - at % count }].push(seed)
+    pools[dealt_to(at, seeds.size, largest)].push(seed)
   }
 
   pools

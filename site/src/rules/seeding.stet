@@ -1,6 +1,7 @@
 // Which places go into a block, and in what order.
-import ./blocks { Block, Source }
+import ./blocks { Block, Kind, Source }
 import ./bracket
+import ./pool
 import ./race { Runner }
 
 // A place in the list of entrants, or at the finish of a block. Several may share a rank.
@@ -40,7 +41,7 @@ pub fn seeds_for(block: Block, open: [Place]) -> List<Place> {
 
   var seeds = open.filter(place => place.qualifies_for(block))
   seeds.sort_by(place => merit(place, block))
-  if block.kind is :knockout(_) { keep_pools_apart(edit seeds) }
+  if block.kind is not :podium { keep_pools_apart(edit seeds, block.kind) }
   seeds
 }
 
@@ -55,8 +56,8 @@ pub spec fn is_by_merit(seeds: [Place], block: Block) -> Bool {
 }
 
 // Nothing ranks the runner-up of one pool above that of another. So such places trade seeds, for as
-// long as that puts off a rematch between two dogs from the same pool.
-fn keep_pools_apart(edit seeds: List<Place>) {
+// long as that avoids or puts off a rematch between two dogs from the same pool.
+fn keep_pools_apart(edit seeds: List<Place>, kind: Kind) {
   claim is_permutation(seeds, old seeds)
   claim every at, seed in seeds { seed.ties_with((old seeds)[at]) }
 
@@ -66,7 +67,7 @@ fn keep_pools_apart(edit seeds: List<Place>) {
     for a in reverse 0..seeds.size {
       for b in reverse 0..a {
         if not seeds[a].ties_with(seeds[b]) { break }
-        if is_better_swapped(seeds, a, b) {
+        if is_better_swapped(seeds, kind, a, b) {
           seeds.swap(a, b)
           has_improved = true
         }
@@ -75,23 +76,32 @@ fn keep_pools_apart(edit seeds: List<Place>) {
   }
 }
 
-fn is_better_swapped(seeds: [Place], a: Size, b: Size) -> Bool {
-  now = rematch_cost(seeds, a, a) + rematch_cost(seeds, b, b)
-  now > 0 and rematch_cost(seeds, a, b) + rematch_cost(seeds, b, a) < now
+fn is_better_swapped(seeds: [Place], kind: Kind, a: Size, b: Size) -> Bool {
+  now = rematch_cost(seeds, kind, a, a) + rematch_cost(seeds, kind, b, b)
+  now > 0 and rematch_cost(seeds, kind, a, b) + rematch_cost(seeds, kind, b, a) < now
 }
 
-// How soon the place at `from` could meet the others from its pool, if it had seed `to`. The final
-// costs nothing, and each round before it costs far more than the one that follows.
-fn rematch_cost(seeds: [Place], from: Size, to: Size) -> Int {
-  :placed(pool, _) = seeds[from].runner else return 0
+// How close the place at `from` would be to the others from its pool, if it had seed `to`.
+fn rematch_cost(seeds: [Place], kind: Kind, from: Size, to: Size) -> Int {
+  :placed(own, _) = seeds[from].runner else return 0
   var cost = 0
   for at, seed in seeds {
-    if at != from and seed.runner is :placed(other, _) and other == pool {
-      cost += (meeting_round(at, to) - 2).pow(4)
+    if at != from and seed.runner is :placed(other, _) and other == own {
+      cost += closeness(kind, seeds.size, at, to)
     }
   }
 
   cost
+}
+
+// In pools, two seeds either meet or they don't. In a knockout, the final costs nothing, and each
+// round before it costs far more than the one that follows.
+fn closeness(kind: Kind, field: Size, a: Size, b: Size) -> Int {
+  match kind {
+    :pools(largest) => Int(pool.dealt_to(a, field, largest) == pool.dealt_to(b, field, largest))
+    :knockout(_) => (meeting_round(a, b) - 2).pow(4)
+    :podium => 0
+  }
 }
 
 // The size of the round in which two different seeds would meet.

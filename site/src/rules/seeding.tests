@@ -1,7 +1,6 @@
 import ./blocks { Feed, PoolSize }
 import ./draw { Draw }
 import ./entrants { max_entrants }
-import ./pool
 import ./race { PoolId }
 import ./sketches { Few, Field }
 
@@ -37,7 +36,7 @@ test "the top two from a pool can only meet again in the final" {
   pools = each(2..=16)
   seeds = seeds_for(knockout([Feed { source: :block(1), last: 2 }]), pool_places(pools, 4))
   expect seeds.map(it => it.rank) == List.filled(pools, 1) + List.filled(pools, 2)
-  for at in 0..seeds.size { expect rematch_cost(seeds, at, at) == 0 }
+  for at in 0..seeds.size { expect rematch_cost(seeds, :knockout(false), at, at) == 0 }
 }
 
 test "with three or four from each pool, no first round has a rematch" {
