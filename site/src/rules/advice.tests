@@ -64,3 +64,21 @@ test "a handler is the same person, however a name that looks the same was typed
     "Åsa Ek has both dogs in race 1. Move one, or find a stand-in.",
   ]
 }
+
+fn warnings(format: Format, listed: Str) -> List<Text> {
+  day = Plan { entrants: entrants.read(listed), blocks: format.blocks(:english) }
+  for_entrants(day, day_of(day))
+}
+
+test "one warning names every race in which a handler has both dogs" {
+  expect warnings(:league, "D1, Åsa\nD2, Åsa\nD3, Åsa\nD4, Bo")
+    == ["Åsa has both dogs in races 1, 3 and 5. Move one, or find a stand-in."]
+  expect warnings(:league, "D1, Åsa\nD2, Åsa\nD3, Cia\nD4, Bo")
+    == ["Åsa has both dogs in race 5. Move one, or find a stand-in."]
+}
+
+test "whichever of her two dogs wins a semifinal, it meets her third in the final" {
+  expect warnings(:knockout, "D1, Åsa\nD2, Åsa\nD3, Åsa")
+    == ["Åsa has both dogs in races 1 and 2. Move one, or find a stand-in."]
+  expect warnings(:knockout, "D1, Åsa\nD2, Åsa\nD3, Bo") == []
+}
