@@ -1,4 +1,8 @@
+import unicode
+import ./entrants { Entrant }
 import ./formats { Format }
+import ./race { Runner }
+import ./sketches { Sketch, blocks_from }
 
 fn day_of(it: Plan) -> Draw { Draw(it.entrants.size, it.blocks) }
 fn notes(it: Plan) -> List<Text> { for_blocks(it, day_of(it)) }
@@ -81,4 +85,48 @@ test "whichever of her two dogs wins a semifinal, it meets her third in the fina
   expect warnings(:knockout, "D1, Åsa\nD2, Åsa\nD3, Åsa")
     == ["Åsa has both dogs in races 1 and 2. Move one, or find a stand-in."]
   expect warnings(:knockout, "D1, Åsa\nD2, Åsa\nD3, Bo") == []
+}
+
+// Every dog that a runner could turn out to be.
+fn candidates(day: Draw, runner: Runner) -> List<Size> {
+  if runner is :entrant(dog) { return [dog] }
+  heats = day.races.filter(it => runner.depends_on(it.fixture))
+  Set.of(heats.flat_map(it => [it.red, it.blue])).keys().flat_map(it => candidates(day, it))
+}
+
+type Handler = nobody | anna | bo
+
+test "each handler is told of just the races that can have nobody else's dog" (
+  handlers: List<Handler>,
+  format: Format,
+  sketched: List<Sketch>?,
+) {
+  dogs = List.filled_by(min(handlers.size, 12), id => Entrant {
+    id,
+    dog: "D{id + 1}",
+    handler: if handlers[id] == :nobody { "" } else { handlers[id].name },
+  })
+
+  chosen = Plan {
+    entrants: dogs,
+    blocks: sketched.map(it => blocks_from(it.first_items(3))) else format.blocks(:english),
+  }
+
+  day = day_of(chosen)
+  for handler in Handler.all {
+    hers = List.filled_by(day.races.size, at => at + 1).filter(number => {
+      heat = day.races[number - 1]
+      (candidates(day, heat.red) + candidates(day, heat.blue)).all(
+        it => dogs[it].handler == handler.name
+      )
+    })
+
+    told = for_entrants(chosen, day).filter(it => it.starts_with(handler.name))
+    named = told.map(
+      note => unicode.split_where(note, c => not c.is_digit()).filter_map(it => it.to_int())
+    )
+    expect named == if hers.is_empty() { [] } else { [hers] }
+  }
+
+  expect for_entrants(chosen, day).all(it => it.starts_with("anna") or it.starts_with("bo"))
 }
