@@ -101,6 +101,9 @@ The Swedish hasn't been read by a native speaker, and printing was checked as PD
   dog, whichever feed it came by. The page warns of a shared top step only if that's 1st place.
 - Pools and cups are woven together to rest the dogs. Where a dog may still have to run twice in a
   row, "Find a race" marks it.
+- A handler gets one warning, which names every race in which both dogs are sure to be hers, however the
+  results fall. So the winner of a race between two of her dogs counts as hers, and so does each place
+  in a pool that has no other dogs.
 - A pasted list may begin with a row of headings, such as "Hund" or "Dog, Handler". A number at the
   start of a line is taken for numbering, so a dog called 007 needs one before it: "1. 007".
 - A long name shrinks, and is then cut. A dog's name loses its middle, and keeps its whole last word if

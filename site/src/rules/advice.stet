@@ -3,21 +3,62 @@ import ./blocks { Feed, Kind, Rank, Source }
 import ./draw { Draw }
 import ./entrants
 import ./plan { Plan }
+import ./race { Runner }
 import ./stage { Stage }
 
 pub fn for_entrants(plan: Plan, day: Draw) -> List<Text> {
   var notes = entrants.repeated(plan.entrants).map(name => "“{name}” is listed more than once.")
-  var told = Set<Text>()
-  for at, race in day.races {
-    (:entrant(red), :entrant(blue)) = (race.red, race.blue) else continue
-    handler = plan.entrants[red].handler
-    if plan.entrants[red].shares_handler(plan.entrants[blue])
-        and told.add(entrants.key_of(handler)) {
-      notes.push("{handler} has both dogs in race {at + 1}. Move one, or find a stand-in.")
-    }
+  for _, own in clashes(plan, day).group_by(it => it.handler.person) {
+    races = race_list(own.map(it => it.number))
+    notes.push("{own[0].handler.name} has both dogs in {races}. Move one, or find a stand-in.")
   }
 
   notes
+}
+
+// `person` is the same however the name was typed.
+data Handler { person: Text, name: Text }
+data Clash { handler: Handler, number: Int }
+
+// The races in which one handler is sure to have both dogs. Whoever comes out of such a race is
+// hers too, and so is each place in a pool that has only her dogs.
+fn clashes(plan: Plan, day: Draw) -> List<Clash> {
+  var handlers = Map<Runner, Handler>(), found = List<Clash>()
+  for at, entrant in plan.entrants {
+    if entrant.handler.is_empty() { continue }
+    handlers[:entrant(at)] = Handler {
+      person: entrants.key_of(entrant.handler),
+      name: entrant.handler,
+    }
+  }
+
+  for at, race in day.races {
+    handler = handlers.get(race.red) else continue
+    if handlers.get(race.blue)?.person != handler.person { continue }
+    found.push(Clash { handler, number: at + 1 })
+    match race.fixture {
+      :knockout(id) => {
+        handlers[:winner(id)] = handler
+        handlers[:loser(id)] = handler
+      }
+      :pool(id, _) => {
+        members = day.stages[id.stage].pools[id.index]
+        if members.all(it => handlers.get(it.runner)?.person == handler.person) {
+          for rank in 1..=members.size { handlers[:placed(id, rank)] = handler }
+        }
+      }
+    }
+  }
+
+  found
+}
+
+// Such as "race 5" or "races 1, 3 and 5".
+fn race_list(numbers: [Int]) -> Text {
+  require not numbers.is_empty()
+
+  (others, last) = (numbers[..numbers.size - 1].map(it => "{it}"), numbers[numbers.size - 1])
+  if others.is_empty() { "race {last}" } else { "races {others.join(", ")} and {last}" }
 }
 
 // What's amiss with the blocks as a whole.

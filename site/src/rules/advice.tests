@@ -1,7 +1,6 @@
 import unicode
 import ./entrants { Entrant }
 import ./formats { Format }
-import ./race { Runner }
 import ./sketches { Sketch, blocks_from }
 
 fn day_of(it: Plan) -> Draw { Draw(it.entrants.size, it.blocks) }
@@ -94,10 +93,10 @@ fn candidates(day: Draw, runner: Runner) -> List<Size> {
   Set.of(heats.flat_map(it => [it.red, it.blue])).keys().flat_map(it => candidates(day, it))
 }
 
-type Handler = nobody | anna | bo
+type Owner = nobody | anna | bo
 
 test "each handler is told of just the races that can have nobody else's dog" (
-  handlers: List<Handler>,
+  handlers: List<Owner>,
   format: Format,
   sketched: List<Sketch>?,
 ) {
@@ -113,7 +112,7 @@ test "each handler is told of just the races that can have nobody else's dog" (
   }
 
   day = day_of(chosen)
-  for handler in Handler.all {
+  for handler in Owner.all {
     hers = List.filled_by(day.races.size, at => at + 1).filter(number => {
       heat = day.races[number - 1]
       (candidates(day, heat.red) + candidates(day, heat.blue)).all(

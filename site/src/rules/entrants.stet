@@ -83,10 +83,6 @@ pub fn Entrant.label(self) -> Text {
 // Names have the same key if they differ only in case, in spacing or in how an accent was typed.
 pub fn key_of(name: Str) -> Text { unicode.words(unicode.name_key(name)).join(" ") }
 
-pub fn Entrant.shares_handler(self, other: Entrant) -> Bool {
-  not @handler.is_empty() and key_of(@handler) == key_of(other.handler)
-}
-
 // For a list that has the handlers first. A lone name is still taken to be the dog's.
 pub fn Entrant.swapped(self) -> Entrant {
   if @handler.is_empty() { self } else { Entrant { id: @id, dog: @handler, handler: @dog } }
