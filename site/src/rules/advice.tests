@@ -86,6 +86,11 @@ test "whichever of her two dogs wins a semifinal, it meets her third in the fina
   expect warnings(:knockout, "D1, Åsa\nD2, Åsa\nD3, Bo") == []
 }
 
+test "two dogs that have a pool to themselves meet again in the cup" {
+  expect warnings(:two_cups, "D1, Åsa\nD2, Åsa")
+    == ["Åsa has both dogs in races 1 and 2. Move one, or find a stand-in."]
+}
+
 // Every dog that a runner could turn out to be.
 fn candidates(day: Draw, runner: Runner) -> List<Size> {
   if runner is :entrant(dog) { return [dog] }
