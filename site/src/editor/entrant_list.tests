@@ -86,3 +86,19 @@ test "a half-typed latecomer is still there after a look at the blocks" {
   tab.click("Entrants")
   expect tab.value("One more dog") == "Rex, Å"
 }
+
+test "Escape asks before it discards a typed list" {
+  tab = open_with(plan_for(:knockout, 2))
+  tab.click("Paste a list")
+  tab.type("One dog to a line", "Rex")
+  tab.press("escape")
+  expect tab.is_visible("Discard what you typed?")
+  tab.click("Keep editing")
+  expect tab.value("One dog to a line") == "Rex"
+  tab.press("escape")
+  tab.click("Discard")
+  expect not tab.is_visible("One dog to a line") and printed(tab) == ["D1", "D2"]
+  tab.click("Edit")
+  tab.press("escape")
+  expect not tab.is_visible("One dog to a line") and not tab.is_visible("Discard what you typed?")
+}
