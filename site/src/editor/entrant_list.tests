@@ -102,3 +102,27 @@ test "Escape asks before it discards a typed list" {
   tab.press("escape")
   expect not tab.is_visible("One dog to a line") and not tab.is_visible("Discard what you typed?")
 }
+
+// Left to itself, a browser closes a dialog by force if Escape is pressed often enough.
+test "changed text outlasts any number of Escapes, and only Escape with changed text asks" {
+  set_time_limit(2m)
+  (button, original) = each(("Paste a list", ""), ("Edit", "D1\nD2"))
+  text = each(original, "", "D1\nD2 ")
+  tab = open_with(plan_for(:knockout, 2))
+  tab.click(button)
+  tab.type("One dog to a line", "Rex")
+  tab.type("One dog to a line", text)
+  if text == original {
+    tab.press("escape")
+  } else {
+    for press in 1..=6 {
+      tab.press("escape")
+      expect tab.is_visible("Discard what you typed?") == (press % 2 == 1)
+    }
+
+    expect tab.value("One dog to a line") == text and tab.is_focused("One dog to a line")
+    tab.click("Cancel")
+  }
+
+  expect tab.count(css("dialog[open]")) == 0 and printed(tab) == ["D1", "D2"]
+}
