@@ -38,6 +38,7 @@ test "a name can be corrected, and a canceled edit is forgotten" {
   tab.click("Edit")
   tab.type("One dog to a line", "oops")
   tab.press("escape")
+  tab.click("Discard")
   tab.click("Edit")
   expect tab.value("One dog to a line") == "D1\nD2"
   tab.type("One dog to a line", "D1\nDoris")

@@ -6,13 +6,30 @@ import ../state
 pub type Purpose = paste | correct
 
 pub view PasteDialog(purpose: Purpose, on.accept: List<Entrant>, on.close) {
-  var text = if purpose == :correct { entrants.write(state.current.entrants) } else { "" }
+  var original = if purpose == :correct { entrants.write(state.current.entrants) } else { "" }
+  var text = @original
   var is_handler_first = false
   live found = entrants.read(@text).map(it => if @is_handler_first { it.swapped() } else { it })
   live title = if purpose == :paste { "Paste the entrants" } else { "Edit the entrants" }
   live can_add = purpose == :paste and not state.current.entrants.is_empty()
 
-  <dialog.AlertDialog aria-label={@title} on.close={on.close()}>
+  // Escape is easily pressed by mistake, and Undo can't bring the text back.
+  action escape() {
+    skip if running
+
+    may_close = @text == @original or await dialog.confirm(
+      "Discard what you typed?",
+      accept: "Discard",
+      decline: "Keep editing",
+      is_destructive: true,
+    )
+
+    // Chromium may pass the Escape that declines on to this dialog. Outlasting that key press keeps
+    // it from asking again.
+    if may_close { await on.close() } else { await sleep(0s) }
+  }
+
+  <dialog.AlertDialog aria-label={@title} on.close={escape()}>
     <form on.submit={on.accept(@found)}>
       <h2>{@title}</h2>
       <label>
