@@ -1,4 +1,4 @@
-import test_tabs { BrowserTab, css, open_tab }
+import test_tabs { BrowserTab, css, open_tab, role }
 import ../helpers { open_with, plan_for }
 
 with test_tabs
@@ -36,4 +36,32 @@ test "the example offers a fresh start, which can be undone" {
   expect tab.is_disabled("Print") and not tab.is_visible("Start your own")
   tab.click("Undo")
   expect tab.count(css(".wall-sheet")) == 7
+}
+
+test "a dog can be added to a plan in which one has the largest id" {
+  var edited = plan_for(:league, 4)
+  edited.entrants[2].id = 9223372036854775807
+  tab = open_with(plan_for(:league, 3))
+  open_file(tab, json.encode(edited))
+  tab.type("One more dog", "Rex")
+  tab.press("enter")
+  expect tab.texts(css(".start-list .who")) == ["D1", "D2", "D3", "D4", "Rex"]
+}
+
+test "a podium can be added to a plan in which a block has the largest id, or the smallest" {
+  id = each(9223372036854775807, Int.min_value())
+  tab = open_with(plan_for(:league, 3))
+  edited = json.encode(plan_for(:knockout, 4))
+    .replace(`"id":1,"name"`, `"id":` + "{id}" + `,"name"`)
+    .replace(`"block":1`, `"block":` + "{id}")
+  open_file(tab, edited)
+  tab.click("Blocks")
+  tab.click("Add a block")
+  tab.click(role(:menuitem, "Podium"))
+  expect tab.texts(css(".title"))[..3] == ["Knockout", "Podium", "Podium 2"]
+  expect tab.value("Source of Podium 2, feed 1") == "{id}"
+  tab.type("Source of Podium 2, feed 1", "Entrants")
+  tab.type("Source of Podium 2, feed 1", "Knockout")
+  tab.reload()
+  expect tab.texts(css(".step")) == ["1", "2", "3", "4"]
 }
