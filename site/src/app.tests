@@ -1,5 +1,6 @@
 import test_tabs { css, open_tab, wait }
 import ./helpers { open_with, plan_for }
+import ./rules/blocks { Block, Feed }
 
 with test_tabs
 
@@ -51,6 +52,26 @@ test "whatever is open or half typed stays so, at any width of window" {
 test "random use never breaks the page" {
   set_time_limit(3m)
   tab = open_with(plan_for(:two_cups, 6))
+  tab.click(each("Entrants", "Blocks"))
+  tab.run_random_steps(50)
+}
+
+test "nor does it with ids from both ends of their range, as a file may have" {
+  set_time_limit(3m)
+  ids = [Int.max_value(), Int.min_value(), 1, -1, Int.max_value() - 1]
+  var edited = plan_for(:two_cups, ids.size)
+  for at, id in ids { edited.entrants[at].id = id }
+  edited.blocks = edited.blocks.map(block => Block {
+    ..block,
+    id: ids[block.id - 1],
+    feeds: block.feeds.map(feed => Feed {
+      ..feed,
+      source: if feed.source is :block(id) { :block(ids[id - 1]) } else { :entrants },
+    }),
+  })
+
+  tab = open_with(edited)
+  expect tab.texts(css(".step")) == ["1", "2", "3"]
   tab.click(each("Entrants", "Blocks"))
   tab.run_random_steps(50)
 }

@@ -57,7 +57,12 @@ pub fn Feed.covers(self, source: Source, rank: Int) -> Bool {
   @source == source and @first <= rank and rank <= (@last else rank)
 }
 
-pub fn unused_id(blocks: [Block]) -> Int { (blocks.map(it => it.id).max() else 0) + 1 }
+pub fn unused_id(blocks: [Block]) -> Int {
+  claim never panics
+  claim every block in blocks { block.id != result }
+
+  (blocks.map(it => it.id).max() else 0) + 1
+}
 
 // Such as "Podium 2", if there's a "Podium" already.
 pub fn unused_name(blocks: [Block], wanted: Str) -> Text {

@@ -44,3 +44,9 @@ test "a list has the same dogs, whatever headings and blank-looking lines come w
   expect pairs([blank, heading, blank, "Zorro", blank, "No, Bo", "Rex ❤\u{fe0f}", blank].join("\n"))
     == ["Zorro|", "No|Bo", "Rex ❤\u{fe0f}|"]
 }
+
+test "newcomers get ids of their own, whatever ids the list has" (ids: Set<Int>, count: u8) {
+  listed = ids.keys().map(id => Entrant { id, dog: "Rex" })
+  all = joined(listed, read("Molly\n".repeat(count)))
+  expect all.size == listed.size + count and all[..listed.size] == listed and has_distinct_ids(all)
+}
