@@ -108,6 +108,7 @@ The Swedish hasn't been read by a native speaker, and printing was checked as PD
   start of a line is taken for numbering, so a dog called 007 needs one before it: "1. 007".
 - In "Paste a list" and "Edit", Escape asks before it discards text that has been changed. Cancel never
   asks.
+- A plan that was edited by hand may give its dogs and blocks any distinct ids.
 - A long name shrinks, and is then cut. A dog's name loses its middle, and keeps its whole last word if
   that fits beside the "…". Other typed text loses its end. Race numbers and captions only shrink.
 - Wherever a bracket needs a name written in, there's a space free of print, at least 6 mm high and

@@ -57,11 +57,23 @@ pub fn Feed.covers(self, source: Source, rank: Int) -> Bool {
   @source == source and @first <= rank and rank <= (@last else rank)
 }
 
+// Colors go by id, so a new block gets the next one up. A plan that was edited by hand may have none
+// left there, and then it gets the first that's free.
 pub fn unused_id(blocks: [Block]) -> Int {
   claim never panics
   claim every block in blocks { block.id != result }
 
-  (blocks.map(it => it.id).max() else 0) + 1
+  ids = blocks.map(it => it.id).sorted()
+  if (ids.last() else 0).checked_add(1) is some(next) { return next }
+
+  var free = 1
+  for at, id in ids {
+    invariant free <= at + 1 and every earlier in ids[..at] { earlier != free }
+
+    if id == free { free += 1 }
+  }
+
+  free
 }
 
 // Such as "Podium 2", if there's a "Podium" already.

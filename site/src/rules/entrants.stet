@@ -97,6 +97,13 @@ pub fn repeated(entrants: [Entrant]) -> List<Text> {
 
 // The newcomers are seeded last, and get ids that aren't in use.
 pub fn joined(listed: [Entrant], newcomers: [Entrant]) -> List<Entrant> {
-  next_id = (listed.map(it => it.id).max() else -1) + 1
-  listed + List.filled_by(newcomers.size, at => Entrant { ..newcomers[at], id: next_id + at })
+  used = Set.of(listed.map(it => it.id))
+  var all = listed.list(), id = 0
+  for newcomer in newcomers {
+    while used.has(id) { id += 1 }
+    all.push(Entrant { ..newcomer, id })
+    id += 1
+  }
+
+  all
 }

@@ -16,7 +16,7 @@ pub table Course | letter: Str | word: Word {
 // Each block has a color, and so does every reference that points to it.
 pub fn tone(wall: Wall, stage: Size?) -> Int {
   at = stage else return 0
-  (wall.draw.stages[at].block.id - 1).floor_mod(6) + 1
+  (wall.draw.stages[at].block.id % 6 - 1).floor_mod(6) + 1
 }
 
 // `may_cut` is for text that ends in something that the secretary typed, which can be of any
