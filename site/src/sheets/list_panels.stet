@@ -116,7 +116,7 @@ view RaceLine(wall: Wall, number: Int, spot: Spot, height: F64) {
       size={2.6}
       width={30.0}
       look="soft"
-      may_cut
+      cut={:end}
     />
   </g>
   for at, course in Course.all key at {

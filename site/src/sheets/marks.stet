@@ -1,5 +1,5 @@
 // The small pieces that every panel is drawn from. Their styles are in site/sheets.css.
-import ../paper/fitting
+import ../paper/fitting { Cut }
 import ../paper/panels { body_width }
 import ../paper/references { Spot }
 import ../paper/wall { Wall }
@@ -19,8 +19,7 @@ pub fn tone(wall: Wall, stage: Size?) -> Int {
   (wall.draw.stages[at].block.id % 6 - 1).floor_mod(6) + 1
 }
 
-// `may_cut` is for text that ends in something that the secretary typed, which can be of any
-// length.
+// `cut` is for text that ends in something that the secretary typed, which can be of any length.
 pub view Label(
   text: Str,
   x: F64,
@@ -28,19 +27,19 @@ pub view Label(
   size: F64,
   width: F64,
   look: Literal = "",
-  may_cut: Bool = false,
+  cut: Cut = :nothing,
 ) {
-  live fitted = fitting.fit(text, size, width, may_cut)
+  live fitted = fitting.fit(text, size, width, cut)
 
   <text class={look} x={x} y={y} font-size={@fitted.size}>{@fitted.text}</text>
 }
 
-pub view Heading(title: Str, summary: Str, may_cut_summary: Bool = false, hint: Str = "") {
+pub view Heading(title: Str, summary: Str, summary_cut: Cut = :nothing, hint: Str = "") {
   live end = min(fitting.ems(title) * 5.0, 100.0) + 7.0
 
   <g class="heading">
     <path class="solid" d="M0 0H{@end}l3 3.9l-3 3.9H0z"/>
-    <Label text={title} x={3.0} y={5.7} size={5.0} width={100.0} look="title bold white" may_cut/>
+    <Label text={title} x={3.0} y={5.7} size={5.0} width={100.0} look="title bold white" cut={:end}/>
     <Label
       text={summary}
       x={@end + 6.0}
@@ -48,7 +47,7 @@ pub view Heading(title: Str, summary: Str, may_cut_summary: Bool = false, hint: 
       size={3.6}
       width={165.0 - @end}
       look="summary"
-      may_cut={may_cut_summary}
+      cut={summary_cut}
     />
     <Label text={hint} x={body_width} y={5.3} size={2.9} width={100.0} look="soft to-end"/>
   </g>
@@ -67,7 +66,7 @@ pub view RunnerBox(wall: Wall, runner: Runner, spot: Spot, x: F64, width: F64, h
           size={size}
           width={width}
           look="who bold"
-          may_cut
+          cut={:middle}
         />
       } else {
         <Label
@@ -77,7 +76,7 @@ pub view RunnerBox(wall: Wall, runner: Runner, spot: Spot, x: F64, width: F64, h
           size={size}
           width={width}
           look="who bold"
-          may_cut
+          cut={:middle}
         />
         <Label
           text={entrant.handler}
@@ -86,7 +85,7 @@ pub view RunnerBox(wall: Wall, runner: Runner, spot: Spot, x: F64, width: F64, h
           size={size * 0.66}
           width={width}
           look="soft"
-          may_cut
+          cut={:end}
         />
       }
     } else {
@@ -131,7 +130,7 @@ pub view Signpost(
       size={size}
       width={width}
       look="solid"
-      may_cut
+      cut={:end}
     />
   </g>
 }

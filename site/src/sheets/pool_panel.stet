@@ -24,7 +24,7 @@ pub view PoolPanel(wall: Wall, id: PoolId, page: Int, height: F64) {
     <Heading
       title={words.capitalized(wall.pool_name(id))}
       summary={summary(wall, id)}
-      may_cut_summary
+      summary_cut={:end}
       hint={wall.say(:pool_hint)}
     />
     <g transform="translate(0 {heading_height})">
@@ -96,7 +96,7 @@ fn column_names(wall: Wall, members: [Place], width: F64) -> List<Text> {
   cuts_a_reference = members.any(it => {
     name = references.runner_name(wall, it.runner)
     it.runner is not :entrant(_)
-      and fitting.fit(name, header_size, width - header_padding, may_cut: true).text != name
+      and fitting.fit(name, header_size, width - header_padding, :middle).text != name
   })
 
   if width < 17.0 or cuts_a_reference { return List.filled_by(members.size, at => "{at + 1}") }
@@ -118,7 +118,7 @@ view ColumnHeader(text: Str, x: F64, width: F64) {
     size={header_size}
     width={width - header_padding}
     look="column-name bold centered"
-    may_cut
+    cut={:middle}
   />
 }
 

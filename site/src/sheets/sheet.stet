@@ -33,7 +33,7 @@ view Margins(wall: Wall, number: Int) {
     size={8.5}
     width={215.0}
     look="event bold"
-    may_cut
+    cut={:end}
   />
   <Label text={folio} x={body_width} y={17.0} size={6.0} width={55.0} look="folio bold to-end"/>
   <path class="rule" d="M0 20.2H{body_width}"/>
@@ -44,7 +44,7 @@ view Margins(wall: Wall, number: Int) {
     size={3.1}
     width={200.0}
     look="details soft"
-    may_cut
+    cut={:end}
   />
   for at, course in Course.all key at {
     <g transform="translate({28 * at} 200)">

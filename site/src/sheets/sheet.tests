@@ -296,26 +296,40 @@ test "a race number of four digits is printed whole" {
   expect open_with(day).texts(css(".race-number")).sorted() == List.filled_by(32, n => "{1057 + n}")
 }
 
-// Everything that the secretary types is a long row of Qs.
+// Each dog's name is a long row of Zs, and all else that the secretary types is one of Qs.
 fn with_long_names(day: Plan) -> Plan {
   long = "Q".repeat(50)
   Plan {
     ..day,
     title: long,
     details: long + long,
-    entrants: day.entrants.map(it => Entrant { id: it.id, dog: long, handler: long }),
+    entrants: day.entrants.map(it => Entrant { id: it.id, dog: "Z".repeat(50), handler: long }),
     blocks: day.blocks.map(it => Block { ..it, name: long }),
   }
 }
 
-test "only what the secretary typed is ever cut short" {
+test "only what the secretary typed is ever cut: a dog's name in the middle, and the rest at the end" {
   set_time_limit(5m)
   var day = Plan { ..plan_for(:two_cups, each(9, 20, 192)), language: :swedish }
   day.blocks[0].kind = :pools(12)
   day.has_lists = day.entrants.size < 192
   if day.has_lists { day.blocks = tangled_blocks(day.entrants.size) }
   cut = open_with(with_long_names(day)).texts(css(".wall-sheet text", showing: "…"))
-  expect not cut.is_empty() and Set.of(cut.filter(it => not it.ends_with("Q…"))).keys() == []
+  expect cut.any(it => it.ends_with("Q…")) and cut.any(it => it.contains("Z…Z"))
+  expect Set.of(cut.filter(it => not it.ends_with("Q…") and not it.contains("Z…Z"))).keys() == []
+}
+
+test "litter mates can be told apart wherever they're printed" {
+  // In a knockout, the top seed is printed once more, for its bye.
+  (format, endings) = each((Format.two_cups, (6, 6)), (Format.knockout, (4, 3)))
+  var day = plan_for(format, 24)
+  day.entrants[0].dog = "Lilla Skogsgläntans Midsommar Dröm"
+  day.entrants[11].dog = "Lilla Skogsgläntans Midsommar Dans"
+  printed = open_with(day).texts(css(".wall-sheet text", showing: "Lilla"))
+  expect printed.any(it => it.contains("…"))
+  expect printed.count(it => it.ends_with("Dröm")) == endings.0
+  expect printed.count(it => it.ends_with("Dans")) == endings.1
+  expect printed.all(it => it.ends_with("Dröm") or it.ends_with("Dans"))
 }
 
 fn is_inside(inner: BoundingBox, outer: BoundingBox) -> Bool {
