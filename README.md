@@ -64,7 +64,8 @@ The proofs stop short of these, which are **only tested**:
 - **The drawing.** No claim says that a view draws what its panel was given, or puts a reference in the
   right box, uncut. [sheet.tests](site/src/sheets/sheet.tests) reads the drawn sheets as a steward would,
   and follows every reference there and back: in each format, in a dozen tangled plans and with 256 dogs.
-  It also checks that only typed names are cut short, and that no box covers a heading.
+  It also checks that only typed names are cut, and where, and that no box covers a heading.
+  [bracket_panel.tests](site/src/sheets/bracket_panel.tests) measures the spaces for names in Chromium.
 - **Never panicking.** The claims are about calls that return. The index is proved to be complete, but
   that a view only looks up what's in the draw, and that a panel is no taller than a sheet, are checked
   at run time. Tests make the draws and the references of generated plans.
@@ -112,7 +113,7 @@ The Swedish hasn't been read by a native speaker, and printing was checked as PD
 - A long name shrinks, and is then cut. A dog's name loses its middle, and keeps its whole last word if
   that fits beside the "…". Other typed text loses its end. Race numbers and captions only shrink.
 - Wherever a bracket needs a name written in, there's a space free of print, at least 6 mm high and
-  25 mm wide on A4.
+  25 mm wide on A4. It's under the caption, or beside it in a low lane.
 - A pool's columns are headed by row numbers if they're narrow, or if a reference would be cut short.
 - A pool has up to 12 dogs, which fills a sheet. A bracket of over 16 is split across sheets, which
   works for up to 256 entrants.

@@ -7,28 +7,37 @@ import ../rules/race { MatchId }
 import ./marks { Heading, Label }
 import ./race_card { ByeCard, RaceCard }
 
-const gutter = 10.0
+const widest_gutter = 10.0
 const round_title_height = 6.0
 const tallest_lane = 12.0
 const signposts_height = 6.6
+
+// Only a panel's first round can have lanes so low that a caption has to go beside the name.
+const narrowest_first_round = 80.0
 
 // The race for third place is this far below the final.
 const bronze_drop = 42.0
 
 pub view BracketPanel(wall: Wall, branch: Branch, page: Int, height: F64) {
   spot = Spot { page, stage: branch.stage }
-  width = min((body_width + gutter) / F64(branch.rounds) - gutter, 130.0)
+  width = min((body_width + widest_gutter) / F64(branch.rounds) - widest_gutter, 130.0)
+
+  // If the first round has to be wider than the others, it takes that from the gutters.
+  extra = max(narrowest_first_round - width, 0.0)
+  gutter = widest_gutter - extra / F64(max(branch.rounds - 1, 1))
 
   <g class="bracket tone-{marks.tone(wall, branch.stage)}">
     <Heading title={wall.block_name(branch.stage)} summary={summary(wall, branch)}/>
     for at, ids in branch.columns() key at {
-      <g transform="translate({F64(at) * (width + gutter)} {F64(heading_height) + round_title_height})">
+      left = if at == 0 { 0.0 } else { extra + F64(at) * (width + gutter) }
+      <g transform="translate({left} {F64(heading_height) + round_title_height})">
         <Round
           wall={wall}
           branch={branch}
           ids={ids}
           spot={spot}
-          width={width}
+          width={if at == 0 { width + extra } else { width }}
+          gutter={gutter}
           height={height - round_title_height}
         />
       </g>
@@ -53,10 +62,20 @@ fn summary(wall: Wall, branch: Branch) -> Text {
   facts.join(" · ")
 }
 
-view Round(wall: Wall, branch: Branch, ids: [Size], spot: Spot, width: F64, height: F64) {
+view Round(
+  wall: Wall,
+  branch: Branch,
+  ids: [Size],
+  spot: Spot,
+  width: F64,
+  gutter: F64,
+  height: F64,
+) {
   stage = wall.draw.stages[branch.stage]
   pitch = height / F64(ids.size)
-  lane = min((pitch - signposts_height) / 2.0, tallest_lane)
+
+  // A card has two lanes, and its signposts need about as much as a third.
+  lane = min(pitch / 3.0, tallest_lane)
 
   // The signposts hang below a card, so the whole tree is lifted by half their height.
   first_middle = (pitch - signposts_height) / 2.0

@@ -1,5 +1,9 @@
-import test_tabs { css }
+import test_tabs { BoundingBox, BrowserTab, css }
 import ../helpers { open_with, plan_for }
+import ../rules/blocks { Block, Feed }
+import ../rules/formats { Format }
+import ../rules/plan { Plan }
+import ../rules/words { Language }
 
 with test_tabs
 
@@ -48,4 +52,74 @@ test "no card overlaps another, and each line ends at the race that the signpost
     expect (line.x + line.width - next.x).abs() < 2.0
     expect min((line.y - middle).abs(), (line.y + line.height - middle).abs()) < 2.0
   }
+}
+
+// The browser measures in pixels.
+const millimeter = 96.0 / 25.4
+
+// Whether a box has 6 by 25 mm inside its lines that no print touches.
+fn has_writing_space(box: BoundingBox, print: [BoundingBox]) -> Bool {
+  (line, width, height) = (0.125 * millimeter, 25.0 * millimeter, 6.0 * millimeter)
+  inside = print.filter(it => it.overlaps(box))
+  lefts = [box.x + line] + inside.map(it => max(box.x + line, it.x + it.width + 0.01))
+  tops = [box.y + line] + inside.map(it => max(box.y + line, it.y + it.height + 0.01))
+  lefts.any(x => tops.any(y => {
+    x + width <= box.x + box.width - line
+      and y + height <= box.y + box.height - line
+      and not inside.any(it => it.overlaps(BoundingBox { x, y, width, height }))
+  }))
+}
+
+// Measures the brackets as they're printed on A4, and returns how many names they need written in.
+fn check_writing_spaces(tab: BrowserTab) -> Int {
+  tab.set_printing(true)
+  boxes = tab.bounding_boxes(css(".race > g > .box:first-child, .bye .box"))
+  captions = tab.bounding_boxes(css(".bracket .who.soft"))
+  print = tab.bounding_boxes(css(".bracket text, .bracket .course"))
+  for caption in captions {
+    [box] = boxes.filter(it => it.overlaps(caption)) else panic("a caption strays from its box")
+    expect has_writing_space(box, print)
+  }
+
+  // No caption or signpost is cut or covered, or shrunk to a line of under 2.3 mm.
+  signposts = tab.bounding_boxes(css(".bracket .signpost"))
+  expect tab.count(css(".bracket .who.soft, .bracket .signpost", showing: "…")) == 0
+  expect not signposts.any(sign => boxes.any(it => it.overlaps(sign)))
+  expect (captions + signposts).all(it => it.height >= 2.3 * millimeter)
+  captions.size
+}
+
+test "two cups of twelve have a sheet each, with room for a name in every lane and bye" {
+  set_time_limit(2m)
+  tab = open_with(plan_for(:two_cups, 24))
+  expect tab.texts(css(".bracket .title")) == ["Main cup", "Consolation cup"]
+  expect check_writing_spaces(tab) == 2 * (12 + 11) + 2 * 4
+}
+
+test "so has a bracket of any size, even one that shares its sheet or is split" {
+  set_time_limit(3m)
+  (format, field) = each(
+    (Format.two_cups, 5),
+    (Format.two_cups, 9),
+    (Format.second_chance, 8),
+    (Format.second_chance, 20),
+    (Format.two_cups, 32),
+    (Format.one_cup, 36),
+  )
+  language = if field % 2 == 0 { Language.swedish } else { Language.english }
+  day = Plan { ..plan_for(format, field), blocks: format.blocks(language), language }
+  expect check_writing_spaces(open_with(day)) > 0
+}
+
+test "so have three cups of four that fill a sheet, whose lanes are the lowest" {
+  var day = plan_for(:one_cup, 16)
+  day.blocks = day.blocks[..1] + [1, 2, 3].map(rank => Block {
+    id: rank + 1,
+    name: "Cup {rank}",
+    kind: :knockout(false),
+    feeds: [Feed { source: :block(1), first: rank, last: rank }],
+  })
+
+  tab = open_with(day)
+  expect tab.count(css(".pinned:nth-child(3) .bracket")) == 3 and check_writing_spaces(tab) == 18
 }

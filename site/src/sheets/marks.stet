@@ -90,16 +90,21 @@ pub view RunnerBox(wall: Wall, runner: Runner, spot: Spot, x: F64, width: F64, h
       }
     } else {
       size = (height * 0.26).clamp(2.1, 3.6)
-      <Label
-        text={references.comes_from(wall, runner, spot)}
-        x={x}
-        y={size + 0.2}
-        size={size}
-        width={width}
-        look="who soft"
-      />
+      <Caption wall={wall} runner={runner} spot={spot} x={x} size={size} width={width}/>
     }
   </g>
+}
+
+// Such as "2nd in pool B, p. 1", along the top of a box.
+pub view Caption(wall: Wall, runner: Runner, spot: Spot, x: F64, size: F64, width: F64) {
+  <Label
+    text={references.comes_from(wall, runner, spot)}
+    x={x}
+    y={size + 0.2}
+    size={size}
+    width={width}
+    look="who soft"
+  />
 }
 
 // Such as "Winner → race 21, p. 3".

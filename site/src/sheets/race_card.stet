@@ -4,10 +4,17 @@ import ../paper/references { Spot }
 import ../paper/wall { Wall }
 import ../rules/race { MatchId, Runner }
 import ../rules/words
-import ./marks { Course, CourseTab, Label, RunnerBox, Signpost }
+import ./marks { Caption, Course, CourseTab, Label, RunnerBox, Signpost }
 
 const number_width = 9.0
 const course_width = 4.0
+const name_left = course_width + 1.2
+
+// A name needs a clear space of 6 by 25 mm. In a lane that's lower than this, there isn't that much
+// under a caption, so the two go side by side.
+const roomy_lane = 10.0
+const caption_width = 27.8
+const writing_width = 26.0
 
 // `lane` is the height of one runner's line.
 pub view RaceCard(wall: Wall, id: MatchId, spot: Spot, width: F64, lane: F64) {
@@ -77,7 +84,8 @@ pub view RaceCard(wall: Wall, id: MatchId, spot: Spot, width: F64, lane: F64) {
 }
 
 view Lane(wall: Wall, runner: Runner, course: Course, spot: Spot, width: F64, height: F64) {
-  time_at = width * 0.76
+  needed = if height < roomy_lane { name_left + caption_width + writing_width } else { 0.0 }
+  time_at = max(width * 0.76, needed)
 
   <rect class="box" width={time_at} height={height}/>
   <rect class="box" x={time_at} width={width - time_at} height={height}/>
@@ -86,7 +94,7 @@ view Lane(wall: Wall, runner: Runner, course: Course, spot: Spot, width: F64, he
     wall={wall}
     runner={runner}
     spot={spot}
-    from={course_width + 1.2}
+    from={name_left}
     to={time_at - 0.8}
     height={height}
   />
@@ -114,18 +122,28 @@ pub view ByeCard(wall: Wall, runner: Runner, spot: Spot, width: F64, lane: F64) 
   </g>
 }
 
-// A runner, with their seed in the corner if this is where they enter the bracket.
+// A runner, with their seed if this is where they enter the bracket.
 view Seeded(wall: Wall, runner: Runner, spot: Spot, from: F64, to: F64, height: F64) {
-  <RunnerBox
-    wall={wall}
-    runner={runner}
-    spot={spot}
-    x={from}
-    width={to - from - 5.0}
-    height={height}
-  />
+  is_caption_beside = height < roomy_lane and runner is not :entrant(_)
+
+  if is_caption_beside {
+    <Caption wall={wall} runner={runner} spot={spot} x={from} size={2.6} width={caption_width}/>
+  } else {
+    <RunnerBox
+      wall={wall}
+      runner={runner}
+      spot={spot}
+      x={from}
+      width={to - from - 5.0}
+      height={height}
+    />
+  }
   if spot.stage is some(at)
       and wall.draw.stages[at].seeds.find_where(it => it.runner == runner) is some(seed) {
-    <Label text="#{seed + 1}" x={to} y={2.6} size={2.4} width={5.0} look="seed bold solid to-end"/>
+    if is_caption_beside {
+      <Label text="#{seed + 1}" x={from} y={5.6} size={2.4} width={5.0} look="seed bold solid"/>
+    } else {
+      <Label text="#{seed + 1}" x={to} y={2.6} size={2.4} width={5.0} look="seed bold solid to-end"/>
+    }
   }
 }
