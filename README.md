@@ -32,6 +32,7 @@ are on `Draw`, in [draw.stet](site/src/rules/draw.stet).
 - Every qualifying place feeds exactly one position, and no other place feeds any. A position is a line
   in a pool, a lane in a bracket or a place on a podium. A place qualifies if a printed block asks for
   it, and goes to the highest one that does.
+- A block's seeds are in order of merit, so trading seeds never puts a worse place above a better one.
 - Byes go to the highest seeds: nobody starts in an earlier round than a lower seed does, and nobody
   skips more than the first round.
 - The entrants are ranked as they're listed, and "2nd in pool A" has rank 2 in its own block. A
@@ -43,6 +44,7 @@ are on `Draw`, in [draw.stet](site/src/rules/draw.stet).
   pool, that's every race in the pool. Numbering neither drops nor repeats a race.
 - A podium's top dog keeps the place that it came with, and no dog is called 1st unless it came 1st in
   what feeds that podium. These two claims are on `step_of`, in [stage.stet](site/src/rules/stage.stet).
+  That the steps, the list and the signposts print its numbers is only tested.
 
 Pools and knockouts need two dogs. One that gets just one has no races and isn't printed, and the page
 warns of that.
@@ -77,7 +79,8 @@ The proofs stop short of these, which are **only tested**:
   in a reference, the pools' letters, the numbers below a podium's top step, and what a signpost says to
   a dog that has finished.
 - Even pool sizes, a fair share of each course in a pool, rest between races, and keeping pool mates
-  apart in a knockout or in later pools. The rule for 1st and 2nd is tried at every size that there can be.
+  apart in a knockout or in later pools. That no pool mates share a later pool, if only 1st and 2nd go
+  on, is tried at every size that there can be.
 - Reading pasted lists, the warnings, the figures, saving and undo.
 
 The Swedish hasn't been read by a native speaker, and printing was checked as PDF, not on paper.
