@@ -281,7 +281,8 @@ test "so do those of the largest field, whose numbers are the longest" {
 
 test "a block's long name is cut from a signpost before its race or its page is" {
   var day = plan_for(:second_chance, 16)
-  day.blocks[1].name = "The very long name of a cup for those who went out early"
+  day.blocks[1].name =
+    "The very long name of a cup for those who went out early and want another go"
   tab = open_with(day)
   sign = tab.texts(css(".race-1 .signpost"))[1]
   expect sign.starts_with("Loser → race 4, p. 2 (The") and sign.ends_with("…")
