@@ -17,12 +17,13 @@ pub view PasteDialog(purpose: Purpose, on.accept: List<Entrant>, on.close) {
   action escape() {
     skip if running
 
-    may_close = @text == @original or await dialog.confirm(
-      "Discard what you typed?",
-      accept: "Discard",
-      decline: "Keep editing",
-      is_destructive: true,
-    )
+    may_close = @text == @original
+      or await dialog.confirm(
+        "Discard what you typed?",
+        accept: "Discard",
+        decline: "Keep editing",
+        is_destructive: true,
+      )
 
     // Chromium may pass the Escape that declines on to this dialog. Outlasting that key press keeps
     // it from asking again.

@@ -244,8 +244,8 @@ fn bracket_panel(branch: Branch, stage: Stage) -> Panel {
 
   rows = branch.columns()[0].size
 
-  // With any less for a row, its lanes would be under the 6 mm that a name needs. The race for third
-  // place goes under the final, which is halfway down.
+  // With any less for a row, its lanes would be under the 6 mm that a name needs. The race for
+  // third place goes under the final, which is halfway down.
   least = max(19 * rows, if branch.has_bronze(stage) { 116 } else { 32 })
   panel(:bracket(branch), 6 + least, 6 + 40 * rows)
 }

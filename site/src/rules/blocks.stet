@@ -57,8 +57,8 @@ pub fn Feed.covers(self, source: Source, rank: Int) -> Bool {
   @source == source and @first <= rank and rank <= (@last else rank)
 }
 
-// Colors go by id, so a new block gets the next one up. A plan that was edited by hand may have none
-// left there, and then it gets the first that's free.
+// Colors go by id, so a new block gets the next one up. A plan that was edited by hand may have
+// none left there, and then it gets the first that's free.
 pub fn unused_id(blocks: [Block]) -> Int {
   claim never panics
   claim every block in blocks { block.id != result }

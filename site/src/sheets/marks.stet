@@ -39,7 +39,15 @@ pub view Heading(title: Str, summary: Str, summary_cut: Cut = :nothing, hint: St
 
   <g class="heading">
     <path class="solid" d="M0 0H{@end}l3 3.9l-3 3.9H0z"/>
-    <Label text={title} x={3.0} y={5.7} size={5.0} width={100.0} look="title bold white" cut={:end}/>
+    <Label
+      text={title}
+      x={3.0}
+      y={5.7}
+      size={5.0}
+      width={100.0}
+      look="title bold white"
+      cut={:end}
+    />
     <Label
       text={summary}
       x={@end + 6.0}

@@ -143,7 +143,14 @@ view Seeded(wall: Wall, runner: Runner, spot: Spot, from: F64, to: F64, height: 
     if is_caption_beside {
       <Label text="#{seed + 1}" x={from} y={5.6} size={2.4} width={5.0} look="seed bold solid"/>
     } else {
-      <Label text="#{seed + 1}" x={to} y={2.6} size={2.4} width={5.0} look="seed bold solid to-end"/>
+      <Label
+        text="#{seed + 1}"
+        x={to}
+        y={2.6}
+        size={2.4}
+        width={5.0}
+        look="seed bold solid to-end"
+      />
     }
   }
 }
