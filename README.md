@@ -13,14 +13,35 @@ only been tried in Chromium.
     stet release        # writes the site to site/dist
 
 1. **Entrants.** Paste a list from an email or a spreadsheet. Its order is the seeding, so drag the
-   dogs into order, or shuffle them.
+   dogs into order, or shuffle them. A dog's size can be pasted with it, or set in the list.
 2. **Blocks.** Start from a format, or add pools, knockouts and podiums. Say which places feed each
    one, as in "1st to 2nd in Pools". The blocks size themselves, and point out what looks like a slip.
 3. **Event.** Name the day, and choose English or Swedish sheets, A4 or A3, and a starting time.
+   Turn on "Race by size" to give each class a draw of its own.
 4. **Print.** Click a sheet to read it closely, or to print just that one.
 
 The plan is kept in the browser, and File saves a copy. Changes can be undone until the page is
 reloaded, or another tab changes the plan.
+
+## Sizes and classes
+
+- A dog is XS, S, M, L or XL, or has no size. In a pasted or typed line, the size is the first cell after
+  the handler's that is one of those, or X-Small, Small, Medium, Large or X-Large, in any case. **Other
+  cells are ignored.** So "Sigge,, XS" has a size and no handler, and "Loke, M" has a handler called M.
+- The start list and the running order show the size of each dog that they name, even with "Race by
+  size" off. It's off in a new plan, and then sizes make no difference to the draw.
+- When it's on, each size is a class, and neighboring sizes can be joined, as in "XS–M". Dogs without a
+  size form the class "No size". A class without dogs is left out.
+- The blocks are drawn for each class as if its dogs were the only entrants. So "1st to 4th in Entrants"
+  counts within the class, and dogs of different classes never meet.
+- The classes run one after another, smallest or largest first, and "No size" last. Race numbers, pool
+  letters and page numbers run on through the day. "Minutes to change heights" is added once between
+  each class that has races and the next that has.
+- Each class starts on a new sheet, and its sheets name it. There's one start list, in which each dog keeps
+  its number from the list of entrants, and one running order. Both have a heading where a class begins,
+  which is never left alone at the foot of a column.
+- Warnings name the dogs that have no size, each dog that's alone in its class, and the classes that a
+  warning about a block applies to. The limit of 256 dogs is for the whole day.
 
 ## The rules that it keeps
 
