@@ -127,3 +127,31 @@ test "changed text outlasts any number of Escapes, and only Escape with changed 
 
   expect tab.count(css("dialog[open]")) == 0 and printed(tab) == ["D1", "D2"]
 }
+
+test "sizes are read from a pasted list and counted, and Edit shows and keeps them" {
+  tab = open_with(plan_for(:one_cup, 0))
+  tab.click("Paste a list")
+  tab.paste(
+    "One dog to a line",
+    """
+      Hund, Förare, Storlek
+      Rex, Åsa, l
+      Molly, Bo, Sheltie, Small
+      Sigge,, XS
+      Tindra, Cia, Kelpie
+      Loke, M
+      """,
+  )
+  expect tab.is_visible("Found 5 dogs. The first is Rex, handled by Åsa.")
+  expect tab.is_visible("Sizes: 1 XS, 1 S, 1 L, 2 without a size.")
+  tab.click("Use this list")
+  expect tab.texts(css(".names")) == ["Rex Åsa", "Molly Bo", "Sigge", "Tindra Cia", "Loke M"]
+  saved = tab.stored(:unsent, "plan")
+  tab.click("Edit")
+  expect tab.value("One dog to a line")
+    == "Rex, Åsa, L\nMolly, Bo, S\nSigge, , XS\nTindra, Cia\nLoke, M"
+  tab.click("Use this list")
+  expect saved is not none and tab.stored(:unsent, "plan") == saved
+  tab.click("Undo")
+  expect tab.count(css(".names")) == 0
+}

@@ -1,6 +1,7 @@
 // Takes a list of entrants as text, and shows how it's understood before anything changes.
 import widgets/dialog
 import ../rules/entrants { Entrant }
+import ../rules/sizes { DogSize }
 import ../state
 
 pub type Purpose = paste | correct
@@ -39,14 +40,17 @@ pub view PasteDialog(purpose: Purpose, on.accept: List<Entrant>, on.close) {
           autofocus
           rows="10"
           spellcheck="false"
-          placeholder="Zorro, Anna Lindqvist\nTindra, Erik Sjöberg"
+          placeholder="Zorro, Anna Lindqvist, L\nTindra, Erik Sjöberg, S"
           value={edit @text}
         ></textarea>
       </label>
       <label>
         <input type="checkbox" checked={edit @is_handler_first}/>"The handler comes first"
       </label>
-      <p class="reading muted" role="status">{describe(@found)}</p>
+      <p class="reading muted" role="status">
+        <span>{describe(@found)}</span>
+        if not @found.is_empty() { " " <span class="sizes">{count_sizes(@found)}</span> }
+      </p>
       <footer>
         <button type="button" class="ghost" on.click={on.close()}>"Cancel"</button>
         if @can_add {
@@ -68,7 +72,17 @@ pub view PasteDialog(purpose: Purpose, on.accept: List<Entrant>, on.close) {
 
 fn describe(found: [Entrant]) -> Text {
   first = found.first()
-    else return "Put a comma, a semicolon or a tab before the handler. Columns copied from a spreadsheet work as they are."
+    else return "Put a comma, a semicolon or a tab before the handler, and before the size. Columns copied from a spreadsheet work as they are."
   handler = if first.handler.is_empty() { "" } else { ", handled by {first.handler}" }
   "Found {found.size.with_noun("dog", "dogs")}. The first is {first.dog}{handler}."
+}
+
+// Such as "Sizes: 8 S, 12 L, 1 without a size."
+fn count_sizes(found: [Entrant]) -> Text {
+  counts = (DogSize.all.map(it => some(it)) + [none]).filter_map(size => {
+    count = found.count(it => it.size == size)
+    if count == 0 { none } else { some("{count} {size?.letters else "without a size"}") }
+  })
+
+  "Sizes: {counts.join(", ")}."
 }

@@ -1,11 +1,12 @@
 // The list of entrants, and how it's read from whatever the secretary pastes.
 import json { Json }
 import unicode
+import ./sizes { DogSize }
 
 // A bracket of this many takes seventeen sheets, which is as far as one can be split.
 pub const max_entrants = 256
 
-pub data Entrant { key id: Int, dog: Text, handler: Text = "" }
+pub data Entrant { key id: Int, dog: Text, handler: Text = "", size: DogSize? = none }
 pub Entrant is Json
 
 // The order is the seeding, best first.
@@ -19,15 +20,15 @@ fn has_distinct_ids(entrants: [Entrant]) -> Bool {
 const separators: List<Text> = ["\t", ";", ",", " – ", " - "]
 const headings: List<Text> = ["#", "no", "no.", "dog", "handler", "nr", "startnr", "hund", "förare"]
 
-// Reads a dog and its handler from each line. Blank lines, a row of headings, numbering and any
-// further columns are left out.
+// Reads a dog, its handler and its size from each line. Blank lines, a row of headings, numbering
+// and any other columns are left out.
 pub fn read(text: Str) -> List<Entrant> {
   var found = List<Entrant>()
   for line in text.lines() {
-    (dog, handler) = read_line(line) else continue
+    (dog, handler, size) = read_line(line) else continue
     if found.is_empty() and is_heading_row(line, dog, handler) { continue }
 
-    found.push(Entrant { id: found.size, dog, handler })
+    found.push(Entrant { id: found.size, dog, handler, size })
   }
 
   found
@@ -40,7 +41,7 @@ fn is_heading_row(line: Str, dog: Str, handler: Str) -> Bool {
 
 fn is_heading(cell: Str) -> Bool { headings.has(key_of(cell)) }
 
-fn read_line(line: Str) -> (Text, Text)? {
+fn read_line(line: Str) -> (Text, Text, DogSize?)? {
   separator = separators.first_where(it => line.contains(it)) else separators[0]
   var cells: List<Text> = []
   for cell in line.split_text(separator) {
@@ -49,7 +50,8 @@ fn read_line(line: Str) -> (Text, Text)? {
     if not (cells.is_empty() and name.is_empty()) { cells.push(name) }
   }
 
-  (try cells.first(), cells.get(1) else "")
+  size = cells[min(2, cells.size)..].filter_map(it => sizes.read(it)).first()
+  (try cells.first(), cells.get(1) else "", size)
 }
 
 // Emails leave zero-width spaces and marks of direction about, which `unicode.trim` would keep.
@@ -72,7 +74,14 @@ pub fn write(entrants: [Entrant]) -> Text {
 // A dog such as "007" would be taken for numbering, unless its line has a number already.
 fn write_line(entrant: Entrant, number: Int) -> Text {
   has_separator = separators.any(it => entrant.dog.contains(it) or entrant.handler.contains(it))
-  line = if has_separator { "{entrant.dog}\t{entrant.handler}" } else { entrant.label() }
+  line = if entrant.size is some(size) {
+    [entrant.dog, entrant.handler, size.letters].join(if has_separator { "\t" } else { ", " })
+  } else if has_separator {
+    "{entrant.dog}\t{entrant.handler}"
+  } else {
+    entrant.label()
+  }
+
   if read(line) == [Entrant { ..entrant, id: 0 }] { line } else { "{number}. {line}" }
 }
 
@@ -85,7 +94,7 @@ pub fn key_of(name: Str) -> Text { unicode.words(unicode.name_key(name)).join(" 
 
 // For a list that has the handlers first. A lone name is still taken to be the dog's.
 pub fn Entrant.swapped(self) -> Entrant {
-  if @handler.is_empty() { self } else { Entrant { id: @id, dog: @handler, handler: @dog } }
+  if @handler.is_empty() { self } else { Entrant { ..self, dog: @handler, handler: @dog } }
 }
 
 // Those who seem to be listed more than once. Two dogs may well share a name, but hardly a handler

@@ -20,17 +20,33 @@ test "a dog whose name looks like numbering is still there after an edit" {
 }
 
 // Whatever means something to the reader, and a name that doesn't.
-const pieces: List<Text> = ["Rex", "7", ".", ")", "Hund", "#", " ", "-", "–", ",", ";", "\u{200b}"]
+const pieces: List<Text> = [
+  "Rex",
+  "7",
+  ".",
+  ")",
+  "Hund",
+  "#",
+  " ",
+  "-",
+  "–",
+  ",",
+  ";",
+  "\u{200b}",
+  "M",
+]
 
-type Piece = Int where 0 <= it < 12
+type Piece = Int where 0 <= it < 13
 
 fn spell(name: [Piece]) -> Text { name.first_items(4).map(it => pieces[it]).join("") }
 
 test "any list that could have been pasted is the same after an edit" (
-  lines: List<(List<Piece>, List<Piece>)>,
+  lines: List<(List<Piece>, List<Piece>, DogSize?)>,
   is_handler_first: Bool,
 ) {
-  pasted = lines.map(((dog, handler)) => "1. {spell(dog)}\t{spell(handler)}").join("\n")
+  pasted = lines
+    .map(((dog, handler, size)) => "1. {spell(dog)}\t{spell(handler)}\t{size?.word else ""}")
+    .join("\n")
   listed = read(pasted).map(it => if is_handler_first { it.swapped() } else { it })
   expect read(write(listed)) == listed
 }
@@ -49,4 +65,23 @@ test "newcomers get ids of their own, whatever ids the list has" (ids: Set<Int>,
   listed = ids.keys().map(id => Entrant { id, dog: "Rex" })
   all = joined(listed, read("Molly\n".repeat(count)))
   expect all.size == listed.size + count and all[..listed.size] == listed and has_distinct_ids(all)
+}
+
+fn sizes_in(text: Str) -> List<DogSize?> { read(text).map(it => it.size) }
+
+test "a size is read from its letters or its word, in any case, after any separator" {
+  separator = separators[each(0..separators.size)]
+  cells = ["xs", "X-SMALL", "S", "small", "m", "Medium", "L", "lArGe", "Xl", "x-large"]
+  expect sizes_in(cells.map(it => "Rex{separator}Åsa{separator} {it}").join("\n"))
+    == [:xs, :xs, :s, :s, :m, :m, :l, :l, :xl, :xl]
+}
+
+test "the size is the first cell after the handler's that is one" {
+  expect sizes_in("1\tRex\tS\tKelpie\t\tL\tM") == [:l]
+  expect sizes_in("Small\nS, M\nRex, Åsa, XXL, Small dog, 1") == [none, none, none]
+}
+
+test "a list that has the handlers first keeps its sizes" {
+  expect write(read("Åsa, Small, L\nSigge,, XS").map(it => it.swapped()))
+    == "Small, Åsa, L\nSigge, , XS"
 }
