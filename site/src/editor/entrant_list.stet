@@ -1,10 +1,12 @@
 // The entrants, in the order of their seeding.
 import icons { Icon }
 import random
+import unicode
 import extra/sortable { Sortable }
 import widgets/toasts
 import ../rules/advice
 import ../rules/entrants { Entrant, Entrants, max_entrants }
+import ../rules/sizes { DogSize }
 import ../rules/words
 import ../sheets/marks
 import ../state
@@ -33,6 +35,14 @@ fn reseed(move: sortable.Move<Int>) {
   var list: List<Entrant> = copy state.current.entrants
   move.apply(edit list, it => it.id)
   set_entrants(list)
+}
+
+fn set_size(id: Int, size: DogSize?) {
+  set_entrants(state.current.entrants.map(it => if it.id == id {
+    Entrant { ..it, size }
+  } else {
+    it
+  }))
 }
 
 pub view EntrantList() {
@@ -84,12 +94,25 @@ view EntrantRow(entrant: Entrant) {
   at = state.current.entrants.find_where(it => it.id == entrant.id) else return
 
   <span class="seed-number">{at + 1}</span>
-  <span class="names"><b>{entrant.dog}</b> " " <span class="muted">{entrant.handler}</span></span>
-  if state.sheets.destination(:entrant(at)) is :pool(pool) {
-    <span class="tag tone-{marks.tone(state.sheets, pool.stage)}">
-      {words.capitalized(state.sheets.pool_name(pool))}
+  <span class="entrant">
+    <span class="names">
+      <DogName name={entrant.dog}/> " " <small class="handler muted">{entrant.handler}</small>
     </span>
-  }
+    if state.sheets.destination(:entrant(at)) is :pool(pool) {
+      <span class="tag tone-{marks.tone(state.sheets, pool.stage)}">
+        {words.capitalized(state.sheets.pool_name(pool))}
+      </span>
+    }
+  </span>
+  <select
+    class="size"
+    aria-label="Size of {entrant.label()}"
+    value={entrant.size}
+    on.change={set_size(entrant.id, value)}
+  >
+    <option value="" aria-label="No size">"–"</option>
+    for size in DogSize.all { <option value={size.name}>{size.letters}</option> }
+  </select>
   <button
     class="ghost icon small"
     aria-label="Remove {entrant.label()}"
@@ -97,6 +120,16 @@ view EntrantRow(entrant: Entrant) {
   >
     <Icon name={icons.x}/>
   </button>
+}
+
+// A long name is cut before its last word, as it is on the sheets.
+view DogName(name: Str) {
+  (start, last_word) = unicode.split_suffix_where(name, c => not c.is_space())
+
+  <b class="dog">
+    if not start.is_empty() { <span class="start">{start}</span> }
+    <span class="last-word"><bdi>{last_word}</bdi></span>
+  </b>
 }
 
 // This is outside the view, so that it outlasts a look at another tab of the sidebar.
@@ -109,7 +142,7 @@ view AddOne() {
     class="add-one"
     on.submit={if set_entrants(entrants.joined(state.current.entrants, @found)) { @typed = "" }}
   >
-    <input aria-label="One more dog" placeholder="Dog, handler" value={edit @typed}/>
+    <input aria-label="One more dog" placeholder="Dog, handler, size" value={edit @typed}/>
     <button disabled={@found.is_empty()}>"Add"</button>
   </form>
 }

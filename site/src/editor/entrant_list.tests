@@ -155,3 +155,33 @@ test "sizes are read from a pasted list and counted, and Edit shows and keeps th
   tab.click("Undo")
   expect tab.count(css(".names")) == 0
 }
+
+test "a size can be typed with a latecomer, set in the list, taken away and undone" {
+  tab = open_with(plan_for(:knockout, 2))
+  tab.type("One more dog", "Rex, Åsa, medium")
+  tab.press("enter")
+  tab.type("Size of D2", "XL")
+  tab.type("Size of Rex, Åsa", "–")
+  expect ["D1", "D2", "Rex, Åsa"].map(it => tab.value("Size of {it}")) == ["", "xl", ""]
+  tab.click("Undo")
+  tab.reload()
+  expect ["D1", "D2", "Rex, Åsa"].map(it => tab.value("Size of {it}")) == ["", "xl", "m"]
+}
+
+test "the list keeps a long name's last word in sight" {
+  var day = plan_for(:league, 2)
+  day.entrants[0].dog = "Lilla Skogsgläntans Allra Finaste Midsommar Dröm"
+  day.entrants[0].handler = "Anna-Karin Margareta Lindqvist Sjöberg af Björkhaga"
+  tab = open_with(day)
+  tab.resize(each(360, 1400), 800)
+  (row, word) = (tab.bounding_boxes(css(".names"))[0], css(".last-word bdi", text: "Dröm"))
+  box = tab.bounding_box(word)
+  expect tab.overflows_horizontally(css(".start")) and not tab.overflows_horizontally(css("html"))
+  expect row.x + 40.0 < box.x and box.x + box.width < row.x + row.width + 1.0
+}
+
+test "a press on a dog's size doesn't drag the dog" {
+  tab = open_with(plan_for(:knockout, 3))
+  tab.drag("Size of D3", css(".names", text: "D1"))
+  expect printed(tab) == ["D1", "D2", "D3"]
+}
