@@ -3,9 +3,11 @@
 import ../paper/panels { Rows, body_width, heading_height }
 import ../paper/references { Spot }
 import ../paper/wall { Wall }
+import ../rules/race { Runner }
 import ./marks { Course, CourseTab, Heading, Label, RunnerBox, Signpost }
 
 const column_width = 135.0
+const size_width = 5.4
 
 // `row` is given a position in the list, and its height.
 view TwoColumns(rows: Rows, height: F64, row: view(Size, F64)) {
@@ -41,7 +43,7 @@ pub view StartList(wall: Wall, rows: Rows, page: Int, height: F64) {
           width={10.0}
           look="bold centered"
         />
-        <RunnerBox
+        <SizedRunner
           wall={wall}
           runner={:entrant(at)}
           spot={spot}
@@ -124,7 +126,7 @@ view RaceLine(wall: Wall, number: Int, spot: Spot, height: F64) {
       <g transform="translate(0 {middle - 2.1})">
         <CourseTab course={course} text={course.letter} width={4.2} height={4.2}/>
       </g>
-      <RunnerBox
+      <SizedRunner
         wall={wall}
         runner={if course == :red { race.red } else { race.blue }}
         spot={spot}
@@ -135,4 +137,32 @@ view RaceLine(wall: Wall, number: Int, spot: Spot, height: F64) {
     </g>
   }
   <rect class="box" x={column_width - 6.5} y={middle - 2.25} width="4.5" height="4.5"/>
+}
+
+// A runner, after its size if it's a dog that has one.
+view SizedRunner(wall: Wall, runner: Runner, spot: Spot, x: F64, width: F64, height: F64) {
+  size = if runner is :entrant(at) { wall.plan.entrants[at].size } else { none }
+  indent = if size is none { 0.0 } else { size_width + 1.0 }
+
+  if size is some(it) {
+    <g class="dog-size" transform="translate({x} {height / 2.0 - 2.1})">
+      <rect class="box" width={size_width} height="4.2" rx="2.1"/>
+      <Label
+        text={it.letters}
+        x={size_width / 2.0}
+        y={3.1}
+        size={2.8}
+        width={size_width - 1.0}
+        look="bold centered"
+      />
+    </g>
+  }
+  <RunnerBox
+    wall={wall}
+    runner={runner}
+    spot={spot}
+    x={x + indent}
+    width={width - indent}
+    height={height}
+  />
 }

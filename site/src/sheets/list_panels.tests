@@ -29,3 +29,13 @@ test "long lists run on, and lose no row" {
   expect tab.texts(css(".start-list .who")) == List.filled_by(37, n => "D{n + 1}")
   expect tab.count(css(".running-order")) == 2 and tab.count(css(".fixture")) == 37
 }
+
+test "both lists show the size of each dog that they name" {
+  var plan = plan_for(:knockout, 3)
+  plan.entrants[0].size = :xs
+  plan.entrants[2].size = :l
+  tab = open_with(plan)
+  expect tab.texts(css(".start-list .dog-size, .start-list .who")) == ["XS", "D1", "D2", "L", "D3"]
+  expect tab.texts(css(".running-order .dog-size, .running-order .who"))
+    == ["D2", "L", "D3", "XS", "D1", "Winner of race 1, p. 1"]
+}
