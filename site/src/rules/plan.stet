@@ -2,6 +2,7 @@
 import json { Json }
 import time
 import ./blocks { Blocks }
+import ./classes { BySize }
 import ./entrants { Entrants }
 import ./formats { Format }
 import ./words { Language }
@@ -19,6 +20,7 @@ pub data Plan {
   has_lists: Bool = true,
   first_race: time.TimeOfDay? = none,
   minutes_per_race: Minutes = 3,
+  by_size: BySize = BySize {},
 }
 
 pub Paper is Json
@@ -44,6 +46,7 @@ pub fn Plan.emptied(self) -> Plan {
     blocks: Format.one_cup.blocks(@language),
     language: @language,
     paper: @paper,
+    by_size: BySize {},
   }
 }
 

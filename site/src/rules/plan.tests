@@ -48,3 +48,8 @@ test "a plan reads back from JSON, unless its blocks have come apart" {
   expect json.try_decode<Plan>(text.replace(`{"block":2}`, `{"block":9}`)) is none
   expect json.try_decode<Plan>("\{}") is none
 }
+
+test "a new event doesn't race by size" {
+  expect not example().by_size.is_on
+  expect not Plan { ..example(), by_size: BySize { is_on: true } }.emptied().by_size.is_on
+}

@@ -51,6 +51,8 @@ pub table Word    | english: Str           | swedish: Str {
   blue_course     | "Blue course"          | "Blå bana"
   dog_and_handler | "Dog and handler"      | "Hund och förare"
   not_racing      | "Not in any race"      | "Ej med i något lopp"
+  size_class      | "class"                | "klass"
+  no_size         | "No size"              | "Utan storlek"
   pool_hint       | "Write each dog's time in its own row, and ring the wins." | "Skriv varje hunds tid på dess egen rad och ringa in segrarna."
 }
 
