@@ -1,8 +1,11 @@
 import json
 import test_tabs { BrowserTab, open_tab }
+import time
+import ./rules/classes { BySize }
 import ./rules/entrants { Entrant }
 import ./rules/formats { Format }
 import ./rules/plan { Plan }
+import ./rules/sizes { DogSize }
 
 // The dogs are called D1, D2 and so on, in the order of their seeding.
 pub fn plan_for(format: Format, field: Size) -> Plan {
@@ -11,6 +14,24 @@ pub fn plan_for(format: Format, field: Size) -> Plan {
     blocks: format.blocks(:english),
   }
 }
+
+// A day that races by size from 10:00, with a dog for each of these sizes.
+pub fn sized_plan(format: Format, dogs: [DogSize?]) -> Plan {
+  Plan {
+    entrants: List.filled_by(dogs.size, id => Entrant { id, dog: "D{id + 1}", size: dogs[id] }),
+    blocks: format.blocks(:english),
+    first_race: time.TimeOfDay.of(10, 0, 0),
+    by_size: BySize { is_on: true },
+  }
+}
+
+// D1, D3 and so on up to D15 are S, and the other twelve are L.
+pub fn the_twenty() -> Plan {
+  sized_plan(:one_cup, List.filled_by(20, n => some(if n < 16 and n % 2 == 0 { :s } else { :l })))
+}
+
+// Two of these six are alone in their classes.
+pub fn the_six() -> Plan { sized_plan(:league, [:xs, :s, :s, :l, :l, none]) }
 
 pub fn open_with(saved: Plan) -> BrowserTab {
   tab = open_tab("/")
