@@ -4,6 +4,7 @@ import extra/undo
 import ./paper/wall { Wall }
 import ./rules/blocks { Block, Blocks }
 import ./rules/plan { Plan }
+import ./rules/schedule { Schedule }
 
 var history = undo.History<Plan>.new(max_steps: 200)
 
@@ -15,6 +16,7 @@ live saved =
   storage.slot("plan", plan.example(), area: :unsent, on.outside_change: forget_history())
 
 pub live current = @saved.value
+pub live day = Schedule(@current)
 pub live sheets = Wall(@current)
 pub live is_unreadable = @saved.is_unreadable
 pub live can_undo = @history.can_undo()

@@ -55,12 +55,12 @@ pub view BlockCard(block: Block) {
     if not state.sheets.draw.stages[at].seeds.is_empty() {
       <small class="outcome muted">{outcome(state.sheets.draw.stages[at])}</small>
     }
-    <Notes notes={advice.for_block(state.current, state.sheets.draw, at)}/>
+    <Notes notes={advice.for_block(state.day, at)}/>
   </div>
 }
 
 fn add_feed(block: Block, position: Size) {
-  feed = advice.suggest_feed(state.sheets.draw, position, block.kind)
+  feed = advice.suggest_feed(state.day, position, block.kind)
   state.change_block(block.id, it => it.feeds.push(feed))
 }
 

@@ -17,7 +17,7 @@ fn add_block(kind: Kind) {
   position = blocks.position_for(list, kind)
   id = blocks.unused_id(list)
   name = blocks.unused_name(list, state.current.language.say(kind.word()))
-  feed = advice.suggest_feed(state.sheets.draw, position, kind)
+  feed = advice.suggest_feed(state.day, position, kind)
   list.insert(position, Block { id, name, kind, feeds: [feed] })
   state.set_blocks(list)
   Window.focus("block-name-{id}")
@@ -44,7 +44,7 @@ pub view BlockList() {
       </menus.Menu>
       <FormatMenu/>
     </div>
-    <Notes notes={advice.for_day(state.sheets.draw)}/>
+    <Notes notes={advice.for_day(state.day)}/>
     if state.current.blocks.is_empty() {
       <p class="muted">"No blocks yet. Add one, or start from a format."</p>
     } else {

@@ -61,7 +61,7 @@ pub view EntrantList() {
         <Icon name={icons.shuffle}/>"Shuffle"
       </button>
     </div>
-    <Notes notes={advice.for_entrants(state.current, state.sheets.draw)}/>
+    <Notes notes={advice.for_entrants(state.day)}/>
     if @list.is_empty() {
       <p class="muted">
         "No dogs yet. Paste a list from an email or a spreadsheet, or add them one by one."

@@ -7,7 +7,7 @@ import ../state
 
 pub view FeedRow(block: Block, position: Size, index: Size, feed: Feed) {
   live name = "{block.title(state.current.language)}, feed {index + 1}"
-  live ranks = advice.ranks_for(state.sheets.draw, feed)
+  live ranks = advice.ranks_for(state.day, feed)
   live source_id: Int? = if feed.source is :block(id) { id } else { none }
 
   fn save(changed: Feed) {

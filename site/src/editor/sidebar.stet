@@ -16,8 +16,8 @@ var step = Step.entrants
 
 fn note_count(tab: Step) -> Int {
   match tab {
-    :entrants => advice.for_entrants(state.current, state.sheets.draw).size
-    :blocks => advice.for_blocks(state.current, state.sheets.draw).size
+    :entrants => advice.for_entrants(state.day).size
+    :blocks => advice.for_blocks(state.day).size
     :event => 0
   }
 }

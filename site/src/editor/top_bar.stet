@@ -7,8 +7,7 @@ import ./file_menu { FileMenu }
 action print_all() {
   skip if running
 
-  notes = advice.for_entrants(state.current, state.sheets.draw)
-    + advice.for_blocks(state.current, state.sheets.draw)
+  notes = advice.for_entrants(state.day) + advice.for_blocks(state.day)
   is_wanted = notes.is_empty()
     or await dialog.confirm(
       "Is this what you meant?",

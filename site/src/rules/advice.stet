@@ -1,19 +1,39 @@
 // Any plan can be drawn, but some are unlikely to be what was meant. This says which, and why.
 import ./blocks { Feed, Kind, Rank, Source }
+import ./classes { Class }
 import ./draw { Draw }
 import ./entrants
 import ./plan { Plan }
 import ./race { Runner }
+import ./schedule { Division, Schedule }
 import ./stage { Stage }
 
-pub fn for_entrants(plan: Plan, day: Draw) -> List<Text> {
-  var notes = entrants.repeated(plan.entrants).map(name => "“{name}” is listed more than once.")
-  for _, own in clashes(plan, day).group_by(it => it.handler.person) {
-    races = race_list(own.map(it => it.number))
+pub fn for_entrants(day: Schedule) -> List<Text> {
+  var notes = entrants.repeated(day.plan.entrants).map(name => "“{name}” is listed more than once.")
+  notes.append(day.divisions.flat_map(for_class))
+  for _, own in day.divisions.flat_map(clashes).group_by(it => it.handler.person) {
+    races = "{if own.size == 1 { "race" } else { "races" }} {listed(own.map(it => "{it.number}"))}"
     notes.push("{own[0].handler.name} has both dogs in {races}. Move one, or find a stand-in.")
   }
 
   notes
+}
+
+fn for_class(division: Division) -> List<Text> {
+  class = division.class else return []
+  dogs = division.plan.entrants.map(it => it.dog)
+  var notes = List<Text>()
+  if class == :no_size {
+    notes.push("{listed(dogs)} {if dogs.size == 1 { "has" } else { "have" }} no size.")
+  }
+
+  if dogs is [only] { notes.push("{only} is alone in class {quoted(class)}.") }
+  notes
+}
+
+// "No size" needs quotes to be read as a name.
+fn quoted(class: Class) -> Text {
+  if class == :no_size { "“{class.name(:english)}”" } else { class.name(:english) }
 }
 
 // `person` is the same however the name was typed.
@@ -22,9 +42,10 @@ data Clash { handler: Handler, number: Int }
 
 // The races in which one handler is sure to have both dogs. Whoever comes out of such a race is
 // hers too, and so is each place in a pool that has only her dogs.
-fn clashes(plan: Plan, day: Draw) -> List<Clash> {
+fn clashes(division: Division) -> List<Clash> {
+  day = division.draw
   var handlers = Map<Runner, Handler>(), found = List<Clash>()
-  for at, entrant in plan.entrants {
+  for at, entrant in division.plan.entrants {
     if entrant.handler.is_empty() { continue }
     handlers[:entrant(at)] = Handler {
       person: entrants.key_of(entrant.handler),
@@ -35,7 +56,7 @@ fn clashes(plan: Plan, day: Draw) -> List<Clash> {
   for at, race in day.races {
     handler = handlers.get(race.red) else continue
     if handlers.get(race.blue)?.person != handler.person { continue }
-    found.push(Clash { handler, number: at + 1 })
+    found.push(Clash { handler, number: division.races_before + at + 1 })
     match race.fixture {
       :knockout(id) => {
         handlers[:winner(id)] = handler
@@ -53,16 +74,33 @@ fn clashes(plan: Plan, day: Draw) -> List<Clash> {
   found
 }
 
-// Such as "race 5" or "races 1, 3 and 5".
-fn race_list(numbers: [Int]) -> Text {
-  require not numbers.is_empty()
+// Such as "5" or "1, 3 and 5".
+fn listed(names: [Text]) -> Text {
+  require not names.is_empty()
 
-  (others, last) = (numbers[..numbers.size - 1].map(it => "{it}"), numbers[numbers.size - 1])
-  if others.is_empty() { "race {last}" } else { "races {others.join(", ")} and {last}" }
+  (others, last) = (names[..names.size - 1], names[names.size - 1])
+  if others.is_empty() { last } else { "{others.join(", ")} and {last}" }
+}
+
+// Gives each note once, with the classes that it's true of.
+fn in_classes(day: Schedule, notes_for: fn(Division) -> List<Text>) -> List<Text> {
+  var found = Map<Text, List<Text>>()
+  for division in day.divisions {
+    // A day that doesn't race by size has only this division.
+    class = division.class else return notes_for(division)
+    for note in notes_for(division) { found.get_or_insert(note, []).push(quoted(class)) }
+  }
+
+  found.map((note, names) => {
+    which = if names.size == 1 { "class" } else { "each of the classes" }
+    "{note} This applies to {which} {listed(names)}."
+  })
 }
 
 // What's amiss with the blocks as a whole.
-pub fn for_day(day: Draw) -> List<Text> {
+pub fn for_day(day: Schedule) -> List<Text> { in_classes(day, it => idle_entrants(it.draw)) }
+
+fn idle_entrants(day: Draw) -> List<Text> {
   // An entrant who's alone in a block is pointed out there.
   idle = day.open.count(
     it => it.source == :entrants and not day.stages.any(stage => stage.seeds.has(it))
@@ -74,8 +112,11 @@ pub fn for_day(day: Draw) -> List<Text> {
   }
 }
 
-pub fn for_block(plan: Plan, day: Draw, at: Size) -> List<Text> {
-  if plan.entrants.is_empty() { return [] }
+pub fn for_block(day: Schedule, at: Size) -> List<Text> {
+  in_classes(day, it => for_stage(it.plan, it.draw, at))
+}
+
+fn for_stage(plan: Plan, day: Draw, at: Size) -> List<Text> {
   stage = day.stages[at]
   var notes = taken_places(plan, day, at)
   if shortage(day, stage) is some(note) { notes.push(note) }
@@ -90,10 +131,10 @@ pub fn for_block(plan: Plan, day: Draw, at: Size) -> List<Text> {
   notes
 }
 
-pub fn for_blocks(plan: Plan, day: Draw) -> List<Text> {
+pub fn for_blocks(day: Schedule) -> List<Text> {
   var notes = for_day(day)
-  for at, block in plan.blocks {
-    notes.append(for_block(plan, day, at).map(note => "{block.title(plan.language)}: {note}"))
+  for at, block in day.plan.blocks {
+    notes.append(for_block(day, at).map(note => "{block.title(day.plan.language)}: {note}"))
   }
 
   notes
@@ -129,11 +170,13 @@ fn skipped_rank(day: Draw, stage: Stage) -> Int? {
 }
 
 // A likely feed for a block at `position`: the best places above it that go nowhere yet. Only a
-// podium is offered a knockout's places before any others.
-pub fn suggest_feed(day: Draw, position: Size, kind: Kind) -> Feed {
-  above = day.stages[..position]
-  sources = above.reversed().map(it => Source.block(it.block.id)) + [Source.entrants]
-  free = day.open.filter(it => sources.has(it.source))
+// podium is offered a knockout's places before any others. It goes by the largest class, since a
+// small one may have places left only because a block is too empty to print.
+pub fn suggest_feed(day: Schedule, position: Size, kind: Kind) -> Feed {
+  above = day.plan.blocks[..position]
+  sources = above.reversed().map(it => Source.block(it.id)) + [Source.entrants]
+  largest = day.divisions.max_by(it => it.positions.size) else return Feed { source: sources[0] }
+  free = largest.draw.open.filter(it => sources.has(it.source))
   best = free.min_by(it => {
     is_knocked_out = it.runner is :winner(_) | :loser(_)
     (is_knocked_out != (kind is :podium), it.rank)
@@ -147,9 +190,12 @@ pub fn suggest_feed(day: Draw, position: Size, kind: Kind) -> Feed {
   }
 }
 
-// The places to offer for a feed: those that its source has, and those that it's set to.
-pub fn ranks_for(day: Draw, feed: Feed) -> List<Rank> {
-  var ranks = day.places.filter(it => it.source == feed.source).map(it => Rank(it.rank))
+// The places to offer for a feed: those that its source has in any class, and those that it's set
+// to.
+pub fn ranks_for(day: Schedule, feed: Feed) -> List<Rank> {
+  var ranks = day.divisions.flat_map(
+    division => division.draw.places.filter(it => it.source == feed.source).map(it => Rank(it.rank))
+  )
 
   // Blocks can be arranged before there's anyone to put in them.
   if ranks.is_empty() { ranks = List.filled_by(8, at => Rank(at + 1)) }

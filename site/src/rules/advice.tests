@@ -1,10 +1,10 @@
 import unicode
+import ../helpers { plan_for, sized_plan, the_six, the_twenty }
 import ./entrants { Entrant }
 import ./formats { Format }
 import ./sketches { Sketch, blocks_from }
 
-fn day_of(it: Plan) -> Draw { Draw(it.entrants.size, it.blocks) }
-fn notes(it: Plan) -> List<Text> { for_blocks(it, day_of(it)) }
+fn notes(it: Plan) -> List<Text> { for_blocks(Schedule(it)) }
 
 expect notes(plan.example()).is_empty() and notes(plan.example().emptied()).is_empty()
 
@@ -43,18 +43,19 @@ test "a league that has outgrown its one pool has no single winner" {
 }
 
 test "a new block is offered the places that are left" {
-  day = Draw(16, Format.one_cup.blocks(:english))
+  day = Schedule(plan_for(:one_cup, 16))
   expect suggest_feed(day, 2, :knockout(false)) == Feed { source: :block(1), first: 3 }
-  expect suggest_feed(day_of(plan.example()), 4, :podium) == Feed { source: :block(3), last: 3 }
-  expect suggest_feed(Draw(9, []), 0, :pools(4)) == Feed { source: :entrants }
+  expect suggest_feed(Schedule(plan.example()), 4, :podium) == Feed { source: :block(3), last: 3 }
+  expect suggest_feed(Schedule(Plan { ..plan_for(:league, 9), blocks: [] }), 0, :pools(4))
+    == Feed { source: :entrants }
 }
 
-expect ranks_for(day_of(plan.example()), Feed { source: :block(3), last: 9 }) == [1, 2, 3, 5, 9]
+expect ranks_for(Schedule(plan.example()), Feed { source: :block(3), last: 9 }) == [1, 2, 3, 5, 9]
 
 test "a handler can't run both courses at once" {
   dogs = entrants.read("Rex, Åsa\nMolly\nSigge\nZorro, åsa")
   cup = Plan { entrants: dogs, blocks: Format.knockout.blocks(:english) }
-  expect for_entrants(cup, day_of(cup))
+  expect for_entrants(Schedule(cup))
     == ["Åsa has both dogs in race 1. Move one, or find a stand-in."]
 }
 
@@ -62,7 +63,7 @@ test "a handler is the same person, however a name that looks the same was typed
   other = each("A\u{30a}sa Ek", "Åsa\u{a0}Ek", "Åsa  Ek")
   dogs = entrants.read("Rex, Åsa Ek\nRex, {other}")
   cup = Plan { entrants: dogs, blocks: Format.knockout.blocks(:english) }
-  expect for_entrants(cup, day_of(cup)) == [
+  expect for_entrants(Schedule(cup)) == [
     "“Rex, Åsa Ek” is listed more than once.",
     "Åsa Ek has both dogs in race 1. Move one, or find a stand-in.",
   ]
@@ -70,7 +71,7 @@ test "a handler is the same person, however a name that looks the same was typed
 
 fn warnings(format: Format, listed: Str) -> List<Text> {
   day = Plan { entrants: entrants.read(listed), blocks: format.blocks(:english) }
-  for_entrants(day, day_of(day))
+  for_entrants(Schedule(day))
 }
 
 test "one warning names every race in which a handler has both dogs" {
@@ -116,7 +117,7 @@ test "each handler is told of just the races that can have nobody else's dog" (
     blocks: sketched.map(it => blocks_from(it.first_items(3))) else format.blocks(:english),
   }
 
-  day = day_of(chosen)
+  day = Draw(dogs.size, chosen.blocks)
   for handler in Owner.all {
     hers = List.filled_by(day.races.size, at => at + 1).filter(number => {
       heat = day.races[number - 1]
@@ -125,12 +126,58 @@ test "each handler is told of just the races that can have nobody else's dog" (
       )
     })
 
-    told = for_entrants(chosen, day).filter(it => it.starts_with(handler.name))
+    told = for_entrants(Schedule(chosen)).filter(it => it.starts_with(handler.name))
     named = told.map(
       note => unicode.split_where(note, c => not c.is_digit()).filter_map(it => it.to_int())
     )
     expect named == if hers.is_empty() { [] } else { [hers] }
   }
 
-  expect for_entrants(chosen, day).all(it => it.starts_with("anna") or it.starts_with("bo"))
+  expect for_entrants(Schedule(chosen)).all(it => it.starts_with("anna") or it.starts_with("bo"))
+}
+
+test "a handler with dogs in two classes gets one warning, with the day's numbers" {
+  var day = the_twenty()
+  for dog in [1, 2, 12] { day.entrants[dog - 1].handler = "Åsa" }
+  expect for_entrants(Schedule(day))
+    == ["Åsa has both dogs in race 29. Move one, or find a stand-in."]
+  day.entrants[6].handler = "Åsa"
+  expect for_entrants(Schedule(day))
+    == ["Åsa has both dogs in races 9 and 29. Move one, or find a stand-in."]
+}
+
+test "dogs that have no size, or are alone in their class, are named" {
+  expect for_entrants(Schedule(the_six()))
+    == ["D1 is alone in class XS.", "D6 has no size.", "D6 is alone in class “No size”."]
+  var day = sized_plan(:league, [none, :xs, none, :s, none])
+  day.by_size.joins = [:xs_s]
+  expect for_entrants(Schedule(day)) == ["D1, D3 and D5 have no size."]
+  day.by_size.is_on = false
+  expect for_entrants(Schedule(day)) == []
+}
+
+test "a dog that's listed with two sizes is listed twice" {
+  var day = the_twenty()
+  day.entrants[1].dog = "D1"
+  expect for_entrants(Schedule(day)) == ["“D1” is listed more than once."]
+}
+
+test "a warning about the blocks names just the classes that it applies to" {
+  expect notes(the_twenty()) == []
+  both = "This applies to each of the classes XS and “No size”."
+  expect notes(the_six()) == [
+    "Pools: Only one dog reaches this block, so it isn't printed. {both}",
+    "Podium: No dog reaches this block, so it isn't printed. {both}",
+  ]
+  var day = the_twenty()
+  day.blocks[0].feeds[0].last = 8
+  expect notes(day) == ["4 entrants feed no block. This applies to class L."]
+}
+
+test "a feed is offered the places of every class, and a new block those left in the largest" {
+  day = Schedule(sized_plan(:one_cup, [:xs, :s, :s, :s, :s, :l, :l, :l, :l, :l]))
+  expect ranks_for(day, Feed { source: :entrants }) == [1, 2, 3, 4, 5]
+  expect ranks_for(day, Feed { source: :block(1) }) == [1, 2, 3, 4]
+  expect suggest_feed(day, 2, :knockout(false)) == Feed { source: :block(1), first: 3 }
+  expect suggest_feed(Schedule(sized_plan(:one_cup, [])), 2, :podium) == Feed { source: :block(2) }
 }
