@@ -1,7 +1,7 @@
 // The plan that's being worked on. It's saved in the browser, and every change can be undone.
 import storage
 import extra/undo
-import ./paper/wall { Wall }
+import ./paper/printout { Printout }
 import ./rules/blocks { Block, Blocks }
 import ./rules/plan { Plan }
 import ./rules/schedule { Schedule }
@@ -17,7 +17,7 @@ live saved =
 
 pub live current = @saved.value
 pub live day = Schedule(@current)
-pub live sheets = Wall(@current)
+pub live sheets = Printout(@day)
 pub live is_unreadable = @saved.is_unreadable
 pub live can_undo = @history.can_undo()
 pub live can_redo = @history.can_redo()

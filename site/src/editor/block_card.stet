@@ -20,7 +20,7 @@ pub view BlockCard(block: Block) {
   at = state.current.blocks.find_where(it => it.id == block.id) else return
   title = block.title(state.current.language)
 
-  <div class="block tone-{marks.tone(state.sheets, at)}">
+  <div class="block tone-{marks.block_tone(block)}">
     <div class="line">
       <span class="kind"><KindIcon kind={block.kind}/></span>
       <input
@@ -52,8 +52,13 @@ pub view BlockCard(block: Block) {
         <Icon name={icons.plus}/>"More places"
       </button>
     </div>
-    if not state.sheets.draw.stages[at].seeds.is_empty() {
-      <small class="outcome muted">{outcome(state.sheets.draw.stages[at])}</small>
+    for division in state.day.divisions key division.class {
+      stage = division.draw.stages[at]
+      if stage.seeds.is_empty() { continue }
+      <small class="outcome muted">
+        if division.class is some(class) { "{class.title(:english)}: " }
+        {outcome(stage)}
+      </small>
     }
     <Notes notes={advice.for_block(state.day, at)}/>
   </div>

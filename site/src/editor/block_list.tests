@@ -1,5 +1,5 @@
 import test_tabs { BrowserTab, css, role }
-import ../helpers { open_with, plan_for }
+import ../helpers { open_with, plan_for, the_twenty }
 
 with test_tabs
 
@@ -88,4 +88,12 @@ test "a format replaces the blocks, and keeps the entrants" {
   tab.click("Knockout with a second chance")
   expect tab.texts(css(".outcome"))
     == ["11 dogs · 11 races · 5 byes", "7 dogs · 6 races · 1 bye", "3 dogs"]
+}
+
+test "a block says what it comes to in each class" {
+  tab = open_with(the_twenty())
+  expect tab.texts(css(".tag"))[..4] == ["Pool A", "Pool C", "Pool B", "Pool D"]
+  tab.click("Blocks")
+  expect tab.texts(css(".outcome"))[..2]
+    == ["Class S: 8 dogs · 2 pools · 12 races", "Class L: 12 dogs · 3 pools · 18 races"]
 }

@@ -92,15 +92,17 @@ pub view EntrantList() {
 
 view EntrantRow(entrant: Entrant) {
   at = state.current.entrants.find_where(it => it.id == entrant.id) else return
+  line = state.day.line_of(at)
+  wall = state.sheets.walls[line.division]
 
   <span class="seed-number">{at + 1}</span>
   <span class="entrant">
     <span class="names">
       <DogName name={entrant.dog}/> " " <small class="handler muted">{entrant.handler}</small>
     </span>
-    if state.sheets.destination(:entrant(at)) is :pool(pool) {
-      <span class="tag tone-{marks.tone(state.sheets, pool.stage)}">
-        {words.capitalized(state.sheets.pool_name(pool))}
+    if wall.destination(:entrant(line.at)) is :pool(pool) {
+      <span class="tag tone-{marks.tone(wall, pool.stage)}">
+        {words.capitalized(wall.pool_name(pool))}
       </span>
     }
   </span>

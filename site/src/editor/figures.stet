@@ -3,8 +3,8 @@ import ../rules/workload
 import ../state
 
 pub view Figures() {
-  live races = state.sheets.draw.races.size
-  live runs = workload.runs_per_dog(state.sheets.draw)
+  live races = state.day.races.size
+  live runs = workload.runs_per_dog(state.day)
 
   <dl class="figures">
     <Figure name="Dogs" value="{state.current.entrants.size}"/>
@@ -15,7 +15,7 @@ pub view Figures() {
         if @runs.fewest == @runs.most { "{@runs.most}" } else { "{@runs.fewest}–{@runs.most}" }
       }
     />
-    <Figure name="Takes about" value={length(@races * state.current.minutes_per_race)}/>
+    <Figure name="Takes about" value={length(state.day.minutes())}/>
     <Figure name="Sheets" value="{state.sheets.pages.size}"/>
   </dl>
 }

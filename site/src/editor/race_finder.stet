@@ -3,6 +3,7 @@ import fields
 import icons { Icon }
 import extra/data_table
 import widgets/dialog
+import ../paper/printout { Printout }
 import ../paper/references
 import ../paper/wall { Wall }
 import ../rules/race { Runner }
@@ -20,16 +21,18 @@ pub data Listing {
 
 pub Listing is fields.Fields
 
-fn listing(wall: Wall, at: Size) -> Listing {
-  heat = wall.draw.races[at]
+fn listing(sheets: Printout, at: Size) -> Listing {
+  line = sheets.day.races[at]
+  wall = sheets.walls[line.division]
+  heat = wall.draw.races[line.at]
   Listing {
     number: at + 1,
-    time: wall.plan.start_of(at + 1) else "",
+    time: sheets.day.start_of(at + 1) else "",
     round: "{references.round_name(wall, heat.fixture)} · {wall.block_name(heat.fixture.stage())}",
     red: full_name(wall, heat.red),
     blue: full_name(wall, heat.blue),
     page: wall.page_of(heat.fixture),
-    is_hurried: at > 0 and wall.draw.races[at - 1].may_share_a_dog(heat),
+    is_hurried: line.at > 0 and wall.draw.races[line.at - 1].may_share_a_dog(heat),
   }
 }
 
@@ -42,7 +45,7 @@ fn full_name(wall: Wall, runner: Runner) -> Text {
 }
 
 pub view RaceFinder(on.open: Size, on.close) {
-  live rows = List.filled_by(state.sheets.draw.races.size, at => listing(state.sheets, at))
+  live rows = List.filled_by(state.day.races.size, at => listing(state.sheets, at))
   live columns = [
     data_table.column("number", "Race", width: 120),
     data_table.column(

@@ -35,7 +35,7 @@ pub view Viewer(number: Size, on.turn: Size, on.close) {
       </button>
     </header>
     <Zoomable label="Sheet" index={number - 1} count={@count} on.swipe={on.turn(value + 1)}>
-      <Sheet wall={state.sheets} number={number}/>
+      <Sheet sheets={state.sheets} number={number}/>
     </Zoomable>
   </dialog.Dialog>
 }

@@ -20,7 +20,7 @@ pub view WallView() {
   <section class="board" aria-label="Wall sheets">
     <header>
       <Figures/>
-      if not state.sheets.draw.races.is_empty() {
+      if not state.day.races.is_empty() {
         <button on.click={@is_finding = true}><Icon name={icons.search}/>"Find a race"</button>
       }
     </header>
@@ -34,7 +34,7 @@ pub view WallView() {
     <div class="wall paper-{state.current.paper.name}">
       for number in 1..=state.sheets.pages.size {
         <div class="pinned" class.unprinted={@enlarged is some(only) and only != number}>
-          <Sheet wall={state.sheets} number={number}/>
+          <Sheet sheets={state.sheets} number={number}/>
           <button
             class="plain enlarge"
             aria-label="Enlarge page {number}"

@@ -269,28 +269,26 @@ fn podium_panels(stages: [Stage], at: Size) -> List<Panel> {
 }
 
 // The start list and the running order, each in two columns.
-pub fn lists_for(entrants: Size, draw: Draw) -> List<Panel> {
+pub fn lists_for(entrants: Size, races: Size) -> List<Panel> {
   // Every entrant and every race has exactly one line.
   claim every item: Item {
-    times_shown(draw.stages, result, item) == Int(is_listed(item, entrants, draw.races.size))
+    times_shown([], result, item) == Int(is_listed(item, entrants, races))
   }
 
   per_sheet = 2 * ((body_height - heading_height) / list_row)
-  (dog_rows, race_rows) = (in_runs(entrants, per_sheet), in_runs(draw.races.size, per_sheet))
+  (dog_rows, race_rows) = (in_runs(entrants, per_sheet), in_runs(races, per_sheet))
   start_list = dog_rows.map(rows => list_panel(:start_list(rows), rows))
   running_order = race_rows.map(rows => list_panel(:running_order(rows), rows))
   prove every item: Item {
-    times_shown(draw.stages, start_list, item) == Int(is_listed(item, entrants, 0))
+    times_shown([], start_list, item) == Int(is_listed(item, entrants, 0))
   } by {
-    if item is :entrant(row) { rows_show_once(start_list, dog_rows, draw.stages, item, row) }
+    if item is :entrant(row) { rows_show_once(start_list, dog_rows, [], item, row) }
   }
 
   prove every item: Item {
-    times_shown(draw.stages, running_order, item) == Int(is_listed(item, 0, draw.races.size))
+    times_shown([], running_order, item) == Int(is_listed(item, 0, races))
   } by {
-    if item is :turn(row) {
-      rows_show_once(running_order, race_rows, draw.stages, item, row)
-    }
+    if item is :turn(row) { rows_show_once(running_order, race_rows, [], item, row) }
   }
 
   start_list + running_order

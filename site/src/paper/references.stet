@@ -74,7 +74,8 @@ pub fn comes_from(wall: Wall, runner: Runner, spot: Spot) -> Text {
   // It names the race or the pool that settles who the runner is, and the page that has its result.
   claim every at, race in wall.draw.races {
     if settles(race, runner) {
-      refers_to(result, wall, spot, result_name(wall, runner, at + 1), item_for(race.fixture), "")
+      name = result_name(wall, runner, wall.races_before + at + 1)
+      refers_to(result, wall, spot, name, item_for(race.fixture), "")
     }
   }
 
@@ -95,7 +96,8 @@ pub fn goes_to(wall: Wall, runner: Runner, spot: Spot) -> Onward {
   // Whichever race, pool or podium has the runner, it names that and the page that it's printed on.
   claim every at, race in wall.draw.races {
     if race.fixture is :knockout(id) and race.has(runner) {
-      points_to(result, wall, spot, "{wall.say(:race)} {at + 1}", :card(id), id.stage)
+      name = "{wall.say(:race)} {wall.races_before + at + 1}"
+      points_to(result, wall, spot, name, :card(id), id.stage)
     }
   }
 

@@ -1,16 +1,22 @@
+import ../helpers { sized_plan, the_twenty }
 import ../rules/entrants { Entrant, max_entrants }
 import ../rules/formats { Format }
 import ../rules/plan { Plan }
 import ../rules/race { MatchId, PoolId }
+import ../rules/schedule { Schedule }
+import ../rules/sizes { DogSize }
 import ../rules/sketches { Field, Sketch, blocks_from }
+import ./printout { Printout }
 
 fn dogs(field: Size) -> List<Entrant> {
   List.filled_by(field, id => Entrant { id, dog: "Dog {id + 1}" })
 }
 
 fn wall_for(format: Format, field: Size, language: words.Language = :english) -> Wall {
-  Wall(Plan { entrants: dogs(field), blocks: format.blocks(language), language })
+  walls(Plan { entrants: dogs(field), blocks: format.blocks(language), language })[0]
 }
+
+fn walls(day: Plan) -> List<Wall> { Printout(Schedule(day)).walls }
 
 // Eight dogs make two pools on page 1, with twelve races. The semifinals are 13 and 14, on page 2.
 test "a reference names the page and the block only when they're others" {
@@ -56,7 +62,25 @@ test "every runner has somewhere to come from and to go" {
 }
 
 test "so has every runner in any plan" (field: Field, sketched: List<Sketch>, has_lists: Bool) {
-  look_up_everyone(Wall(Plan { entrants: dogs(field), blocks: blocks_from(sketched), has_lists }))
+  for it in walls(Plan { entrants: dogs(field), blocks: blocks_from(sketched), has_lists }) {
+    look_up_everyone(it)
+  }
+}
+
+test "and in any class" (sizes: List<DogSize?>, sketched: List<Sketch>) {
+  day = Plan { ..sized_plan(:league, sizes.first_items(40)), blocks: blocks_from(sketched) }
+  for it in walls(day) { look_up_everyone(it) }
+}
+
+// Class S has two pools, 16 races and three pages.
+test "a later class's references have the day's numbers, letters and pages" {
+  large = walls(the_twenty())[1]
+  first = Runner.placed(PoolId { stage: 0, index: 0 }, 1)
+  champion = Runner.winner(MatchId { stage: 1, id: bracket.final })
+  expect goes_to(large, :entrant(0), Spot { page: 9 }).text == "pool C, p. 4 (Pools)"
+  expect comes_from(large, first, Spot { page: 4 }) == "1st in pool C"
+  expect goes_to(large, first, Spot { page: 4 }).text == "race 37, p. 6 (Knockout)"
+  expect comes_from(large, champion, Spot { page: 7 }) == "Winner of race 40, p. 6"
 }
 
 test "the largest field is drawn, and its references hold" {

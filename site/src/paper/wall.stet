@@ -1,25 +1,31 @@
-// A plan as it hangs on the wall: its draw, its pages, and an index of what's where.
+// One class as it hangs on the wall: its draw, its pages, and an index of what's where. The index
+// counts within the class, but the methods take and give the day's numbers, letters and pages.
+import ../rules/classes { Class }
 import ../rules/draw { Draw }
 import ../rules/plan { Plan }
-import ../rules/race { Fixture, MatchId, PoolId, Runner }
-import ../rules/seeding
+import ../rules/race { Fixture, MatchId, PoolId, Race, Runner }
+import ../rules/schedule { Division }
 import ../rules/words
 import ./index { Destination }
-import ./items { Item, is_drawn, is_listed, item_for }
+import ./items { Item, is_drawn, item_for }
 import ./paging { Page, is_on_page, times_printed }
 import ./panels
 
 pub type Wall {
-  pub readonly plan: Plan,
+  pub readonly class: Class?,
+  pub readonly plan: Plan,  // It has only this class's dogs.
   pub readonly draw: Draw,
   pub readonly pages: List<Page>,
+  pub readonly races_before: Int,
+  pub readonly pools_before: Int,
+  pub readonly pages_before: Int,
   numbers: index.Numbers,
   page_numbers: Map<Item, Int>,
   destinations: Map<Runner, Destination>,
 }
-  // Every pool, race, bye, podium place and line of a list is printed once, and nothing else is.
+  // Every pool, race, bye and podium place is printed once, and nothing else is.
   claim every item: Item {
-    times_printed(@draw.stages, @pages, item) == Int(is_due(item, @plan, @draw))
+    times_printed(@draw.stages, @pages, item) == Int(is_drawn(item, @draw.stages))
   }
   // So every race that has a number has one place to write its result.
   claim every race in @draw.races {
@@ -30,24 +36,28 @@ pub type Wall {
   claim index.has_pages(@page_numbers, @draw.stages, @pages)
   claim index.has_destinations(@destinations, @draw)
 
-spec fn is_due(item: Item, plan: Plan, day: Draw) -> Bool {
-  is_drawn(item, day.stages)
-    or (plan.has_lists and is_listed(item, plan.entrants.size, day.races.size))
+pub spec fn is_wall_of(wall: Wall, division: Division) -> Bool {
+  wall.class == division.class
+    and wall.plan == division.plan
+    and wall.draw == division.draw
+    and wall.races_before == division.races_before
+    and wall.pools_before == division.pools_before
 }
 
-pub fn Wall.new(plan: Plan) -> Wall {
-  // It's the draw of this plan's own blocks and entrants.
-  claim result.plan == plan and result.draw.stages.size == plan.blocks.size
-  claim every at, it in result.draw.stages { it.block == plan.blocks[at] }
-  claim every n: Size {
-    seeding.has_runner(result.draw.places, :entrant(n)) == (n < plan.entrants.size)
-  }
+pub fn Wall.new(division: Division, pages_before: Int) -> Wall {
+  claim is_wall_of(result, division) and result.pages_before == pages_before
 
-  day = Draw(plan.entrants.size, plan.blocks)
-  pages = pages_for(plan, day)
+  day = division.draw
+  all = panels.panels_for(day)
+  pages = paging.paginate(all)
+  proof paging.prints_every_panel(day.stages, pages, all)
   proof items.races_are_drawn(day)
   Wall {
-    plan,
+    class: division.class,
+    plan: division.plan,
+    races_before: division.races_before,
+    pools_before: division.pools_before,
+    pages_before,
     numbers: index.numbers_of(day.races),
     page_numbers: index.pages_of(day.stages, pages),
     destinations: index.destinations_of(day),
@@ -56,48 +66,38 @@ pub fn Wall.new(plan: Plan) -> Wall {
   }
 }
 
-fn pages_for(plan: Plan, day: Draw) -> List<Page> {
-  claim every item: Item {
-    times_printed(day.stages, result, item) == Int(is_due(item, plan, day))
-  }
-
-  block_panels = panels.panels_for(day)
-  var pages = paging.paginate(block_panels)
-  proof paging.prints_every_panel(day.stages, pages, block_panels)
-  if plan.has_lists {
-    list_panels = panels.lists_for(plan.entrants.size, day)
-    list_pages = paging.paginate(list_panels)
-    proof paging.prints_every_panel(day.stages, list_pages, list_panels)
-    pages.append(list_pages)
-  }
-
-  pages
+pub fn Wall.has_page(self, page: Int) -> Bool {
+  @pages_before < page <= @pages_before + @pages.size
 }
 
 pub spec fn prints(wall: Wall, item: Item, page: Int) -> Bool {
-  is_on_page(wall.draw.stages, wall.pages, item, page)
+  is_on_page(wall.draw.stages, wall.pages, item, page - wall.pages_before)
 }
 
 // The number of the race in which these two meet on these courses, if there is one.
 pub fn Wall.number_between(self, red: Runner, blue: Runner) -> Int? {
   claim if result is some(number) {
-    1 <= number <= @draw.races.size
-      and @draw.races[number - 1].red == red
-      and @draw.races[number - 1].blue == blue
+    1 <= number - @races_before <= @draw.races.size
+      and @draw.races[number - @races_before - 1].red == red
+      and @draw.races[number - @races_before - 1].blue == blue
   } else {
     every race in @draw.races { race.red != red or race.blue != blue }
   }
 
-  @numbers.by_runners.get((red, blue))
+  @races_before + (try @numbers.by_runners.get((red, blue)))
 }
 
+pub fn Wall.race_numbered(self, number: Int) -> Race { @draw.races[number - @races_before - 1] }
+
 pub fn Wall.number_of(self, id: MatchId) -> Int {
-  claim 1 <= result <= @draw.races.size
-  claim every at, race in @draw.races { (race.fixture == :knockout(id)) == (result == at + 1) }
+  claim 1 <= result - @races_before <= @draw.races.size
+  claim every at, race in @draw.races {
+    (race.fixture == :knockout(id)) == (result == @races_before + at + 1)
+  }
 
   number = @numbers.by_match.get(id) else panic("this match isn't in the draw")
   proof race.match_is_run_once(@draw.races, id, number - 1)
-  number
+  @races_before + number
 }
 
 pub fn Wall.page_of_item(self, item: Item) -> Int {
@@ -105,7 +105,7 @@ pub fn Wall.page_of_item(self, item: Item) -> Int {
 
   found = @page_numbers.get(item) else panic("this isn't on a sheet")
   proof paging.is_on_one_page(@draw.stages, @pages, item, found)
-  found
+  @pages_before + found
 }
 
 pub fn Wall.page_of(self, fixture: Fixture) -> Int {
@@ -136,9 +136,10 @@ pub fn Wall.destination(self, runner: Runner) -> Destination {
   next
 }
 
-// The letters run on from one block to the next, so that no two pools share one.
+// The letters run on from one block to the next, and one class to the next, so no two pools share
+// one.
 pub fn Wall.pool_name(self, id: PoolId) -> Text {
-  earlier = @draw.stages[..id.stage].sum(it => it.pools.size)
+  earlier = @pools_before + @draw.stages[..id.stage].sum(it => it.pools.size)
   "{@say(:pool)} {words.letters(earlier + id.index)}"
 }
 

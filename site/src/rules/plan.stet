@@ -33,12 +33,6 @@ pub fn Plan.set_language(edit self, language: Language) {
   @language = language
 }
 
-// When a race is expected to start, such as "10:06", if the day has a starting time.
-pub fn Plan.start_of(self, number: Int) -> Text? {
-  start = (try @first_race).plus(1m * (@minutes_per_race * (number - 1)))
-  "{Int(start.hour).zero_pad(2)}:{Int(start.minute).zero_pad(2)}"
-}
-
 // The next event is likely to be printed in the same way.
 pub fn Plan.emptied(self) -> Plan {
   Plan {

@@ -124,6 +124,13 @@ fn lines_for(counts: [Size]) -> List<Line> {
   lines
 }
 
+// The start list's line for a position in the list of entrants.
+pub fn Schedule.line_of(self, position: Size) -> Line {
+  @dogs.first_where(it => @position_of(it) == position) else panic("there's no such entrant")
+}
+
+pub fn Schedule.position_of(self, dog: Line) -> Size { @divisions[dog.division].positions[dog.at] }
+
 // The heights are changed once after each class that has races, if another race follows.
 fn Schedule.minutes_before(self, number: Int) -> Int {
   changes = @divisions[..@races[number - 1].division].count(it => not it.draw.races.is_empty())

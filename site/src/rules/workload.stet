@@ -1,11 +1,14 @@
 // How much running the day asks of a dog.
 import ./draw { Draw }
 import ./race { Runner }
+import ./schedule { Schedule }
 
 pub data Runs { fewest: Int, most: Int }
 
 // The fewest and the most races that any dog could have, however the results fall.
-pub fn runs_per_dog(day: Draw) -> Runs {
+pub fn runs_per_dog(day: Schedule) -> Runs { widest(day.divisions.map(it => runs_in(it.draw)), 0) }
+
+fn runs_in(day: Draw) -> Runs {
   var so_far = Map<Runner, Runs>()
   for race in day.races {
     match race.fixture {
@@ -29,7 +32,10 @@ pub fn runs_per_dog(day: Draw) -> Runs {
 
 // What one of these runners will have done after `more` races. An entrant has done none so far.
 fn after(so_far: Map<Runner, Runs>, runners: [Runner], more: Int) -> Runs {
-  before = runners.map(it => so_far.get(it) else Runs { fewest: 0, most: 0 })
+  widest(runners.map(it => so_far.get(it) else Runs { fewest: 0, most: 0 }), more)
+}
+
+fn widest(before: [Runs], more: Int) -> Runs {
   Runs {
     fewest: (before.map(it => it.fewest).min() else 0) + more,
     most: (before.map(it => it.most).max() else 0) + more,

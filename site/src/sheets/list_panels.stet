@@ -1,6 +1,7 @@
 // The start list, where handlers look up their dogs, and the running order, which the starter ticks
 // off.
 import ../paper/panels { Rows, body_width, heading_height }
+import ../paper/printout { Printout }
 import ../paper/references { Spot }
 import ../paper/wall { Wall }
 import ../rules/race { Runner }
@@ -25,27 +26,29 @@ view TwoColumns(rows: Rows, height: F64, row: view(Size, F64)) {
   }
 }
 
-pub view StartList(wall: Wall, rows: Rows, page: Int, height: F64) {
+pub view StartList(sheets: Printout, rows: Rows, page: Int, height: F64) {
   spot = Spot { page }
 
   <g class="start-list">
     <Heading
-      title={wall.say(:start_list)}
-      summary={wall.plan.language.count(wall.plan.entrants.size, :dog, :dogs)}
+      title={sheets.say(:start_list)}
+      summary={sheets.day.plan.language.count(sheets.day.dogs.size, :dog, :dogs)}
     />
     <TwoColumns rows={rows} height={height}>
       view row(at, pitch) {
+        dog = sheets.day.dogs[at]
+        wall = sheets.walls[dog.division]
         <Label
-          text="{at + 1}"
+          text="{sheets.day.position_of(dog) + 1}"
           x={6.0}
           y={pitch / 2.0 + 1.5}
           size={4.2}
           width={10.0}
-          look="bold centered"
+          look="start-number bold centered"
         />
         <SizedRunner
           wall={wall}
-          runner={:entrant(at)}
+          runner={:entrant(dog.at)}
           spot={spot}
           x={14.5}
           width={55.0}
@@ -53,7 +56,7 @@ pub view StartList(wall: Wall, rows: Rows, page: Int, height: F64) {
         />
         <Signpost
           wall={wall}
-          runner={:entrant(at)}
+          runner={:entrant(dog.at)}
           spot={spot}
           x={72.0}
           y={pitch / 2.0 + 1.2}
@@ -65,24 +68,25 @@ pub view StartList(wall: Wall, rows: Rows, page: Int, height: F64) {
   </g>
 }
 
-pub view RunningOrder(wall: Wall, rows: Rows, page: Int, height: F64) {
+pub view RunningOrder(sheets: Printout, rows: Rows, page: Int, height: F64) {
   <g class="running-order">
     <Heading
-      title={wall.say(:running_order)}
-      summary={wall.plan.language.count(wall.draw.races.size, :race, :races)}
+      title={sheets.say(:running_order)}
+      summary={sheets.day.plan.language.count(sheets.day.races.size, :race, :races)}
     />
     <TwoColumns rows={rows} height={height}>
       view row(at, pitch) {
-        <RaceLine wall={wall} number={at + 1} spot={Spot { page }} height={pitch}/>
+        <RaceLine sheets={sheets} number={at + 1} spot={Spot { page }} height={pitch}/>
       }
     </TwoColumns>
   </g>
 }
 
-view RaceLine(wall: Wall, number: Int, spot: Spot, height: F64) {
-  race = wall.draw.races[number - 1]
+view RaceLine(sheets: Printout, number: Int, spot: Spot, height: F64) {
+  wall = sheets.walls[sheets.day.races[number - 1].division]
+  race = wall.race_numbered(number)
   middle = height / 2.0
-  start = wall.plan.start_of(number)
+  start = sheets.day.start_of(number)
 
   <Label
     text="{number}"

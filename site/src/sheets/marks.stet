@@ -3,6 +3,7 @@ import ../paper/fitting { Cut }
 import ../paper/panels { body_width }
 import ../paper/references { Spot }
 import ../paper/wall { Wall }
+import ../rules/blocks { Block }
 import ../rules/race { Runner }
 import ../rules/words { Word }
 
@@ -16,8 +17,10 @@ pub table Course | letter: Str | word: Word {
 // Each block has a color, and so does every reference that points to it.
 pub fn tone(wall: Wall, stage: Size?) -> Int {
   at = stage else return 0
-  (wall.draw.stages[at].block.id % 6 - 1).floor_mod(6) + 1
+  block_tone(wall.draw.stages[at].block)
 }
+
+pub fn block_tone(block: Block) -> Int { (block.id % 6 - 1).floor_mod(6) + 1 }
 
 // `cut` is for text that ends in something that the secretary typed, which can be of any length.
 pub view Label(

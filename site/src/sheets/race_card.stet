@@ -19,7 +19,7 @@ const writing_width = 26.0
 // `lane` is the height of one runner's line.
 pub view RaceCard(wall: Wall, id: MatchId, spot: Spot, width: F64, lane: F64) {
   number = wall.number_of(id)
-  heat = wall.draw.races[number - 1]
+  heat = wall.race_numbered(number)
   size = min(lane * 0.38, 3.0)
 
   <g class="race race-{number}">

@@ -1,33 +1,33 @@
 // One printed page. It's a drawing, so that it looks the same at any size, on a screen or on paper.
 import ../paper/paging { Placed }
 import ../paper/panels { body_width, heading_height }
-import ../paper/wall { Wall }
+import ../paper/printout { Printout }
 import ./bracket_panel { BracketPanel }
 import ./list_panels { RunningOrder, StartList }
 import ./marks { Course, CourseTab, Label }
 import ./podium_panel { PodiumPanel }
 import ./pool_panel { PoolPanel }
 
-pub view Sheet(wall: Wall, number: Int) {
-  page = wall.pages.get(number - 1) else return
+pub view Sheet(sheets: Printout, number: Int) {
+  page = sheets.pages.get(number - 1) else return
 
-  <svg class="wall-sheet" viewBox="0 0 297 210" lang={wall.plan.language.code}>
+  <svg class="wall-sheet" viewBox="0 0 297 210" lang={sheets.day.plan.language.code}>
     <g transform="translate(10 0)">
-      <Margins wall={wall} number={number}/>
+      <Margins sheets={sheets} number={number}/>
       for panel in page.panels key panel.content {
         <g transform="translate(0 {24 + panel.top})">
-          <Panel wall={wall} panel={panel} page={number}/>
+          <Panel sheets={sheets} panel={panel} page={number}/>
         </g>
       }
     </g>
   </svg>
 }
 
-view Margins(wall: Wall, number: Int) {
-  folio = "{wall.say(:page)} {number} {wall.say(:out_of)} {wall.pages.size}"
+view Margins(sheets: Printout, number: Int) {
+  folio = "{sheets.say(:page)} {number} {sheets.say(:out_of)} {sheets.pages.size}"
 
   <Label
-    text={wall.plan.title}
+    text={sheets.day.plan.title}
     x={0.0}
     y={17.0}
     size={8.5}
@@ -38,7 +38,7 @@ view Margins(wall: Wall, number: Int) {
   <Label text={folio} x={body_width} y={17.0} size={6.0} width={55.0} look="folio bold to-end"/>
   <path class="rule" d="M0 20.2H{body_width}"/>
   <Label
-    text={wall.plan.details}
+    text={sheets.day.plan.details}
     x={62.0}
     y={203.2}
     size={3.1}
@@ -49,25 +49,30 @@ view Margins(wall: Wall, number: Int) {
   for at, course in Course.all key at {
     <g transform="translate({28 * at} 200)">
       <CourseTab course={course} text={course.letter} width={4.2} height={4.2}/>
-      <Label text={wall.say(course.word)} x={5.6} y={3.2} size={3.1} width={21.0} look="soft"/>
+      <Label text={sheets.say(course.word)} x={5.6} y={3.2} size={3.1} width={21.0} look="soft"/>
     </g>
   }
 }
 
-view Panel(wall: Wall, panel: Placed, page: Int) {
+view Panel(sheets: Printout, panel: Placed, page: Int) {
   height = F64(panel.height - heading_height)
 
   match panel.content {
-    :pool(id) => <PoolPanel wall={wall} id={id} page={page} height={height}/>
-    :bracket(branch) => <BracketPanel wall={wall} branch={branch} page={page} height={height}/>
+    :pool(id) => <PoolPanel wall={sheets.wall_on(page)} id={id} page={page} height={height}/>
+    :bracket(branch) => <BracketPanel
+      wall={sheets.wall_on(page)}
+      branch={branch}
+      page={page}
+      height={height}
+    />
     :podium(stage, rows) => <PodiumPanel
-      wall={wall}
+      wall={sheets.wall_on(page)}
       stage={stage}
       rows={rows}
       page={page}
       height={height}
     />
-    :start_list(rows) => <StartList wall={wall} rows={rows} page={page} height={height}/>
-    :running_order(rows) => <RunningOrder wall={wall} rows={rows} page={page} height={height}/>
+    :start_list(rows) => <StartList sheets={sheets} rows={rows} page={page} height={height}/>
+    :running_order(rows) => <RunningOrder sheets={sheets} rows={rows} page={page} height={height}/>
   }
 }
