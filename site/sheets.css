@@ -32,6 +32,7 @@
 
 .wall-sheet .box { fill: white; stroke: #59635d; stroke-width: 0.25; }
 .wall-sheet .tinted { fill: color-mix(in srgb, var(--tone) 12%, white); }
+.wall-sheet .dark { fill: var(--ink); }
 .wall-sheet .rule { stroke: var(--ink); stroke-width: 0.6; }
 .wall-sheet .write-here { stroke: #8b948f; stroke-width: 0.25; stroke-dasharray: 0.4 0.8; }
 .wall-sheet .dashed { stroke-dasharray: 1.2 0.8; }

@@ -4,6 +4,7 @@ import ../rules/bracket
 import ../rules/draw { Draw }
 import ../rules/race { PoolId }
 import ../rules/stage { Stage }
+import ./columns
 import ./items { Item, has_row, is_drawn, is_in_stage, is_listed, shows }
 
 part proofs/panels
@@ -268,25 +269,27 @@ fn podium_panels(stages: [Stage], at: Size) -> List<Panel> {
   })
 }
 
-// The start list and the running order, each in two columns.
-pub fn lists_for(entrants: Size, races: Size) -> List<Panel> {
+// The start list and the running order, each in two columns. `entrants` and `races` say of each row
+// whether it has a heading.
+pub fn lists_for(entrants: [Bool], races: [Bool]) -> List<Panel> {
   // Every entrant and every race has exactly one line.
   claim every item: Item {
-    times_shown([], result, item) == Int(is_listed(item, entrants, races))
+    times_shown([], result, item) == Int(is_listed(item, entrants.size, races.size))
   }
 
-  per_sheet = 2 * ((body_height - heading_height) / list_row)
-  (dog_rows, race_rows) = (in_runs(entrants, per_sheet), in_runs(races, per_sheet))
-  start_list = dog_rows.map(rows => list_panel(:start_list(rows), rows))
-  running_order = race_rows.map(rows => list_panel(:running_order(rows), rows))
+  per_column = (body_height - heading_height) / list_row
+  dog_rows = columns.in_sheets(entrants, per_column)
+  race_rows = columns.in_sheets(races, per_column)
+  start_list = dog_rows.map(rows => list_panel(:start_list(rows), entrants[rows.first..rows.end]))
+  running_order = race_rows.map(rows => list_panel(:running_order(rows), races[rows.first..rows.end]))
   prove every item: Item {
-    times_shown([], start_list, item) == Int(is_listed(item, entrants, 0))
+    times_shown([], start_list, item) == Int(is_listed(item, entrants.size, 0))
   } by {
     if item is :entrant(row) { rows_show_once(start_list, dog_rows, [], item, row) }
   }
 
   prove every item: Item {
-    times_shown([], running_order, item) == Int(is_listed(item, 0, races))
+    times_shown([], running_order, item) == Int(is_listed(item, 0, races.size))
   } by {
     if item is :turn(row) { rows_show_once(running_order, race_rows, [], item, row) }
   }
@@ -294,8 +297,8 @@ pub fn lists_for(entrants: Size, races: Size) -> List<Panel> {
   start_list + running_order
 }
 
-fn list_panel(content: Content, rows: Rows) -> Panel {
-  lines = (rows.end - rows.first).ceil_div(2)
+fn list_panel(content: Content, headed: [Bool]) -> Panel {
+  lines = columns.fold(headed).lines
   panel(content, list_row * lines, 2 * list_row * lines)
 }
 

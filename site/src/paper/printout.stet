@@ -2,6 +2,7 @@
 import ../rules/classes { Class }
 import ../rules/schedule { Schedule }
 import ../rules/words
+import ./columns { headings }
 import ./items { Item, is_listed }
 import ./paging { Page, times_printed }
 import ./panels
@@ -49,7 +50,7 @@ fn list_pages(day: Schedule) -> List<Page> {
   claim has_lists(result, day)
 
   if not day.plan.has_lists { return [] }
-  all = panels.lists_for(day.dogs.size, day.races.size)
+  all = panels.lists_for(headings(day, day.dogs), headings(day, day.races))
   pages = paging.paginate(all)
   proof paging.prints_every_panel([], pages, all)
   pages

@@ -1,29 +1,51 @@
 // The start list, where handlers look up their dogs, and the running order, which the starter ticks
 // off.
+import ../paper/columns
 import ../paper/panels { Rows, body_width, heading_height }
 import ../paper/printout { Printout }
 import ../paper/references { Spot }
 import ../paper/wall { Wall }
 import ../rules/race { Runner }
+import ../rules/schedule { Line, Schedule }
 import ./marks { Course, CourseTab, Heading, Label, RunnerBox, Signpost }
 
 const column_width = 135.0
 const size_width = 5.4
 
 // `row` is given a position in the list, and its height.
-view TwoColumns(rows: Rows, height: F64, row: view(Size, F64)) {
-  per_column = (rows.end - rows.first).ceil_div(2)
-  pitch = height / F64(per_column)
+view TwoColumns(day: Schedule, list: [Line], rows: Rows, height: F64, row: view(Size, F64)) {
+  headed = columns.headings(day, list[rows.first..rows.end])
+  fold = columns.fold(headed)
+  pitch = height / F64(fold.lines)
 
   for position in rows.first..rows.end {
     at = position - rows.first
-    x = F64(at / per_column) * (body_width - column_width)
-    <g transform="translate({x} {F64(heading_height) + F64(at % per_column) * pitch})">
-      <rect class="box" width={column_width} height={pitch}/>
+    (x, top) = if at < fold.left { (0.0, 0) } else { (body_width - column_width, fold.left) }
+    line = columns.lines_in(headed[top..at + 1]) - 1
+    <g transform="translate({x} {F64(heading_height) + F64(line) * pitch})">
+      if headed[at] and day.divisions[list[position].division].class is some(class) {
+        <ClassHeading title={class.title(day.plan.language)} height={pitch}/>
+      }
+      <rect class="box line" width={column_width} height={pitch}/>
       <rect class="box tinted" width="12" height={pitch}/>
       row(position, pitch)
     </g>
   }
+}
+
+// It stands on the line y = 0, which is the top of its class's first row.
+view ClassHeading(title: Str, height: F64) {
+  <g class="class-heading">
+    <rect class="box dark" y={-height} width={column_width} height={height}/>
+    <Label
+      text={title}
+      x={3.0}
+      y={1.8 - height / 2.0}
+      size={5.0}
+      width={column_width - 6.0}
+      look="bold white"
+    />
+  </g>
 }
 
 pub view StartList(sheets: Printout, rows: Rows, page: Int, height: F64) {
@@ -34,7 +56,7 @@ pub view StartList(sheets: Printout, rows: Rows, page: Int, height: F64) {
       title={sheets.say(:start_list)}
       summary={sheets.day.plan.language.count(sheets.day.dogs.size, :dog, :dogs)}
     />
-    <TwoColumns rows={rows} height={height}>
+    <TwoColumns day={sheets.day} list={sheets.day.dogs} rows={rows} height={height}>
       view row(at, pitch) {
         dog = sheets.day.dogs[at]
         wall = sheets.walls[dog.division]
@@ -74,7 +96,7 @@ pub view RunningOrder(sheets: Printout, rows: Rows, page: Int, height: F64) {
       title={sheets.say(:running_order)}
       summary={sheets.day.plan.language.count(sheets.day.races.size, :race, :races)}
     />
-    <TwoColumns rows={rows} height={height}>
+    <TwoColumns day={sheets.day} list={sheets.day.races} rows={rows} height={height}>
       view row(at, pitch) {
         <RaceLine sheets={sheets} number={at + 1} spot={Spot { page }} height={pitch}/>
       }

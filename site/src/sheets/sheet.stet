@@ -8,6 +8,10 @@ import ./marks { Course, CourseTab, Label }
 import ./podium_panel { PodiumPanel }
 import ./pool_panel { PoolPanel }
 
+// A class's name goes between the event's and the page number.
+const class_left = 155.0
+const class_width = 66.0
+
 pub view Sheet(sheets: Printout, number: Int) {
   page = sheets.pages.get(number - 1) else return
 
@@ -25,16 +29,30 @@ pub view Sheet(sheets: Printout, number: Int) {
 
 view Margins(sheets: Printout, number: Int) {
   folio = "{sheets.say(:page)} {number} {sheets.say(:out_of)} {sheets.pages.size}"
+  class = sheets.class_on(number)
 
   <Label
     text={sheets.day.plan.title}
     x={0.0}
     y={17.0}
     size={8.5}
-    width={215.0}
+    width={if class is none { 215.0 } else { class_left - 4.0 }}
     look="event bold"
     cut={:end}
   />
+  if class is some(it) {
+    <g class="class-name" transform="translate({class_left} 6.6)">
+      <rect class="dark" width={class_width} height="12" rx="1.5"/>
+      <Label
+        text={it.title(sheets.day.plan.language)}
+        x={class_width / 2.0}
+        y={9.3}
+        size={9.0}
+        width={class_width - 4.0}
+        look="bold white centered"
+      />
+    </g>
+  }
   <Label text={folio} x={body_width} y={17.0} size={6.0} width={55.0} look="folio bold to-end"/>
   <path class="rule" d="M0 20.2H{body_width}"/>
   <Label
