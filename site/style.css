@@ -12,7 +12,7 @@
 .note { padding: 0.45rem 0.6rem; font-size: 0.85rem; overflow-wrap: anywhere; }
 .actions { --gap: 0.25rem; }
 .field-pair { display: grid; grid-template-columns: 1fr 1fr; gap: 0.75rem; }
-.field-pair :is(input, select) { width: 100%; min-width: 0; }
+.field-pair :is(input:not([type="checkbox"]), select) { width: 100%; min-width: 0; }
 
 .file-menu { --popover-width: 14rem; }
 .file-menu button { justify-content: start; width: 100%; }

@@ -12,6 +12,7 @@ import ../state
 pub data Listing {
   number: Int,
   time: Text,
+  class: Text,
   round: Text,
   red: Text,
   blue: Text,
@@ -28,6 +29,7 @@ fn listing(sheets: Printout, at: Size) -> Listing {
   Listing {
     number: at + 1,
     time: sheets.day.start_of(at + 1) else "",
+    class: wall.class.map(it => it.name(wall.plan.language)) else "",
     round: "{references.round_name(wall, heat.fixture)} · {wall.block_name(heat.fixture.stage())}",
     red: full_name(wall, heat.red),
     blue: full_name(wall, heat.blue),
@@ -53,6 +55,13 @@ pub view RaceFinder(on.open: Size, on.close) {
       "Time",
       hidden: state.current.first_race is none,
       width: 84,
+      searchable: false,
+    ),
+    data_table.column(
+      "class",
+      "Class",
+      hidden: not state.current.by_size.is_on,
+      width: 150,
       searchable: false,
     ),
     data_table.column("round", "Round"),

@@ -1,5 +1,5 @@
 import test_tabs { css, open_tab, wait }
-import ../helpers { open_with, plan_for }
+import ../helpers { open_with, plan_for, sized_plan }
 
 with test_tabs
 
@@ -22,4 +22,14 @@ test "a race is marked if a dog may come straight from the one before" {
   tab = open_with(plan_for(:knockout, 4))
   tab.click("Find a race")
   expect tab.texts(css("td:first-child")) == ["1", "2", "3 No rest", "4"]
+}
+
+test "each race has its class, and no dog is hurried by another class's race" {
+  tab = open_with(sized_plan(:league, [none, :l, :s, :l, :s, none]))
+  tab.click("Find a race")
+  expect tab.texts(css("td")).chunks(7).list().map(row => row.join(" | ")) == [
+    "1 | 10:00 | S | Pool A · Pools | D3 | D5 | Page 1",
+    "2 | 10:08 | L | Pool B · Pools | D2 | D4 | Page 2",
+    "3 | 10:16 | No size | Pool C · Pools | D1 | D6 | Page 3",
+  ]
 }

@@ -1,4 +1,5 @@
 import test_tabs { BrowserTab, css, open_tab }
+import ../helpers { open_with, the_six }
 
 with test_tabs
 
@@ -69,4 +70,37 @@ test "on A3, which is 1,587 by 1,122 pixels, the sheets fill the paper" {
   tab.set_printing(true)
   sheet = tab.bounding_boxes(css(".wall-sheet"))[0]
   expect sheet.width > 1570.0 and sheet.height < 1122.0
+}
+
+test "sizes can be joined and parted, and each setting for classes can be undone" {
+  set_time_limit(2m)
+  var day = the_six()
+  day.by_size.is_on = false
+  tab = open_with(day)
+  tab.click("Event")
+  expect not tab.is_visible("Join XS and S")
+  tab.click("Race by size")
+  expect tab.value("Minutes to change heights") == "5"
+  for step in ["Join S and M", "Join XS and S", "Run the largest first"] { tab.click(step) }
+  expect tab.is_visible("The classes, in order: L (2 dogs), XS–M (3 dogs), No size (1 dog).")
+  tab.click("Join S and M")
+  for names in [["L", "XS–S"], ["L", "XS–M"], ["XS–M", "L"], ["S–M", "L"], ["S", "L"]] {
+    expect tab.texts(css(".running-order .class-heading")) == names.map(it => "Class {it}")
+    tab.click("Undo")
+  }
+
+  expect not tab.is_checked("Race by size") and tab.count(css(".class-heading, .class-name")) == 0
+}
+
+test "a change of heights takes from 0 to 60 minutes" {
+  tab = open_with(the_six())
+  tab.click("Event")
+  for (typed, second_race) in [("60", "11:03"), ("61", "11:03"), ("0", "10:03"), ("-1", "10:03")] {
+    tab.type("Minutes to change heights", typed)
+    tab.press("enter")
+    expect tab.texts(css(".clock")) == ["10:00", second_race]
+  }
+
+  tab.click("Undo")
+  expect tab.texts(css(".clock")) == ["10:00", "11:03"]
 }
