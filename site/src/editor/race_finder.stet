@@ -54,7 +54,7 @@ pub view RaceFinder(on.open: Size, on.close) {
       "time",
       "Time",
       hidden: state.current.first_race is none,
-      width: 84,
+      width: 120,
       searchable: false,
     ),
     data_table.column(

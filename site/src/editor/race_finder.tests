@@ -33,3 +33,14 @@ test "each race has its class, and no dog is hurried by another class's race" {
     "3 | 10:16 | No size | Pool C · Pools | D1 | D6 | Page 3",
   ]
 }
+
+test "a race's time and class are shown whole" {
+  var day = sized_plan(:league, [none, none])
+  day.set_language(:swedish)
+  tab = open_with(day)
+  tab.resize(1300, 800)
+  tab.click("Find a race")
+  for text in ["10:00", "Utan storlek"] {
+    expect not tab.overflows_horizontally(css("td", text: text))
+  }
+}
