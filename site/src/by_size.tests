@@ -1,0 +1,170 @@
+// Whole days that are raced by size, read back from the page.
+import test_tabs { BrowserTab, css, open_tab }
+import ./helpers { open_with, sized_plan, the_six, the_twenty }
+import ./rules/blocks { Block, Feed }
+
+with test_tabs
+
+fn on_page(tab: BrowserTab, page: Int, selector: Str) -> List<Text> {
+  tab.texts(css(".pinned:nth-child({page}) {selector}"))
+}
+
+// Such as "D4 v D5", with the red course first.
+fn pairings(tab: BrowserTab) -> List<Text> {
+  tab.texts(css(".running-order .who")).chunks(2).list().map(it => it.join(" v "))
+}
+
+// The running order's headings, each with the first and the last race under it.
+fn spans(tab: BrowserTab) -> List<Text> {
+  var found = List<(Text, List<Text>)>()
+  for line in tab.texts(css(".running-order .class-heading, .turn")) {
+    if line.to_int() is none { found.push((line, [])) } else { found[found.size - 1].1.push(line) }
+  }
+
+  found.map(((class, races)) => "{class}: {races[0]} to {races[races.size - 1]}")
+}
+
+test "twenty dogs in two sizes have pools, a knockout and a podium for each" {
+  set_time_limit(2m)
+  var day = the_twenty()
+  for dog in [1, 2, 12] { day.entrants[dog - 1].handler = "Åsa" }
+  tab = open_with(day)
+  expect spans(tab) == ["Class S: 1 to 16", "Class L: 17 to 40"]
+  expect tab.texts(css(".class-name"))
+    == ["S", "S", "S", "L", "L", "L", "L"].map(it => "Class {it}")
+  expect on_page(tab, 1, ":is(.title, .who)")
+    == ["Pool A", "D1", "D7", "D9", "D15", "Pool B", "D3", "D5", "D11", "D13"]
+  expect on_page(tab, 4, ":is(.title, .who)")[..5] == ["Pool C", "D2", "D12", "D14", "D20"]
+  expect tab.texts(css(".pool .title"))[2..] == ["Pool C", "Pool D", "Pool E"]
+  expect on_page(tab, 3, ":is(.step, .who)")[..2] == ["1", "Winner of race 16, p. 2"]
+  expect on_page(tab, 7, ":is(.step, .who)")[..2] == ["1", "Winner of race 40, p. 6"]
+
+  clocks = tab.texts(css(".clock"))
+  expect [16, 17, 40].map(race => clocks[race - 1]) == ["10:45", "10:53", "12:02"]
+  expect tab.texts(css(".figures dd"))[3] == "2 h 5 min"
+  expect tab.texts(css(".start-list :is(.class-heading, .start-number, .who)"))[15..20]
+    == ["15", "D15", "Class L", "2", "D2"]
+  expect tab.texts(css(".note")) == ["Åsa has both dogs in race 29. Move one, or find a stand-in."]
+}
+
+test "the largest can run first, with no time to change heights" {
+  set_time_limit(2m)
+  tab = open_with(the_twenty())
+  tab.click("Event")
+  tab.click("Run the largest first")
+  tab.type("Minutes to change heights", "0")
+  tab.press("enter")
+  expect on_page(tab, 1, ":is(.class-name, .title)") == ["Class L", "Pool A", "Pool B"]
+  expect on_page(tab, 2, ":is(.class-name, .title)") == ["Class L", "Pool C"]
+  expect on_page(tab, 5, ":is(.class-name, .title)") == ["Class S", "Pool D", "Pool E"]
+  expect spans(tab) == ["Class L: 1 to 24", "Class S: 25 to 40"]
+  expect tab.texts(css(".clock"))[24] == "11:12"
+}
+
+test "each class's byes go to its own highest seeds" {
+  tab = open_with(sized_plan(:knockout, [:l, :s, :l, :s, :s, :l, :l, :l]))
+  expect on_page(tab, 1, ".bye .who") == ["D2"]
+  expect tab.texts(css(".bye .who"))[1..].sorted() == ["D1", "D3", "D6"]
+  expect spans(tab) == ["Class S: 1 to 2", "Class L: 3 to 7"]
+  expect pairings(tab)[0] == "D4 v D5" and pairings(tab)[2] == "D7 v D8"
+  rounds = tab.texts(css(".fixture .bold"))
+  expect rounds[1] == "Final" and rounds[6] == "Final"
+}
+
+test "a dog that's alone in its class has no race, until its size is joined to another" {
+  set_time_limit(2m)
+  tab = open_with(the_six())
+  expect tab.texts(css(".note"))
+    == ["D1 is alone in class XS.", "D6 has no size.", "D6 is alone in class “No size”."]
+  signs = tab.texts(css(".start-list :is(.who, .signpost)"))
+  expect signs[..2] == ["D1", "Not in any race"] and signs[10..] == ["D6", "Not in any race"]
+  expect pairings(tab) == ["D2 v D3", "D4 v D5"] and tab.texts(css(".clock")) == ["10:00", "10:08"]
+
+  tab.click("Event")
+  tab.click("Join XS and S")
+  expect on_page(tab, 1, ":is(.class-name, .pool .title, .pool .who)")
+    == ["Class XS–S", "Pool A", "D1", "D2", "D3"]
+  expect spans(tab) == ["Class XS–S: 1 to 3", "Class L: 4 to 4"]
+  expect pairings(tab)[3] == "D4 v D5" and tab.texts(css(".clock"))[3] == "10:14"
+}
+
+// The dogs in each sheet's brackets.
+fn brackets(tab: BrowserTab) -> List<List<Text>> {
+  [1, 2].map(
+    page => on_page(tab, page, ".bracket .who.bold").sorted_by(it => it[1..].to_int() else 0)
+  )
+}
+
+test "places in Entrants count within the class, and follow a change of size" {
+  set_time_limit(2m)
+  var day = the_twenty()
+  day.blocks = [
+    Block {
+      id: 1,
+      name: "Cup",
+      kind: :knockout(true),
+      feeds: [Feed { source: :entrants, last: 4 }],
+    },
+  ]
+  tab = open_with(day)
+  before = brackets(tab)
+  expect before == [["D1", "D3", "D5", "D7"], ["D2", "D4", "D6", "D8"]]
+  tab.type("Size of D2", "S")
+  expect brackets(tab) == [["D1", "D2", "D3", "D5"], ["D4", "D6", "D8", "D10"]]
+  tab.click("Undo")
+  expect brackets(tab) == before
+}
+
+test "with the switch off, sizes are shown but make no difference" {
+  set_time_limit(2m)
+  var day = the_twenty()
+  day.by_size.is_on = false
+  tab = open_with(day)
+  expect tab.texts(css(".pool .who"))[..4] == ["D1", "D10", "D11", "D20"]
+  expect tab.texts(css(".clock"))[16] == "10:48"
+  expect tab.texts(css(".figures dd"))[1] == "40" and tab.texts(css(".figures dd"))[3] == "2 h"
+  expect tab.texts(css(".start-list .dog-size"))
+    == day.entrants.map(it => "{it.size?.letters else ""}")
+  expect tab.count(css(".class-heading, .class-name, .note")) == 0
+}
+
+const saved_before_sizes = `{"title":"","details":"","entrants":[{"id":0,"dog":"D1","handler":""},`
+  + `{"id":1,"dog":"D2","handler":""},{"id":2,"dog":"D3","handler":""}],"blocks":[{"id":1,`
+  + `"name":"Knockout","kind":{"knockout":true},"feeds":[{"source":"entrants","first":1}]},{"id":2,`
+  + `"name":"Podium","kind":"podium","feeds":[{"source":{"block":1},"first":1,"last":3}]}],`
+  + `"language":"english","paper":"a4","has_lists":true,"first_race":"10:00:00","minutes_per_race":3}`
+
+test "a plan from before there were sizes opens with none, and with the same draw" {
+  tab = open_tab("/")
+  tab.store(:unsent, "plan", saved_before_sizes)
+  expect pairings(tab) == ["D2 v D3", "D1 v Winner of race 1, p. 1"]
+  expect tab.texts(css(".clock")) == ["10:00", "10:03"]
+  expect tab.value("Size of D1") == "" and tab.count(css(".dog-size")) == 0
+  tab.click("Event")
+  expect not tab.is_checked("Race by size")
+}
+
+test "sizes and classes are kept over a reload, and in a file" {
+  set_time_limit(2m)
+  tab = open_with(the_six())
+  tab.click("Event")
+  tab.click("Join XS and S")
+  sheets = tab.texts(css(".wall-sheet text"))
+  expect sheets.has("Class XS–S")
+  tab.reload()
+  expect tab.texts(css(".wall-sheet text")) == sheets
+
+  for step in ["File", "Save to a file", "File", "New event", "Event"] { tab.click(step) }
+  expect tab.is_visible("The wall is bare") and not tab.is_checked("Race by size")
+  tab.click("File")
+  tab.add_file("day.json", "application/json", tab.downloads()[0].body)
+  tab.type("Open a saved plan", "day.json")
+  expect tab.texts(css(".wall-sheet text")) == sheets
+}
+
+test "random use never breaks a day that's raced by size" {
+  set_time_limit(3m)
+  tab = open_with(the_six())
+  tab.click(each("Entrants", "Blocks", "Event"))
+  tab.run_random_steps(40)
+}
