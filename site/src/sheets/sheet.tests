@@ -1,17 +1,20 @@
 // Reads the wall as a steward would, and follows every reference. It knows only what's printed.
 import random
 import test_tabs { BoundingBox, BrowserTab, css }
-import ../helpers { open_with, plan_for }
+import ../helpers { open_with, plan_for, sized_plan }
 import ../rules/blocks { Block, Feed, Kind }
+import ../rules/classes { Join }
 import ../rules/entrants { Entrant, max_entrants }
 import ../rules/formats { Format }
 import ../rules/plan { Plan }
+import ../rules/sizes { DogSize }
 import ../rules/sketches { Sketch, Wish, blocks_from }
 import ../rules/words { Language }
 
 with test_tabs
 
-data Location { page: Int, block: Text }
+// `class` is empty on a sheet that names none.
+data Location { page: Int, class: Text, block: Text }
 
 // A box for a runner in what's called `name`, such as "race 3", "pool B" or "2nd place".
 data Position { at: Location, name: Text, caption: Text }
@@ -21,9 +24,14 @@ data Sign { at: Location, who: Text, text: Text, is_bye: Bool = false }
 
 data Heat { number: Int, at: Location, red: Text, blue: Text }
 
-data Reading { positions: List<Position> = [], signs: List<Sign> = [], heats: List<Heat> = [] }
+data Reading {
+  positions: List<Position> = [],
+  signs: List<Sign> = [],
+  heats: List<Heat> = [],
+  last_heading: Text = "",
+}
 
-data Reader { tab: BrowserTab, language: Language, page: Int }
+data Reader { tab: BrowserTab, language: Language, page: Int, class: Text = "" }
 
 fn Reader.texts(self, selector: Str) -> List<Text> {
   @tab.texts(css(selector.split(',').list().map(it => ".pinned:nth-child({@page}) {it}").join(",")))
@@ -34,7 +42,7 @@ fn Reader.numbers(self, panel: Str, selector: Str) -> List<(Int, Location)> {
   var found = List<(Int, Location)>(), block = ""
   for text in @texts("{panel} .title, {panel} {selector}") {
     if text.to_int() is some(n) {
-      found.push((n, Location { page: @page, block }))
+      found.push((n, Location { page: @page, class: @class, block }))
     } else {
       block = text
     }
@@ -89,7 +97,7 @@ fn Reader.read_pools(self, edit wall: Reading) {
   var ranks = @texts(".standing > text"), signs = @texts(".standing .signpost")
   for n, summary in @texts(".pool .summary") {
     size = summary.cut(' ').0.to_int() else panic("a pool's summary begins with its size")
-    at = Location { page: @page, block: summary.split_text(" · ").list()[2] }
+    at = Location { page: @page, class: @class, block: summary.split_text(" · ").list()[2] }
     name = "{@language.say(:pool)} {titles[n].cut(' ').1 else ""}"
     var members = List<Text>()
     for _ in 0..size {
@@ -142,8 +150,12 @@ fn Reader.read_podiums(self, edit wall: Reading) {
 }
 
 fn Reader.read_start_list(self, edit wall: Reading) {
-  for line in @texts(".start-list .who, .start-list .signpost").chunks(2) {
-    wall.signs.push(Sign { at: Location { page: @page, block: "" }, who: line[0], text: line[1] })
+  headings = @texts(".start-list .class-heading")
+  var lines = @texts(".start-list .class-heading, .start-list .who, .start-list .signpost")
+  while not lines.is_empty() {
+    if headings.has(lines[0]) { wall.last_heading = lines.remove(0) }
+    at = Location { page: @page, class: wall.last_heading, block: "" }
+    wall.signs.push(Sign { at, who: lines.remove(0), text: lines.remove(0) })
   }
 }
 
@@ -152,7 +164,8 @@ fn read_wall(tab: BrowserTab, language: Language) -> Reading {
   folios = tab.texts(css(".folio"))
   for n, folio in folios {
     expect folio == "{language.say(:page)} {n + 1} {language.say(:out_of)} {folios.size}"
-    reader = Reader { tab, language, page: n + 1 }
+    var reader = Reader { tab, language, page: n + 1 }
+    reader.class = reader.texts(".class-name").join("")
     reader.read_brackets(edit wall)
     reader.read_pools(edit wall)
     reader.read_podiums(edit wall)
@@ -176,9 +189,14 @@ fn follow(wall: Reading, sign: Sign, day: Plan) {
   }
 
   [box] = waiting else panic("{waiting.size} boxes wait for {sign.who}")
+
+  // No arrow leads out of a class, so its dogs never meet another's.
+  expect box.at.class == sign.at.class
   language = day.language
   is_shared = box.name.ends_with(language.say(:place))
-    and wall.positions.count(it => it.at.block == box.at.block and it.name == box.name) > 1
+    and wall.positions.count(
+      it => it.at.class == box.at.class and it.at.block == box.at.block and it.name == box.name
+    ) > 1
   name = if is_shared { "{language.say(:shared)} {box.name}" } else { box.name }
   block = if sign.at.block == box.at.block { "" } else { " ({box.at.block})" }
   expect target == name + page_note(language, sign.at, box.at) + block
@@ -196,6 +214,14 @@ fn check_running_order(tab: BrowserTab, wall: Reading, language: Language) {
   heats = wall.heats.sorted_by(it => it.number)
   expect heats.map(it => it.number) == List.filled_by(heats.size, n => n + 1)
   expect tab.texts(css(".turn")) == heats.map(it => "{it.number}")
+
+  // Each class's races are together, under one heading.
+  classes = heats.chunks_by(it => it.at.class)
+  expect Set.of(classes.map(it => it[0].at.class)).size == classes.size
+  expect tab.texts(css(".running-order .class-heading, .turn"))
+    == classes
+      .flat_map(own => [own[0].at.class] + own.map(it => "{it.number}"))
+      .filter(it => it != "")
   expect tab.texts(css(".fixture .soft"))
     == heats.map(it => "{language.say(:short_page)} {it.at.page} ({it.at.block})")
 
@@ -279,6 +305,27 @@ test "so do those of the largest field, whose numbers are the longest" {
   check_wall(Plan { ..plan_for(:second_chance, max_entrants), language: :swedish })
 }
 
+// The dogs take these sizes in turn.
+fn mixed_plan(format: Format, field: Size, sizes: [DogSize?]) -> Plan {
+  sized_plan(format, List.filled_by(field, n => sizes[n % sizes.size]))
+}
+
+test "so do those of a day that's raced by size, and none leads out of its class" {
+  set_time_limit(3m)
+  seed = each(0..4)
+  var day = mixed_plan(:two_cups, 9 + 7 * seed, [:l, :s, none, :l, :xs, :m, :l])
+  day.by_size.is_largest_first = seed % 2 == 1
+  day.by_size.joins = [Join.all[seed]]
+  day.set_language(Language.all[seed % 2])
+  if seed >= 2 { day.blocks = tangled_blocks(seed) }
+  check_wall(day)
+}
+
+test "so do those of the largest field, in six classes" {
+  set_time_limit(5m)
+  check_wall(mixed_plan(:knockout, max_entrants, [:xl, :l, :m, :s, :xs, none]))
+}
+
 test "a block's long name is cut from a signpost before its race or its page is" {
   var day = plan_for(:second_chance, 16)
   day.blocks[1].name =
@@ -304,7 +351,7 @@ fn with_long_names(day: Plan) -> Plan {
     ..day,
     title: long,
     details: long + long,
-    entrants: day.entrants.map(it => Entrant { id: it.id, dog: "Z".repeat(50), handler: long }),
+    entrants: day.entrants.map(it => Entrant { ..it, dog: "Z".repeat(50), handler: long }),
     blocks: day.blocks.map(it => Block { ..it, name: long }),
   }
 }
@@ -351,4 +398,20 @@ test "every box is on the paper, clear of the headings and the margins" {
   for box in boxes {
     expect sheets.any(it => is_inside(box, it)) and not margins.any(it => it.overlaps(box))
   }
+}
+
+test "a class's name is the largest print in the margin, and is clear of the rest" {
+  set_time_limit(2m)
+  var day = mixed_plan(:league, 4, [:s, none])
+  day.by_size.joins = Join.all.list()
+  day.language = :swedish
+  tab = open_with(with_long_names(day))
+  expect tab.texts(css(".class-name")) == ["Klass XS–XL", "Utan storlek"]
+  others = tab.bounding_boxes(css(".event, .folio, .heading"))
+  for banner in tab.bounding_boxes(css(".class-name rect")) {
+    expect not others.any(it => it.overlaps(banner))
+  }
+
+  tallest = tab.bounding_boxes(css(".event, .folio")).map(it => it.height).max() else 0.0
+  expect tab.bounding_boxes(css(".class-name text")).all(it => it.height > tallest)
 }
