@@ -281,7 +281,8 @@ pub fn lists_for(entrants: [Bool], races: [Bool]) -> List<Panel> {
   dog_rows = columns.in_sheets(entrants, per_column)
   race_rows = columns.in_sheets(races, per_column)
   start_list = dog_rows.map(rows => list_panel(:start_list(rows), entrants[rows.first..rows.end]))
-  running_order = race_rows.map(rows => list_panel(:running_order(rows), races[rows.first..rows.end]))
+  running_order =
+    race_rows.map(rows => list_panel(:running_order(rows), races[rows.first..rows.end]))
   prove every item: Item {
     times_shown([], start_list, item) == Int(is_listed(item, entrants.size, 0))
   } by {

@@ -21,8 +21,15 @@ pub type Printout {
   claim every at, it in @walls {
     it.pages_before == @walls[..at].sum(earlier => earlier.pages.size)
   }
+  claim every it in @walls { hangs_in(it, @pages) }
   // Each line of the start list and the running order is printed once, if those are wanted.
   claim has_lists(@lists, @day)
+
+spec fn hangs_in(it: Wall, pages: [Page]) -> Bool {
+  0 <= it.pages_before
+    and it.pages_before + it.pages.size <= pages.size
+    and every n, page in it.pages { pages[it.pages_before + n] == page }
+}
 
 spec fn has_lists(pages: [Page], day: Schedule) -> Bool {
   every item: Item {
@@ -58,6 +65,8 @@ fn list_pages(day: Schedule) -> List<Page> {
 
 // The wall that a sheet of pools, brackets or podiums belongs to.
 pub fn Printout.wall_on(self, page: Int) -> read Wall {
+  claim result.pages[page - result.pages_before - 1] == @pages[page - 1]
+
   @walls.first_where(it => it.has_page(page)) else panic("this page is one of the lists")
 }
 

@@ -61,13 +61,24 @@ pub spec fn may_meet(by_size: BySize, a: DogSize?, b: DogSize?) -> Bool {
   }
 }
 
+pub proof fn classes_follow_joins(by_size: BySize, a: DogSize?, b: DogSize?) {
+  claim (by_size.class_of(a) == by_size.class_of(b)) == may_meet(by_size, a, b)
+}
+
+// The classes go by size, in the direction that was chosen, and "No size" is last either way.
+pub spec fn may_run_before(by_size: BySize, first: Class?, second: Class?) -> Bool {
+  some(:sizes(later, _)) = second else return true
+  some(:sizes(earlier, _)) = first else return false
+  if by_size.is_largest_first { Int(earlier) >= Int(later) } else { Int(earlier) <= Int(later) }
+}
+
 // The classes of dogs that have these sizes, in the order in which they run.
 pub fn BySize.classes_for(self, dogs: [DogSize?]) -> List<Class?> {
   claim every class: Class? {
     result.count_of(class) == Int(any size in dogs { @class_of(size) == class })
   }
 
-  claim every at in 1..result.size { @turn_of(result[at - 1]) <= @turn_of(result[at]) }
+  claim every at in 1..result.size { may_run_before(self, result[at - 1], result[at]) }
 
   var found = List<Class?>()
   for size in dogs {
@@ -80,7 +91,7 @@ pub fn BySize.classes_for(self, dogs: [DogSize?]) -> List<Class?> {
 }
 
 // The lowest runs first.
-pub fn BySize.turn_of(self, class: Class?) -> Int {
+fn BySize.turn_of(self, class: Class?) -> Int {
   some(:sizes(smallest, _)) = class else return DogSize.all.size
   if @is_largest_first { -Int(smallest) } else { Int(smallest) }
 }

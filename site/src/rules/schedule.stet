@@ -1,5 +1,5 @@
 // The whole day: each class has a draw of its own, and they run one after another.
-import ./classes { Class, may_meet }
+import ./classes { Class, may_meet, may_run_before }
 import ./draw { Draw }
 import ./plan { Plan }
 import ./seeding { has_runner }
@@ -30,7 +30,7 @@ pub type Schedule {
     @divisions.count(it => it.class == @plan.by_size.class_of(dog.size)) == 1
   }
   claim every at in 1..@divisions.size {
-    @plan.by_size.turn_of(@divisions[at - 1].class) <= @plan.by_size.turn_of(@divisions[at].class)
+    may_run_before(@plan.by_size, @divisions[at - 1].class, @divisions[at].class)
   }
   // Race numbers and pool letters go on from where the class before left off.
   claim every at, it in @divisions { follows(it, @divisions[..at]) }
@@ -42,6 +42,8 @@ pub type Schedule {
 // It has all the dogs of its class and no others, in the order of the list.
 spec fn has_its_dogs(division: Division, day: Plan) -> Bool {
   not division.positions.is_empty()
+    and division.plan.entrants
+      == day.entrants.filter(it => day.by_size.class_of(it.size) == division.class)
     and (every n: Size {
       division.positions.has(n)
         == (n < day.entrants.size and day.by_size.class_of(day.entrants[n].size) == division.class)
@@ -77,15 +79,63 @@ pub spec fn lists(lines: [Line], counts: [Size]) -> Bool {
     })
 }
 
+// Two dogs are in one draw just if the secretary lets their sizes meet.
+pub proof fn sizes_never_mix(day: Schedule, at: Size, one: Size, other: Size) {
+  require at < day.divisions.size and day.divisions[at].positions.has(one)
+  require other < day.plan.entrants.size
+  claim day.divisions[at].positions.has(other)
+    == may_meet(day.plan.by_size, day.plan.entrants[one].size, day.plan.entrants[other].size)
+
+  classes.classes_follow_joins(
+    day.plan.by_size,
+    day.plan.entrants[one].size,
+    day.plan.entrants[other].size,
+  )
+}
+
+// With the switch off, there's one draw of the plan as it stands, whatever the sizes.
+pub proof fn off_is_one_draw(day: Schedule) {
+  require not day.plan.by_size.is_on and not day.plan.entrants.is_empty()
+  claim day.divisions.size == 1 and day.divisions[0].plan == day.plan
+
+  prove every it in day.divisions { it.class is none } by {
+    prove it.positions.has(it.positions[0])
+  }
+
+  prove day.divisions.count(it => it.class == day.plan.by_size.class_of(day.plan.entrants[0].size))
+    == 1
+  prove day.divisions.size == 1
+}
+
 pub fn Schedule.new(plan: Plan) -> Schedule {
   claim result.plan == plan
 
+  // Each class gets the pools, pairings, courses, byes and order that its dogs would get alone.
+  claim every it in result.divisions { it.draw == Draw(it.positions.size, plan.blocks) }
+
   var divisions = List<Division>(), races_before = 0, pools_before = 0
-  for class in plan.by_size.classes_for(plan.entrants.map(it => it.size)) {
+  order = plan.by_size.classes_for(plan.entrants.map(it => it.size))
+  for at, class in order {
+    invariant divisions.map(it => it.class) == order[..at]
+    invariant every it in divisions { has_its_dogs(it, plan) and is_drawn_alone(it) }
+    invariant every n, it in divisions { follows(it, divisions[..n]) }
+    invariant races_before == divisions.sum(it => it.draw.races.size)
+    invariant pools_before == divisions.sum(it => it.draw.stages.sum(stage => stage.pools.size))
+    invariant divisions.sum(it => it.positions.size) == dogs_in(plan, order[..at])
+
     division = divide(plan, class, races_before, pools_before)
     races_before += division.draw.races.size
     pools_before += division.draw.stages.sum(it => it.pools.size)
     divisions.push(division)
+    proof one_more_class(plan, order, at)
+  }
+
+  prove every class: Class? {
+    divisions.count(it => it.class == class) == order.count_of(class)
+  }
+
+  prove every n, dog in plan.entrants { order.count_of(plan.by_size.class_of(dog.size)) == 1 } by {
+    prove plan.entrants.map(it => it.size)[n] == dog.size
   }
 
   Schedule {
@@ -96,9 +146,33 @@ pub fn Schedule.new(plan: Plan) -> Schedule {
   }
 }
 
+spec fn dogs_in(day: Plan, order: [Class?]) -> Int {
+  day.entrants.count(it => order.has(day.by_size.class_of(it.size)))
+}
+
+proof fn one_more_class(day: Plan, order: [Class?], at: Size) {
+  require at < order.size and order.count_of(order[at]) == 1
+  claim dogs_in(day, order[..at + 1])
+    == dogs_in(day, order[..at])
+      + day.entrants.count(it => day.by_size.class_of(it.size) == order[at])
+
+  prove not order[..at].has(order[at])
+  prove every n in 0..=day.entrants.size {
+    day.entrants[..n].count(it => order[..at + 1].has(day.by_size.class_of(it.size)))
+      == day.entrants[..n].count(it => order[..at].has(day.by_size.class_of(it.size)))
+        + day.entrants[..n].count(it => day.by_size.class_of(it.size) == order[at])
+  }
+}
+
 fn divide(day: Plan, class: Class?, races_before: Int, pools_before: Int) -> Division {
+  proved require any dog in day.entrants { day.by_size.class_of(dog.size) == class }
+  claim has_its_dogs(result, day) and is_drawn_alone(result)
+
   var positions = List<Size>()
   for at, dog in day.entrants {
+    invariant positions.map(n => day.entrants[n])
+      == day.entrants[..at].filter(it => day.by_size.class_of(it.size) == class)
+
     if day.by_size.class_of(dog.size) == class { positions.push(at) }
   }
 
