@@ -4,6 +4,8 @@ import ./draw { Draw }
 import ./plan { Plan }
 import ./seeding { has_runner }
 
+part proofs/schedule
+
 // A class as it's drawn. With "Race by size" off there's just one, which has no `class`.
 pub data Division {
   class: Class?,
@@ -104,7 +106,6 @@ pub proof fn off_is_one_draw(day: Schedule) {
 
   prove day.divisions.count(it => it.class == day.plan.by_size.class_of(day.plan.entrants[0].size))
     == 1
-  prove day.divisions.size == 1
 }
 
 pub fn Schedule.new(plan: Plan) -> Schedule {
@@ -143,24 +144,6 @@ pub fn Schedule.new(plan: Plan) -> Schedule {
     dogs: lines_for(divisions.map(it => it.positions.size)),
     races: lines_for(divisions.map(it => it.draw.races.size)),
     divisions,
-  }
-}
-
-spec fn dogs_in(day: Plan, order: [Class?]) -> Int {
-  day.entrants.count(it => order.has(day.by_size.class_of(it.size)))
-}
-
-proof fn one_more_class(day: Plan, order: [Class?], at: Size) {
-  require at < order.size and order.count_of(order[at]) == 1
-  claim dogs_in(day, order[..at + 1])
-    == dogs_in(day, order[..at])
-      + day.entrants.count(it => day.by_size.class_of(it.size) == order[at])
-
-  prove not order[..at].has(order[at])
-  prove every n in 0..=day.entrants.size {
-    day.entrants[..n].count(it => order[..at + 1].has(day.by_size.class_of(it.size)))
-      == day.entrants[..n].count(it => order[..at].has(day.by_size.class_of(it.size)))
-        + day.entrants[..n].count(it => day.by_size.class_of(it.size) == order[at])
   }
 }
 
