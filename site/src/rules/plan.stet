@@ -3,7 +3,7 @@ import json { Json }
 import time
 import ./blocks { Blocks }
 import ./classes { BySize }
-import ./entrants { Entrants }
+import ./entrants { Entrant, Entrants }
 import ./formats { Format }
 import ./words { Language }
 
@@ -58,7 +58,8 @@ pub fn example() -> Plan {
 // It's still the example after some playing about, until it gets another name or other dogs.
 pub fn Plan.is_example(self) -> Bool {
   original = example()
-  @title == original.title and @entrants.any(it => original.entrants.has(it))
+  @title == original.title
+    and @entrants.any(it => original.entrants.has(Entrant { ..it, size: none }))
 }
 
 const example_entrants = """

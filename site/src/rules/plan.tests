@@ -53,3 +53,9 @@ test "a new event doesn't race by size" {
   expect not example().by_size.is_on
   expect not Plan { ..example(), by_size: BySize { is_on: true } }.emptied().by_size.is_on
 }
+
+test "the example is still the example once its dogs have sizes" {
+  var plan = example()
+  plan.entrants = plan.entrants.map(it => Entrant { ..it, size: :m })
+  expect plan.is_example()
+}
