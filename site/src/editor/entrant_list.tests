@@ -185,3 +185,17 @@ test "a press on a dog's size doesn't drag the dog" {
   tab.drag("Size of D3", css(".names", text: "D1"))
   expect printed(tab) == ["D1", "D2", "D3"]
 }
+
+test "if the handlers come first and one is missing, the dog's size isn't taken for its name" {
+  tab = open_with(plan_for(:one_cup, 0))
+  tab.click("Paste a list")
+  tab.paste(
+    "One dog to a line",
+    "Åsa\tRex\tL\n\tSigge\tXS\n3\t\tMolly\tS\n4\tBo\tSmall\n\tCia\tLoke",
+  )
+  tab.click("The handler comes first")
+  tab.click("Use this list")
+  tab.click("Edit")
+  expect tab.value("One dog to a line")
+    == "Rex, Åsa, L\nSigge, , XS\nMolly, , S\nSmall, Bo\nLoke, Cia"
+}

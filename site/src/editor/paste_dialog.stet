@@ -10,7 +10,7 @@ pub view PasteDialog(purpose: Purpose, on.accept: List<Entrant>, on.close) {
   var original = if purpose == :correct { entrants.write(state.current.entrants) } else { "" }
   var text = @original
   var is_handler_first = false
-  live found = entrants.read(@text).map(it => if @is_handler_first { it.swapped() } else { it })
+  live found = entrants.read(@text, is_handler_first: @is_handler_first)
   live title = if purpose == :paste { "Paste the entrants" } else { "Edit the entrants" }
   live can_add = purpose == :paste and not state.current.entrants.is_empty()
 

@@ -22,13 +22,14 @@ const headings: List<Text> = ["#", "no", "no.", "dog", "handler", "nr", "startnr
 
 // Reads a dog, its handler and its size from each line. Blank lines, a row of headings, numbering
 // and any other columns are left out.
-pub fn read(text: Str) -> List<Entrant> {
+pub fn read(text: Str, is_handler_first: Bool = false) -> List<Entrant> {
   var found = List<Entrant>()
   for line in text.lines() {
-    (dog, handler, size) = read_line(line) else continue
+    (dog, handler, size) = read_line(line, is_handler_first) else continue
     if found.is_empty() and is_heading_row(line, dog, handler) { continue }
 
-    found.push(Entrant { id: found.size, dog, handler, size })
+    entrant = Entrant { id: found.size, dog, handler, size }
+    found.push(if is_handler_first { entrant.swapped() } else { entrant })
   }
 
   found
@@ -41,13 +42,22 @@ fn is_heading_row(line: Str, dog: Str, handler: Str) -> Bool {
 
 fn is_heading(cell: Str) -> Bool { headings.has(key_of(cell)) }
 
-fn read_line(line: Str) -> (Text, Text, DogSize?)? {
+fn read_line(line: Str, is_handler_first: Bool) -> (Text, Text, DogSize?)? {
   separator = separators.first_where(it => line.contains(it)) else separators[0]
-  var cells: List<Text> = []
+  var cells: List<Text> = [], follows_blank = false
   for cell in line.split_text(separator) {
     words = trimmed(cell)
     name = if cells.is_empty() { without_numbering(words) } else { words }
     if not (cells.is_empty() and name.is_empty()) { cells.push(name) }
+    if cells.is_empty() { follows_blank = words.is_empty() }
+  }
+
+  // A blank, a name and a size are a dog that has no handler, and not a dog that's called "XS".
+  if is_handler_first
+      and follows_blank
+      and cells is [_, second, ..]
+      and sizes.read(second) is not none {
+    cells.insert(1, "")
   }
 
   size = cells[min(2, cells.size)..].filter_map(it => sizes.read(it)).first()
@@ -93,7 +103,7 @@ pub fn Entrant.label(self) -> Text {
 pub fn key_of(name: Str) -> Text { unicode.words(unicode.name_key(name)).join(" ") }
 
 // For a list that has the handlers first. A lone name is still taken to be the dog's.
-pub fn Entrant.swapped(self) -> Entrant {
+fn Entrant.swapped(self) -> Entrant {
   if @handler.is_empty() { self } else { Entrant { ..self, dog: @handler, handler: @dog } }
 }
 

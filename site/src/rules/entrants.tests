@@ -47,7 +47,7 @@ test "any list that could have been pasted is the same after an edit" (
   pasted = lines
     .map(((dog, handler, size)) => "1. {spell(dog)}\t{spell(handler)}\t{size?.word else ""}")
     .join("\n")
-  listed = read(pasted).map(it => if is_handler_first { it.swapped() } else { it })
+  listed = read(pasted, is_handler_first: is_handler_first)
   expect read(write(listed)) == listed
 }
 
