@@ -45,7 +45,18 @@ reloaded, or another tab changes the plan.
 
 ## The rules that it keeps
 
-These are **proved** of every draw that's made, for any number of entrants and any blocks. The claims
+These are **proved** of the day, for any plan. The claims are in
+[schedule.stet](site/src/rules/schedule.stet) and [classes.stet](site/src/rules/classes.stet).
+
+- Every dog is in exactly one class, and no class is empty. Two dogs are in the same class just if their
+  sizes are the same or are joined, or neither has one.
+- Each class has a draw of its own, which is the one that its dogs would get as the only entrants, in the
+  order of the list. So dogs of different classes never share a race, a pool, a bracket or a podium.
+- The classes run in the order that was chosen, with "No size" last. Each class's races have consecutive
+  numbers, which go on from the class before.
+- With "Race by size" off, there's one draw of all the entrants, whatever their sizes.
+
+These are **proved** of each class's draw, for any number of entrants and any blocks. The claims
 are on `Draw`, in [draw.stet](site/src/rules/draw.stet).
 
 - Each dog in a block of pools is in one pool, and is never alone there. Every pair in a pool meets
@@ -71,8 +82,8 @@ Pools and knockouts need two dogs. One that gets just one has no races and isn't
 warns of that.
 
 These are **proved** of the layout and the wording that the sheets are drawn from, for any plan. The
-claims are in [wall.stet](site/src/paper/wall.stet), [references.stet](site/src/paper/references.stet)
-and [paging.stet](site/src/paper/paging.stet).
+claims are in [wall.stet](site/src/paper/wall.stet), [printout.stet](site/src/paper/printout.stet),
+[references.stet](site/src/paper/references.stet) and [paging.stet](site/src/paper/paging.stet).
 
 - Every pool, race, bye and podium place is given to exactly one panel on one sheet, even in a split
   bracket. So is each line of the start list and the running order, if those are wanted.
@@ -80,6 +91,8 @@ and [paging.stet](site/src/paper/paging.stet).
   if they're others. It points nowhere just when no position waits for that runner.
 - A caption names the race or the pool that its runner comes from, and the page if that's another. The
   running order names the page on which each race's result is written.
+- No sheet of pools, brackets or podiums has two classes on it. The race and page numbers in a reference
+  are the day's.
 - The room given to a panel stays on its sheet and clear of the others.
 
 The proofs stop short of these, which are **only tested**:
@@ -87,6 +100,7 @@ The proofs stop short of these, which are **only tested**:
 - **The drawing.** No claim says that a view draws what its panel was given, or puts a reference in the
   right box, uncut. [sheet.tests](site/src/sheets/sheet.tests) reads the drawn sheets as a steward would,
   and follows every reference there and back: in each format, in a dozen tangled plans and with 256 dogs.
+  On days that are raced by size, it checks that none leads out of the class that its sheet names.
   It also checks that only typed names are cut, and where, and that no box covers a heading.
   [bracket_panel.tests](site/src/sheets/bracket_panel.tests) measures the spaces for names in Chromium.
 - **Never panicking.** The claims are about calls that return. The index is proved to be complete, but
@@ -102,7 +116,8 @@ The proofs stop short of these, which are **only tested**:
 - Even pool sizes, a fair share of each course in a pool, rest between races, and keeping pool mates
   apart in a knockout or in later pools. That no pool mates share a later pool, if only 1st and 2nd go
   on, is tried at every size that there can be.
-- Reading pasted lists, the warnings, the figures, saving and undo.
+- The classes' names, the sizes and headings in the two lists, and that no heading ends a column.
+- Reading pasted lists, the warnings, the start times, the figures, saving and undo.
 
 The Swedish hasn't been read by a native speaker, and printing was checked as PDF, not on paper.
 
@@ -126,16 +141,24 @@ The Swedish hasn't been read by a native speaker, and printing was checked as PD
   dog, whichever feed it came by. The page warns of a shared top step only if that's 1st place.
 - Pools and cups are woven together to rest the dogs. Where a dog may still have to run twice in a
   row, "Find a race" marks it.
-- A handler gets one warning, which names every race in which both dogs are sure to be hers, however the
+- A handler gets one warning for the whole day, which names every race in which both dogs are sure to be hers, however the
   results fall. So the winner of a race between two of her dogs counts as hers, and so does each place
   in a pool that has no other dogs.
 - A pasted list may begin with a row of headings, such as "Hund" or "Dog, Handler". A number at the
   start of a line is taken for numbering, so a dog called 007 needs one before it: "1. 007".
+- If the handlers come first, the size is looked for after the dog's name. A blank cell, a name and a size
+  are then a dog with no handler.
+- A joined class is named by all the sizes that were joined, even if no dog has one of them. "New event"
+  turns "Race by size" off, and forgets its settings.
+- A class that has no races has a heading in the start list, but none in the running order. A class that
+  runs on into another column isn't headed again.
+- A feed offers the places that any class has. A new feed starts with those that the largest class has left.
 - In "Paste a list" and "Edit", Escape asks before it discards text that has been changed. Cancel never
   asks.
 - A plan that was edited by hand may give its dogs and blocks any distinct ids.
 - A long name shrinks, and is then cut. A dog's name loses its middle, and keeps its whole last word if
-  that fits beside the "…". Other typed text loses its end. Race numbers and captions only shrink.
+  that fits beside the "…". Other typed text loses its end. Race numbers and captions only shrink. In
+  the list of entrants a dog's name doesn't shrink, and is cut before its last word.
 - Wherever a bracket needs a name written in, there's a space free of print, at least 6 mm high and
   25 mm wide on A4. It's under the caption, or beside it in a low lane.
 - A pool's columns are headed by row numbers if they're narrow, or if a reference would be cut short.
@@ -146,7 +169,7 @@ The Swedish hasn't been read by a native speaker, and printing was checked as PD
 
 | In site/src | |
 |-|-|
-| rules/ | The plan and the draw, with their claims. It has no vars or views |
+| rules/ | The plan, its classes and their draws, with their claims. It has no vars or views |
 | paper/ | What goes on which sheet, and the wording of references, with their claims. It has none either |
 | rules/proofs/, paper/proofs/ | Lemmas for the module of the same name |
 | sheets/ | The sheets, as SVG |
@@ -157,5 +180,5 @@ The Swedish hasn't been read by a native speaker, and printing was checked as PD
 
 It uses Stet's look, panes, sortable, zoomable, data_table, undo, uploads, icons, dialogs, menus, tabs,
 toasts, tooltips and shortcuts. The printed tables don't use data_table, since they're drawings of a
-fixed size with boxes to write in. Feeds use plain selects and not a combobox, since a place or a
-block is picked from a fixed list with nothing to search for.
+fixed size with boxes to write in. Feeds and sizes use plain selects and not a combobox, since each is
+picked from a fixed list with nothing to search for.
