@@ -16,6 +16,7 @@ only been tried in Chromium.
    dogs into order, or shuffle them. A dog's size can be pasted with it, or set in the list.
 2. **Blocks.** Start from a format, or add pools, knockouts and podiums. Say which places feed each
    one, as in "1st to 2nd in Pools". The blocks size themselves, and point out what looks like a slip.
+   Tick "Save for last" to finish the other blocks first.
 3. **Event.** Name the day, and choose English or Swedish sheets, A4 or A3, and a starting time.
    Turn on "Race by size" to give each class a draw of its own.
 4. **Print.** Click a sheet to read it closely, or to print just that one.
@@ -42,6 +43,21 @@ reloaded, or another tab changes the plan.
   which is never left alone at the foot of a column.
 - Warnings name the dogs that have no size, each dog that's alone in its class, and the classes that a
   warning about a block applies to. The limit of 256 dogs is for the whole day.
+
+## Saving a block for last
+
+- Each block of pools and each knockout has a checkbox, "Save for last". It's unticked in a new block, in
+  every format and in plans that were saved before it came.
+- A ticked block's races are put off until the other blocks' races have been run. This comes before
+  resting the dogs, and "Find a race" still marks each race that a dog may come to with no rest.
+- Several ticked blocks share the end of the day, and are woven together. So are the unticked ones before
+  them. With "Race by size" on, the ticked blocks come at the end of each class.
+- A tick changes only when races are run, and so their numbers and times. The pools, pairings, courses,
+  byes and pages stay as they were.
+- **A race still comes after the races that supply its runners.** So if a ticked block feeds an unticked one,
+  the races that the unticked one waits for can't be last. Each is put off until no unticked race can be
+  run, and the rest of the ticked block ends the day. In "Knockout with a second chance", ticking the
+  knockout saves its semifinals, its race for third and its final.
 
 ## The rules that it keeps
 
