@@ -1,6 +1,7 @@
 import json
 import test_tabs { BrowserTab, open_tab }
 import time
+import ./rules/blocks { Block }
 import ./rules/classes { BySize }
 import ./rules/entrants { Entrant }
 import ./rules/formats { Format }
@@ -32,6 +33,11 @@ pub fn the_twenty() -> Plan {
 
 // Two of these six are alone in their classes.
 pub fn the_six() -> Plan { sized_plan(:league, [:xs, :s, :s, :l, :l, none]) }
+
+// These blocks, with "Save for last" ticked in those at the given positions.
+pub fn ticked(blocks: [Block], positions: [Int]) -> List<Block> {
+  List.filled_by(blocks.size, at => Block { ..blocks[at], is_saved_for_last: positions.has(at) })
+}
 
 pub fn open_with(saved: Plan) -> BrowserTab {
   tab = open_tab("/")

@@ -17,7 +17,13 @@ pub data Feed { source: Source, first: Rank = 1, last: Rank? = none }
 pub type Kind = pools(largest: PoolSize) | knockout(wants_bronze: Bool) | podium
 
 // Those who come by an earlier feed are seeded higher.
-pub data Block { key id: Int, name: Text, kind: Kind, feeds: List<Feed> }
+pub data Block {
+  key id: Int,
+  name: Text,
+  kind: Kind,
+  feeds: List<Feed>,
+  is_saved_for_last: Bool = false,
+}
 
 pub Source is Json
 pub Feed is Json

@@ -152,5 +152,5 @@ pub fn Draw.new(entrant_count: Size, blocks: [Block]) -> Draw {
     stages.push(drawn)
   }
 
-  Draw { stages, races: running_order.arrange(draft), places, open }
+  Draw { stages, races: running_order.arrange(draft, blocks), places, open }
 }

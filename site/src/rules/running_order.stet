@@ -1,4 +1,5 @@
 // Puts the day's races in the order in which they're run, which gives them their numbers.
+import ./blocks { Block }
 import ./bracket
 import ./race { Race }
 
@@ -11,7 +12,7 @@ pub spec fn is_in_order(races: [Race]) -> Bool {
 
 // `draft` has one block's races after another's. That would do, but would tire the dogs, so this
 // weaves the pools and the brackets together.
-pub fn arrange(draft: [Race]) -> List<Race> {
+pub fn arrange(draft: [Race], blocks: [Block]) -> List<Race> {
   proved require is_in_order(draft)
   claim is_in_order(result)
   claim is_permutation(result, draft)
@@ -25,7 +26,7 @@ pub fn arrange(draft: [Race]) -> List<Race> {
 
     invariant is_permutation(order + waiting, draft)
 
-    next = choose_next(waiting, order.last())
+    next = choose_next(waiting, order.last(), blocks)
     order.push(waiting.remove(next))
   }
 
@@ -33,14 +34,14 @@ pub fn arrange(draft: [Race]) -> List<Race> {
 }
 
 // The position of the most urgent race that isn't waiting for one ahead of it. The first never is.
-fn choose_next(waiting: [Race], previous: Race?) -> Size {
+fn choose_next(waiting: [Race], previous: Race?, blocks: [Block]) -> Size {
   require not waiting.is_empty()
   claim result < waiting.size
   claim every ahead in 0..result { not waiting[ahead].supplies(waiting[result]) }
 
-  var best: Size = 0, best_priority = priority(waiting[0], previous)
+  var best: Size = 0, best_priority = priority(waiting[0], previous, blocks)
   for at, race in waiting {
-    candidate = priority(race, previous)
+    candidate = priority(race, previous, blocks)
     if candidate < best_priority and not waiting[..at].any(ahead => ahead.supplies(race)) {
       best = at
       best_priority = candidate
@@ -51,15 +52,25 @@ fn choose_next(waiting: [Race], previous: Race?) -> Size {
 }
 
 // The lowest goes first, and each field only settles a tie in those before it.
-type Priority { is_unrested: Bool, is_knockout: Bool, round: Int, stage: Int, turn: Int }
+type Priority {
+  is_saved: Bool,
+  is_unrested: Bool,
+  is_knockout: Bool,
+  round: Int,
+  stage: Int,
+  turn: Int,
+}
+
 Priority is Ordered
 
 // Brackets keep in step by how far they are from their finals. The first in the plan is taken to be
 // the main one, so its final ends the day, unless running it sooner gives another dog a rest.
-fn priority(race: Race, previous: Race?) -> Priority {
+fn priority(race: Race, previous: Race?, blocks: [Block]) -> Priority {
+  is_saved = blocks[race.fixture.stage()].is_saved_for_last
   is_unrested = previous is some(last) and last.may_share_a_dog(race)
   match race.fixture {
     :pool(pool, round) => Priority {
+      is_saved,
       is_unrested,
       is_knockout: false,
       round,
@@ -67,6 +78,7 @@ fn priority(race: Race, previous: Race?) -> Priority {
       turn: pool.index,
     }
     :knockout(it) => Priority {
+      is_saved,
       is_unrested,
       is_knockout: true,
       round: -bracket.round_size(it.id),
