@@ -10,9 +10,36 @@ pub spec fn is_in_order(races: [Race]) -> Bool {
   }
 }
 
-// `draft` has one block's races after another's. That would do, but would tire the dogs, so this
-// weaves the pools and the brackets together.
+// `draft` has one block's races after another's.
 pub fn arrange(draft: [Race], blocks: [Block]) -> List<Race> {
+  proved require is_in_order(draft)
+  claim is_in_order(result)
+  claim is_permutation(result, draft)
+
+  (early, late) = split(draft, blocks)
+  opening = weave(early, none, blocks)
+  opening + weave(late, opening.last(), blocks)
+}
+
+fn is_saved(race: Race, blocks: [Block]) -> Bool { blocks[race.fixture.stage()].is_saved_for_last }
+
+// The late races are those that are saved for last, unless an early one waits for their runners.
+fn split(draft: [Race], blocks: [Block]) -> (List<Race>, List<Race>) {
+  var early = List<Race>(), late = List<Race>()
+  for race in reverse draft {
+    if is_saved(race, blocks) and not early.any(it => race.supplies(it)) {
+      late.insert(0, race)
+    } else {
+      early.insert(0, race)
+    }
+  }
+
+  (early, late)
+}
+
+// Running one block after another would do, but would tire the dogs, so this weaves the pools and
+// the brackets together. `previous` is the race before them all.
+fn weave(draft: [Race], previous: Race?, blocks: [Block]) -> List<Race> {
   proved require is_in_order(draft)
   claim is_in_order(result)
   claim is_permutation(result, draft)
@@ -26,7 +53,7 @@ pub fn arrange(draft: [Race], blocks: [Block]) -> List<Race> {
 
     invariant is_permutation(order + waiting, draft)
 
-    next = choose_next(waiting, order.last(), blocks)
+    next = choose_next(waiting, if order.is_empty() { previous } else { order.last() }, blocks)
     order.push(waiting.remove(next))
   }
 
@@ -53,7 +80,7 @@ fn choose_next(waiting: [Race], previous: Race?, blocks: [Block]) -> Size {
 
 // The lowest goes first, and each field only settles a tie in those before it.
 type Priority {
-  is_saved: Bool,
+  is_put_off: Bool,
   is_unrested: Bool,
   is_knockout: Bool,
   round: Int,
@@ -66,11 +93,11 @@ Priority is Ordered
 // Brackets keep in step by how far they are from their finals. The first in the plan is taken to be
 // the main one, so its final ends the day, unless running it sooner gives another dog a rest.
 fn priority(race: Race, previous: Race?, blocks: [Block]) -> Priority {
-  is_saved = blocks[race.fixture.stage()].is_saved_for_last
+  is_put_off = is_saved(race, blocks)
   is_unrested = previous is some(last) and last.may_share_a_dog(race)
   match race.fixture {
     :pool(pool, round) => Priority {
-      is_saved,
+      is_put_off,
       is_unrested,
       is_knockout: false,
       round,
@@ -78,7 +105,7 @@ fn priority(race: Race, previous: Race?, blocks: [Block]) -> Priority {
       turn: pool.index,
     }
     :knockout(it) => Priority {
-      is_saved,
+      is_put_off,
       is_unrested,
       is_knockout: true,
       round: -bracket.round_size(it.id),

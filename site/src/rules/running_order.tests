@@ -1,8 +1,10 @@
 import ../helpers { ticked }
+import ./blocks { Feed }
 import ./draw { Draw }
 import ./formats { Format }
 import ./pool
 import ./race { MatchId, PoolId, Runner }
+import ./sketches { Field, Sketch, blocks_from }
 
 const unticked = Format.one_cup.blocks(:english)
 
@@ -39,4 +41,66 @@ test "a ticked cup waits for the other, and two that are ticked are woven as if 
   expect blocks_in_turn(16, ticked(cups, [1]))[24..] == "222222211111111"
   expect blocks_in_turn(16, ticked(cups, [2]))[24..] == "111111112222222"
   expect Draw(16, ticked(cups, [1, 2])).races == Draw(16, cups).races
+}
+
+test "a ticked knockout runs the rounds that a second chance waits for, and saves the rest" {
+  expect blocks_in_turn(16, ticked(Format.second_chance.blocks(:english), [0]))
+    == "001001001001010110101110000"
+}
+
+test "a ticked cup that nothing waits for isn't woven in with one that has to run early" {
+  var cups = ticked(Format.two_cups.blocks(:english), [1, 2])
+  cups[3] = Block {
+    id: 4,
+    name: "Plate",
+    kind: :knockout(false),
+    feeds: [Feed { source: :block(2), first: 5 }],
+  }
+
+  // The plate needs the main cup's four quarterfinals, and nothing else.
+  before_the_end = blocks_in_turn(16, cups)[24..].cut_last('3').0
+  expect before_the_end.bytes.sorted() == "111133".bytes
+}
+
+fn is_ticked(race: Race, plan: [Block]) -> Bool { plan[race.fixture.stage()].is_saved_for_last }
+
+// Whether an unticked race waits for this one, however many races lie between them.
+fn is_waited_for(race: Race, later: [Race], plan: [Block]) -> Bool {
+  var held_up: List<Race> = [race]
+  for next in later {
+    if held_up.any(it => it.supplies(next)) { held_up.push(next) }
+  }
+
+  held_up.any(it => not is_ticked(it, plan))
+}
+
+fn check_put_off(field: Size, plan: [Block]) {
+  races = Draw(field, plan).races
+  for at, race in races {
+    left = races[at..]
+    others = left.filter(it => not is_ticked(it, plan))
+    if not is_ticked(race, plan) or others.is_empty() { continue }
+    expect others.all(other => left.any(it => it.supplies(other)))
+    expect is_waited_for(race, left[1..], plan)
+  }
+}
+
+test "a ticked race comes before an unticked one only if none can be run, and one waits for it" (
+  field: Field,
+  sketched: List<Sketch>,
+) {
+  check_put_off(field, blocks_from(sketched))
+}
+
+test "so it does in each format, whichever blocks are ticked" {
+  format = Format.all[each(0..Format.all.size)]
+  for ticks in 0..8 {
+    plan = ticked(format.blocks(:english), [0, 1, 2].filter(at => (ticks >> at) & 1 == 1))
+    for field in [5, 11, 16, 23] { check_put_off(field, plan) }
+  }
+}
+
+test "ticking every block is the same as ticking none" (field: Field, sketched: List<Sketch>) {
+  plan = blocks_from(sketched)
+  expect Draw(field, ticked(plan, [0, 1, 2, 3, 4, 5])).races == Draw(field, ticked(plan, [])).races
 }

@@ -5,7 +5,7 @@ import ./blocks { Block, Feed, Kind, Rank }
 pub type Few = Int where 1 <= it <= 5
 pub type Field = Int where 0 <= it <= 40
 pub data Wish { back: Few, first: Few, last: Few? }
-pub data Sketch { kind: Kind, wish: Wish, second_wish: Wish? }
+pub data Sketch { kind: Kind, wish: Wish, second_wish: Wish?, is_saved_for_last: Bool = false }
 
 pub fn blocks_from(sketches: [Sketch]) -> List<Block> {
   List.filled_by(min(sketches.size, 6), id => {
@@ -17,6 +17,6 @@ pub fn blocks_from(sketches: [Sketch]) -> List<Block> {
         last: wish.last.map(more => Rank(wish.first + more - 1)),
       })
 
-    Block { id, name: "B{id}", kind: sketches[id].kind, feeds }
+    Block { id, name: "B{id}", kind: sketches[id].kind, feeds, is_saved_for_last: sketches[id].is_saved_for_last }
   })
 }
