@@ -52,6 +52,17 @@ pub view BlockCard(block: Block) {
         <Icon name={icons.plus}/>"More places"
       </button>
     </div>
+    if block.kind is not :podium {
+      <label>
+        <input
+          type="checkbox"
+          aria-label="Save for last: {title}"
+          checked={block.is_saved_for_last}
+          on.change={state.change_block(block.id, it => it.is_saved_for_last = checked)}
+        />
+        "Save for last"
+      </label>
+    }
     for division in state.day.divisions key division.class {
       stage = division.draw.stages[at]
       if stage.seeds.is_empty() { continue }

@@ -97,3 +97,13 @@ test "a block says what it comes to in each class" {
   expect tab.texts(css(".outcome"))[..2]
     == ["Class S: 8 dogs · 2 pools · 12 races", "Class L: 12 dogs · 3 pools · 18 races"]
 }
+
+test "pools and knockouts can be saved for last, and a new one isn't" {
+  tab = open_blocks(:one_cup, 8)
+  tab.click("Save for last: Knockout")
+  for kind in ["Pools", "Knockout", "Podium"] { add(tab, kind) }
+  expect tab.count(css("label", text: "Save for last")) == 4
+  expect ["Pools", "Knockout", "Pools 2", "Knockout 2"].map(
+    it => tab.is_checked("Save for last: {it}")
+  ) == [false, true, false, false]
+}

@@ -59,3 +59,7 @@ test "the example is still the example once its dogs have sizes" {
   plan.entrants = plan.entrants.map(it => Entrant { ..it, size: :m })
   expect plan.is_example()
 }
+
+test "no format saves a block for last" (format: Format, language: Language) {
+  expect not format.blocks(language).any(it => it.is_saved_for_last)
+}
