@@ -1,7 +1,7 @@
 // Reads the wall as a steward would, and follows every reference. It knows only what's printed.
 import random
 import test_tabs { BoundingBox, BrowserTab, css }
-import ../helpers { open_with, plan_for, sized_plan }
+import ../helpers { open_with, plan_for, sized_plan, ticked }
 import ../rules/blocks { Block, Feed, Kind }
 import ../rules/classes { Join }
 import ../rules/entrants { Entrant, max_entrants }
@@ -324,6 +324,14 @@ test "so do those of a day that's raced by size, and none leads out of its class
 test "so do those of the largest field, in six classes" {
   set_time_limit(5m)
   check_wall(mixed_plan(:knockout, max_entrants, [:xl, :l, :m, :s, :xs, none]))
+}
+
+test "so do those of a day with a block that's saved for last, even if it feeds another" {
+  set_time_limit(3m)
+  (format, position) = each((Format.two_cups, 1), (Format.second_chance, 0), (Format.final_pool, 0))
+  var day = mixed_plan(format, 16, [:l, :s, :l, :l])
+  day.blocks = ticked(day.blocks, [position])
+  check_wall(day)
 }
 
 test "a block's long name is cut from a signpost before its race or its page is" {
