@@ -44,7 +44,9 @@ fn weave(draft: [Race], previous: Race?, blocks: [Block]) -> List<Race> {
   claim is_in_order(result)
   claim is_permutation(result, draft)
 
+  // `holdups` says how many of the waiting races each one is waiting for.
   var waiting = draft.list(), order = List<Race>()
+  var holdups = List.filled_by(draft.size, at => draft[..at].count(it => it.supplies(draft[at])))
   while not waiting.is_empty() {
     invariant is_in_order(order) and is_in_order(waiting)
     invariant every race in waiting {
@@ -52,24 +54,43 @@ fn weave(draft: [Race], previous: Race?, blocks: [Block]) -> List<Race> {
     }
 
     invariant is_permutation(order + waiting, draft)
+    invariant counts_holdups(holdups, waiting)
 
-    next = choose_next(waiting, if order.is_empty() { previous } else { order.last() }, blocks)
-    order.push(waiting.remove(next))
+    before = if order.is_empty() { previous } else { order.last() }
+    next = choose_next(waiting, holdups, before, blocks)
+    order.push(take_out(edit waiting, edit holdups, next))
   }
 
   order
 }
 
-// The position of the most urgent race that isn't waiting for one ahead of it. The first never is.
-fn choose_next(waiting: [Race], previous: Race?, blocks: [Block]) -> Size {
+spec fn counts_holdups(holdups: [Int], waiting: [Race]) -> Bool {
+  holdups.size == waiting.size
+    and every at, race in waiting { holdups[at] == waiting.count(it => it.supplies(race)) }
+}
+
+fn take_out(edit waiting: List<Race>, edit holdups: List<Int>, next: Size) -> Race {
+  race = waiting.remove(next)
+  holdups.remove(next)
+  for at in next..waiting.size {
+    if race.supplies(waiting[at]) { holdups[at] -= 1 }
+  }
+
+  race
+}
+
+// The position of the most urgent race that isn't waiting for another. The first never is.
+fn choose_next(waiting: [Race], holdups: [Int], previous: Race?, blocks: [Block]) -> Size {
   require not waiting.is_empty()
+  proved require is_in_order(waiting) and counts_holdups(holdups, waiting)
   claim result < waiting.size
   claim every ahead in 0..result { not waiting[ahead].supplies(waiting[result]) }
 
   var best: Size = 0, best_priority = priority(waiting[0], previous, blocks)
   for at, race in waiting {
+    if holdups[at] > 0 { continue }
     candidate = priority(race, previous, blocks)
-    if candidate < best_priority and not waiting[..at].any(ahead => ahead.supplies(race)) {
+    if candidate < best_priority {
       best = at
       best_priority = candidate
     }
