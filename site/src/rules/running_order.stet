@@ -10,21 +10,81 @@ pub spec fn is_in_order(races: [Race]) -> Bool {
   }
 }
 
+// The claims use this, and the code has `is_saved`, so that one slip can't change both.
+spec fn is_ticked(race: Race, blocks: [Block]) -> Bool {
+  blocks.get(race.fixture.stage()) is some(block) and block.is_saved_for_last
+}
+
+// A ticked race is run only when each unticked one that's left is still waiting for a runner.
+pub spec fn ticked_give_way(races: [Race], blocks: [Block]) -> Bool {
+  every later in 0..races.size {
+    every at in 0..later {
+      if is_ticked(races[at], blocks) and not is_ticked(races[later], blocks) {
+        any between in at..later { races[between].supplies(races[later]) }
+      }
+    }
+  }
+}
+
+// Up to the last unticked race, each ticked one supplies another of those races. So it's only early
+// if an unticked race waits for it, directly or through others.
+pub spec fn ticked_are_early_only_if_needed(races: [Race], blocks: [Block]) -> Bool {
+  any end in 0..=races.size {
+    are_needed(races[..end], blocks) and every race in races[end..] { is_ticked(race, blocks) }
+  }
+}
+
+spec fn are_needed(races: [Race], blocks: [Block]) -> Bool {
+  every race in races {
+    if is_ticked(race, blocks) {
+      any other in races { race.supplies(other) }
+    }
+  }
+}
+
+// Unless a ticked race supplies an unticked one, all the ticked races come after all the others.
+pub proof fn ticked_are_last(races: [Race], blocks: [Block], at: Size, later: Size) {
+  require ticked_give_way(races, blocks)
+    and at <= later < races.size
+    and is_ticked(races[at], blocks)
+  require every race in races {
+    every other in races {
+      if is_ticked(race, blocks) and race.supplies(other) { is_ticked(other, blocks) }
+    }
+  }
+
+  claim is_ticked(races[later], blocks)
+  decreases later
+
+  prove every between in at..later { is_ticked(races[between], blocks) } by {
+    ticked_are_last(races, blocks, at, between)
+  }
+}
+
 // `draft` has one block's races after another's.
 pub fn arrange(draft: [Race], blocks: [Block]) -> List<Race> {
   proved require is_in_order(draft)
   claim is_in_order(result)
   claim is_permutation(result, draft)
+  claim ticked_give_way(result, blocks)
+  claim ticked_are_early_only_if_needed(result, blocks)
 
   (early, late) = split(draft, blocks)
   opening = weave(early, none, blocks)
-  opening + weave(late, opening.last(), blocks)
+  ending = weave(late, opening.last(), blocks)
+  prove are_needed((opening + ending)[..opening.size], blocks)
+  prove every race in (opening + ending)[opening.size..] { is_ticked(race, blocks) }
+  opening + ending
 }
 
 fn is_saved(race: Race, blocks: [Block]) -> Bool { blocks[race.fixture.stage()].is_saved_for_last }
 
 // The late races are those that are saved for last, unless an early one waits for their runners.
 fn split(draft: [Race], blocks: [Block]) -> (List<Race>, List<Race>) {
+  proved require is_in_order(draft)
+  claim is_in_order(result.0 + result.1) and is_permutation(result.0 + result.1, draft)
+  claim are_needed(result.0, blocks) and every race in result.1 { is_ticked(race, blocks) }
+
   var early = List<Race>(), late = List<Race>()
   for race in reverse draft {
     if is_saved(race, blocks) and not early.any(it => race.supplies(it)) {
@@ -43,6 +103,7 @@ fn weave(draft: [Race], previous: Race?, blocks: [Block]) -> List<Race> {
   proved require is_in_order(draft)
   claim is_in_order(result)
   claim is_permutation(result, draft)
+  claim ticked_give_way(result, blocks)
 
   // `holdups` says how many of the waiting races each one is waiting for.
   var waiting = draft.list(), order = List<Race>()
@@ -55,6 +116,14 @@ fn weave(draft: [Race], previous: Race?, blocks: [Block]) -> List<Race> {
 
     invariant is_permutation(order + waiting, draft)
     invariant counts_holdups(holdups, waiting)
+    invariant ticked_give_way(order, blocks)
+    invariant every at, numbered in order {
+      every race in waiting {
+        if is_ticked(numbered, blocks) and not is_ticked(race, blocks) {
+          (any it in order[at..] { it.supplies(race) }) or any it in waiting { it.supplies(race) }
+        }
+      }
+    }
 
     before = if order.is_empty() { previous } else { order.last() }
     next = choose_next(waiting, holdups, before, blocks)
@@ -70,6 +139,11 @@ spec fn counts_holdups(holdups: [Int], waiting: [Race]) -> Bool {
 }
 
 fn take_out(edit waiting: List<Race>, edit holdups: List<Int>, next: Size) -> Race {
+  proved require next < waiting.size and is_in_order(waiting) and counts_holdups(holdups, waiting)
+  claim result == (old waiting)[next]
+    and waiting == (old waiting)[..next] + (old waiting)[next + 1..]
+  claim counts_holdups(holdups, waiting)
+
   race = waiting.remove(next)
   holdups.remove(next)
   for at in next..waiting.size {
@@ -85,9 +159,17 @@ fn choose_next(waiting: [Race], holdups: [Int], previous: Race?, blocks: [Block]
   proved require is_in_order(waiting) and counts_holdups(holdups, waiting)
   claim result < waiting.size
   claim every ahead in 0..result { not waiting[ahead].supplies(waiting[result]) }
+  claim if is_ticked(waiting[result], blocks) {
+    every at, race in waiting { is_ticked(race, blocks) or holdups[at] > 0 }
+  }
 
   var best: Size = 0, best_priority = priority(waiting[0], previous, blocks)
   for at, race in waiting {
+    invariant best_priority.is_put_off == is_ticked(waiting[best], blocks)
+    invariant if best_priority.is_put_off {
+      every n in 0..at { is_ticked(waiting[n], blocks) or holdups[n] > 0 }
+    }
+
     if holdups[at] > 0 { continue }
     candidate = priority(race, previous, blocks)
     if candidate < best_priority {

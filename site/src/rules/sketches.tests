@@ -17,6 +17,12 @@ pub fn blocks_from(sketches: [Sketch]) -> List<Block> {
         last: wish.last.map(more => Rank(wish.first + more - 1)),
       })
 
-    Block { id, name: "B{id}", kind: sketches[id].kind, feeds, is_saved_for_last: sketches[id].is_saved_for_last }
+    Block {
+      id,
+      name: "B{id}",
+      kind: sketches[id].kind,
+      feeds,
+      is_saved_for_last: sketches[id].is_saved_for_last,
+    }
   })
 }
