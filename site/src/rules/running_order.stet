@@ -26,8 +26,8 @@ pub spec fn ticked_give_way(races: [Race], blocks: [Block]) -> Bool {
   }
 }
 
-// Up to the last unticked race, each ticked one supplies another of those races. So it's only early
-// if an unticked race waits for it, directly or through others.
+// The day ends with only ticked races, and any ticked race before those supplies another that's
+// before them too. So it's only early if an unticked race waits for it, directly or through others.
 pub spec fn ticked_are_early_only_if_needed(races: [Race], blocks: [Block]) -> Bool {
   any end in 0..=races.size {
     are_needed(races[..end], blocks) and every race in races[end..] { is_ticked(race, blocks) }
@@ -109,6 +109,7 @@ fn weave(draft: [Race], previous: Race?, blocks: [Block]) -> List<Race> {
   var waiting = draft.list(), order = List<Race>()
   var holdups = List.filled_by(draft.size, at => draft[..at].count(it => it.supplies(draft[at])))
   while not waiting.is_empty() {
+    // Both lists stay in order, and no race that's left supplies one that has been numbered.
     invariant is_in_order(order) and is_in_order(waiting)
     invariant every race in waiting {
       every numbered in order { not race.supplies(numbered) }
@@ -117,6 +118,8 @@ fn weave(draft: [Race], previous: Race?, blocks: [Block]) -> List<Race> {
     invariant is_permutation(order + waiting, draft)
     invariant counts_holdups(holdups, waiting)
     invariant ticked_give_way(order, blocks)
+
+    // An unticked race that a ticked one went ahead of had a supplier still to run.
     invariant every at, numbered in order {
       every race in waiting {
         if is_ticked(numbered, blocks) and not is_ticked(race, blocks) {
@@ -166,9 +169,6 @@ fn choose_next(waiting: [Race], holdups: [Int], previous: Race?, blocks: [Block]
   var best: Size = 0, best_priority = priority(waiting[0], previous, blocks)
   for at, race in waiting {
     invariant best_priority.is_put_off == is_ticked(waiting[best], blocks)
-    invariant if best_priority.is_put_off {
-      every n in 0..at { is_ticked(waiting[n], blocks) or holdups[n] > 0 }
-    }
 
     if holdups[at] > 0 { continue }
     candidate = priority(race, previous, blocks)
