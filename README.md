@@ -57,7 +57,8 @@ reloaded, or another tab changes the plan.
 - **A race still comes after the races that supply its runners.** So if a ticked block feeds an unticked one,
   the races that the unticked one waits for can't be last. Each is put off until no unticked race can be
   run, and the rest of the ticked block ends the day. In "Knockout with a second chance", ticking the
-  knockout saves its semifinals, its race for third and its final.
+  knockout saves its semifinals, its race for third and its final. The second chance's races are then run
+  as soon as their runners are known, so many are marked "No rest".
 
 ## The rules that it keeps
 
@@ -90,6 +91,10 @@ are on `Draw`, in [draw.stet](site/src/rules/draw.stet).
 - Every other result, and each rank in a pool, is exactly one of its block's finishing places.
 - The races that supply a race's runners are in the draw, and are numbered before it. For a place in a
   pool, that's every race in the pool. Numbering neither drops nor repeats a race.
+- A ticked block's races come after all the unticked ones, unless a ticked race supplies an unticked one.
+  Even then, a ticked race goes early only if an unticked one waits for it, directly or through other races,
+  and only when no unticked race can be run. These claims are on `Draw.new`, and are spelled out in
+  [running_order.stet](site/src/rules/running_order.stet).
 - A podium's top dog keeps the place that it came with, and no dog is called 1st unless it came 1st in
   what feeds that podium. These two claims are on `step_of`, in [stage.stet](site/src/rules/stage.stet).
   That the steps, the list and the signposts print its numbers is only tested.
@@ -132,6 +137,9 @@ The proofs stop short of these, which are **only tested**:
 - Even pool sizes, a fair share of each course in a pool, rest between races, and keeping pool mates
   apart in a knockout or in later pools. That no pool mates share a later pool, if only 1st and 2nd go
   on, is tried at every size that there can be.
+- That a tick leaves the pools, pairings, courses, byes and pages as they were, and how the ticked blocks
+  are woven with each other. [printout.tests](site/src/paper/printout.tests) compares generated days with
+  and without ticks.
 - The classes' names, the sizes and headings in the two lists, and that no heading ends a column.
 - Reading pasted lists, the warnings, the start times, the figures, saving and undo.
 
