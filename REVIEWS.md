@@ -1,0 +1,88 @@
+# Reviews
+
+## 2027-01-08, of d230bc2
+
+Four bugs, all in reading a pasted list. None was found in the draw, the numbering, "Save for last" or the
+sheets.
+
+### What was tried
+
+All of it was on the built page, in Chromium.
+
+- 366 generated days, with ticks, classes and tangled feeds, and four of 129 to 256 dogs. A script read
+  the drawn sheets and checked the pairs in each pool, the byes, every signpost, the order of the races,
+  the rule for ticks and the start times. All were right.
+- Some thirty pasted lists, as spreadsheets, emails and word processors give them.
+- Ticking twice, changing and removing feeds, undo, reload, "New event" and back, two tabs, full storage,
+  a file cut short, bad minutes, and a day that passes midnight.
+- Printing to PDF on A4 and A3, one sheet alone, and 77 sheets.
+
+### Bugs, worst first
+
+Each input goes in "Paste a list", and ⇥ is a tab. The dialog shows only the first dog and the counts, and
+no warning follows any of these.
+
+1. **A tab that isn't between two names makes the whole line a dog's name.**
+
+       Zorro, Anna, L
+       Tindra, Anna, S⇥
+
+   - Right: Tindra is Anna's and is size S, as README.md's rule for sizes says. In "Straight knockout" the
+     page then warns "Anna has both dogs in race 1", as it does without the tab.
+   - Seen: a dog called "Tindra, Anna, S", with no handler and no size. The warning is gone, and Print
+     doesn't ask. The tab can't be seen in the dialog.
+   - The same happens with a tab before the line, or a semicolon after it. It happens to every line of a
+     numbered list that has a tab after the number, as in `1.⇥Zorro, Anna, L`. With `•⇥Zorro, Anna, L`, the
+     dog is called "•".
+
+2. **A spreadsheet's cell with a line break in it enters a dog that doesn't exist.** This is two rows, with
+   a note in the fourth column, quoted as a spreadsheet copies it.
+
+       Zorro⇥Anna⇥L⇥"Allergic.
+       Comes at 11"
+       Rex⇥Bo⇥S
+
+   - Right: two dogs. README.md says that other cells are ignored, and the dialog says "Columns copied from
+     a spreadsheet work as they are".
+   - Seen: three dogs. `Comes at 11"` is seeded second and races Rex, and Zorro gets a bye.
+
+3. **An ordinary row of headings becomes the top seed.**
+
+       Nr.⇥Hund⇥Förare
+       1⇥Zorro⇥Anna
+       2⇥Tindra⇥Erik
+       3⇥Rex⇥Bo
+
+   - Right: three dogs, and in "Straight knockout" a bye for Zorro. README.md says that a list may begin
+     with a row of headings, and both `Nr` and `No.⇥Dog⇥Handler` give that.
+   - Seen: four dogs, of which the first is "Nr.", handled by "Hund". Zorro has no bye. The dialog does
+     name that first dog.
+   - So it is with `Hund⇥Ägare`, `Namn⇥Förare`, `Hundens namn⇥Förare` and `Dog name⇥Handler`.
+
+4. **A dog called 007 is dropped though it has a number before it, and its handler is entered instead.**
+
+       1⇥Zorro⇥Anna⇥L
+       2⇥007⇥Erik⇥S
+
+   - Right: 007 is Erik's and is size S. README.md says that such a dog needs a number before it, and a
+     column of numbers is taken for numbering on the other line.
+   - Seen: a dog called Erik, handled by "S", with no size. `2, 007, Erik` loses the dog too.
+
+### For the owner to decide
+
+These follow README.md, or it's silent on them, but each could hurt on the day.
+
+1. **Should a podium be able to put the champion 4th?** With 16 dogs in "Straight knockout", set the podium
+   to "2nd to 3rd", click "More places", and make that feed "1st to 1st". The final then says
+   "Winner → 4th place", and nothing warns. An earlier feed stands higher, even if both come from one block.
+2. **Should rest come first where a ticked block has to run early?** With 16 dogs in "Knockout with a second
+   chance", ticking the knockout marks 12 of the 27 races "No rest", against none unticked. In "Pools and two
+   cups", ticking only Pools runs four cup races before the last two pool races. Nothing in Blocks says that
+   the ticked block couldn't be last.
+3. **Should "No rest" be on paper?** It's only in "Find a race", so the starter's running order doesn't show
+   it. With 16 dogs in "Pools and two cups" and the main cup ticked, that's races 31 and 38.
+4. **Should a row with a blank for the dog be entered?** `⇥Bo⇥S`, as when a dog has been withdrawn from a
+   spreadsheet, gives a dog called Bo, handled by "S". A row of headings that's repeated further down
+   becomes a dog too.
+5. **Should "Edit" notice another tab?** Open it, add a dog in a second tab, and click "Use this list" in the
+   first. The new dog is gone without a word, though Undo brings it back.
