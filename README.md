@@ -62,86 +62,94 @@ reloaded, or another tab changes the plan.
 
 ## The rules that it keeps
 
-These are **proved** of the day, for any plan. The claims are in
-[schedule.stet](site/src/rules/schedule.stet) and [classes.stet](site/src/rules/classes.stet).
+The next three lists are **proved**, for any entrants and any blocks. The proofs begin once the list of
+entrants has been read, and end before the sheets are drawn. What they leave out is in the fourth list.
 
-- Every dog is in exactly one class, and no class is empty. Two dogs are in the same class just if their
-  sizes are the same or are joined, or neither has one.
-- Each class has a draw of its own, which is the one that its dogs would get as the only entrants, in the
-  order of the list. So dogs of different classes never share a race, a pool, a bracket or a podium.
+**The classes.** The claims are in [schedule.stet](site/src/rules/schedule.stet) and
+[classes.stet](site/src/rules/classes.stet).
+
+- Every dog is in exactly one class, and no class is empty. Dogs are in the same class if their sizes are
+  the same or are joined, or if neither has one. Otherwise they never are.
+- Each class gets the draw that its dogs would get as the only entrants, in the order of the list. So dogs
+  of different classes never share a race, a pool, a bracket or a podium.
 - The classes run in the order that was chosen, with "No size" last. Each class's races have consecutive
   numbers, which go on from the class before.
 - With "Race by size" off, there's one draw of all the entrants, whatever their sizes.
 
-These are **proved** of each class's draw, for any number of entrants and any blocks. The claims
-are on `Draw`, in [draw.stet](site/src/rules/draw.stet).
+**Each class's draw.** The claims are in [draw.stet](site/src/rules/draw.stet),
+[stage.stet](site/src/rules/stage.stet) and [running_order.stet](site/src/rules/running_order.stet).
 
 - Each dog in a block of pools is in one pool, and is never alone there. Every pair in a pool meets
   exactly once, and the block has no other races.
 - Every qualifying place feeds exactly one position, and no other place feeds any. A position is a line
   in a pool, a lane in a bracket or a place on a podium. A place qualifies if a printed block asks for
-  it, and goes to the highest one that does.
-- A block's seeds are in order of merit, so trading seeds never puts a worse place above a better one.
+  it, and goes to the first such block in the list.
+- A block is seeded in the order of its feeds, and within a feed, better places first. Only equal places
+  trade seeds.
 - Byes go to the highest seeds: nobody starts in an earlier round than a lower seed does, and nobody
   skips more than the first round.
-- The entrants are ranked as they're listed, and "2nd in pool A" has rank 2 in its own block. A
-  knockout's loser is ranked by its round, unless it races for third.
-- Until the final, each winner goes on to exactly one race, in the next round. Only the beaten
-  semifinalists race again, and only if there's a race for third.
-- Every other result, and each rank in a pool, is exactly one of its block's finishing places.
-- The races that supply a race's runners are in the draw, and are numbered before it. For a place in a
-  pool, that's every race in the pool. Numbering neither drops nor repeats a race.
+- Within a bracket, each winner before the final goes on to exactly one race, in the next round. A loser
+  is out of that bracket, except that the beaten semifinalists meet if there's a race for third.
+- Every dog leaves a pool or a knockout with exactly one finishing place, which a later block can ask for.
+  In a pool that's its place in the standings. In a knockout it goes by the round in which the dog lost,
+  unless the final or the race for third settles it. An entrant's place is its position in its class's list.
+- A race is numbered after the races that supply its runners. For a place in a pool, that's every race in
+  the pool. Every race has exactly one number.
 - A ticked block's races come after all the unticked ones, unless a ticked race supplies an unticked one.
   Even then, a ticked race goes early only if an unticked one waits for it, directly or through other races,
-  and only when no unticked race can be run. These claims are on `Draw.new`, and are spelled out in
-  [running_order.stet](site/src/rules/running_order.stet).
-- A podium's top dog keeps the place that it came with, and no dog is called 1st unless it came 1st in
-  what feeds that podium. These two claims are on `step_of`, in [stage.stet](site/src/rules/stage.stet).
-  That the steps, the list and the signposts print its numbers is only tested.
+  and only when no unticked race can be run.
+- On a podium, the best dog of the first feed keeps the place that it came with, and no dog is called 1st
+  unless it came 1st in what feeds that podium. The other dogs are counted on from there, so they may not
+  keep their places: a winner that comes by a later feed isn't 1st.
 
 Pools and knockouts need two dogs. One that gets just one has no races and isn't printed, and the page
 warns of that.
 
-These are **proved** of the layout and the wording that the sheets are drawn from, for any plan. The
-claims are in [wall.stet](site/src/paper/wall.stet), [printout.stet](site/src/paper/printout.stet),
+**What goes on which sheet, and what the references say.** The claims are in
+[wall.stet](site/src/paper/wall.stet), [printout.stet](site/src/paper/printout.stet),
 [references.stet](site/src/paper/references.stet) and [paging.stet](site/src/paper/paging.stet).
 
-- Every pool, race, bye and podium place is given to exactly one panel on one sheet, even in a split
-  bracket. So is each line of the start list and the running order, if those are wanted.
-- A signpost names the race, pool or podium place where its runner is next, and the page and the block
-  if they're others. It points nowhere just when no position waits for that runner.
-- A caption names the race or the pool that its runner comes from, and the page if that's another. The
-  running order names the page on which each race's result is written.
-- No sheet of pools, brackets or podiums has two classes on it. The race and page numbers in a reference
-  are the day's.
-- The room given to a panel stays on its sheet and clear of the others.
+- Every pool, race, bye and podium place is given to exactly one sheet, once, even in a split bracket. So
+  is each line of the start list and the running order, if those are wanted.
+- A signpost, such as "→ race 32, p. 3 (Main cup)", names the race, pool or podium place where its dog goes
+  next. It adds the page and the block if they differ from its own. It never sends home a dog that's
+  expected somewhere, or sends on one that isn't.
+- A caption, such as "2nd in pool C, p. 2", names the race or the pool that its dog comes from, and the page
+  if that's another. The running order names the page on which each race's result is written.
+- No sheet of pools, brackets or podiums has two classes on it. A reference uses the whole day's race and
+  page numbers.
+- The room given to each pool, bracket, podium or list stays on its sheet, and clear of the others.
 
 The proofs stop short of these, which are **only tested**:
 
-- **The drawing.** No claim says that a view draws what its panel was given, or puts a reference in the
-  right box, uncut. [sheet.tests](site/src/sheets/sheet.tests) reads the drawn sheets as a steward would,
+- **Reading a pasted list,** which decides who the entrants are. [REVIEWS.md](REVIEWS.md) has lists that
+  are misread.
+- **The drawing:** that each name, number and reference is printed in the right box, and whole.
+  [sheet.tests](site/src/sheets/sheet.tests) reads the drawn sheets as a steward would,
   and follows every reference there and back: in each format, in a dozen tangled plans and with 256 dogs.
   On days that are raced by size, it checks that none leads out of the class that its sheet names.
   It also checks that only typed names are cut, and where, and that no box covers a heading.
   [bracket_panel.tests](site/src/sheets/bracket_panel.tests) measures the spaces for names in Chromium.
-- **Never panicking.** The claims are about calls that return. The index is proved to be complete, but
-  that a view only looks up what's in the draw, and that a panel is no taller than a sheet, are checked
-  at run time. Tests make the draws and the references of generated plans.
-- **That a round's rank is the one that its losers have earned,** which decides who qualifies. A test
-  plays generated days and every format through, dog by dog, and compares each dog's rank with its results.
+- **That the page doesn't crash.** The proofs say what an answer is like, and not that there always is one.
+  That a sheet only asks for what's in the draw, and that nothing is taller than a sheet, are checked as
+  the page runs. Tests make the draws and the references of generated plans.
+- **That the place given for losing in a round is the right one,** such as 5th for a quarterfinal. This
+  decides who qualifies. A test plays generated days and every format through, dog by dog, and compares each
+  dog's place with its results.
 - **Who meets whom in a bracket.** A test shows that the best seeds are kept apart for as long as they can be.
-- **The definitions that the claims share with the code:** which places a feed covers, how places rank as
-  seeds and which of them tie, which round a match is in, and which matches feed which. So are the words
-  in a reference, the pools' letters, the numbers below a podium's top step, and what a signpost says to
-  a dog that has finished.
-- Even pool sizes, a fair share of each course in a pool, rest between races, and keeping pool mates
-  apart in a knockout or in later pools. That no pool mates share a later pool, if only 1st and 2nd go
-  on, is tried at every size that there can be.
+- **The definitions that the claims share with the code,** where one slip would change both. They say which
+  places a feed covers, how places rank as seeds and which of them tie, which round a match is in, which
+  matches feed which, and, in the rule for ticks, which races a race waits for.
+- The words in a reference, the pools' letters, the numbers below a podium's top step, and what a signpost
+  says to a dog that has finished.
+- That pools are even in size and no larger than was chosen, who has which course, rest between races, and
+  keeping pool mates apart in a knockout or in later pools. That no pool mates share a later pool, if only
+  1st and 2nd go on, is tried at every size that there can be.
 - That a tick leaves the pools, pairings, courses, byes and pages as they were, and how the ticked blocks
   are woven with each other. [printout.tests](site/src/paper/printout.tests) compares generated days with
   and without ticks.
 - The classes' names, the sizes and headings in the two lists, and that no heading ends a column.
-- Reading pasted lists, the warnings, the start times, the figures, saving and undo.
+- The warnings, "Find a race" and its "No rest" marks, the start times, the figures, saving and undo.
 
 The Swedish hasn't been read by a native speaker, and printing was checked as PDF, not on paper.
 
