@@ -86,3 +86,75 @@ These follow README.md, or it's silent on them, but each could hurt on the day.
    becomes a dog too.
 5. **Should "Edit" notice another tab?** Open it, add a dog in a second tab, and click "Use this list" in the
    first. The new dog is gone without a word, though Undo brings it back.
+
+## 2027-01-08, a second review, of 062b31c
+
+Three more bugs: one in reading a pasted list, and two in how "Find a race" looks. None was found in the
+draw, the printed sheets, saving or undo. The code hasn't changed, so the four above still stand.
+
+### What was tried
+
+All of it was on the built page, in Chromium, and most of it where the first review didn't look.
+
+- About 1,200 random steps in the editor, with undo, redo and reordering. After each, the sheets and the
+  controls were the same as on a fresh load of the saved plan.
+- 186 generated days, each played 1,500 times from its printed running order. The handler warnings, the
+  "No rest" marks and "Races per dog" all agreed with what happened.
+- "Pools and two cups" with 4 to 65 dogs, at six sizes of pool. No cup that's fed by several pools pairs
+  two places from one pool.
+- The text on 45 days' sheets, with long and odd names, in both languages. None leaves its sheet. The only
+  overlap was slight: a three-digit seed's number beside a name, twice.
+- Real keys and dragging, searching in "Find a race", damaged files, the same file twice, and printing in
+  dark mode, in a narrow window and with a dialog open.
+- A day of 2,984 races, which loads in 10 s and takes a second for each letter typed.
+
+### Bugs, worst first
+
+1. **Punctuation in a note after the size makes the rest of the line the dog's name.** This is like the
+   first review's bug 1, but needs no stray character. Paste this, with "Straight knockout":
+
+       Zorro, Anna, L
+       Rex, Anna, S, kommer sent; ring först
+
+   - Right: Rex is Anna's and is size S, since README.md says that other cells are ignored. The page then
+     warns "Anna has both dogs in race 1".
+   - Seen: a dog called "Rex, Anna, S, kommer sent", handled by "ring först", with no size and no warning.
+   - So it is with a comma in a list that uses dashes: `Rex - Anna - S - kommer sent, ca 11`. Without
+     ", ca 11", that line is read correctly.
+
+2. **"Find a race" cuts the end off a dog's name, so litter mates look the same.** Click "Start your own",
+   paste these, set a starting time, turn on "Race by size", and open "Find a race" in a window 1,400
+   pixels wide.
+
+       Björkhagas Eternal Flame Ella, Erik, L
+       Björkhagas Eternal Flame Nova, Malin, L
+
+   - Right: "Ella" and "Nova" can be read, as they can in the running order. README.md says that a dog's
+     name loses its middle, and keeps its last word.
+   - Seen: race 1 is "Björkhagas Eternal Fl…" against "Björkhagas Eternal Fl…", with no handlers, so it
+     doesn't say who has which course. Pointing at a name shows no more. On a phone the names are whole.
+
+3. **"No rest" covers part of the race's number in "Find a race".** Take the ticket's case 2: 16 dogs in
+   "Pools and two cups", with the main cup ticked.
+
+   - Right: 31 and 38 are whole, with the mark beside them.
+   - Seen: the mark overlaps the last digit by 3.5 of its 8 pixels, so the 8 of 38 loses its right side.
+     It's so at each width tried, from 390 to 1,920 pixels, and in other plans that have the mark.
+
+### For the owner to decide
+
+1. **Should a handler get a rest too?** In the example, give Tindra to Anna Lindqvist, who has Zorro. She
+   then runs races 1 and 2, and 13 and 14, with no warning and no mark. Only dogs are rested.
+2. **Should a sheet say which draw it's from?** Removing Ronja from the example changes the runners under
+   every race number. If a dog withdraws after the sheets are up, neither the page nor the sheets say that
+   the old ones no longer fit the new.
+3. **Should the example's club and date outlast its dogs?** On a first visit, "Paste a list" and "Replace
+   the list" take away the notice that this is an example. Each sheet still has "Björkhaga Agilityklubb ·
+   15 May 2027" in small print at its foot, until that's changed in Event.
+4. **Should a search for a pool find just that pool?** The box offers "Dog, handler or round". In the
+   example, "Pool A" lists 25 of the 31 races, with some from every pool, though pool A has three.
+5. **Is a number with only a space after it numbering?** `1 Zorro, Anna` and `1 - Zorro, Anna` give dogs
+   called "1 Zorro" and "1 - Zorro". README.md says that a number at the start of a line is numbering, but
+   a test keeps "50 Cent" on purpose.
+6. **Does "no server" mean that it should open from a file?** The released index.html then says "This page
+   doesn't run from a file. Put it on a web server." README.md doesn't say that it has to be hosted.
