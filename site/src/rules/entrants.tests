@@ -85,3 +85,12 @@ test "a list that has the handlers first keeps its sizes" {
   expect write(read("Åsa, Small, L\nSigge,, XS").map(it => it.swapped()))
     == "Small, Åsa, L\nSigge, , XS"
 }
+
+// Each dog as "name|handler|size".
+fn dogs_in(text: Str) -> List<Text> {
+  read(text).map(it => "{it.dog}|{it.handler}|{it.size?.letters else ""}")
+}
+
+expect dogs_in(`"Rex ""Junior""","Ek, Åsa",M`) == [`Rex "Junior"|Ek, Åsa|M`]
+expect dogs_in(`"Bamse" av Ek, Erik`) == [`"Bamse" av Ek|Erik|`]
+expect dogs_in("\"Rex, Anna\nMolly, Bo") == [`"Rex|Anna|`, "Molly|Bo|"]
