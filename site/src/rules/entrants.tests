@@ -94,3 +94,43 @@ fn dogs_in(text: Str) -> List<Text> {
 expect dogs_in(`"Rex ""Junior""","Ek, Åsa",M`) == [`Rex "Junior"|Ek, Åsa|M`]
 expect dogs_in(`"Bamse" av Ek, Erik`) == [`"Bamse" av Ek|Erik|`]
 expect dogs_in("\"Rex, Anna\nMolly, Bo") == [`"Rex|Anna|`, "Molly|Bo|"]
+
+// What a spreadsheet has to quote, and some text that it doesn't.
+const marks: List<Text> = ["\"", "\n", "\r\n", "\t", ";", ",", " - ", " – ", " ", "S", "Ek"]
+
+type Mark = Int where 0 <= it < 11
+data Filling { before: List<Mark>, after: List<Mark> }
+data SheetRow { dog: Filling, handler: Filling, size: DogSize?, note: Filling }
+
+fn Filling.around(self, word: Str) -> Text {
+  [@before, @after].map(side => side.first_items(3).map(it => marks[it]).join("")).join(word)
+}
+
+fn as_exported(cell: Str) -> Text {
+  if cell.chars.all(unicode.is_letter) { cell } else { `"` + cell.replace(`"`, `""`) + `"` }
+}
+
+fn on_one_line(cell: Str) -> Text { cell.replace("\r\n", " ").replace("\n", " ").trim() }
+
+test "each row of a spreadsheet is one dog, with its own cells, whatever they hold" (
+  table: List<SheetRow>,
+) {
+  separator = each("\t", ";", ",", ", ", " - ")
+  numbering = each("", "7{separator}", "\"7\"{separator}", "7. ")
+  text = table.map(row => {
+    cells = [
+      row.dog.around("Rex"),
+      row.handler.around("Åsa"),
+      row.size?.word else "",
+      row.note.around("?"),
+    ]
+    numbering + cells.map(it => as_exported(it)).join(separator)
+  })
+
+  expect read(text.join(each("\n", "\r\n"))) == List.filled_by(table.size, id => Entrant {
+    id,
+    dog: on_one_line(table[id].dog.around("Rex")),
+    handler: on_one_line(table[id].handler.around("Åsa")),
+    size: table[id].size,
+  })
+}
