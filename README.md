@@ -24,6 +24,18 @@ only been tried in Chromium.
 The plan is kept in the browser, and File saves a copy. Changes can be undone until the page is
 reloaded, or another tab changes the plan.
 
+## Reading a list
+
+Each row is a dog, its handler and its size. These rules are for "Paste a list", "Edit" and a dog that's
+typed in alone.
+
+- **Quotes.** A cell that begins and ends with double quotes is one cell, whatever separators or line breaks
+  it holds, and loses those quotes. Within it, two quotes stand for one, and a line break is a space. Any
+  other quote is ordinary text, so `"Bamse" av Ek` keeps its own. A quote that isn't doubled has to end the
+  cell for it to hold a separator or a line break.
+- **"Edit"** adds quotes or a number where a name would otherwise be misread. A list that's used unchanged
+  alters no dog, handler or size, whatever the names hold.
+
 ## Sizes and classes
 
 - A dog is XS, S, M, L or XL, or has no size. In a pasted or typed line, the size is the first cell after

@@ -1,6 +1,9 @@
 // Lists as they come from emails and spreadsheets, pasted into the page and read back from it.
+import json
 import test_tabs { BrowserTab, css }
 import ./helpers { open_with, plan_for }
+import ./rules/entrants { Entrant }
+import ./rules/plan { Plan }
 
 with test_tabs
 
@@ -24,4 +27,35 @@ test "a note with a line break in it enters no dog" {
   tab = pasted("Zorro\tAnna\tL\t\"Allergic.\nComes at 11\"\nRex\tBo\tS")
   tab.click("Use this list")
   expect listed(tab) == ["Zorro|Anna|l", "Rex|Bo|s"]
+}
+
+fn with_names(names: [Text]) -> Plan {
+  var day = plan_for(:knockout, names.size)
+  for at, name in names {
+    day.entrants[at].dog = name
+    day.entrants[at].handler = names[(at + 1) % names.size]
+  }
+
+  day
+}
+
+fn saved_dogs(tab: BrowserTab) -> List<Entrant> {
+  json.decode<Plan>(tab.stored(:unsent, "plan") else panic("nothing is saved")).entrants
+}
+
+test "an edit of the list leaves the other dogs as they were saved" {
+  day = with_names([`"Rex"`, "- Molly", "Namn", "Sigge, Jr;"])
+  tab = open_with(day)
+  tab.click("Edit")
+  tab.type("One dog to a line", tab.value("One dog to a line") + "\nLoke")
+  tab.click("Use this list")
+  expect saved_dogs(tab) == day.entrants + [Entrant { id: 4, dog: "Loke" }]
+}
+
+test "a list that's used unchanged stays the same, whatever its names hold" {
+  day = with_names(["Namn", `"Rex"`, "- Molly", "", " Two\nlines ", "Tab\tby\r"])
+  tab = open_with(day)
+  tab.click("Edit")
+  tab.click("Use this list")
+  expect not tab.is_visible("One dog to a line") and saved_dogs(tab) == day.entrants
 }

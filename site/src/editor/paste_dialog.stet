@@ -7,10 +7,18 @@ import ../state
 pub type Purpose = paste | correct
 
 pub view PasteDialog(purpose: Purpose, on.accept: List<Entrant>, on.close) {
-  var original = if purpose == :correct { entrants.write(state.current.entrants) } else { "" }
+  var listed: List<Entrant> = if purpose == :correct { state.current.entrants } else { [] }
+  var original = entrants.write(@listed)
   var text = @original
   var is_handler_first = false
-  live found = entrants.read(@text, is_handler_first: @is_handler_first)
+
+  // A plan that was edited by hand may have names that no line can spell, such as a blank one.
+  live found = if @text == @original and not @is_handler_first {
+    @listed
+  } else {
+    entrants.read(@text, is_handler_first: @is_handler_first)
+  }
+
   live title = if purpose == :paste { "Paste the entrants" } else { "Edit the entrants" }
   live can_add = purpose == :paste and not state.current.entrants.is_empty()
 

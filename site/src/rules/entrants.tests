@@ -34,9 +34,12 @@ const pieces: List<Text> = [
   ";",
   "\u{200b}",
   "M",
+  "\"",
+  "\t",
+  " - ",
 ]
 
-type Piece = Int where 0 <= it < 13
+type Piece = Int where 0 <= it < 16
 
 fn spell(name: [Piece]) -> Text { name.first_items(4).map(it => pieces[it]).join("") }
 
@@ -50,6 +53,27 @@ test "any list that could have been pasted is the same after an edit" (
   listed = read(pasted, is_handler_first: is_handler_first)
   expect read(write(listed)) == listed
 }
+
+test "so is any list of names that fit on a line, however they got there" (
+  names: List<(List<Piece>, List<Piece>, DogSize?)>,
+) {
+  named = names.map(((dog, handler, size)) => Entrant {
+    id: 0,
+    dog: cells.trimmed(spell(dog)),
+    handler: cells.trimmed(spell(handler)),
+    size,
+  })
+
+  listed = joined([], named.filter(it => not it.dog.is_empty()))
+  expect read(write(listed)) == listed
+}
+
+test "a quote in one name isn't closed by a quote in another, after an edit" {
+  listed = joined([], [`"Rex`, "Molly", `Sigge"`].map(dog => Entrant { id: 0, dog }))
+  expect read(write(listed)) == listed
+}
+
+expect write(read(`Rex "Junior", Åsa`)) == `Rex "Junior", Åsa`
 
 expect pairs("Hund\nZorro\nMolly") == ["Zorro|", "Molly|"]
 expect pairs("Zorro, Anna\n\u{200b}\nMolly") == ["Zorro|Anna", "Molly|"]
@@ -133,4 +157,11 @@ test "each row of a spreadsheet is one dog, with its own cells, whatever they ho
     handler: on_one_line(table[id].handler.around("Åsa")),
     size: table[id].size,
   })
+}
+
+test "only a whole cell is quoted, by the separator that its row uses" {
+  expect dogs_in("\"Bamse\", the Great\tÅsa, \"Å\"") == [`"Bamse", the Great|Åsa, "Å"|`]
+  expect dogs_in("Rex\tAnna\tL\tsa, \"hej\nMolly\tBo\tS\t12\"") == ["Rex|Anna|L", "Molly|Bo|S"]
+  expect dogs_in("\"Rex, Anna\n\"Bamse\" av Ek, Erik \"E\"")
+    == [`"Rex|Anna|`, `"Bamse" av Ek|Erik "E"|`]
 }
