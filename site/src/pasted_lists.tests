@@ -59,3 +59,21 @@ test "a list that's used unchanged stays the same, whatever its names hold" {
   tab.click("Use this list")
   expect not tab.is_visible("One dog to a line") and saved_dogs(tab) == day.entrants
 }
+
+test "a stray separator, numbering or a note doesn't hide that Anna has both dogs" {
+  (line, size) = each(
+    ("Tindra, Anna, S\t", "s"),
+    ("\tTindra, Anna, S", "s"),
+    ("Tindra, Anna, S;", "s"),
+    ("2.\tTindra, Anna, S", "s"),
+    ("•\tTindra, Anna, S", "s"),
+    ("- Tindra, Anna, S", "s"),
+    ("Tindra, Anna, S, kommer sent; ring först", "s"),
+    ("Tindra - Anna - S - kommer sent, ca 11", "s"),
+    ("Tindra, Anna\t", ""),
+  )
+  tab = pasted("Zorro, Anna, L\n{line}")
+  tab.click("Use this list")
+  expect listed(tab) == ["Zorro|Anna|l", "Tindra|Anna|{size}"]
+  expect tab.texts(css(".note")) == ["Anna has both dogs in race 1. Move one, or find a stand-in."]
+}

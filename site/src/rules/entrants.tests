@@ -165,3 +165,19 @@ test "only a whole cell is quoted, by the separator that its row uses" {
   expect dogs_in("\"Rex, Anna\n\"Bamse\" av Ek, Erik \"E\"")
     == [`"Rex|Anna|`, `"Bamse" av Ek|Erik "E"|`]
 }
+
+test dogs_in {
+  "Rex, the Great\tÅsa"                            => ["Rex, the Great|Åsa|"]
+  "Rex\tAnna\tklass A, B, L"                       => ["Rex|Anna|"]
+  "Zorro;Lind, Anna"                               => ["Zorro|Lind, Anna|"]
+  "Rex;Anna;S;rädd för barn, cyklar, bilar, skott" => ["Rex|Anna|S"]
+  "\tZorro\tAnna\tL"                               => ["Zorro|Anna|L"]
+  "1\t101\tZorro\tAnna"                            => ["Zorro|Anna|"]
+  "50 Cent, Cia"                                   => ["50 Cent|Cia|"]
+  "Loke, M"                                        => ["Loke|M|"]
+  "10,000 Maniacs\tCia"                            => ["10,000 Maniacs|Cia|"]
+  "1 - Zorro - Anna - "                            => ["Zorro|Anna|"]
+  "1 - Zorro, Anna"                                => ["1 - Zorro|Anna|"]
+  ",Rex - the Great,"                              => ["Rex - the Great||"]
+  "*Star*, Cia\n-"                                 => ["*Star*|Cia|", "-||"]
+}
