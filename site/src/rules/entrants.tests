@@ -181,3 +181,28 @@ test dogs_in {
   ",Rex - the Great,"                              => ["Rex - the Great||"]
   "*Star*, Cia\n-"                                 => ["*Star*|Cia|", "-||"]
 }
+
+type Edge = nothing | space | tab | semicolon
+
+fn spell_edge(edge: [Edge]) -> Text {
+  edge.first_items(3).map(it => ["", " ", "\t", ";"][Int(it)]).join("")
+}
+
+test "a line's dog doesn't depend on its numbering, on what's at its ends, or on a note" (
+  before: List<Edge>,
+  after: List<Edge>,
+  size: DogSize?,
+  note: Filling,
+) {
+  separator = separators[each(0..separators.size)]
+  numbering = each("", "2. ", "2)", "2\t", "2.\t", "2{separator}", "• ", "•\t", "* ", "- ", "-\t")
+  var line = "Tindra{separator}Anna"
+  if size is some(it) {
+    // A tab in a note would split the line, and its own words are kept from being sizes.
+    remark = on_one_line(note.around("sent")).replace("\t", " ").replace("S", "ca 11")
+    line += "{separator}{it.letters}{separator}{remark}"
+  }
+
+  expect read(spell_edge(before) + numbering + line + spell_edge(after))
+    == [Entrant { id: 0, dog: "Tindra", handler: "Anna", size }]
+}
