@@ -29,6 +29,12 @@ reloaded, or another tab changes the plan.
 Each row is a dog, its handler and its size. These rules are for "Paste a list", "Edit" and a dog that's
 typed in alone.
 
+- **Numbering** at the start of a line is left out. That's "12." or "12)", a number in a cell of its own, or a
+  leading •, * or - with a space or a tab after it.
+- **Separators.** Numbering, and tabs or semicolons at either end of a line, don't decide which separator is
+  used, and don't end up in a name. A tab between two other pieces of text always splits the line. Otherwise
+  the separator is the first of `;`, `,`, ` – ` and ` - ` that gives the line a size, or else the first that
+  it has.
 - **Quotes.** A cell that begins and ends with double quotes is one cell, whatever separators or line breaks
   it holds, and loses those quotes. Within it, two quotes stand for one, and a line break is a space. Any
   other quote is ordinary text, so `"Bamse" av Ek` keeps its own. A quote that isn't doubled has to end the

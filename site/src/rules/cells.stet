@@ -10,13 +10,14 @@ pub fn first(text: Str, separators: [Text]) -> Cell {
 
   if quoted_size(text) is some(size) {
     cell = cut(text, size, separators)
-    if trimmed(cell.written[size..]).is_empty() { return cell }
+    if trimmed(cell.written[size..]).is_empty() or ends_its_line(text[size..]) { return cell }
   }
 
   cut(text, 0, separators)
 }
 
-// The cells in the row that `text` begins with. There's always at least one.
+// The cells in the row that `text` begins with. There's always at least one. Tabs and semicolons at
+// the row's end are strays, which make no cell and aren't part of one.
 pub fn first_row(text: Str, separators: [Text]) -> List<Cell> {
   from text
 
@@ -24,9 +25,35 @@ pub fn first_row(text: Str, separators: [Text]) -> List<Cell> {
   loop {
     cell = first(rest, separators)
     row.push(cell)
-    if cell.separator is none { return row }
     rest = cell.rest
+    if cell.separator is none { break }
   }
+
+  while row is [.., before, last] and is_stray(before.separator else "") and ends_its_line(last.written) {
+    row.pop()
+  }
+
+  written = unicode.split_suffix_where(row[row.size - 1].written, is_edge).0
+  row[row.size - 1] = Cell { written, separator: none, rest }
+  row
+}
+
+pub fn is_stray(separator: Str) -> Bool { separator == "\t" or separator == ";" }
+
+// What may be at either end of a line without being part of it.
+fn is_edge(c: Char) -> Bool { is_padding(c) or c == '\t' or c == ';' }
+
+fn ends_its_line(text: Str) -> Bool {
+  rest = unicode.split_prefix_where(text, is_edge).1
+  rest.is_empty() or rest.starts_with("\n")
+}
+
+// Cuts after the last of the tabs and semicolons that `text` begins with. The spaces after that may
+// be part of a separator.
+pub fn split_leading_strays(text: Str) -> (Str, Str) {
+  edge = unicode.split_prefix_where(text, is_edge).0
+  strays = unicode.split_suffix_where(edge, is_padding).0
+  (strays, text[strays.size..])
 }
 
 fn cut(text: Str, start: Size, separators: [Text]) -> Cell {
@@ -47,7 +74,7 @@ fn cut(text: Str, start: Size, separators: [Text]) -> Cell {
 
 // If `text` opens with a quote, the size up to and including the next one that isn't doubled.
 fn quoted_size(text: Str) -> Size? {
-  var rest = try unicode.split_prefix_where(text, is_padding).1.strip_prefix(`"`)
+  var rest = try skip_padding(text).strip_prefix(`"`)
   loop {
     after = try rest.cut('"').1
     rest = after.strip_prefix(`"`) else return text.size - after.size
@@ -72,6 +99,8 @@ pub fn may_leave_a_quote_open(line: Str) -> Bool {
 // Emails leave zero-width spaces and marks of direction about, which `unicode.trim` would keep.
 fn is_invisible(c: Char) -> Bool { c.is_space() or unicode.category(c) == :format }
 
-pub fn is_padding(c: Char) -> Bool { is_invisible(c) and c != '\t' and c != '\n' }
+fn is_padding(c: Char) -> Bool { is_invisible(c) and c != '\t' and c != '\n' }
+
+pub fn skip_padding(text: Str) -> Str { unicode.split_prefix_where(text, is_padding).1 }
 
 pub fn trimmed(text: Str) -> Str { unicode.trim_where(text, is_invisible) }

@@ -43,18 +43,8 @@ fn is_heading_row(row: Row, dog: Str, handler: Str) -> Bool {
 fn is_heading(cell: Str) -> Bool { headings.has(key_of(cell)) }
 
 fn read_row(row: Row, is_handler_first: Bool) -> (Text, Text, DogSize?) {
-  var texts = copy row.cells
-
-  // A blank, a name and a size are a dog that has no handler, and not a dog that's called "XS".
-  if is_handler_first
-      and row.follows_blank
-      and texts is [_, second, ..]
-      and sizes.read(second) is not none {
-    texts.insert(1, "")
-  }
-
-  size = texts[min(2, texts.size)..].filter_map(it => sizes.read(it)).first()
-  (texts[0], texts.get(1) else "", size)
+  if is_handler_first and row.lacks_first_name() { return (row.cells[0], "", row.dog_size()) }
+  (row.cells[0], row.cells.get(1) else "", row.dog_size())
 }
 
 // The list as text to edit, which `read` takes back.

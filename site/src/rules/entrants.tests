@@ -8,7 +8,7 @@ expect pairs(" \n,,\n\t\n\u{a0}").is_empty()
 expect pairs("Zorro - Anna-Lena\nMolly – Bo") == ["Zorro|Anna-Lena", "Molly|Bo"]
 
 test "a list that's written out reads back the same" {
-  listed = read("Zorro\tLind, Anna\nMolly\nRex; the Bold\t\nSigge, Åke")
+  listed = read("Zorro\tLind, Anna\nMolly\n\"Rex; the Bold\"\nSigge, Åke")
   expect listed.size == 4 and read(write(listed)) == listed
 }
 
@@ -206,3 +206,5 @@ test "a line's dog doesn't depend on its numbering, on what's at its ends, or on
   expect read(spell_edge(before) + numbering + line + spell_edge(after))
     == [Entrant { id: 0, dog: "Tindra", handler: "Anna", size }]
 }
+
+expect dogs_in("\"Rex, Jr\";\t\n;\"Molly;\"\t\"Ek;\nBo\" ;") == ["Rex, Jr||", "Molly;|Ek; Bo|"]

@@ -1,12 +1,24 @@
 // Finds the rows in a pasted list: which separator each one uses, and where its names begin.
 import unicode
 import ./cells
+import ./sizes { DogSize }
 
-// A row is split at the first of these that it has, so a name may hold any of the later ones.
+// The strongest is first. A name may hold any that are weaker than its row's.
 pub const separators: List<Text> = ["\t", ";", ",", " – ", " - "]
+const bullets: List<Text> = ["•", "*", "-"]
 
 // The cells go from the row's first name on, and leave out the numbering and blanks before it.
 pub data Row { cells: List<Text>, is_numbered: Bool, follows_blank: Bool }
+
+// A blank, a name and a size are a row that lacks its first name, and not someone called "XS".
+pub fn Row.lacks_first_name(self) -> Bool {
+  @follows_blank and @cells is [_, second, ..] and sizes.read(second) is not none
+}
+
+pub fn Row.dog_size(self) -> DogSize? {
+  names = if @lacks_first_name() { 1 } else { min(2, @cells.size) }
+  @cells[names..].filter_map(it => sizes.read(it)).first()
+}
 
 // Lines that have no name are left out.
 pub fn read(text: Str) -> List<Row> {
@@ -20,57 +32,83 @@ pub fn read(text: Str) -> List<Row> {
   found
 }
 
-fn choose_separator(text: Str) -> Text {
+// A position in `separators`, for the row that `text` begins with.
+fn choose_separator(text: Str) -> Size {
   lead = read_lead(text, separators)
-  row = cells.first_row(lead.rest, separators)
-  skipped = text[..text.size - lead.rest.size]
-  separators.first_where(it => skipped.contains(it) or row.any(cell => cell.separator == it))
-    else separators[0]
+  var seen = cells.first_row(lead.rest, separators).filter_map(it => it.separator)
+  if lead.blank_ended_by is some(it) and not cells.is_stray(it) { seen.push(it) }
+
+  // A lone name has none to choose from, and the weakest lets any of them end its numbering.
+  choices = separators.filter(it => seen.has(it)).filter_map(it => separators.find(it))
+  strongest = choices.first() else return separators.size - 1
+  if separators[strongest] == "\t" { return strongest }
+  choices.first_where(it => split(text, it).0.dog_size() is not none) else strongest
 }
 
-// The row that `text` begins with, and the text after it.
-fn split(text: Str, separator: Text) -> (Row, Str) {
+// The row that `text` begins with, and the text after it. Its numbering may end at a stronger
+// separator than its own, but not at a weaker one, as in "10,000 Maniacs; Cia".
+fn split(text: Str, choice: Size) -> (Row, Str) {
   from text
 
-  lead = read_lead(text, [separator])
-  row = cells.first_row(lead.rest, [separator])
+  lead = read_lead(text, separators[..=choice])
+  row = cells.first_row(lead.rest, [separators[choice]])
   var texts = row.map(it => it.text())
   if not lead.has_marker { texts[0] = without_numbering(texts[0]) }
   (
-    Row { cells: texts, is_numbered: text[0].is_digit(), follows_blank: lead.follows_blank },
+    Row {
+      cells: texts,
+      is_numbered: lead.is_numbered,
+      follows_blank: lead.blank_ended_by == separators[choice],
+    },
     row[row.size - 1].rest,
   )
 }
 
-// What comes before a row's first name. A marker is numbering in the name's own cell, as in "1. Rex".
-data Lead { rest: Str, has_marker: Bool, follows_blank: Bool }
+// What's known from the cells before a row's first name.
+data Lead {
+  rest: Str,
+  is_numbered: Bool,
+  has_marker: Bool,  // The name's own cell began with numbering, as in "1. Rex".
+  blank_ended_by: Str?,  // The separator before the name, if the cell before that is blank.
+}
 
 fn read_lead(text: Str, ends: [Text]) -> Lead {
   from text
 
-  var rest = text, follows_blank = false
+  (strays, start) = cells.split_leading_strays(text)
+  var rest = start, marked = after_bullet(start), is_numbered = false
+  var blank_ended_by = if strays.is_empty() { none } else { some(strays.last_bytes(1)) }
   loop {
-    marked = after_marker(rest)
+    if marked is none { marked = after_number(rest) }
     cell = cells.first(marked else rest, ends)
     words = cell.text()
     name = if marked is none { without_numbering(words) } else { words }
+    has_number = marked is not none or name != words
+    is_numbered = is_numbered or has_number
     if not name.is_empty() or cell.separator is none {
-      return Lead { rest: marked else rest, has_marker: marked is not none, follows_blank }
+      return Lead { rest: marked else rest, is_numbered, has_marker: marked is not none, blank_ended_by }
     }
 
-    follows_blank = words.is_empty() and marked is none
+    blank_ended_by = if has_number { none } else { cell.separator }
     rest = cell.rest
+    marked = none
   }
 }
 
+// What follows a bullet, if `text` begins with one and then a space or a tab.
+fn after_bullet(text: Str) -> Str? {
+  start = cells.skip_padding(text)
+  rest = start[(try bullets.first_where(it => start.starts_with(it))).size..]
+  if rest.starts_with(" ") or rest.starts_with("\u{a0}") or rest.starts_with("\t") { rest } else { none }
+}
+
 // What follows "12." or "12)", if that's how `text` begins.
-fn after_marker(text: Str) -> Str? {
-  start = unicode.split_prefix_where(text, cells.is_padding).1
-  (digits, rest) = unicode.split_prefix_where(start, c => c.is_digit())
+fn after_number(text: Str) -> Str? {
+  (digits, rest) = unicode.split_prefix_where(cells.skip_padding(text), c => c.is_digit())
   if digits.is_empty() { none } else { some(rest.strip_prefix(".") else try rest.strip_prefix(")")) }
 }
 
 // A cell that's only a number has nothing left.
 fn without_numbering(cell: Str) -> Str {
-  if cell.chars.all(c => c.is_digit()) { "" } else { cells.trimmed(after_marker(cell) else cell) }
+  if cell.chars.all(c => c.is_digit()) { "" } else { cells.trimmed(after_number(cell) else cell) }
 }
