@@ -77,3 +77,17 @@ test "a stray separator, numbering or a note doesn't hide that Anna has both dog
   expect listed(tab) == ["Zorro|Anna|l", "Tindra|Anna|{size}"]
   expect tab.texts(css(".note")) == ["Anna has both dogs in race 1. Move one, or find a stand-in."]
 }
+
+test "a row of ordinary headings doesn't take the top seed's bye" {
+  heading = each(
+    "Nr.\tHund\tFörare",
+    "Hund\tÄgare",
+    "Namn\tFörare",
+    "HUNDENS NAMN\tRas",
+    "Dog name\tHandler",
+  )
+  tab = pasted("{heading}\n1\tZorro\tAnna\n2\tTindra\tErik\n3\tRex\tBo")
+  tab.click("Use this list")
+  expect listed(tab) == ["Zorro|Anna|", "Tindra|Erik|", "Rex|Bo|"]
+  expect tab.texts(css(".bye .who")) == ["Zorro"]
+}

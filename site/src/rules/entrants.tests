@@ -208,3 +208,7 @@ test "a line's dog doesn't depend on its numbering, on what's at its ends, or on
 }
 
 expect dogs_in("\"Rex, Jr\";\t\n;\"Molly;\"\t\"Ek;\nBo\" ;") == ["Rex, Jr||", "Molly;|Ek; Bo|"]
+
+expect dogs_in("No, Bo") == ["No|Bo|"]
+expect dogs_in("1. Hund, Anna") == ["Hund|Anna|"]
+expect dogs_in("Rex, Anna, L, Dog") == ["Rex|Anna|L"]
