@@ -212,3 +212,31 @@ expect dogs_in("\"Rex, Jr\";\t\n;\"Molly;\"\t\"Ek;\nBo\" ;") == ["Rex, Jr||", "M
 expect dogs_in("No, Bo") == ["No|Bo|"]
 expect dogs_in("1. Hund, Anna") == ["Hund|Anna|"]
 expect dogs_in("Rex, Anna, L, Dog") == ["Rex|Anna|L"]
+
+const column_names: List<Text> = [
+  "Hund", "Hundnamn", "Hundens namn", "Namn", "Förare", "Ägare",
+  "Dog", "Dog name", "Name", "Handler", "Owner",
+]
+
+test "a column's name in either of two cells makes headings, but only of an unnumbered first row" (
+  beside: Filling,
+  is_handler_first: Bool,
+) {
+  name = column_names[each(0..column_names.size)]
+  separator = separators[each(0..separators.size)]
+  (word, other) =
+    (each(name, unicode.upper(name), unicode.lower(name)), as_exported(beside.around("Ras")))
+  row = each([word, other], [other, word]).join(separator)
+  for (text, count) in [
+    ("{row}\nRex", 1),
+    ("\n\t{row};\nRex", 1),
+    ("1. {row}\nRex", 2),
+    ("\t1\t{row}\nRex", 2),
+    ("• {row}\nRex", 2),
+    ("Molly{separator}Bo{separator}{row}\nRex", 2),
+    ("Molly\n{row}\nRex", 3),
+    ("Hund\n{row}\nRex", 2),
+  ] {
+    expect read(text, is_handler_first: is_handler_first).size == count
+  }
+}
