@@ -35,6 +35,10 @@ typed in alone.
   used, and don't end up in a name. A tab between two other pieces of text always splits the line. Otherwise
   the separator is the first of `;`, `,`, ` – ` and ` - ` that gives the line a size, or else the first that
   it has.
+- **Headings.** An unnumbered first row is headings if either of its first two cells is Hund, Hundnamn,
+  Hundens namn, Namn, Förare, Ägare, Dog, Dog name, Name, Handler or Owner, in any case. So is any unnumbered
+  row above the first dog in which each of those cells is #, No, No., Nr, Startnr, Hund, Förare, Dog, Handler
+  or blank. Blank cells at the start of the row aren't counted.
 - **Quotes.** A cell that begins and ends with double quotes is one cell, whatever separators or line breaks
   it holds, and loses those quotes. Within it, two quotes stand for one, and a line break is a space. Any
   other quote is ordinary text, so `"Bamse" av Ek` keeps its own. A quote that isn't doubled has to end the
@@ -194,8 +198,6 @@ The Swedish hasn't been read by a native speaker, and printing was checked as PD
 - A handler gets one warning for the whole day, which names every race in which both dogs are sure to be hers, however the
   results fall. So the winner of a race between two of her dogs counts as hers, and so does each place
   in a pool that has no other dogs.
-- A pasted list may begin with a row of headings, such as "Hund" or "Dog, Handler". A number at the
-  start of a line is taken for numbering, so a dog called 007 needs one before it: "1. 007".
 - If the handlers come first, the size is looked for after the dog's name. A blank cell, a name and a size
   are then a dog with no handler.
 - A joined class is named by all the sizes that were joined, even if no dog has one of them. "New event"

@@ -18,15 +18,22 @@ fn has_distinct_ids(entrants: [Entrant]) -> Bool {
   Set.of(entrants.map(it => it.id)).size == entrants.size
 }
 
+// One of these is enough to make headings of the first row.
+const sure_headings: List<Text> = [
+  "hund", "hundnamn", "hundens namn", "namn", "förare", "ägare",
+  "dog", "dog name", "name", "handler", "owner",
+]
+
+// Some of these could be a dog's name, as in "No, Bo", so a row needs one for each of its names.
 const headings: List<Text> = ["#", "no", "no.", "dog", "handler", "nr", "startnr", "hund", "förare"]
 
 // Reads a dog, its handler and its size from each row. Blank lines, a row of headings, numbering
 // and any other columns are left out.
 pub fn read(text: Str, is_handler_first: Bool = false) -> List<Entrant> {
   var found = List<Entrant>()
-  for row in rows.read(text) {
+  for at, row in rows.read(text) {
     (dog, handler, size) = read_row(row, is_handler_first)
-    if found.is_empty() and is_heading_row(row, dog, handler) { continue }
+    if found.is_empty() and is_heading_row(row, at, dog, handler) { continue }
 
     entrant = Entrant { id: found.size, dog, handler, size }
     found.push(if is_handler_first { entrant.swapped() } else { entrant })
@@ -36,8 +43,10 @@ pub fn read(text: Str, is_handler_first: Bool = false) -> List<Entrant> {
 }
 
 // A row that's numbered is an entrant's, whatever it says.
-fn is_heading_row(row: Row, dog: Str, handler: Str) -> Bool {
-  is_heading(dog) and (handler.is_empty() or is_heading(handler)) and not row.is_numbered
+fn is_heading_row(row: Row, at: Size, dog: Str, handler: Str) -> Bool {
+  if row.is_numbered { return false }
+  if at == 0 and [dog, handler].any(it => sure_headings.has(key_of(it))) { return true }
+  is_heading(dog) and (handler.is_empty() or is_heading(handler))
 }
 
 fn is_heading(cell: Str) -> Bool { headings.has(key_of(cell)) }
