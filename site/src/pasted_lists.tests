@@ -91,3 +91,22 @@ test "a row of ordinary headings doesn't take the top seed's bye" {
   expect listed(tab) == ["Zorro|Anna|", "Tindra|Erik|", "Rex|Bo|"]
   expect tab.texts(css(".bye .who")) == ["Zorro"]
 }
+
+test "a row with no dog is left out, and the dialog says so" {
+  tab = pasted(
+    each("1\tZorro\tAnna\tL\n2\t\tBo\tS\n3\tRex\tCia\tM", "Zorro\tAnna\tL\n\tBo\tS\nRex\tCia\tM")
+  )
+  expect tab.is_visible("Found 2 dogs. The first is Zorro, handled by Anna.")
+  expect tab.is_visible("Left out 1 row with no dog.")
+  tab.click("Use this list")
+  expect listed(tab) == ["Zorro|Anna|l", "Rex|Cia|m"]
+}
+
+test "such rows are counted even if there are no others, and are dogs if the handlers come first" {
+  tab = pasted("\tSigge\tXS\n\tMolly\tS")
+  expect tab.is_visible("Left out 2 rows with no dog.") and tab.is_disabled("Use this list")
+  tab.click("The handler comes first")
+  expect not tab.has_text(css("dialog"), "Left out")
+  tab.click("Use this list")
+  expect listed(tab) == ["Sigge||xs", "Molly||s"]
+}
