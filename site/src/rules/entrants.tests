@@ -240,3 +240,33 @@ test "a column's name in either of two cells makes headings, but only of an unnu
     expect read(text, is_handler_first: is_handler_first).size == count
   }
 }
+
+data Entry { has_first: Bool, has_second: Bool, size: DogSize, note: Filling }
+
+test "nobody is entered from the wrong column, whichever names a table with sizes lacks" (
+  table: List<Entry>,
+  is_handler_first: Bool,
+) {
+  separator = each("\t", ";", ",", ", ")
+  numbering = each("", separator, "7{separator}", "7.{separator}", "•\t")
+  var lines = List<Text>(), expected = List<Entrant>()
+  for at, row in table.filter(it => it.has_first or it.has_second) {
+    first = if row.has_first { "A{at}" } else { "" }
+    second = if row.has_second { "B{at}" } else { "" }
+    note = as_exported(row.note.around("?"))
+    lines.push(numbering + [first, second, row.size.letters, note].join(separator))
+
+    // A lone name in the first column is taken for the dog's, even if the handlers come first.
+    (dog, handler) = if is_handler_first and row.has_second {
+      (second, first)
+    } else {
+      (first, second)
+    }
+
+    if not dog.is_empty() {
+      expected.push(Entrant { id: expected.size, dog, handler, size: row.size })
+    }
+  }
+
+  expect read(lines.join("\n"), is_handler_first: is_handler_first) == expected
+}
