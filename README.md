@@ -43,6 +43,9 @@ typed in alone.
   it holds, and loses those quotes. Within it, two quotes stand for one, and a line break is a space. Any
   other quote is ordinary text, so `"Bamse" av Ek` keeps its own. A quote that isn't doubled has to end the
   cell for it to hold a separator or a line break.
+- **A row with no dog** is one whose first name comes straight after a blank cell, and straight before a
+  size, as in ", Bo, S". It's left out, and the dialog says how many were. With "The handler comes first",
+  it's a dog with no handler.
 - **"Edit"** adds quotes or a number where a name would otherwise be misread. A list that's used unchanged
   alters no dog, handler or size, whatever the names hold.
 
@@ -198,8 +201,7 @@ The Swedish hasn't been read by a native speaker, and printing was checked as PD
 - A handler gets one warning for the whole day, which names every race in which both dogs are sure to be hers, however the
   results fall. So the winner of a race between two of her dogs counts as hers, and so does each place
   in a pool that has no other dogs.
-- If the handlers come first, the size is looked for after the dog's name. A blank cell, a name and a size
-  are then a dog with no handler.
+- If the handlers come first, the size is looked for after the dog's name.
 - A joined class is named by all the sizes that were joined, even if no dog has one of them. "New event"
   turns "Race by size" off, and forgets its settings.
 - A class that has no races has a heading in the start list, but none in the running order. A class that

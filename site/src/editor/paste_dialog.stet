@@ -1,6 +1,6 @@
 // Takes a list of entrants as text, and shows how it's understood before anything changes.
 import widgets/dialog
-import ../rules/entrants { Entrant }
+import ../rules/entrants { Entrant, Reading }
 import ../rules/sizes { DogSize }
 import ../state
 
@@ -13,12 +13,13 @@ pub view PasteDialog(purpose: Purpose, on.accept: List<Entrant>, on.close) {
   var is_handler_first = false
 
   // A plan that was edited by hand may have names that no line can spell, such as a blank one.
-  live found = if @text == @original and not @is_handler_first {
-    @listed
+  live reading = if @text == @original and not @is_handler_first {
+    Reading { entrants: @listed }
   } else {
-    entrants.read(@text, is_handler_first: @is_handler_first)
+    entrants.read_list(@text, @is_handler_first)
   }
 
+  live found = @reading.entrants
   live title = if purpose == :paste { "Paste the entrants" } else { "Edit the entrants" }
   live can_add = purpose == :paste and not state.current.entrants.is_empty()
 
@@ -58,6 +59,12 @@ pub view PasteDialog(purpose: Purpose, on.accept: List<Entrant>, on.close) {
       <p class="reading muted" role="status">
         <span>{describe(@found)}</span>
         if not @found.is_empty() { " " <span class="sizes">{count_sizes(@found)}</span> }
+        if @reading.rows_without_dog > 0 {
+          " "
+          <strong class="left-out">
+            "Left out {@reading.rows_without_dog.with_noun("row", "rows")} with no dog."
+          </strong>
+        }
       </p>
       <footer>
         <button type="button" class="ghost" on.click={on.close()}>"Cancel"</button>

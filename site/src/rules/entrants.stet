@@ -27,19 +27,33 @@ const sure_headings: List<Text> = [
 // Some of these could be a dog's name, as in "No, Bo", so a row needs one for each of its names.
 const headings: List<Text> = ["#", "no", "no.", "dog", "handler", "nr", "startnr", "hund", "förare"]
 
-// Reads a dog, its handler and its size from each row. Blank lines, a row of headings, numbering
-// and any other columns are left out.
-pub fn read(text: Str, is_handler_first: Bool = false) -> List<Entrant> {
-  var found = List<Entrant>()
-  for at, row in rows.read(text) {
-    (dog, handler, size) = read_row(row, is_handler_first)
-    if found.is_empty() and is_heading_row(row, at, dog, handler) { continue }
+pub data Reading { entrants: List<Entrant> = [], rows_without_dog: Size = 0 }
 
-    entrant = Entrant { id: found.size, dog, handler, size }
+// Reads a dog, its handler and its size from each row. Blank lines, headings, numbering and any
+// other columns are left out.
+pub fn read_list(text: Str, is_handler_first: Bool) -> Reading {
+  var found = List<Entrant>(), rows_without_dog: Size = 0
+  for at, row in rows.read(text) {
+    dog = row.cells[0]
+    handler = if row.lacks_first_name() { "" } else { row.cells.get(1) else "" }
+    if found.is_empty() and rows_without_dog == 0 and is_heading_row(row, at, dog, handler) {
+      continue
+    }
+
+    if row.lacks_first_name() and not is_handler_first {
+      rows_without_dog += 1
+      continue
+    }
+
+    entrant = Entrant { id: found.size, dog, handler, size: row.dog_size() }
     found.push(if is_handler_first { entrant.swapped() } else { entrant })
   }
 
-  found
+  Reading { entrants: found, rows_without_dog }
+}
+
+pub fn read(text: Str, is_handler_first: Bool = false) -> List<Entrant> {
+  read_list(text, is_handler_first).entrants
 }
 
 // A row that's numbered is an entrant's, whatever it says.
@@ -50,11 +64,6 @@ fn is_heading_row(row: Row, at: Size, dog: Str, handler: Str) -> Bool {
 }
 
 fn is_heading(cell: Str) -> Bool { headings.has(key_of(cell)) }
-
-fn read_row(row: Row, is_handler_first: Bool) -> (Text, Text, DogSize?) {
-  if is_handler_first and row.lacks_first_name() { return (row.cells[0], "", row.dog_size()) }
-  (row.cells[0], row.cells.get(1) else "", row.dog_size())
-}
 
 // The list as text to edit, which `read` takes back.
 pub fn write(entrants: [Entrant]) -> Text {

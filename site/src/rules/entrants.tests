@@ -270,3 +270,15 @@ test "nobody is entered from the wrong column, whichever names a table with size
 
   expect read(lines.join("\n"), is_handler_first: is_handler_first) == expected
 }
+
+test "a row has no dog only if its first name is between a blank cell and a size" {
+  for line in ["\tBo\tS\t", "2. , Bo, S", ",Bo,S,kommer sent; ring", `"2","","Bo","Small"`] {
+    expect read_list(line, false) == Reading { rows_without_dog: 1 }
+  }
+
+  for line in [
+    "\tLoke, M", "2\tLoke\tM", "2. \tLoke\tM", "2.,Loke,M", "\t2\tLoke\tM", "- Loke - M",
+  ] {
+    expect dogs_in(line) == ["Loke|M|"]
+  }
+}

@@ -89,7 +89,9 @@ fn read_lead(text: Str, ends: [Text]) -> Lead {
       return Lead { rest: marked else rest, is_numbered, has_marker: marked is not none, blank_ended_by }
     }
 
-    blank_ended_by = if has_number { none } else { cell.separator }
+    // "2. , Bo" has a blank after its number, but "2.,Bo" and a spreadsheet have it in a column.
+    is_spaced = words.is_empty() and not cell.written.is_empty() and cell.separator != "\t"
+    blank_ended_by = if has_number and not is_spaced { none } else { cell.separator }
     rest = cell.rest
     marked = none
   }
