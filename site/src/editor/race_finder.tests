@@ -1,5 +1,6 @@
-import test_tabs { css, open_tab, wait }
-import ../helpers { open_with, plan_for, sized_plan }
+import test_tabs { BrowserTab, css, open_tab, wait }
+import ../helpers { open_with, plan_for, sized_plan, ticked }
+import ../rules/entrants
 
 with test_tabs
 
@@ -43,4 +44,33 @@ test "a race's time and class are shown whole" {
   for text in ["10:00", "Utan storlek"] {
     expect not tab.overflows_horizontally(css("td", text: text))
   }
+}
+
+test "litter mates' names and handlers are shown whole" {
+  (ella, nova) = ("Björkhagas Eternal Flame Ella, Erik", "Björkhagas Eternal Flame Nova, Malin")
+  var day = sized_plan(:knockout, [])
+  day.entrants = entrants.read("{ella}, L\n{nova}, L")
+  tab = open_with(day)
+  tab.resize(1400, 800)
+  tab.click("Find a race")
+  for name in [ella, nova] { expect not tab.overflows_horizontally(css("td", text: name)) }
+}
+
+// The row of a race.
+fn row_of(number: Int) -> Text { "tr:has([aria-label$='for race {number}'])" }
+
+fn expect_mark_is_clear(tab: BrowserTab, number: Int) {
+  digits = tab.bounding_box(css("{row_of(number)} .race-number"))
+  expect not tab.bounding_box(css("{row_of(number)} .badge")).overlaps(digits)
+  expect not tab.overflows_horizontally(css("{row_of(number)} td:first-child"))
+}
+
+test "“No rest” is clear of the race's number" {
+  set_time_limit(2m)
+  var day = plan_for(:two_cups, 16)
+  day.blocks = ticked(day.blocks, [1])
+  tab = open_with(day)
+  tab.resize(1400, 1600)
+  tab.click("Find a race")
+  for number in [31, 38] { expect_mark_is_clear(tab, number) }
 }
