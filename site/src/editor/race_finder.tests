@@ -74,3 +74,39 @@ test "“No rest” is clear of the race's number" {
   tab.click("Find a race")
   for number in [31, 38] { expect_mark_is_clear(tab, number) }
 }
+
+const widths = [390, 480, 600, 700, 720, 740, 760, 768, 800, 850, 900, 1024, 1100, 1400, 1920]
+
+test "every cell is whole and in sight, in any window from a phone's to a wide screen's" {
+  set_time_limit(4m)
+  var day = sized_plan(:league, [none, none, none])
+  day.set_language(:swedish)
+  day.by_size.is_on = each(true, false)
+  if not day.by_size.is_on { day.first_race = none }
+  day.blocks[0].name = "Björkhagaklubbensjubileumsgruppspel för alla åldrar"
+  day.entrants[0].dog = "Lilla Skogsgläntans Allra Finaste Midsommar Dröm"
+  day.entrants[1].dog = "W".repeat(70)
+  day.entrants[2].handler = "Anna-Karin Margareta Lindqvist Sjöberg af Björkhaga"
+  tab = open_with(day)
+  tab.click("Find a race")
+  for width in widths {
+    tab.resize(width, 2400)
+    frame = tab.bounding_box(css("dialog"))
+    expect 0.0 <= frame.x and frame.x + frame.width <= F64(width)
+    for cell in tab.bounding_boxes(css("td")) {
+      expect frame.x < cell.x and cell.x + cell.width < frame.x + frame.width
+    }
+
+    // Races 2 and 3 have every dog between them, and both are marked.
+    for number in [2, 3] {
+      for column in 1..=tab.count(css("{row_of(number)} td")) {
+        expect not tab.overflows_horizontally(css("{row_of(number)} td:nth-child({column})"))
+      }
+    }
+  }
+
+  for width in widths {
+    tab.resize(width, 2400)
+    expect_mark_is_clear(tab, 3)
+  }
+}
