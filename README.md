@@ -210,9 +210,11 @@ The Swedish hasn't been read by a native speaker, and printing was checked as PD
 - In "Paste a list" and "Edit", Escape asks before it discards text that has been changed. Cancel never
   asks.
 - A plan that was edited by hand may give its dogs and blocks any distinct ids.
-- A long name shrinks, and is then cut. A dog's name loses its middle, and keeps its whole last word if
-  that fits beside the "…". Other typed text loses its end. Race numbers and captions only shrink. In
-  the list of entrants a dog's name doesn't shrink, and is cut before its last word.
+- "Find a race" shows each name, handler and number whole, on more lines if need be, in any window from 390
+  to 1,920 pixels wide. If its columns don't fit, each race is a card.
+- On the sheets a long name shrinks, and is then cut. A dog's name loses its middle, and keeps its whole
+  last word if that fits beside the "…". Other typed text loses its end. Race numbers and captions only
+  shrink. In the list of entrants a dog's name doesn't shrink, and is cut before its last word.
 - Wherever a bracket needs a name written in, there's a space free of print, at least 6 mm high and
   25 mm wide on A4. It's under the caption, or beside it in a low lane.
 - A pool's columns are headed by row numbers if they're narrow, or if a reference would be cut short.

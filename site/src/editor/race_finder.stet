@@ -49,7 +49,7 @@ fn full_name(wall: Wall, runner: Runner) -> Text {
 pub view RaceFinder(on.open: Size, on.close) {
   live rows = List.filled_by(state.day.races.size, at => listing(state.sheets, at))
   live columns = [
-    data_table.column("number", "Race", width: 120),
+    data_table.column("number", "Race", width: 80, cell_class: "wrap"),
     data_table.column(
       "time",
       "Time",
@@ -61,12 +61,13 @@ pub view RaceFinder(on.open: Size, on.close) {
       "class",
       "Class",
       hidden: not state.current.by_size.is_on,
-      width: 150,
+      width: 100,
+      cell_class: "wrap",
       searchable: false,
     ),
-    data_table.column("round", "Round"),
-    data_table.column("red", "Red course"),
-    data_table.column("blue", "Blue course"),
+    data_table.column("round", "Round", cell_class: "wrap"),
+    data_table.column("red", "Red course", cell_class: "wrap"),
+    data_table.column("blue", "Blue course", cell_class: "wrap"),
     data_table.column("page", "Sheet", width: 90, searchable: false),
   ]
   live table = data_table.table(@rows, it => "{it.number}", @columns, is_paged: false)
@@ -82,6 +83,7 @@ pub view RaceFinder(on.open: Size, on.close) {
     <data_table.Table
       table={@table}
       label="All races"
+      class="in-pane"
       empty="No race matches."
       style.max-height="62dvh"
     >
@@ -94,10 +96,12 @@ pub view RaceFinder(on.open: Size, on.close) {
           >
             "Page {row.page}"
           </button>
+        } else if field == "number" {
+          <span class="race-number">"{@table.cell_text(row, field)}"</span>
+          if row.is_hurried { " " <span class="badge warning">"No rest"</span> }
         } else {
           "{@table.cell_text(row, field)}"
         }
-        if field == "number" and row.is_hurried { " " <span class="badge warning">"No rest"</span> }
       }
     </data_table.Table>
     if @rows.any(it => it.is_hurried) {

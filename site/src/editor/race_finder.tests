@@ -75,7 +75,7 @@ test "“No rest” is clear of the race's number" {
   for number in [31, 38] { expect_mark_is_clear(tab, number) }
 }
 
-const widths = [390, 480, 600, 700, 720, 740, 760, 768, 800, 850, 900, 1024, 1100, 1400, 1920]
+const widths = [390, 480, 600, 700, 760, 780, 800, 830, 835, 850, 900, 1024, 1100, 1400, 1920]
 
 test "every cell is whole and in sight, in any window from a phone's to a wide screen's" {
   set_time_limit(4m)
@@ -96,6 +96,8 @@ test "every cell is whole and in sight, in any window from a phone's to a wide s
     for cell in tab.bounding_boxes(css("td")) {
       expect frame.x < cell.x and cell.x + cell.width < frame.x + frame.width
     }
+
+    expect not tab.overflows_horizontally(css("div:has(> table)"))
 
     // Races 2 and 3 have every dog between them, and both are marked.
     for number in [2, 3] {
