@@ -80,10 +80,10 @@ typed in alone.
 - A tick changes only when races are run, and so their numbers and times. The pools, pairings, courses,
   byes and pages stay as they were.
 - **A race still comes after the races that supply its runners.** So if a ticked block feeds an unticked one,
-  the races that the unticked one waits for can't be last. Each is put off until no unticked race can be
-  run, and the rest of the ticked block ends the day. In "Knockout with a second chance", ticking the
-  knockout saves its semifinals, its race for third and its final. The second chance's races are then run
-  as soon as their runners are known, so many are marked "No rest".
+  the races that the unticked one waits for can't be last. There rest comes first: they're woven among the
+  unticked races, just as if they weren't ticked. The other ticked races still end the day, or their class.
+  In "Knockout with a second chance", ticking the knockout saves its semifinals, its race for third and its
+  final.
 
 ## The rules that it keeps
 
