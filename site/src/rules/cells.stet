@@ -29,7 +29,9 @@ pub fn first_row(text: Str, separators: [Text]) -> List<Cell> {
     if cell.separator is none { break }
   }
 
-  while row is [.., before, last] and is_stray(before.separator else "") and ends_its_line(last.written) {
+  while row is [.., before, last]
+      and is_stray(before.separator else "")
+      and ends_its_line(last.written) {
     row.pop()
   }
 
@@ -60,7 +62,10 @@ fn cut(text: Str, start: Size, separators: [Text]) -> Cell {
   from text
 
   for at in start..text.size {
-    if text[at] == '\n' { return Cell { written: text[..at], separator: none, rest: text[at + 1..] } }
+    if text[at] == '\n' {
+      return Cell { written: text[..at], separator: none, rest: text[at + 1..] }
+    }
+
     for separator in separators {
       end = at + separator.size
       if text.bytes[at..].starts_with(separator) {

@@ -68,7 +68,7 @@ fn split(text: Str, choice: Size) -> (Row, Str) {
 data Lead {
   rest: Str,
   is_numbered: Bool,
-  has_marker: Bool,  // The name's own cell began with numbering, as in "1. Rex".
+  has_marker: Bool,      // The name's own cell began with numbering, as in "1. Rex".
   blank_ended_by: Str?,  // The separator before the name, if the cell before that is blank.
 }
 
@@ -86,7 +86,12 @@ fn read_lead(text: Str, ends: [Text]) -> Lead {
     has_number = marked is not none or name != words
     is_numbered = is_numbered or has_number
     if not name.is_empty() or cell.separator is none {
-      return Lead { rest: marked else rest, is_numbered, has_marker: marked is not none, blank_ended_by }
+      return Lead {
+        rest: marked else rest,
+        is_numbered,
+        has_marker: marked is not none,
+        blank_ended_by,
+      }
     }
 
     // "2. , Bo" has a blank after its number, but "2.,Bo" and a spreadsheet have it in a column.
@@ -101,13 +106,21 @@ fn read_lead(text: Str, ends: [Text]) -> Lead {
 fn after_bullet(text: Str) -> Str? {
   start = cells.skip_padding(text)
   rest = start[(try bullets.first_where(it => start.starts_with(it))).size..]
-  if rest.starts_with(" ") or rest.starts_with("\u{a0}") or rest.starts_with("\t") { rest } else { none }
+  if rest.starts_with(" ") or rest.starts_with("\u{a0}") or rest.starts_with("\t") {
+    rest
+  } else {
+    none
+  }
 }
 
 // What follows "12." or "12)", if that's how `text` begins.
 fn after_number(text: Str) -> Str? {
   (digits, rest) = unicode.split_prefix_where(cells.skip_padding(text), c => c.is_digit())
-  if digits.is_empty() { none } else { some(rest.strip_prefix(".") else try rest.strip_prefix(")")) }
+  if digits.is_empty() {
+    none
+  } else {
+    some(rest.strip_prefix(".") else try rest.strip_prefix(")"))
+  }
 }
 
 // A cell that's only a number has nothing left.
