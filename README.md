@@ -121,8 +121,7 @@ entrants has been read, and end before the sheets are drawn. What they leave out
 - A race is numbered after the races that supply its runners. For a place in a pool, that's every race in
   the pool. Every race has exactly one number.
 - A ticked block's races come after all the unticked ones, unless a ticked race supplies an unticked one.
-  Even then, a ticked race goes early only if an unticked one waits for it, directly or through other races,
-  and only when no unticked race can be run.
+  Even then, a ticked race goes early only if an unticked one waits for it, directly or through other races.
 - On a podium, the best dog of the first feed keeps the place that it came with, and no dog is called 1st
   unless it came 1st in what feeds that podium. The other dogs are counted on from there, so they may not
   keep their places: a winner that comes by a later feed isn't 1st.
@@ -170,9 +169,10 @@ The proofs stop short of these, which are **only tested**:
 - That pools are even in size and no larger than was chosen, who has which course, rest between races, and
   keeping pool mates apart in a knockout or in later pools. That no pool mates share a later pool, if only
   1st and 2nd go on, is tried at every size that there can be.
-- That a tick leaves the pools, pairings, courses, byes and pages as they were, and how the ticked blocks
-  are woven with each other. [printout.tests](site/src/paper/printout.tests) compares generated days with
-  and without ticks.
+- That a tick leaves the pools, pairings, courses, byes and pages as they were, how the ticked blocks
+  are woven with each other, and that a ticked race that has to run early is woven in as if it weren't ticked.
+  [printout.tests](site/src/paper/printout.tests) and [running_order.tests](site/src/rules/running_order.tests)
+  compare generated days with and without ticks.
 - The classes' names, the sizes and headings in the two lists, and that no heading ends a column.
 - The warnings, "Find a race" and its "No rest" marks, the start times, the figures, saving and undo.
 

@@ -69,6 +69,30 @@ test "the consolation cup can be last instead, or both cups can share the end" {
   expect sheets(tab) == before
 }
 
+test "ticking the pools, which both cups wait for, changes no sheet" {
+  set_time_limit(2m)
+  tab = open_with(the_sixteen())
+  if each(false, true) { tick(tab, "Main cup") }
+  before = sheets(tab)
+  tick(tab, "Pools")
+  expect tab.is_checked("Save for last: Pools") and sheets(tab) == before
+}
+
+test "rest comes first in the rounds of a ticked knockout that a second chance waits for" {
+  set_time_limit(2m)
+  tab = open_with(plan_for(:second_chance, 16))
+  before = tab.texts(css(".turn, .fixture text"))[..21 * 3].list()
+  tick(tab, "Knockout")
+  expect tab.texts(css(".turn, .fixture text"))[..21 * 3] == before
+  expect races_in(tab, "Second chance", round: "Final") == [23]
+  expect races_in(tab, "Knockout", round: "Semifinal") == [24, 25]
+  expect races_in(tab, "Knockout", round: "Third place") == [26]
+  expect races_in(tab, "Knockout", round: "Final") == [27]
+  tab.click("Find a race")
+  expect tab.texts(css("td:first-child", showing: "No rest"))
+    == ["22 No rest", "23 No rest", "26 No rest"]
+}
+
 test "a final pool can be saved until a knockout is over" {
   set_time_limit(2m)
   var day = plan_for(:final_pool, 12)

@@ -93,8 +93,8 @@ pub fn Draw.new(entrant_count: Size, blocks: [Block]) -> Draw {
     has_runner(result.places, :entrant(n)) == (n < entrant_count)
   }
 
-  // A block that's saved for last is put off as far as the races that wait for its runners allow.
-  claim running_order.ticked_give_way(result.races, blocks)
+  // A block that's saved for last ends the day, apart from the races that an unticked one waits
+  // for.
   claim running_order.ticked_are_early_only_if_needed(result.races, blocks)
 
   var places = List.filled_by(entrant_count, n => Place {

@@ -15,17 +15,6 @@ spec fn is_ticked(race: Race, blocks: [Block]) -> Bool {
   blocks.get(race.fixture.stage()) is some(block) and block.is_saved_for_last
 }
 
-// A ticked race is run only when each unticked one that's left is still waiting for a runner.
-pub spec fn ticked_give_way(races: [Race], blocks: [Block]) -> Bool {
-  every later in 0..races.size {
-    every at in 0..later {
-      if is_ticked(races[at], blocks) and not is_ticked(races[later], blocks) {
-        any between in at..later { races[between].supplies(races[later]) }
-      }
-    }
-  }
-}
-
 // The day ends with only ticked races, and any ticked race before those supplies another that's
 // before them too. So it's only early if an unticked race waits for it, directly or through others.
 pub spec fn ticked_are_early_only_if_needed(races: [Race], blocks: [Block]) -> Bool {
@@ -44,34 +33,51 @@ spec fn are_needed(races: [Race], blocks: [Block]) -> Bool {
 
 // Unless a ticked race supplies an unticked one, all the ticked races come after all the others.
 pub proof fn ticked_are_last(races: [Race], blocks: [Block], at: Size, later: Size) {
-  require ticked_give_way(races, blocks)
+  require is_in_order(races)
+    and ticked_are_early_only_if_needed(races, blocks)
     and at <= later < races.size
     and is_ticked(races[at], blocks)
-  require every race in races {
+  require ticked_supply_only_ticked(races, blocks)
+  claim is_ticked(races[later], blocks)
+
+  prove every end in at + 1..=races.size { not are_needed(races[..end], blocks) } by {
+    is_never_needed(races[..end], blocks, at)
+  }
+}
+
+spec fn ticked_supply_only_ticked(races: [Race], blocks: [Block]) -> Bool {
+  every race in races {
     every other in races {
       if is_ticked(race, blocks) and race.supplies(other) { is_ticked(other, blocks) }
     }
   }
+}
 
-  claim is_ticked(races[later], blocks)
-  decreases later
+// Each such race would supply a later one that's ticked too, and the races run out.
+proof fn is_never_needed(races: [Race], blocks: [Block], at: Size) {
+  require is_in_order(races) and ticked_supply_only_ticked(races, blocks)
+  require at < races.size and is_ticked(races[at], blocks)
+  claim not are_needed(races, blocks)
+  decreases races.size - at
 
-  prove every between in at..later { is_ticked(races[between], blocks) } by {
-    ticked_are_last(races, blocks, at, between)
+  prove every next in at + 1..races.size {
+    if races[at].supplies(races[next]) { not are_needed(races, blocks) }
+  } by {
+    if races[at].supplies(races[next]) { is_never_needed(races, blocks, next) }
   }
 }
 
-// `draft` has one block's races after another's.
+// `draft` has one block's races after another's. A ticked race that can't be late is woven in like
+// any other, since putting it off would only cost the dogs their rest.
 pub fn arrange(draft: [Race], blocks: [Block]) -> List<Race> {
   proved require is_in_order(draft)
   claim is_in_order(result)
   claim is_permutation(result, draft)
-  claim ticked_give_way(result, blocks)
   claim ticked_are_early_only_if_needed(result, blocks)
 
   (early, late) = split(draft, blocks)
-  opening = weave(early, none, blocks)
-  ending = weave(late, opening.last(), blocks)
+  opening = weave(early, none)
+  ending = weave(late, opening.last())
   prove are_needed((opening + ending)[..opening.size], blocks)
   prove every race in (opening + ending)[opening.size..] { is_ticked(race, blocks) }
   opening + ending
@@ -99,11 +105,10 @@ fn split(draft: [Race], blocks: [Block]) -> (List<Race>, List<Race>) {
 
 // Running one block after another would do, but would tire the dogs, so this weaves the pools and
 // the brackets together. `previous` is the race before them all.
-fn weave(draft: [Race], previous: Race?, blocks: [Block]) -> List<Race> {
+fn weave(draft: [Race], previous: Race?) -> List<Race> {
   proved require is_in_order(draft)
   claim is_in_order(result)
   claim is_permutation(result, draft)
-  claim ticked_give_way(result, blocks)
 
   // `holdups` says how many of the waiting races each one is waiting for.
   var waiting = draft.list(), order = List<Race>()
@@ -117,19 +122,9 @@ fn weave(draft: [Race], previous: Race?, blocks: [Block]) -> List<Race> {
 
     invariant is_permutation(order + waiting, draft)
     invariant counts_holdups(holdups, waiting)
-    invariant ticked_give_way(order, blocks)
-
-    // An unticked race that a ticked one went ahead of had a supplier still to run.
-    invariant every at, numbered in order {
-      every race in waiting {
-        if is_ticked(numbered, blocks) and not is_ticked(race, blocks) {
-          (any it in order[at..] { it.supplies(race) }) or any it in waiting { it.supplies(race) }
-        }
-      }
-    }
 
     before = if order.is_empty() { previous } else { order.last() }
-    next = choose_next(waiting, holdups, before, blocks)
+    next = choose_next(waiting, holdups, before)
     order.push(take_out(edit waiting, edit holdups, next))
   }
 
@@ -157,21 +152,16 @@ fn take_out(edit waiting: List<Race>, edit holdups: List<Int>, next: Size) -> Ra
 }
 
 // The position of the most urgent race that isn't waiting for another. The first never is.
-fn choose_next(waiting: [Race], holdups: [Int], previous: Race?, blocks: [Block]) -> Size {
+fn choose_next(waiting: [Race], holdups: [Int], previous: Race?) -> Size {
   require not waiting.is_empty()
   proved require is_in_order(waiting) and counts_holdups(holdups, waiting)
   claim result < waiting.size
   claim every ahead in 0..result { not waiting[ahead].supplies(waiting[result]) }
-  claim if is_ticked(waiting[result], blocks) {
-    every at, race in waiting { is_ticked(race, blocks) or holdups[at] > 0 }
-  }
 
-  var best: Size = 0, best_priority = priority(waiting[0], previous, blocks)
+  var best: Size = 0, best_priority = priority(waiting[0], previous)
   for at, race in waiting {
-    invariant best_priority.is_put_off == is_ticked(waiting[best], blocks)
-
     if holdups[at] > 0 { continue }
-    candidate = priority(race, previous, blocks)
+    candidate = priority(race, previous)
     if candidate < best_priority {
       best = at
       best_priority = candidate
@@ -182,25 +172,16 @@ fn choose_next(waiting: [Race], holdups: [Int], previous: Race?, blocks: [Block]
 }
 
 // The lowest goes first, and each field only settles a tie in those before it.
-type Priority {
-  is_put_off: Bool,
-  is_unrested: Bool,
-  is_knockout: Bool,
-  round: Int,
-  stage: Int,
-  turn: Int,
-}
+type Priority { is_unrested: Bool, is_knockout: Bool, round: Int, stage: Int, turn: Int }
 
 Priority is Ordered
 
 // Brackets keep in step by how far they are from their finals. The first in the plan is taken to be
 // the main one, so its final ends the day, unless running it sooner gives another dog a rest.
-fn priority(race: Race, previous: Race?, blocks: [Block]) -> Priority {
-  is_put_off = is_saved(race, blocks)
+fn priority(race: Race, previous: Race?) -> Priority {
   is_unrested = previous is some(last) and last.may_share_a_dog(race)
   match race.fixture {
     :pool(pool, round) => Priority {
-      is_put_off,
       is_unrested,
       is_knockout: false,
       round,
@@ -208,7 +189,6 @@ fn priority(race: Race, previous: Race?, blocks: [Block]) -> Priority {
       turn: pool.index,
     }
     :knockout(it) => Priority {
-      is_put_off,
       is_unrested,
       is_knockout: true,
       round: -bracket.round_size(it.id),

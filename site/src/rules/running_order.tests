@@ -44,8 +44,9 @@ test "a ticked cup waits for the other, and two that are ticked are woven as if 
 }
 
 test "a ticked knockout runs the rounds that a second chance waits for, and saves the rest" {
-  expect blocks_in_turn(16, ticked(Format.second_chance.blocks(:english), [0]))
-    == "001001001001010110101110000"
+  plan = Format.second_chance.blocks(:english)
+  expect Draw(16, ticked(plan, [0])).races[..21] == Draw(16, plan).races[..21]
+  expect blocks_in_turn(16, ticked(plan, [0]))[21..] == "110000"
 }
 
 test "a ticked cup that nothing waits for isn't woven in with one that has to run early" {
@@ -80,12 +81,16 @@ fn check_put_off(field: Size, plan: [Block]) {
     left = races[at..]
     others = left.filter(it => not is_ticked(it, plan))
     if not is_ticked(race, plan) or others.is_empty() { continue }
-    expect others.all(other => left.any(it => it.supplies(other)))
     expect is_waited_for(race, left[1..], plan)
   }
+
+  // Up to the last unticked race, the order is the one that those races would have with no ticks.
+  opening = races[..(races.find_last_where(it => not is_ticked(it, plan)) else -1) + 1]
+  draft = Draw(field, plan).stages.flat_map(it => it.races).filter(it => opening.has(it))
+  expect arrange(draft, ticked(plan, [])) == opening
 }
 
-test "a ticked race comes before an unticked one only if none can be run, and one waits for it" (
+test "a ticked race comes before an unticked one only if one waits for it, and is then woven in" (
   field: Field,
   sketched: List<Sketch>,
 ) {
