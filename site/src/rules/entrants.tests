@@ -282,3 +282,8 @@ test "a row has no dog only if its first name is between a blank cell and a size
     expect dogs_in(line) == ["Loke|M|"]
   }
 }
+
+test "a size inside a quoted cell doesn't choose a separator that would cut that cell" {
+  expect dogs_in(`Rex;Lind, Anna;"klass A, B, L, osv"`) == ["Rex|Lind, Anna|"]
+  expect dogs_in(`Rex, Anna, S, "A; B; L; osv", kommer sent; ring`) == ["Rex|Anna|S"]
+}

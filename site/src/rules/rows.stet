@@ -35,14 +35,21 @@ pub fn read(text: Str) -> List<Row> {
 // A position in `separators`, for the row that `text` begins with.
 fn choose_separator(text: Str) -> Size {
   lead = read_lead(text, separators)
-  var seen = cells.first_row(lead.rest, separators).filter_map(it => it.separator)
+  pieces = cells.first_row(lead.rest, separators)
+  var seen = pieces.filter_map(it => it.separator)
   if lead.blank_ended_by is some(it) and not cells.is_stray(it) { seen.push(it) }
 
   // A lone name has none to choose from, and the weakest lets any of them end its numbering.
   choices = separators.filter(it => seen.has(it)).filter_map(it => separators.find(it))
   strongest = choices.first() else return separators.size - 1
   if separators[strongest] == "\t" { return strongest }
-  choices.first_where(it => split(text, it).0.dog_size() is not none) else strongest
+
+  // Only a piece of its own counts as a size, and not one that's cut out of a quoted cell.
+  sized = pieces.filter(it => sizes.read(it.text()) is not none)
+  choices.first_where(
+    choice => sized.any(it => it.separator is none or it.separator == separators[choice])
+      and split(text, choice).0.dog_size() is not none
+  ) else strongest
 }
 
 // The row that `text` begins with, and the text after it. Its numbering may end at a stronger
