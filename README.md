@@ -49,6 +49,26 @@ typed in alone.
 - **"Edit"** adds quotes or a number where a name would otherwise be misread. A list that's used unchanged
   alters no dog, handler or size, whatever the names hold.
 
+**What can still be misread.** The dialog shows only the first dog and the counts, so look over the list.
+Here ⇥ is a tab.
+
+- A dog called 007 in a cell of its own is taken for numbering, as in `2⇥007⇥Erik`, and its handler is entered
+  instead. Write `2. 007⇥Erik`.
+- A number with only a space after it isn't numbering. `1 Zorro, Anna` is a dog called "1 Zorro", just as
+  `50 Cent, Cia` is one called "50 Cent". Nor is a number before a weaker separator, as in `1 - Zorro, Anna`.
+- A name with a separator in it is split if nothing follows it, as in `Rex, the Great⇥`. Put it in quotes.
+- A note that looks like a row with a size can choose the separator, if the row has no size and no tabs, as in
+  `Rex;Anna;klass A, B, L`. Put the note in quotes.
+- A row with no dog enters its handler, unless the size comes next. So `⇥Bo` is a dog called Bo. With the
+  handlers first, so is `Bo⇥⇥S`. A row with only a size is a dog called "S".
+- A dog whose handler is called M, after a blank cell, is left out as a row with no dog.
+- A first dog called Namn, or one whose handler is called Owner, is taken for headings unless it's numbered.
+  Headings in other words, or further down, are entered as a dog.
+- `"Bamse" och "Lillen"` loses its outer quotes. A quote that opens a cell by mistake joins the rows below to
+  it, if the next quote ends a cell.
+- A plan that was edited by hand may have a blank name, or one with a line break or with spaces at its ends.
+  "Edit" can't spell those, so they're only kept if the whole list is unchanged.
+
 ## Sizes and classes
 
 - A dog is XS, S, M, L or XL, or has no size. In a pasted or typed line, the size is the first cell after
@@ -146,8 +166,9 @@ warns of that.
 
 The proofs stop short of these, which are **only tested**:
 
-- **Reading a pasted list,** which decides who the entrants are. [REVIEWS.md](REVIEWS.md) has lists that
-  are misread.
+- **Reading a pasted list,** which decides who the entrants are. [entrants.tests](site/src/rules/entrants.tests)
+  draws tables, spells them with every separator and numbering, and expects their dogs back. It also writes
+  drawn names out as "Edit" does, and reads them again.
 - **The drawing:** that each name, number and reference is printed in the right box, and whole.
   [sheet.tests](site/src/sheets/sheet.tests) reads the drawn sheets as a steward would,
   and follows every reference there and back: in each format, in a dozen tangled plans and with 256 dogs.
@@ -175,6 +196,7 @@ The proofs stop short of these, which are **only tested**:
   compare generated days with and without ticks.
 - The classes' names, the sizes and headings in the two lists, and that no heading ends a column.
 - The warnings, "Find a race" and its "No rest" marks, the start times, the figures, saving and undo.
+  [race_finder.tests](site/src/editor/race_finder.tests) measures the cells of "Find a race" at 15 widths.
 
 The Swedish hasn't been read by a native speaker, and printing was checked as PDF, not on paper.
 

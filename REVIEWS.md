@@ -1,5 +1,8 @@
 # Reviews
 
+Each describes the commit that it names. The bugs in these two have since been mended, apart from the dog called
+007, and the first one's questions 2 and 4 have been answered. README.md says what holds today.
+
 ## 2027-01-08, of d230bc2
 
 Four bugs, all in reading a pasted list. None was found in the draw, the numbering, "Save for last" or the
