@@ -41,8 +41,8 @@ typed in alone.
   or blank. Blank cells at the start of the row aren't counted.
 - **Quotes.** A cell that begins and ends with double quotes is one cell, whatever separators or line breaks
   it holds, and loses those quotes. Within it, two quotes stand for one, and a line break is a space. Any
-  other quote is ordinary text, so `"Bamse" av Ek` keeps its own. A quote that isn't doubled has to end the
-  cell for it to hold a separator or a line break.
+  other quote is ordinary text, so `"Bamse" av Ek` keeps its own. A cell can only hold separators or line
+  breaks if every quote within it is doubled, as a spreadsheet's are.
 - **A row with no dog** is one whose first name comes straight after a blank cell, and straight before a
   size, as in ", Bo, S". It's left out, and the dialog says how many were. With "The handler comes first",
   it's a dog with no handler.
