@@ -1,5 +1,6 @@
 // Whole days that are raced by size, read back from the page.
 import test_tabs { BrowserTab, css, open_tab }
+import time
 import ./helpers { open_with, sized_plan, the_six, the_twenty }
 import ./rules/blocks { Block, Feed }
 
@@ -167,4 +168,15 @@ test "random use never breaks a day that's raced by size" {
   tab = open_with(the_six())
   tab.click(each("Entrants", "Blocks", "Event"))
   tab.run_random_steps(40)
+}
+
+test "the pools' letters run on past Z, and the clock past midnight, from one class to the next" {
+  set_time_limit(3m)
+  var plan = sized_plan(:league, List.filled_by(84, n => some(if n < 78 { :s } else { :l })))
+  plan.blocks = [Block { ..plan.blocks[0], kind: :pools(3) }]
+  plan.first_race = time.TimeOfDay.of(20, 0, 0)
+  tab = open_with(plan)
+  titles = tab.texts(css(".class-name, .pool .title"))
+  expect titles[titles.size - 4..] == ["Pool Z", "Class L", "Pool AA", "Pool AB"]
+  expect tab.texts(css(".clock"))[77..80] == ["23:51", "23:59", "00:02"]
 }

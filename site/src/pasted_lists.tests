@@ -110,3 +110,18 @@ test "such rows are counted even if there are no others, and are dogs if the han
   tab.click("Use this list")
   expect listed(tab) == ["Sigge||xs", "Molly||s"]
 }
+
+test "Edit adds a number, a tab or quotes only where a name would be misread" {
+  lines = [
+    ("1. Namn, Anna", "1. Namn, Anna"),
+    ("2. 007, Erik, S", "2. 007, Erik, S"),
+    (`"Rex, the Great", Åsa`, "Rex, the Great\tÅsa"),
+    (`"- Molly"`, `"- Molly"`),
+    (`"""Sigge""", Bo`, `"""Sigge""", "Bo"`),
+    ("Loke,, XS", "Loke, , XS"),
+  ]
+  tab = pasted(lines.map(it => it.0).join("\n"))
+  tab.click("Use this list")
+  tab.click("Edit")
+  expect tab.value("One dog to a line") == lines.map(it => it.1).join("\n")
+}

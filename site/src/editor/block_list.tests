@@ -107,3 +107,30 @@ test "pools and knockouts can be saved for last, and a new one isn't" {
     it => tab.is_checked("Save for last: {it}")
   ) == [false, true, false, false]
 }
+
+test "a block whose name is rubbed out goes by its kind, in the sheets' language" {
+  set_time_limit(2m)
+  tab = open_blocks(:two_cups, 16)
+  tab.type("Name of block 2", "")
+  expect tab.texts(css(".bracket .title")) == ["Knockout", "Consolation cup"]
+  expect tab.texts(css(".standing .signpost"))[0] == "→ race 29, p. 3 (Knockout)"
+  tab.click("Event")
+  tab.type("Language", "Svenska")
+  expect tab.texts(css(".bracket .title")) == ["Slutspel", "B-slutspel"]
+}
+
+test "a feed whose places have gone is pointed out in its block, on the tab and before printing" {
+  set_time_limit(2m)
+  tab = open_blocks(:one_cup, 8)
+  tab.type("Pool size in Pools", "Up to 8 in a pool")
+  tab.click("More places for Knockout")
+  tab.type("Source of Knockout, feed 2", "Pools")
+  tab.type("First place of Knockout, feed 2", "5th")
+  tab.type("Pool size in Pools", "Up to 4 in a pool")
+  warning = "One of its feeds asks for places that no dog has."
+  expect tab.texts(css(".outcome"))[1] == "4 dogs · 4 races"
+  expect tab.texts(css(".note")) == [warning]
+  expect tab.texts(css("[role=tab]")) == ["Entrants", "Blocks 1", "Event"]
+  tab.click("Print")
+  expect tab.is_visible("Is this what you meant?") and tab.is_visible("Knockout: {warning}")
+}

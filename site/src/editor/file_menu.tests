@@ -1,4 +1,5 @@
 import test_tabs { BrowserTab, css, open_tab, role }
+import time
 import ../helpers { open_with, plan_for }
 
 with test_tabs
@@ -64,4 +65,43 @@ test "a podium can be added to a plan in which a block has the largest id, or th
   tab.type("Source of Podium 2, feed 1", "Knockout")
   tab.reload()
   expect tab.texts(css(".step")) == ["1", "2", "3", "4"]
+}
+
+test "a new event keeps only the language and the paper" {
+  tab = open_with(Plan {
+    ..plan_for(:league, 3),
+    title: "Höst",
+    language: :swedish,
+    paper: :a3,
+    has_lists: false,
+    first_race: time.TimeOfDay.of(9, 0, 0),
+    minutes_per_race: 5,
+  })
+
+  for step in ["File", "New event"] { tab.click(step) }
+  expect tab.count(css(".names")) == 0
+  tab.click("Event")
+  fields = ["Language", "Paper", "Name of the event", "First race at", "Minutes per race"]
+  expect fields.map(it => tab.value(it)) == ["swedish", "a3", "", "", "3"]
+  expect tab.is_checked("Add a start list and a running order")
+  tab.click("Blocks")
+  expect tab.count(css(".block")) == 3
+  expect [1, 2, 3].map(it => tab.value("Name of block {it}"))
+    == ["Gruppspel", "Slutspel", "Prispall"]
+  for step in ["File", "Save to a file"] { tab.click(step) }
+  expect tab.downloads().map(it => it.name) == ["wall sheets.json"]
+}
+
+fn dogs_races_and_sheets(tab: BrowserTab) -> List<Text> {
+  figures = tab.texts(css(".figures dd"))
+  [figures[0], figures[1], figures[4]]
+}
+
+test "the example can be shown in place of a day, which Ctrl+Z brings back" {
+  notice = "This day is an example. Change it, and the sheets follow."
+  tab = open_with(plan_for(:knockout, 4))
+  for step in ["File", "Show the example"] { tab.click(step) }
+  expect dogs_races_and_sheets(tab) == ["14", "31", "7"] and tab.is_visible(notice)
+  tab.press("ctrl+z")
+  expect dogs_races_and_sheets(tab) == ["4", "4", "3"] and not tab.is_visible(notice)
 }

@@ -287,3 +287,17 @@ test "a size inside a quoted cell doesn't choose a separator that would cut that
   expect dogs_in(`Rex;Lind, Anna;"klass A, B, L, osv"`) == ["Rex|Lind, Anna|"]
   expect dogs_in(`Rex, Anna, S, "A; B; L; osv", kommer sent; ring`) == ["Rex|Anna|S"]
 }
+
+test "the lines that README.md warns of are read as it says" {
+  expect dogs_in("2\t007\tErik") == ["Erik||"]
+  expect dogs_in("2. 007\tErik") == ["007|Erik|"]
+  expect dogs_in(`"Bamse" och "Lillen"`) == [`Bamse" och "Lillen||`]
+  expect dogs_in("Rex;Anna;klass A, B, L") == ["Rex;Anna;klass A|B|L"]
+  expect dogs_in("Rex, the Great\t") == ["Rex|the Great|"]
+  expect dogs_in("\tBo") == ["Bo||"]
+  expect read("Bo\t\tS", is_handler_first: true) == [Entrant { id: 0, dog: "Bo", size: :s }]
+}
+
+test "there may be several rows of headings, but none below the first dog" {
+  expect dogs_in("Startnr\n#, Dog, Handler\nRex, Bo\nHund, Förare") == ["Rex|Bo|", "Hund|Förare|"]
+}
