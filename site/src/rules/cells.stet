@@ -1,11 +1,25 @@
 // Cuts pasted text into cells. One that's in double quotes may hold separators and line breaks.
+//
+// Two kinds of character are passed over. *Padding* can't be seen, and is left out round any cell.
+// A *stray* is a tab or a semicolon, and is left out at either end of a line.
 import unicode
 
+// The strongest is first. A name may hold any that are weaker than its row's.
+pub table Separator | text: Str {
+  tab               | "\t"
+  semicolon         | ";"
+  comma             | ","
+  dash              | " – "
+  hyphen            | " - "
+}
+
+pub fn Separator.and_stronger(self) -> [Separator] { Separator.all[..=Int(self)] }
+
 // A cell as it's written, and what follows it. The last cell in a row has no separator.
-pub data Cell { written: Str, separator: Str?, rest: Str }
+pub data Cell { written: Str, separator: Separator?, rest: Str }
 
 // The cell that `text` begins with, which may end at any of the separators.
-pub fn first(text: Str, separators: [Text]) -> Cell {
+pub fn first(text: Str, separators: [Separator]) -> Cell {
   from text
 
   if quoted_size(text) is some(size) {
@@ -16,9 +30,9 @@ pub fn first(text: Str, separators: [Text]) -> Cell {
   cut(text, 0, separators)
 }
 
-// The cells in the row that `text` begins with. There's always at least one. Tabs and semicolons at
-// the row's end are strays, which make no cell and aren't part of one.
-pub fn first_row(text: Str, separators: [Text]) -> List<Cell> {
+// The cells in the row that `text` begins with. There's always at least one. Strays at the row's
+// end make no cell, and aren't part of one.
+pub fn first_row(text: Str, separators: [Separator]) -> List<Cell> {
   from text
 
   var row = List<Cell>(), rest = text
@@ -30,35 +44,18 @@ pub fn first_row(text: Str, separators: [Text]) -> List<Cell> {
   }
 
   while row is [.., before, last]
-      and is_stray(before.separator else "")
+      and before.separator is some(separator)
+      and separator.may_be_stray()
       and ends_its_line(last.written) {
     row.pop()
   }
 
-  written = unicode.split_suffix_where(row[row.size - 1].written, is_edge).0
+  written = unicode.split_suffix_where(row[row.size - 1].written, is_stray_or_padding).0
   row[row.size - 1] = Cell { written, separator: none, rest }
   row
 }
 
-pub fn is_stray(separator: Str) -> Bool { separator == "\t" or separator == ";" }
-
-// What may be at either end of a line without being part of it.
-fn is_edge(c: Char) -> Bool { is_padding(c) or c == '\t' or c == ';' }
-
-fn ends_its_line(text: Str) -> Bool {
-  rest = unicode.split_prefix_where(text, is_edge).1
-  rest.is_empty() or rest.starts_with("\n")
-}
-
-// Cuts after the last of the tabs and semicolons that `text` begins with. The spaces after that may
-// be part of a separator.
-pub fn split_leading_strays(text: Str) -> (Str, Str) {
-  edge = unicode.split_prefix_where(text, is_edge).0
-  strays = unicode.split_suffix_where(edge, is_padding).0
-  (strays, text[strays.size..])
-}
-
-fn cut(text: Str, start: Size, separators: [Text]) -> Cell {
+fn cut(text: Str, start: Size, separators: [Separator]) -> Cell {
   from text
 
   for at in start..text.size {
@@ -67,9 +64,8 @@ fn cut(text: Str, start: Size, separators: [Text]) -> Cell {
     }
 
     for separator in separators {
-      end = at + separator.size
-      if text.bytes[at..].starts_with(separator) {
-        return Cell { written: text[..at], separator: text[at..end], rest: text[end..] }
+      if text.bytes[at..].starts_with(separator.text) {
+        return Cell { written: text[..at], separator, rest: text[at + separator.text.size..] }
       }
     }
   }
@@ -101,11 +97,32 @@ pub fn may_leave_a_quote_open(line: Str) -> Bool {
   unicode.split_suffix_where(before, unicode.is_letter).1.is_empty()
 }
 
-// Emails leave zero-width spaces and marks of direction about, which `unicode.trim` would keep.
-fn is_invisible(c: Char) -> Bool { c.is_space() or unicode.category(c) == :format }
+// Emails leave zero-width spaces and marks of direction about, which `unicode.trim` would keep. A
+// tab or a line break isn't padding, since it ends a cell.
+fn is_padding(c: Char) -> Bool {
+  c is not '\t' | '\n' and (c.is_space() or unicode.category(c) == :format)
+}
 
-fn is_padding(c: Char) -> Bool { is_invisible(c) and c != '\t' and c != '\n' }
+fn is_stray(c: Char) -> Bool { c is '\t' | ';' }
+
+fn is_stray_or_padding(c: Char) -> Bool { is_stray(c) or is_padding(c) }
+
+pub fn Separator.may_be_stray(self) -> Bool { @text.chars.all(is_stray) }
 
 pub fn skip_padding(text: Str) -> Str { unicode.split_prefix_where(text, is_padding).1 }
 
-pub fn trimmed(text: Str) -> Str { unicode.trim_where(text, is_invisible) }
+// A quoted cell may have tabs and line breaks at its ends, as well as padding.
+pub fn trimmed(text: Str) -> Str { unicode.trim_where(text, c => c.is_space() or is_padding(c)) }
+
+fn ends_its_line(text: Str) -> Bool {
+  rest = unicode.split_prefix_where(text, is_stray_or_padding).1
+  rest.is_empty() or rest.starts_with("\n")
+}
+
+// The last of the strays that a line begins with, and the text after it. That keeps its padding,
+// since a space there may be part of a separator.
+pub fn skip_strays(line: Str) -> (Separator?, Str) {
+  start = unicode.split_prefix_where(line, is_stray_or_padding).0
+  strays = unicode.split_suffix_where(start, is_padding).0
+  (Separator.all.first_where(it => strays.ends_with(it.text)), line[strays.size..])
+}

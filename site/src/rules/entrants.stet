@@ -1,8 +1,8 @@
 // The list of entrants, and how it's read from whatever the secretary pastes.
 import json { Json }
 import unicode
-import ./cells
-import ./rows { Row, separators }
+import ./cells { Separator }
+import ./rows { Row }
 import ./sizes { DogSize }
 
 // A bracket of this many takes seventeen sheets, which is as far as one can be split.
@@ -73,7 +73,8 @@ pub fn write(entrants: [Entrant]) -> Text {
 // The plainest line that reads back. A dog such as "007" would be taken for numbering, unless its
 // line has a number already.
 fn write_line(entrant: Entrant, number: Int) -> Text {
-  has_separator = separators.any(it => entrant.dog.contains(it) or entrant.handler.contains(it))
+  has_separator =
+    Separator.all.any(it => entrant.dog.contains(it.text) or entrant.handler.contains(it.text))
   plain = join_cells(entrant, if has_separator { "\t" } else { ", " })
   handler = if entrant.handler.is_empty() { "" } else { cells.quoted(entrant.handler) }
   quoted = join_cells(Entrant { ..entrant, dog: cells.quoted(entrant.dog), handler }, ", ")

@@ -94,7 +94,7 @@ test "newcomers get ids of their own, whatever ids the list has" (ids: Set<Int>,
 fn sizes_in(text: Str) -> List<DogSize?> { read(text).map(it => it.size) }
 
 test "a size is read from its letters or its word, in any case, after any separator" {
-  separator = separators[each(0..separators.size)]
+  separator = Separator.all[each(0..Separator.all.size)].text
   cells = ["xs", "X-SMALL", "S", "small", "m", "Medium", "L", "lArGe", "Xl", "x-large"]
   expect sizes_in(cells.map(it => "Rex{separator}Åsa{separator} {it}").join("\n"))
     == [:xs, :xs, :s, :s, :m, :m, :l, :l, :xl, :xl]
@@ -194,7 +194,7 @@ test "a line's dog doesn't depend on its numbering, on what's at its ends, or on
   size: DogSize?,
   note: Filling,
 ) {
-  separator = separators[each(0..separators.size)]
+  separator = Separator.all[each(0..Separator.all.size)].text
   numbering = each("", "2. ", "2)", "2\t", "2.\t", "2{separator}", "• ", "•\t", "* ", "- ", "-\t")
   var line = "Tindra{separator}Anna"
   if size is some(it) {
@@ -223,7 +223,7 @@ test "a column's name in either of two cells makes headings, but only of an unnu
   is_handler_first: Bool,
 ) {
   name = column_names[each(0..column_names.size)]
-  separator = separators[each(0..separators.size)]
+  separator = Separator.all[each(0..Separator.all.size)].text
   (word, other) =
     (each(name, unicode.upper(name), unicode.lower(name)), as_exported(beside.around("Ras")))
   row = each([word, other], [other, word]).join(separator)

@@ -1,11 +1,7 @@
-// Finds the rows in a pasted list: which separator each one uses, and where its names begin.
-import unicode
-import ./cells
+// Finds the rows in a pasted list, and the separator that each one uses.
+import ./cells { Separator }
+import ./numbering
 import ./sizes { DogSize }
-
-// The strongest is first. A name may hold any that are weaker than its row's.
-pub const separators: List<Text> = ["\t", ";", ",", " – ", " - "]
-const bullets: List<Text> = ["•", "*", "-"]
 
 // The cells go from the row's first name on, and leave out the numbering and blanks before it.
 pub data Row { cells: List<Text>, is_numbered: Bool, follows_blank: Bool }
@@ -32,105 +28,44 @@ pub fn read(text: Str) -> List<Row> {
   found
 }
 
-// A position in `separators`, for the row that `text` begins with.
-fn choose_separator(text: Str) -> Size {
-  lead = read_lead(text, separators)
-  pieces = cells.first_row(lead.rest, separators)
-  var seen = pieces.filter_map(it => it.separator)
-  if lead.blank_ended_by is some(it) and not cells.is_stray(it) { seen.push(it) }
+// For the row that `text` begins with, it's a tab if there is one. Otherwise it's the strongest
+// that gives the row a size, or else the strongest that the row has.
+fn choose_separator(text: Str) -> Separator {
+  // Numbering and strays have no say, but the comma in ", Bo" does.
+  lead = numbering.read_lead(text, Separator.all)
+  pieces = cells.first_row(lead.name_cell.text, Separator.all)
+  choices = Separator.all.filter(
+    choice => pieces.any(it => it.separator == choice)
+      or (lead.blank_ended_by == choice and not choice.may_be_stray())
+  )
 
   // A lone name has none to choose from, and the weakest lets any of them end its numbering.
-  choices = separators.filter(it => seen.has(it)).filter_map(it => separators.find(it))
-  strongest = choices.first() else return separators.size - 1
-  if separators[strongest] == "\t" { return strongest }
+  strongest = choices.first() else return :hyphen
+  if strongest == :tab { return :tab }
 
   // Only a piece of its own counts as a size, and not one that's cut out of a quoted cell.
   sized = pieces.filter(it => sizes.read(it.text()) is not none)
   choices.first_where(
-    choice => sized.any(it => it.separator is none or it.separator == separators[choice])
+    choice => sized.any(it => it.separator is none or it.separator == choice)
       and split(text, choice).0.dog_size() is not none
   ) else strongest
 }
 
 // The row that `text` begins with, and the text after it. Its numbering may end at a stronger
 // separator than its own, but not at a weaker one, as in "10,000 Maniacs; Cia".
-fn split(text: Str, choice: Size) -> (Row, Str) {
+fn split(text: Str, separator: Separator) -> (Row, Str) {
   from text
 
-  lead = read_lead(text, separators[..=choice])
-  row = cells.first_row(lead.rest, [separators[choice]])
+  lead = numbering.read_lead(text, separator.and_stronger())
+  row = cells.first_row(lead.name_cell.text, [separator])
   var texts = row.map(it => it.text())
-  if not lead.has_marker { texts[0] = without_numbering(texts[0]) }
+  texts[0] = lead.name_cell.name_in(texts[0])
   (
     Row {
       cells: texts,
       is_numbered: lead.is_numbered,
-      follows_blank: lead.blank_ended_by == separators[choice],
+      follows_blank: lead.blank_ended_by == separator,
     },
     row[row.size - 1].rest,
   )
-}
-
-// What's known from the cells before a row's first name.
-data Lead {
-  rest: Str,
-  is_numbered: Bool,
-  has_marker: Bool,      // The name's own cell began with numbering, as in "1. Rex".
-  blank_ended_by: Str?,  // The separator before the name, if the cell before that is blank.
-}
-
-fn read_lead(text: Str, ends: [Text]) -> Lead {
-  from text
-
-  (strays, start) = cells.split_leading_strays(text)
-  var rest = start, marked = after_bullet(start), is_numbered = false
-  var blank_ended_by = if strays.is_empty() { none } else { some(strays.last_bytes(1)) }
-  loop {
-    if marked is none { marked = after_number(rest) }
-    cell = cells.first(marked else rest, ends)
-    words = cell.text()
-    name = if marked is none { without_numbering(words) } else { words }
-    has_number = marked is not none or name != words
-    is_numbered = is_numbered or has_number
-    if not name.is_empty() or cell.separator is none {
-      return Lead {
-        rest: marked else rest,
-        is_numbered,
-        has_marker: marked is not none,
-        blank_ended_by,
-      }
-    }
-
-    // "2. , Bo" has a blank after its number, but "2.,Bo" and a spreadsheet have it in a column.
-    is_spaced = words.is_empty() and not cell.written.is_empty() and cell.separator != "\t"
-    blank_ended_by = if has_number and not is_spaced { none } else { cell.separator }
-    rest = cell.rest
-    marked = none
-  }
-}
-
-// What follows a bullet, if `text` begins with one and then a space or a tab.
-fn after_bullet(text: Str) -> Str? {
-  start = cells.skip_padding(text)
-  rest = start[(try bullets.first_where(it => start.starts_with(it))).size..]
-  if rest.starts_with(" ") or rest.starts_with("\u{a0}") or rest.starts_with("\t") {
-    rest
-  } else {
-    none
-  }
-}
-
-// What follows "12." or "12)", if that's how `text` begins.
-fn after_number(text: Str) -> Str? {
-  (digits, rest) = unicode.split_prefix_where(cells.skip_padding(text), c => c.is_digit())
-  if digits.is_empty() {
-    none
-  } else {
-    some(rest.strip_prefix(".") else try rest.strip_prefix(")"))
-  }
-}
-
-// A cell that's only a number has nothing left.
-fn without_numbering(cell: Str) -> Str {
-  if cell.chars.all(c => c.is_digit()) { "" } else { cells.trimmed(after_number(cell) else cell) }
 }
