@@ -166,7 +166,7 @@ warns of that.
 
 The proofs stop short of these, which are **only tested**:
 
-- **Reading a pasted list,** which decides who the entrants are. [entrants.tests](site/src/rules/entrants.tests)
+- **Reading a pasted list,** which decides who the entrants are. [list_reader.tests](site/src/rules/list_reader.tests)
   draws tables, spells them with every separator and numbering, and expects their dogs back. It also writes
   drawn names out as "Edit" does, and reads them again.
 - **The drawing:** that each name, number and reference is printed in the right box, and whole.

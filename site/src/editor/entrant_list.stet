@@ -6,6 +6,7 @@ import extra/sortable { Sortable }
 import widgets/toasts
 import ../rules/advice
 import ../rules/entrants { Entrant, Entrants, max_entrants }
+import ../rules/list_reader
 import ../rules/sizes { DogSize }
 import ../rules/words
 import ../sheets/marks
@@ -138,7 +139,7 @@ view DogName(name: Str) {
 var typed = ""
 
 view AddOne() {
-  live found = entrants.read(@typed)
+  live found = list_reader.read(@typed)
 
   <form
     class="add-one"

@@ -1,6 +1,8 @@
 // Takes a list of entrants as text, and shows how it's understood before anything changes.
 import widgets/dialog
-import ../rules/entrants { Entrant, Reading }
+import ../rules/entrants { Entrant }
+import ../rules/list_reader { Reading }
+import ../rules/list_writer
 import ../rules/sizes { DogSize }
 import ../state
 
@@ -8,7 +10,7 @@ pub type Purpose = paste | correct
 
 pub view PasteDialog(purpose: Purpose, on.accept: List<Entrant>, on.close) {
   var listed: List<Entrant> = if purpose == :correct { state.current.entrants } else { [] }
-  var original = entrants.write(@listed)
+  var original = list_writer.write(@listed)
   var text = @original
   var is_handler_first = false
 
@@ -16,7 +18,7 @@ pub view PasteDialog(purpose: Purpose, on.accept: List<Entrant>, on.close) {
   live reading = if @text == @original and not @is_handler_first {
     Reading { entrants: @listed }
   } else {
-    entrants.read_list(@text, @is_handler_first)
+    list_reader.read_list(@text, @is_handler_first)
   }
 
   live found = @reading.entrants

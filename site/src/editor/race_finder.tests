@@ -1,6 +1,6 @@
 import test_tabs { BrowserTab, css, open_tab, wait }
 import ../helpers { open_with, plan_for, sized_plan, ticked }
-import ../rules/entrants
+import ../rules/list_reader
 
 with test_tabs
 
@@ -49,7 +49,7 @@ test "a race's time and class are shown whole" {
 test "litter mates' names and handlers are shown whole" {
   (ella, nova) = ("Björkhagas Eternal Flame Ella, Erik", "Björkhagas Eternal Flame Nova, Malin")
   var day = sized_plan(:knockout, [])
-  day.entrants = entrants.read("{ella}, L\n{nova}, L")
+  day.entrants = list_reader.read("{ella}, L\n{nova}, L")
   tab = open_with(day)
   tab.resize(1400, 800)
   tab.click("Find a race")

@@ -2,6 +2,7 @@ import unicode
 import ../helpers { plan_for, sized_plan, the_six, the_twenty }
 import ./entrants { Entrant }
 import ./formats { Format }
+import ./list_reader
 import ./sketches { Sketch, blocks_from }
 
 fn notes(it: Plan) -> List<Text> { for_blocks(Schedule(it)) }
@@ -53,7 +54,7 @@ test "a new block is offered the places that are left" {
 expect ranks_for(Schedule(plan.example()), Feed { source: :block(3), last: 9 }) == [1, 2, 3, 5, 9]
 
 test "a handler can't run both courses at once" {
-  dogs = entrants.read("Rex, Åsa\nMolly\nSigge\nZorro, åsa")
+  dogs = list_reader.read("Rex, Åsa\nMolly\nSigge\nZorro, åsa")
   cup = Plan { entrants: dogs, blocks: Format.knockout.blocks(:english) }
   expect for_entrants(Schedule(cup))
     == ["Åsa has both dogs in race 1. Move one, or find a stand-in."]
@@ -61,7 +62,7 @@ test "a handler can't run both courses at once" {
 
 test "a handler is the same person, however a name that looks the same was typed" {
   other = each("A\u{30a}sa Ek", "Åsa\u{a0}Ek", "Åsa  Ek")
-  dogs = entrants.read("Rex, Åsa Ek\nRex, {other}")
+  dogs = list_reader.read("Rex, Åsa Ek\nRex, {other}")
   cup = Plan { entrants: dogs, blocks: Format.knockout.blocks(:english) }
   expect for_entrants(Schedule(cup)) == [
     "“Rex, Åsa Ek” is listed more than once.",
@@ -70,7 +71,7 @@ test "a handler is the same person, however a name that looks the same was typed
 }
 
 fn warnings(format: Format, listed: Str) -> List<Text> {
-  day = Plan { entrants: entrants.read(listed), blocks: format.blocks(:english) }
+  day = Plan { entrants: list_reader.read(listed), blocks: format.blocks(:english) }
   for_entrants(Schedule(day))
 }
 

@@ -50,7 +50,11 @@ fn Start.contents_of(self, cell: Cell) -> Contents {
     if not text.is_empty() { return :number_and_name }
 
     // "2. , Bo" has a blank after its number, but "2.,Bo" and a spreadsheet have it in a column.
-    return if cell.written.is_empty() or cell.separator == :tab { :number } else { :number_and_blank }
+    return if cell.written.is_empty() or cell.separator == :tab {
+      :number
+    } else {
+      :number_and_blank
+    }
   }
 
   if text.is_empty() { return :blank }

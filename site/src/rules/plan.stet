@@ -5,6 +5,7 @@ import ./blocks { Blocks }
 import ./classes { BySize }
 import ./entrants { Entrant, Entrants }
 import ./formats { Format }
+import ./list_reader
 import ./words { Language }
 
 pub type Paper = a4 | a3
@@ -49,7 +50,7 @@ pub fn example() -> Plan {
   Plan {
     title: "Vårduellen",
     details: "Björkhaga Agilityklubb · 15 May 2027",
-    entrants: entrants.read(example_entrants),
+    entrants: list_reader.read(example_entrants),
     blocks: Format.two_cups.blocks(:english),
     first_race: time.TimeOfDay.of(10, 0, 0),
   }
