@@ -27,9 +27,9 @@ fn spans(tab: BrowserTab) -> List<Text> {
 
 test "twenty dogs in two sizes have pools, a knockout and a podium for each" {
   set_time_limit(2m)
-  var day = the_twenty()
-  for dog in [1, 2, 12] { day.entrants[dog - 1].handler = "Åsa" }
-  tab = open_with(day)
+  var plan = the_twenty()
+  for dog in [1, 2, 12] { plan.entrants[dog - 1].handler = "Åsa" }
+  tab = open_with(plan)
   expect spans(tab) == ["Class S: 1 to 16", "Class L: 17 to 40"]
   expect tab.texts(css(".class-name"))
     == ["S", "S", "S", "L", "L", "L", "L"].map(it => "Class {it}")
@@ -98,8 +98,8 @@ fn brackets(tab: BrowserTab) -> List<List<Text>> {
 
 test "places in Entrants count within the class, and follow a change of size" {
   set_time_limit(2m)
-  var day = the_twenty()
-  day.blocks = [
+  var plan = the_twenty()
+  plan.blocks = [
     Block {
       id: 1,
       name: "Cup",
@@ -107,7 +107,7 @@ test "places in Entrants count within the class, and follow a change of size" {
       feeds: [Feed { source: :entrants, last: 4 }],
     },
   ]
-  tab = open_with(day)
+  tab = open_with(plan)
   before = brackets(tab)
   expect before == [["D1", "D3", "D5", "D7"], ["D2", "D4", "D6", "D8"]]
   tab.type("Size of D2", "S")
@@ -118,14 +118,14 @@ test "places in Entrants count within the class, and follow a change of size" {
 
 test "with the switch off, sizes are shown but make no difference" {
   set_time_limit(2m)
-  var day = the_twenty()
-  day.by_size.is_on = false
-  tab = open_with(day)
+  var plan = the_twenty()
+  plan.by_size.is_on = false
+  tab = open_with(plan)
   expect tab.texts(css(".pool .who"))[..4] == ["D1", "D10", "D11", "D20"]
   expect tab.texts(css(".clock"))[16] == "10:48"
   expect tab.texts(css(".figures dd"))[1] == "40" and tab.texts(css(".figures dd"))[3] == "2 h"
   expect tab.texts(css(".start-list .dog-size"))
-    == day.entrants.map(it => "{it.size?.letters else ""}")
+    == plan.entrants.map(it => "{it.size?.letters else ""}")
   expect tab.count(css(".class-heading, .class-name, .note")) == 0
 }
 

@@ -30,13 +30,13 @@ test "a note with a line break in it enters no dog" {
 }
 
 fn with_names(names: [Text]) -> Plan {
-  var day = plan_for(:knockout, names.size)
+  var plan = plan_for(:knockout, names.size)
   for at, name in names {
-    day.entrants[at].dog = name
-    day.entrants[at].handler = names[(at + 1) % names.size]
+    plan.entrants[at].dog = name
+    plan.entrants[at].handler = names[(at + 1) % names.size]
   }
 
-  day
+  plan
 }
 
 fn saved_dogs(tab: BrowserTab) -> List<Entrant> {
@@ -44,20 +44,20 @@ fn saved_dogs(tab: BrowserTab) -> List<Entrant> {
 }
 
 test "an edit of the list leaves the other dogs as they were saved" {
-  day = with_names([`"Rex"`, "- Molly", "Namn", "Sigge, Jr;"])
-  tab = open_with(day)
+  plan = with_names([`"Rex"`, "- Molly", "Namn", "Sigge, Jr;"])
+  tab = open_with(plan)
   tab.click("Edit")
   tab.type("One dog to a line", tab.value("One dog to a line") + "\nLoke")
   tab.click("Use this list")
-  expect saved_dogs(tab) == day.entrants + [Entrant { id: 4, dog: "Loke" }]
+  expect saved_dogs(tab) == plan.entrants + [Entrant { id: 4, dog: "Loke" }]
 }
 
 test "a list that's used unchanged stays the same, whatever its names hold" {
-  day = with_names(["Namn", `"Rex"`, "- Molly", "", " Two\nlines ", "Tab\tby\r"])
-  tab = open_with(day)
+  plan = with_names(["Namn", `"Rex"`, "- Molly", "", " Two\nlines ", "Tab\tby\r"])
+  tab = open_with(plan)
   tab.click("Edit")
   tab.click("Use this list")
-  expect not tab.is_visible("One dog to a line") and saved_dogs(tab) == day.entrants
+  expect not tab.is_visible("One dog to a line") and saved_dogs(tab) == plan.entrants
 }
 
 test "a stray separator, numbering or a note doesn't hide that Anna has both dogs" {

@@ -95,7 +95,7 @@ test "rest comes first in the rounds of a ticked knockout that a second chance w
 
 test "a final pool can be saved until a knockout is over" {
   set_time_limit(2m)
-  var day = plan_for(:final_pool, 12)
+  var plan = plan_for(:final_pool, 12)
   rest = Block {
     id: 4,
     name: "Knockout",
@@ -103,8 +103,8 @@ test "a final pool can be saved until a knockout is over" {
     feeds: [Feed { source: :block(1), first: 2 }],
   }
 
-  day.blocks = [day.blocks[0], day.blocks[1], rest, day.blocks[2]]
-  tab = open_with(day)
+  plan.blocks = [plan.blocks[0], plan.blocks[1], rest, plan.blocks[2]]
+  tab = open_with(plan)
   expect races_in(tab, "Final pool") == [19, 21, 23]
   tick(tab, "Final pool")
   expect races_in(tab, "Final pool") == span(27, 29) and races_in(tab, "Knockout") == span(19, 26)
@@ -121,9 +121,9 @@ test "a ticked block comes at the end of each class" {
 }
 
 test "a handler's warning has the race's new number" {
-  var day = plan_for(:knockout, 4)
-  for dog in 0..2 { day.entrants[dog].handler = "Åsa" }
-  day.blocks = [
+  var plan = plan_for(:knockout, 4)
+  for dog in 0..2 { plan.entrants[dog].handler = "Åsa" }
+  plan.blocks = [
     Block {
       id: 1,
       name: "Cup",
@@ -137,7 +137,7 @@ test "a handler's warning has the race's new number" {
       feeds: [Feed { source: :entrants, first: 3 }],
     },
   ]
-  tab = open_with(day)
+  tab = open_with(plan)
   expect tab.texts(css(".note")) == ["Åsa has both dogs in race 2. Move one, or find a stand-in."]
   tick(tab, "Plate")
   tab.click("Entrants")

@@ -169,10 +169,10 @@ test "a size can be typed with a latecomer, set in the list, taken away and undo
 }
 
 test "the list keeps a long name's last word in sight" {
-  var day = plan_for(:league, 2)
-  day.entrants[0].dog = "Lilla Skogsgläntans Allra Finaste Midsommar Dröm"
-  day.entrants[0].handler = "Anna-Karin Margareta Lindqvist Sjöberg af Björkhaga"
-  tab = open_with(day)
+  var plan = plan_for(:league, 2)
+  plan.entrants[0].dog = "Lilla Skogsgläntans Allra Finaste Midsommar Dröm"
+  plan.entrants[0].handler = "Anna-Karin Margareta Lindqvist Sjöberg af Björkhaga"
+  tab = open_with(plan)
   tab.resize(each(360, 1400), 800)
   (row, word) = (tab.bounding_boxes(css(".names"))[0], css(".last-word bdi", text: "Dröm"))
   box = tab.bounding_box(word)

@@ -36,9 +36,9 @@ test "each race has its class, and no dog is hurried by another class's race" {
 }
 
 test "a race's time and class are shown whole" {
-  var day = sized_plan(:league, [none, none])
-  day.set_language(:swedish)
-  tab = open_with(day)
+  var plan = sized_plan(:league, [none, none])
+  plan.set_language(:swedish)
+  tab = open_with(plan)
   tab.resize(1300, 800)
   tab.click("Find a race")
   for text in ["10:00", "Utan storlek"] {
@@ -48,9 +48,9 @@ test "a race's time and class are shown whole" {
 
 test "litter mates' names and handlers are shown whole" {
   (ella, nova) = ("Björkhagas Eternal Flame Ella, Erik", "Björkhagas Eternal Flame Nova, Malin")
-  var day = sized_plan(:knockout, [])
-  day.entrants = list_reader.read("{ella}, L\n{nova}, L")
-  tab = open_with(day)
+  var plan = sized_plan(:knockout, [])
+  plan.entrants = list_reader.read("{ella}, L\n{nova}, L")
+  tab = open_with(plan)
   tab.resize(1400, 800)
   tab.click("Find a race")
   for name in [ella, nova] { expect not tab.overflows_horizontally(css("td", text: name)) }
@@ -67,9 +67,9 @@ fn expect_mark_is_clear(tab: BrowserTab, number: Int) {
 
 test "“No rest” is clear of the race's number" {
   set_time_limit(2m)
-  var day = plan_for(:two_cups, 16)
-  day.blocks = ticked(day.blocks, [1])
-  tab = open_with(day)
+  var plan = plan_for(:two_cups, 16)
+  plan.blocks = ticked(plan.blocks, [1])
+  tab = open_with(plan)
   tab.resize(1400, 1600)
   tab.click("Find a race")
   for number in [31, 38] { expect_mark_is_clear(tab, number) }
@@ -79,15 +79,15 @@ const widths = [390, 480, 600, 700, 760, 780, 800, 830, 835, 850, 900, 1024, 110
 
 test "every cell is whole and in sight, in any window from a phone's to a wide screen's" {
   set_time_limit(4m)
-  var day = sized_plan(:league, [none, none, none])
-  day.set_language(:swedish)
-  day.by_size.is_on = each(true, false)
-  if not day.by_size.is_on { day.first_race = none }
-  day.blocks[0].name = "Björkhagaklubbensjubileumsgruppspel för alla åldrar"
-  day.entrants[0].dog = "Lilla Skogsgläntans Allra Finaste Midsommar Dröm"
-  day.entrants[1].dog = "W".repeat(70)
-  day.entrants[2].handler = "Anna-Karin Margareta Lindqvist Sjöberg af Björkhaga"
-  tab = open_with(day)
+  var plan = sized_plan(:league, [none, none, none])
+  plan.set_language(:swedish)
+  plan.by_size.is_on = each(true, false)
+  if not plan.by_size.is_on { plan.first_race = none }
+  plan.blocks[0].name = "Björkhagaklubbensjubileumsgruppspel för alla åldrar"
+  plan.entrants[0].dog = "Lilla Skogsgläntans Allra Finaste Midsommar Dröm"
+  plan.entrants[1].dog = "W".repeat(70)
+  plan.entrants[2].handler = "Anna-Karin Margareta Lindqvist Sjöberg af Björkhaga"
+  tab = open_with(plan)
   tab.click("Find a race")
   for width in widths {
     tab.resize(width, 2400)

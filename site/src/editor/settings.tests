@@ -74,9 +74,9 @@ test "on A3, which is 1,587 by 1,122 pixels, the sheets fill the paper" {
 
 test "sizes can be joined and parted, and each setting for classes can be undone" {
   set_time_limit(2m)
-  var day = the_six()
-  day.by_size.is_on = false
-  tab = open_with(day)
+  var plan = the_six()
+  plan.by_size.is_on = false
+  tab = open_with(plan)
   tab.click("Event")
   expect not tab.is_visible("Join XS and S")
   tab.click("Race by size")

@@ -121,77 +121,77 @@ pub type Destination =
   | finished(rank: Int, is_shared: Bool)
 
 // The runner really is there. Nobody who's expected anywhere is sent home.
-pub spec fn is_next_for(next: Destination, runner: Runner, day: Draw) -> Bool {
+pub spec fn is_next_for(next: Destination, runner: Runner, draw: Draw) -> Bool {
   match next {
-    :pool(id) => id.stage < day.stages.size
-      and id.index < day.stages[id.stage].pools.size
-      and has_runner(day.stages[id.stage].pools[id.index], runner)
-    :knockout(id) => any race in day.races { race.fixture == :knockout(id) and race.has(runner) }
-    :podium(at, position) => at < day.stages.size
-      and day.stages[at].block.kind is :podium
-      and position < day.stages[at].seeds.size
-      and day.stages[at].seeds[position].runner == runner
-    :finished(rank, is_shared) => positions_fed(day.stages, runner) == 0
-      and any place in day.places {
+    :pool(id) => id.stage < draw.stages.size
+      and id.index < draw.stages[id.stage].pools.size
+      and has_runner(draw.stages[id.stage].pools[id.index], runner)
+    :knockout(id) => any race in draw.races { race.fixture == :knockout(id) and race.has(runner) }
+    :podium(at, position) => at < draw.stages.size
+      and draw.stages[at].block.kind is :podium
+      and position < draw.stages[at].seeds.size
+      and draw.stages[at].seeds[position].runner == runner
+    :finished(rank, is_shared) => positions_fed(draw.stages, runner) == 0
+      and any place in draw.places {
         place.runner == runner
           and place.rank == rank
-          and is_shared == (day.places.count(other => other.ties_with(place)) > 1)
+          and is_shared == (draw.places.count(other => other.ties_with(place)) > 1)
       }
   }
 }
 
 // A runner is never printed next in two places, so one signpost is enough.
-pub proof fn has_one_next(a: Destination, b: Destination, runner: Runner, day: Draw) {
-  require is_next_for(a, runner, day) and is_next_for(b, runner, day)
-  claim a == b and (a is :finished(_, _)) == (positions_fed(day.stages, runner) == 0)
+pub proof fn has_one_next(a: Destination, b: Destination, runner: Runner, draw: Draw) {
+  require is_next_for(a, runner, draw) and is_next_for(b, runner, draw)
+  claim a == b and (a is :finished(_, _)) == (positions_fed(draw.stages, runner) == 0)
 
-  if a is not :finished(_, _) { is_in_its_stage(a, runner, day) }
-  if b is not :finished(_, _) { is_in_its_stage(b, runner, day) }
+  if a is not :finished(_, _) { is_in_its_stage(a, runner, draw) }
+  if b is not :finished(_, _) { is_in_its_stage(b, runner, draw) }
   if a != b and a is not :finished(_, _) and b is not :finished(_, _) {
     if stage_of(a) == stage_of(b) {
-      two_take_two_positions(a, b, runner, day.stages[stage_of(a)])
+      two_take_two_positions(a, b, runner, draw.stages[stage_of(a)])
     }
   }
 }
 
-spec fn are_all_next(found: Map<Runner, Destination>, day: Draw) -> Bool {
-  every runner, next in found { is_next_for(next, runner, day) }
+spec fn are_all_next(found: Map<Runner, Destination>, draw: Draw) -> Bool {
+  every runner, next in found { is_next_for(next, runner, draw) }
 }
 
 // Every entrant and every result has a destination, and it's the right one.
-pub spec fn has_destinations(found: Map<Runner, Destination>, day: Draw) -> Bool {
-  are_all_next(found, day)
-    and (every place in day.places { found.has(place.runner) })
-    and every at, stage in day.stages {
+pub spec fn has_destinations(found: Map<Runner, Destination>, draw: Draw) -> Bool {
+  are_all_next(found, draw)
+    and (every place in draw.places { found.has(place.runner) })
+    and every at, stage in draw.stages {
       every runner: Runner {
         if yields(stage, at, runner) { found.has(runner) }
       }
     }
 }
 
-pub fn destinations_of(day: Draw) -> Map<Runner, Destination> {
-  claim has_destinations(result, day)
+pub fn destinations_of(draw: Draw) -> Map<Runner, Destination> {
+  claim has_destinations(result, draw)
 
   var found = Map<Runner, Destination>()
-  for at, place in day.open {
-    invariant are_all_next(found, day) and every it in day.open[..at] { found.has(it.runner) }
+  for at, place in draw.open {
+    invariant are_all_next(found, draw) and every it in draw.open[..at] { found.has(it.runner) }
 
-    is_shared = day.places.count(other => other.ties_with(place)) > 1
+    is_shared = draw.places.count(other => other.ties_with(place)) > 1
     found[place.runner] = :finished(place.rank, is_shared)
   }
 
-  for at in 0..day.stages.size {
-    invariant are_all_next(found, day) and every it in day.open { found.has(it.runner) }
-    invariant every stage in day.stages[..at] { has_stage(found, stage) }
+  for at in 0..draw.stages.size {
+    invariant are_all_next(found, draw) and every it in draw.open { found.has(it.runner) }
+    invariant every stage in draw.stages[..at] { has_stage(found, stage) }
 
-    match day.stages[at].block.kind {
-      :pools(_) => add_pools(edit found, day, at)
-      :knockout(_) => add_bracket(edit found, day, at)
-      :podium => add_podium(edit found, day, at)
+    match draw.stages[at].block.kind {
+      :pools(_) => add_pools(edit found, draw, at)
+      :knockout(_) => add_bracket(edit found, draw, at)
+      :podium => add_podium(edit found, draw, at)
     }
   }
 
-  prove every runner: Runner { found.has(runner) or positions_fed(day.stages, runner) == 0 }
+  prove every runner: Runner { found.has(runner) or positions_fed(draw.stages, runner) == 0 }
   found
 }
 
@@ -202,36 +202,39 @@ spec fn has_stage(found: Map<Runner, Destination>, stage: Stage) -> Bool {
 spec fn adds_stage(
   before: Map<Runner, Destination>,
   after: Map<Runner, Destination>,
-  day: Draw,
+  draw: Draw,
   at: Size,
 ) -> Bool {
-  at < day.stages.size
-    and are_all_next(after, day)
-    and has_stage(after, day.stages[at])
+  at < draw.stages.size
+    and are_all_next(after, draw)
+    and has_stage(after, draw.stages[at])
     and every runner, _ in before { after.has(runner) }
 }
 
-fn add_pools(edit found: Map<Runner, Destination>, day: Draw, at: Size) {
-  proved require are_all_next(found, day)
-    and at < day.stages.size
-    and day.stages[at].block.kind is :pools(_)
-  claim adds_stage(old found, found, day, at)
+fn add_pools(edit found: Map<Runner, Destination>, draw: Draw, at: Size) {
+  proved require are_all_next(found, draw)
+    and at < draw.stages.size
+    and draw.stages[at].block.kind is :pools(_)
+  claim adds_stage(old found, found, draw, at)
 
-  for index, members in day.stages[at].pools {
+  for index, members in draw.stages[at].pools {
     for member in members { found[member.runner] = :pool(PoolId { stage: at, index }) }
   }
 }
 
-fn add_bracket(edit found: Map<Runner, Destination>, day: Draw, at: Size) {
-  proved require are_all_next(found, day)
-    and at < day.stages.size
-    and day.stages[at].block.kind is :knockout(_)
-  claim adds_stage(old found, found, day, at)
+fn add_bracket(edit found: Map<Runner, Destination>, draw: Draw, at: Size) {
+  proved require are_all_next(found, draw)
+    and at < draw.stages.size
+    and draw.stages[at].block.kind is :knockout(_)
+  claim adds_stage(old found, found, draw, at)
 
-  prove every race in day.stages[at].races { day.races.has(race) and race.fixture is :knockout(_) }
-  for n, race in day.stages[at].races {
-    invariant are_all_next(found, day) and every runner, _ in old found { found.has(runner) }
-    invariant every done in day.stages[at].races[..n] {
+  prove every race in draw.stages[at].races {
+    draw.races.has(race) and race.fixture is :knockout(_)
+  }
+
+  for n, race in draw.stages[at].races {
+    invariant are_all_next(found, draw) and every runner, _ in old found { found.has(runner) }
+    invariant every done in draw.stages[at].races[..n] {
       found.has(done.red) and found.has(done.blue)
     }
 
@@ -241,11 +244,11 @@ fn add_bracket(edit found: Map<Runner, Destination>, day: Draw, at: Size) {
   }
 }
 
-fn add_podium(edit found: Map<Runner, Destination>, day: Draw, at: Size) {
-  proved require are_all_next(found, day)
-    and at < day.stages.size
-    and day.stages[at].block.kind is :podium
-  claim adds_stage(old found, found, day, at)
+fn add_podium(edit found: Map<Runner, Destination>, draw: Draw, at: Size) {
+  proved require are_all_next(found, draw)
+    and at < draw.stages.size
+    and draw.stages[at].block.kind is :podium
+  claim adds_stage(old found, found, draw, at)
 
-  for position, seed in day.stages[at].seeds { found[seed.runner] = :podium(at, position) }
+  for position, seed in draw.stages[at].seeds { found[seed.runner] = :podium(at, position) }
 }

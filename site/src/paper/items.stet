@@ -70,10 +70,10 @@ pub spec fn is_listed(item: Item, entrants: Size, races: Size) -> Bool {
   }
 }
 
-pub proof fn races_are_drawn(day: Draw) {
-  claim every race in day.races { is_drawn(item_for(race.fixture), day.stages) } by {
-    if day.stages.find_where(it => it.races.has(race)) is some(at) {
-      prove is_in_stage(item_for(race.fixture), day.stages[at], at)
+pub proof fn races_are_drawn(draw: Draw) {
+  claim every race in draw.races { is_drawn(item_for(race.fixture), draw.stages) } by {
+    if draw.stages.find_where(it => it.races.has(race)) is some(at) {
+      prove is_in_stage(item_for(race.fixture), draw.stages[at], at)
     }
   }
 }

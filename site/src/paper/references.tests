@@ -16,7 +16,7 @@ fn wall_for(format: Format, field: Size, language: words.Language = :english) ->
   walls(Plan { entrants: dogs(field), blocks: format.blocks(language), language })[0]
 }
 
-fn walls(day: Plan) -> List<Wall> { Printout(Schedule(day)).walls }
+fn walls(plan: Plan) -> List<Wall> { Printout(Schedule(plan)).walls }
 
 // Eight dogs make two pools on page 1, with twelve races. The semifinals are 13 and 14, on page 2.
 test "a reference names the page and the block only when they're others" {
@@ -68,8 +68,8 @@ test "so has every runner in any plan" (field: Field, sketched: List<Sketch>, ha
 }
 
 test "and in any class" (sizes: List<DogSize?>, sketched: List<Sketch>) {
-  day = Plan { ..sized_plan(:league, sizes.first_items(40)), blocks: blocks_from(sketched) }
-  for it in walls(day) { look_up_everyone(it) }
+  plan = Plan { ..sized_plan(:league, sizes.first_items(40)), blocks: blocks_from(sketched) }
+  for it in walls(plan) { look_up_everyone(it) }
 }
 
 // Class S has two pools, 16 races and three pages.

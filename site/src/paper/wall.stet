@@ -47,21 +47,21 @@ pub spec fn is_wall_of(wall: Wall, division: Division) -> Bool {
 pub fn Wall.new(division: Division, pages_before: Int) -> Wall {
   claim is_wall_of(result, division) and result.pages_before == pages_before
 
-  day = division.draw
-  all = panels.panels_for(day)
+  draw = division.draw
+  all = panels.panels_for(draw)
   pages = paging.paginate(all)
-  proof paging.prints_every_panel(day.stages, pages, all)
-  proof items.races_are_drawn(day)
+  proof paging.prints_every_panel(draw.stages, pages, all)
+  proof items.races_are_drawn(draw)
   Wall {
     class: division.class,
     plan: division.plan,
     races_before: division.races_before,
     pools_before: division.pools_before,
     pages_before,
-    numbers: index.numbers_of(day.races),
-    page_numbers: index.pages_of(day.stages, pages),
-    destinations: index.destinations_of(day),
-    draw: day,
+    numbers: index.numbers_of(draw.races),
+    page_numbers: index.pages_of(draw.stages, pages),
+    destinations: index.destinations_of(draw),
+    draw: draw,
     pages,
   }
 }

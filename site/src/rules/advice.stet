@@ -43,7 +43,7 @@ data Clash { handler: Handler, number: Int }
 // The races in which one handler is sure to have both dogs. Whoever comes out of such a race is
 // hers too, and so is each place in a pool that has only her dogs.
 fn clashes(division: Division) -> List<Clash> {
-  day = division.draw
+  draw = division.draw
   var handlers = Map<Runner, Handler>(), found = List<Clash>()
   for at, entrant in division.plan.entrants {
     if entrant.handler.is_empty() { continue }
@@ -53,7 +53,7 @@ fn clashes(division: Division) -> List<Clash> {
     }
   }
 
-  for at, race in day.races {
+  for at, race in draw.races {
     handler = handlers.get(race.red) else continue
     if handlers.get(race.blue)?.person != handler.person { continue }
     found.push(Clash { handler, number: division.races_before + at + 1 })
@@ -63,7 +63,7 @@ fn clashes(division: Division) -> List<Clash> {
         handlers[:loser(id)] = handler
       }
       :pool(id, _) => {
-        members = day.stages[id.stage].pools[id.index]
+        members = draw.stages[id.stage].pools[id.index]
         if members.all(it => handlers.get(it.runner)?.person == handler.person) {
           for rank in 1..=members.size { handlers[:placed(id, rank)] = handler }
         }
@@ -100,10 +100,10 @@ fn in_classes(day: Schedule, notes_for: fn(Division) -> List<Text>) -> List<Text
 // What's amiss with the blocks as a whole.
 pub fn for_day(day: Schedule) -> List<Text> { in_classes(day, it => idle_entrants(it.draw)) }
 
-fn idle_entrants(day: Draw) -> List<Text> {
+fn idle_entrants(draw: Draw) -> List<Text> {
   // An entrant who's alone in a block is pointed out there.
-  idle = day.open.count(
-    it => it.source == :entrants and not day.stages.any(stage => stage.seeds.has(it))
+  idle = draw.open.count(
+    it => it.source == :entrants and not draw.stages.any(stage => stage.seeds.has(it))
   )
   if idle == 0 {
     []
@@ -116,11 +116,11 @@ pub fn for_block(day: Schedule, at: Size) -> List<Text> {
   in_classes(day, it => for_stage(it.plan, it.draw, at))
 }
 
-fn for_stage(plan: Plan, day: Draw, at: Size) -> List<Text> {
-  stage = day.stages[at]
-  var notes = taken_places(plan, day, at)
-  if shortage(day, stage) is some(note) { notes.push(note) }
-  if skipped_rank(day, stage) is some(rank) {
+fn for_stage(plan: Plan, draw: Draw, at: Size) -> List<Text> {
+  stage = draw.stages[at]
+  var notes = taken_places(plan, draw, at)
+  if shortage(draw, stage) is some(note) { notes.push(note) }
+  if skipped_rank(draw, stage) is some(rank) {
     notes.push("Place {rank} goes no further, though a lower place does.")
   }
 
@@ -140,9 +140,9 @@ pub fn for_blocks(day: Schedule) -> List<Text> {
   notes
 }
 
-fn taken_places(plan: Plan, day: Draw, at: Size) -> List<Text> {
-  day.stages[..at].filter_map(earlier => {
-    taken = earlier.seeds.count(it => it.qualifies_for(day.stages[at].block))
+fn taken_places(plan: Plan, draw: Draw, at: Size) -> List<Text> {
+  draw.stages[..at].filter_map(earlier => {
+    taken = earlier.seeds.count(it => it.qualifies_for(draw.stages[at].block))
     if taken == 0 or not earlier.is_printed() { return none }
     some(
       "{taken.with_noun("of these places goes", "of these places go")} to {earlier.block.title(plan.language)} instead, which is higher in the list."
@@ -150,22 +150,22 @@ fn taken_places(plan: Plan, day: Draw, at: Size) -> List<Text> {
   })
 }
 
-fn shortage(day: Draw, stage: Stage) -> Text? {
+fn shortage(draw: Draw, stage: Stage) -> Text? {
   if stage.seeds.is_empty() { return "No dog reaches this block, so it isn't printed." }
   if stage.seeds.size == 1 and stage.block.kind is not :podium {
     return "Only one dog reaches this block, so it isn't printed."
   }
 
   is_empty =
-    stage.block.feeds.any(feed => not day.places.any(it => feed.covers(it.source, it.rank)))
+    stage.block.feeds.any(feed => not draw.places.any(it => feed.covers(it.source, it.rank)))
   if is_empty { "One of its feeds asks for places that no dog has." } else { none }
 }
 
 // A knockout's early losers may well go on when its fourth doesn't, so this is only about pools.
-fn skipped_rank(day: Draw, stage: Stage) -> Int? {
+fn skipped_rank(draw: Draw, stage: Stage) -> Int? {
   if stage.pools.is_empty() { return none }
-  best_left = try stage.places.filter(it => day.open.has(it)).map(it => it.rank).min()
-  is_skipped = stage.places.any(it => it.rank > best_left and not day.open.has(it))
+  best_left = try stage.places.filter(it => draw.open.has(it)).map(it => it.rank).min()
+  is_skipped = stage.places.any(it => it.rank > best_left and not draw.open.has(it))
   if is_skipped { best_left } else { none }
 }
 

@@ -71,8 +71,8 @@ test "a handler is the same person, however a name that looks the same was typed
 }
 
 fn warnings(format: Format, listed: Str) -> List<Text> {
-  day = Plan { entrants: list_reader.read(listed), blocks: format.blocks(:english) }
-  for_entrants(Schedule(day))
+  plan = Plan { entrants: list_reader.read(listed), blocks: format.blocks(:english) }
+  for_entrants(Schedule(plan))
 }
 
 test "one warning names every race in which a handler has both dogs" {
@@ -94,10 +94,10 @@ test "two dogs that have a pool to themselves meet again in the cup" {
 }
 
 // Every dog that a runner could turn out to be.
-fn candidates(day: Draw, runner: Runner) -> List<Size> {
+fn candidates(draw: Draw, runner: Runner) -> List<Size> {
   if runner is :entrant(dog) { return [dog] }
-  heats = day.races.filter(it => runner.depends_on(it.fixture))
-  Set.of(heats.flat_map(it => [it.red, it.blue])).keys().flat_map(it => candidates(day, it))
+  heats = draw.races.filter(it => runner.depends_on(it.fixture))
+  Set.of(heats.flat_map(it => [it.red, it.blue])).keys().flat_map(it => candidates(draw, it))
 }
 
 type Owner = nobody | anna | bo
@@ -118,11 +118,11 @@ test "each handler is told of just the races that can have nobody else's dog" (
     blocks: sketched.map(it => blocks_from(it.first_items(3))) else format.blocks(:english),
   }
 
-  day = Draw(dogs.size, chosen.blocks)
+  draw = Draw(dogs.size, chosen.blocks)
   for handler in Owner.all {
-    hers = List.filled_by(day.races.size, at => at + 1).filter(number => {
-      heat = day.races[number - 1]
-      (candidates(day, heat.red) + candidates(day, heat.blue)).all(
+    hers = List.filled_by(draw.races.size, at => at + 1).filter(number => {
+      heat = draw.races[number - 1]
+      (candidates(draw, heat.red) + candidates(draw, heat.blue)).all(
         it => dogs[it].handler == handler.name
       )
     })
@@ -138,29 +138,29 @@ test "each handler is told of just the races that can have nobody else's dog" (
 }
 
 test "a handler with dogs in two classes gets one warning, with the day's numbers" {
-  var day = the_twenty()
-  for dog in [1, 2, 12] { day.entrants[dog - 1].handler = "Åsa" }
-  expect for_entrants(Schedule(day))
+  var plan = the_twenty()
+  for dog in [1, 2, 12] { plan.entrants[dog - 1].handler = "Åsa" }
+  expect for_entrants(Schedule(plan))
     == ["Åsa has both dogs in race 29. Move one, or find a stand-in."]
-  day.entrants[6].handler = "Åsa"
-  expect for_entrants(Schedule(day))
+  plan.entrants[6].handler = "Åsa"
+  expect for_entrants(Schedule(plan))
     == ["Åsa has both dogs in races 9 and 29. Move one, or find a stand-in."]
 }
 
 test "dogs that have no size, or are alone in their class, are named" {
   expect for_entrants(Schedule(the_six()))
     == ["D1 is alone in class XS.", "D6 has no size.", "D6 is alone in class “No size”."]
-  var day = sized_plan(:league, [none, :xs, none, :s, none])
-  day.by_size.joins = [:xs_s]
-  expect for_entrants(Schedule(day)) == ["D1, D3 and D5 have no size."]
-  day.by_size.is_on = false
-  expect for_entrants(Schedule(day)) == []
+  var plan = sized_plan(:league, [none, :xs, none, :s, none])
+  plan.by_size.joins = [:xs_s]
+  expect for_entrants(Schedule(plan)) == ["D1, D3 and D5 have no size."]
+  plan.by_size.is_on = false
+  expect for_entrants(Schedule(plan)) == []
 }
 
 test "a dog that's listed with two sizes is listed twice" {
-  var day = the_twenty()
-  day.entrants[1].dog = "D1"
-  expect for_entrants(Schedule(day)) == ["“D1” is listed more than once."]
+  var plan = the_twenty()
+  plan.entrants[1].dog = "D1"
+  expect for_entrants(Schedule(plan)) == ["“D1” is listed more than once."]
 }
 
 test "a warning about the blocks names just the classes that it applies to" {
@@ -170,9 +170,9 @@ test "a warning about the blocks names just the classes that it applies to" {
     "Pools: Only one dog reaches this block, so it isn't printed. {both}",
     "Podium: No dog reaches this block, so it isn't printed. {both}",
   ]
-  var day = the_twenty()
-  day.blocks[0].feeds[0].last = 8
-  expect notes(day) == ["4 entrants feed no block. This applies to class L."]
+  var plan = the_twenty()
+  plan.blocks[0].feeds[0].last = 8
+  expect notes(plan) == ["4 entrants feed no block. This applies to class L."]
 }
 
 test "a feed is offered the places of every class, and a new block those left in the largest" {

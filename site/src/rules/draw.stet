@@ -1,4 +1,5 @@
-// The draw for a whole day: every block filled from its feeds, and every race numbered.
+// The draw for one class: every block filled from its feeds, and every race put in its turn. A draw
+// counts its own dogs, races and pools from 0, and schedule.stet makes a day of the classes' draws.
 import ./blocks { Block }
 import ./race { Race, Runner, has_distinct_matches, is_settled, origin, settles }
 import ./running_order { is_in_order }
@@ -7,7 +8,7 @@ import ./stage { Stage }
 
 pub type Draw {
   pub readonly stages: List<Stage>,  // There's one for each block.
-  pub readonly races: List<Race>,    // A race's number is its position here, plus one.
+  pub readonly races: List<Race>,    // They're numbered in this order, after any earlier class's.
   pub readonly places: List<Place>,  // These are the entrants, and then each stage's finishers.
   pub readonly open: List<Place>,    // These are the places that go no further.
 }
@@ -93,7 +94,7 @@ pub fn Draw.new(entrant_count: Size, blocks: [Block]) -> Draw {
     has_runner(result.places, :entrant(n)) == (n < entrant_count)
   }
 
-  // A block that's saved for last ends the day, apart from the races that an unticked one waits
+  // A block that's saved for last ends its class, apart from the races that an unticked one waits
   // for.
   claim running_order.ticked_are_early_only_if_needed(result.races, blocks)
 

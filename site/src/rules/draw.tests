@@ -17,13 +17,15 @@ fn two_cups(largest: PoolSize) -> List<Block> {
 }
 
 test "fourteen dogs in pools of four, with a cup for the top two and another for the rest" {
-  day = Draw(14, two_cups(4))
-  expect day.stages.map(it => it.seeds.size) == [14, 8, 6, 3]
-  expect day.stages.map(it => it.races.size) == [18, 8, 5, 0]
-  expect day.stages.map(it => it.byes()) == [0, 0, 2, 0]
-  expect day.races.size == 31
-  expect day.races[30].fixture == :knockout(MatchId { stage: 1, id: 1 })
-  for at in 1..31 { expect not day.races[at - 1].may_share_a_dog(day.races[at]) }
+  draw = Draw(14, two_cups(4))
+  expect draw.stages.map(it => it.seeds.size) == [14, 8, 6, 3]
+  expect draw.stages.map(it => it.races.size) == [18, 8, 5, 0]
+  expect draw.stages.map(it => it.byes()) == [0, 0, 2, 0]
+  expect draw.races.size == 31
+  expect draw.races[30].fixture == :knockout(MatchId { stage: 1, id: 1 })
+  for at in 1..31 {
+    expect not draw.races[at - 1].may_share_a_dog(draw.races[at])
+  }
 }
 
 test "a place that two blocks ask for goes to the first" {
@@ -49,11 +51,11 @@ expect Draw(0, two_cups(4)).races.is_empty() and Draw(1, two_cups(4)).races.is_e
 
 // Runs the day with real dogs, as the stewards would, knowing only the results so far. It returns
 // the dog that each runner turned out to be. A pool finishes in the reverse of its seeding.
-fn play(day: Draw, field: Size) -> Map<Runner, Int> {
+fn play(draw: Draw, field: Size) -> Map<Runner, Int> {
   var dogs = Map<Runner, Int>(), met = Map<PoolId, List<(Int, Int)>>()
   for dog in 0..field { dogs[:entrant(dog)] = dog }
 
-  for at, race in day.races {
+  for at, race in draw.races {
     red = copy (dogs.get(race.red) else panic("red isn't known yet"))
     blue = copy (dogs.get(race.blue) else panic("blue isn't known yet"))
     expect red != blue
@@ -66,7 +68,7 @@ fn play(day: Draw, field: Size) -> Map<Runner, Int> {
         edit pairs = met.get_or_insert(id, [])
         expect not pairs.has((red, blue)) and not pairs.has((blue, red))
         pairs.push((red, blue))
-        members = day.stages[id.stage].pools[id.index]
+        members = draw.stages[id.stage].pools[id.index]
         if pairs.size < members.size * (members.size - 1) / 2 { continue }
         for n, member in members {
           dogs[:placed(id, members.size - n)] = dogs.get(member.runner) else panic("never ran")
@@ -119,9 +121,9 @@ fn earned_ranks(drawn: Stage, dogs: Map<Runner, Int>) -> List<(Int, Int)> {
 }
 
 fn check_day(field: Size, plan: [Block]) {
-  day = Draw(field, plan)
-  dogs = play(day, field)
-  for drawn in day.stages {
+  draw = Draw(field, plan)
+  dogs = play(draw, field)
+  for drawn in draw.stages {
     expect drawn.places.map(it => (dog_of(dogs, it.runner), it.rank)).sorted()
       == earned_ranks(drawn, dogs).sorted()
     expect drawn.places.all(it => it.source == :block(drawn.block.id))
@@ -129,9 +131,9 @@ fn check_day(field: Size, plan: [Block]) {
 
   entered =
     List.filled_by(field, n => Place { source: :entrants, rank: n + 1, runner: :entrant(n) })
-  expect day.places == entered + day.stages.flat_map(it => it.places)
+  expect draw.places == entered + draw.stages.flat_map(it => it.places)
 
-  ends = day.open + day.stages.filter(it => it.block.kind is :podium).flat_map(it => it.seeds)
+  ends = draw.open + draw.stages.filter(it => it.block.kind is :podium).flat_map(it => it.seeds)
   expect ends.map(it => dog_of(dogs, it.runner)).sorted() == List.filled_by(field, dog => dog)
 }
 

@@ -1,4 +1,4 @@
-// Puts the day's races in the order in which they're run, which gives them their numbers.
+// Puts one class's races in the order in which they're run, which gives them their numbers.
 import ./blocks { Block }
 import ./bracket
 import ./race { Race }
@@ -15,7 +15,7 @@ spec fn is_ticked(race: Race, blocks: [Block]) -> Bool {
   blocks.get(race.fixture.stage()) is some(block) and block.is_saved_for_last
 }
 
-// The day ends with only ticked races, and any ticked race before those supplies another that's
+// A class ends with only ticked races, and any ticked race before those supplies another that's
 // before them too. So it's only early if an unticked race waits for it, directly or through others.
 pub spec fn ticked_are_early_only_if_needed(races: [Race], blocks: [Block]) -> Bool {
   any end in 0..=races.size {
@@ -177,7 +177,7 @@ type Priority { is_unrested: Bool, is_knockout: Bool, round: Int, stage: Int, tu
 Priority is Ordered
 
 // Brackets keep in step by how far they are from their finals. The first in the plan is taken to be
-// the main one, so its final ends the day, unless running it sooner gives another dog a rest.
+// the main one, so its final ends the class, unless running it sooner gives another dog a rest.
 fn priority(race: Race, previous: Race?) -> Priority {
   is_unrested = previous is some(last) and last.may_share_a_dog(race)
   match race.fixture {

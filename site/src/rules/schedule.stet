@@ -19,6 +19,7 @@ pub data Division {
 // A dog or a race, by its division and its position there.
 pub data Line { division: Size, at: Size }
 
+// In the code, a `day` is always one of these.
 pub type Schedule {
   pub readonly plan: Plan,
   pub readonly divisions: List<Division>,
@@ -42,20 +43,21 @@ pub type Schedule {
   claim @dogs.size == @plan.entrants.size
 
 // It has all the dogs of its class and no others, in the order of the list.
-spec fn has_its_dogs(division: Division, day: Plan) -> Bool {
+spec fn has_its_dogs(division: Division, plan: Plan) -> Bool {
   not division.positions.is_empty()
     and division.plan.entrants
-      == day.entrants.filter(it => day.by_size.class_of(it.size) == division.class)
+      == plan.entrants.filter(it => plan.by_size.class_of(it.size) == division.class)
     and (every n: Size {
       division.positions.has(n)
-        == (n < day.entrants.size and day.by_size.class_of(day.entrants[n].size) == division.class)
+        == (n < plan.entrants.size
+          and plan.by_size.class_of(plan.entrants[n].size) == division.class)
     })
     and (every at in 1..division.positions.size {
       division.positions[at - 1] < division.positions[at]
     })
     and division.plan.entrants.size == division.positions.size
-    and (every at, n in division.positions { division.plan.entrants[at] == day.entrants[n] })
-    and division.plan == Plan { ..day, entrants: division.plan.entrants }
+    and (every at, n in division.positions { division.plan.entrants[at] == plan.entrants[n] })
+    and division.plan == Plan { ..plan, entrants: division.plan.entrants }
 }
 
 spec fn is_drawn_alone(division: Division) -> Bool {
@@ -147,19 +149,19 @@ pub fn Schedule.new(plan: Plan) -> Schedule {
   }
 }
 
-fn divide(day: Plan, class: Class?, races_before: Int, pools_before: Int) -> Division {
-  proved require any dog in day.entrants { day.by_size.class_of(dog.size) == class }
-  claim has_its_dogs(result, day) and is_drawn_alone(result)
+fn divide(plan: Plan, class: Class?, races_before: Int, pools_before: Int) -> Division {
+  proved require any dog in plan.entrants { plan.by_size.class_of(dog.size) == class }
+  claim has_its_dogs(result, plan) and is_drawn_alone(result)
 
   var positions = List<Size>()
-  for at, dog in day.entrants {
-    invariant positions.map(n => day.entrants[n])
-      == day.entrants[..at].filter(it => day.by_size.class_of(it.size) == class)
+  for at, dog in plan.entrants {
+    invariant positions.map(n => plan.entrants[n])
+      == plan.entrants[..at].filter(it => plan.by_size.class_of(it.size) == class)
 
-    if day.by_size.class_of(dog.size) == class { positions.push(at) }
+    if plan.by_size.class_of(dog.size) == class { positions.push(at) }
   }
 
-  alone = Plan { ..day, entrants: positions.map(at => day.entrants[at]) }
+  alone = Plan { ..plan, entrants: positions.map(at => plan.entrants[at]) }
   Division {
     class,
     positions,

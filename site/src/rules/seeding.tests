@@ -110,8 +110,8 @@ fn Merger.draw(self) -> Draw {
 }
 
 test "equal places trade seeds until no trade would part more pool mates" (merger: Merger) {
-  day = merger.draw()
-  later = day.stages[2]
+  draw = merger.draw()
+  later = draw.stages[2]
   for a, seed in later.seeds {
     for b in 0..a {
       if not seed.ties_with(later.seeds[b]) { continue }
@@ -122,7 +122,7 @@ test "equal places trade seeds until no trade would part more pool mates" (merge
   }
 
   // Only equal places have moved, and only if that parted somebody.
-  by_letter = day.places.filter(it => later.seeds.has(it)).sorted_by(it => merit(it, later.block))
+  by_letter = draw.places.filter(it => later.seeds.has(it)).sorted_by(it => merit(it, later.block))
   plain = pool.deal(by_letter, merger.largest)
   expect later.pools.map(standings) == plain.map(standings)
   expect later.pools == plain or reunions(later.pools) < reunions(plain)

@@ -8,9 +8,9 @@ pub data Runs { fewest: Int, most: Int }
 // The fewest and the most races that any dog could have, however the results fall.
 pub fn runs_per_dog(day: Schedule) -> Runs { widest(day.divisions.map(it => runs_in(it.draw)), 0) }
 
-fn runs_in(day: Draw) -> Runs {
+fn runs_in(draw: Draw) -> Runs {
   var so_far = Map<Runner, Runs>()
-  for race in day.races {
+  for race in draw.races {
     match race.fixture {
       :knockout(id) => {
         runs = after(so_far, [race.red, race.blue], 1)
@@ -19,14 +19,15 @@ fn runs_in(day: Draw) -> Runs {
       }
       // By a pool's last race, all of its members are known.
       :pool(id, _) => {
-        members = day.stages[id.stage].pools[id.index].map(it => it.runner)
+        members = draw.stages[id.stage].pools[id.index].map(it => it.runner)
         runs = after(so_far, members, members.size - 1)
         for rank in 1..=members.size { so_far[:placed(id, rank)] = runs }
       }
     }
   }
 
-  finishers = day.open + day.stages.filter(it => it.block.kind is :podium).flat_map(it => it.seeds)
+  finishers =
+    draw.open + draw.stages.filter(it => it.block.kind is :podium).flat_map(it => it.seeds)
   after(so_far, finishers.map(it => it.runner), 0)
 }
 

@@ -107,19 +107,19 @@ test "so has a bracket of any size, even one that shares its sheet or is split" 
     (Format.one_cup, 36),
   )
   language = if field % 2 == 0 { Language.swedish } else { Language.english }
-  day = Plan { ..plan_for(format, field), blocks: format.blocks(language), language }
-  expect check_writing_spaces(open_with(day)) > 0
+  plan = Plan { ..plan_for(format, field), blocks: format.blocks(language), language }
+  expect check_writing_spaces(open_with(plan)) > 0
 }
 
 test "so have three cups of four that fill a sheet, whose lanes are the lowest" {
-  var day = plan_for(:one_cup, 16)
-  day.blocks = day.blocks[..1] + [1, 2, 3].map(rank => Block {
+  var plan = plan_for(:one_cup, 16)
+  plan.blocks = plan.blocks[..1] + [1, 2, 3].map(rank => Block {
     id: rank + 1,
     name: "Cup {rank}",
     kind: :knockout(false),
     feeds: [Feed { source: :block(1), first: rank, last: rank }],
   })
 
-  tab = open_with(day)
+  tab = open_with(plan)
   expect tab.count(css(".pinned:nth-child(3) .bracket")) == 3 and check_writing_spaces(tab) == 18
 }

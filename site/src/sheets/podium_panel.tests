@@ -39,8 +39,11 @@ test "the winner's box doesn't cover the podium's name" {
 }
 
 fn with_second_podium(format: Format, feed: Feed) -> Plan {
-  day = plan_for(format, 16)
-  Plan { ..day, blocks: day.blocks + [Block { id: 9, name: "Rest", kind: :podium, feeds: [feed] }] }
+  plan = plan_for(format, 16)
+  Plan {
+    ..plan,
+    blocks: plan.blocks + [Block { id: 9, name: "Rest", kind: :podium, feeds: [feed] }],
+  }
 }
 
 test "a podium for 4th place and below counts from 4" {
@@ -64,9 +67,9 @@ test "beaten quarterfinalists share 5th place on a podium of their own, with no 
 }
 
 test "a podium with two feeds counts on from the first" {
-  var day = plan_for(:two_cups, 16)
-  day.blocks[3].feeds = [Feed { source: :block(2), last: 2 }, Feed { source: :block(3), last: 1 }]
-  tab = open_with(day)
+  var plan = plan_for(:two_cups, 16)
+  plan.blocks[3].feeds = [Feed { source: :block(2), last: 2 }, Feed { source: :block(3), last: 1 }]
+  tab = open_with(plan)
   expect tab.texts(css(".step")) == ["1", "2", "3"]
   expect tab.texts(css(".podium .who"))
     == ["Winner of race 39, p. 3", "Loser of race 39, p. 3", "Winner of race 37, p. 4"]

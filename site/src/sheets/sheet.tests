@@ -181,7 +181,7 @@ fn page_note(language: Language, from: Location, to: Location) -> Text {
 
 // An arrow leads to the one box that waits for its dog, whose caption points back. No box waits for
 // a dog that has no arrow.
-fn follow(wall: Reading, sign: Sign, day: Plan) {
+fn follow(wall: Reading, sign: Sign, plan: Plan) {
   waiting = wall.positions.filter(it => named(it.caption) == sign.who)
   target = sign.text.cut_text("→ ").1 else {
     expect waiting == []
@@ -192,7 +192,7 @@ fn follow(wall: Reading, sign: Sign, day: Plan) {
 
   // No arrow leads out of a class, so its dogs never meet another's.
   expect box.at.class == sign.at.class
-  language = day.language
+  language = plan.language
   is_shared = box.name.ends_with(language.say(:place))
     and wall.positions.count(
       it => it.at.class == box.at.class and it.at.block == box.at.block and it.name == box.name
@@ -203,7 +203,7 @@ fn follow(wall: Reading, sign: Sign, day: Plan) {
 
   // After a bye, the caption still points to where the dog qualified, which has a sign of its own.
   if sign.is_bye { return }
-  is_entrant = day.entrants.any(it => it.dog == sign.who)
+  is_entrant = plan.entrants.any(it => it.dog == sign.who)
   expect box.caption
     == sign.who + if is_entrant { "" } else { page_note(language, box.at, sign.at) }
 }
@@ -237,18 +237,18 @@ fn check_running_order(tab: BrowserTab, wall: Reading, language: Language) {
     })
 }
 
-fn check_wall(day: Plan) {
-  tab = open_with(day)
-  wall = read_wall(tab, day.language)
-  for sign in wall.signs { follow(wall, sign, day) }
+fn check_wall(plan: Plan) {
+  tab = open_with(plan)
+  wall = read_wall(tab, plan.language)
+  for sign in wall.signs { follow(wall, sign, plan) }
 
   // Each entrant and each result has one sign, and every box is at the end of one.
   sent = wall.signs.filter(it => not it.is_bye).map(it => it.who)
   expect Set.of(sent).size == sent.size
-  expect day.entrants.all(it => sent.has(it.dog))
+  expect plan.entrants.all(it => sent.has(it.dog))
   expect wall.positions.filter(it => not sent.has(named(it.caption))) == []
 
-  check_running_order(tab, wall, day.language)
+  check_running_order(tab, wall, plan.language)
   tab.close()
 }
 
@@ -285,10 +285,10 @@ test "so does every reference in a tangled plan" {
 
 test "so do those from a knockout to pools, and on to a podium of two sheets" {
   set_time_limit(3m)
-  var day = plan_for(:knockout, 35)
-  day.language = each(Language.english, Language.swedish)
-  day.blocks = [
-    day.blocks[0],
+  var plan = plan_for(:knockout, 35)
+  plan.language = each(Language.english, Language.swedish)
+  plan.blocks = [
+    plan.blocks[0],
     Block { id: 2, name: "Rest", kind: :pools(7), feeds: [Feed { source: :block(1), first: 17 }] },
     Block {
       id: 3,
@@ -297,7 +297,7 @@ test "so do those from a knockout to pools, and on to a podium of two sheets" {
       feeds: [Feed { source: :block(1) }, Feed { source: :block(2) }],
     },
   ]
-  check_wall(day)
+  check_wall(plan)
 }
 
 test "so do those of the largest field, whose numbers are the longest" {
@@ -313,12 +313,12 @@ fn mixed_plan(format: Format, field: Size, sizes: [DogSize?]) -> Plan {
 test "so do those of a day that's raced by size, and none leads out of its class" {
   set_time_limit(3m)
   seed = each(0..4)
-  var day = mixed_plan(:two_cups, 9 + 7 * seed, [:l, :s, none, :l, :xs, :m, :l])
-  day.by_size.is_largest_first = seed % 2 == 1
-  day.by_size.joins = [Join.all[seed]]
-  day.set_language(Language.all[seed % 2])
-  if seed >= 2 { day.blocks = tangled_blocks(seed) }
-  check_wall(day)
+  var plan = mixed_plan(:two_cups, 9 + 7 * seed, [:l, :s, none, :l, :xs, :m, :l])
+  plan.by_size.is_largest_first = seed % 2 == 1
+  plan.by_size.joins = [Join.all[seed]]
+  plan.set_language(Language.all[seed % 2])
+  if seed >= 2 { plan.blocks = tangled_blocks(seed) }
+  check_wall(plan)
 }
 
 test "so do those of the largest field, in six classes" {
@@ -329,16 +329,16 @@ test "so do those of the largest field, in six classes" {
 test "so do those of a day with a block that's saved for last, even if it feeds another" {
   set_time_limit(3m)
   (format, position) = each((Format.two_cups, 1), (Format.second_chance, 0), (Format.final_pool, 0))
-  var day = mixed_plan(format, 16, [:l, :s, :l, :l])
-  day.blocks = ticked(day.blocks, [position])
-  check_wall(day)
+  var plan = mixed_plan(format, 16, [:l, :s, :l, :l])
+  plan.blocks = ticked(plan.blocks, [position])
+  check_wall(plan)
 }
 
 test "a block's long name is cut from a signpost before its race or its page is" {
-  var day = plan_for(:second_chance, 16)
-  day.blocks[1].name =
+  var plan = plan_for(:second_chance, 16)
+  plan.blocks[1].name =
     "The very long name of a cup for those who went out early and want another go"
-  tab = open_with(day)
+  tab = open_with(plan)
   sign = tab.texts(css(".race-1 .signpost"))[1]
   expect sign.starts_with("Loser → race 4, p. 2 (The") and sign.ends_with("…")
   expect tab.texts(css(".race-4 .who")).has("Loser of race 1, p. 1")
@@ -347,30 +347,31 @@ test "a block's long name is cut from a signpost before its race or its page is"
 // Sixteen pools of twelve have 1,056 races.
 test "a race number of four digits is printed whole" {
   set_time_limit(5m)
-  var day = Plan { ..plan_for(:one_cup, 192), has_lists: false }
-  day.blocks[0].kind = :pools(12)
-  expect open_with(day).texts(css(".race-number")).sorted() == List.filled_by(32, n => "{1057 + n}")
+  var plan = Plan { ..plan_for(:one_cup, 192), has_lists: false }
+  plan.blocks[0].kind = :pools(12)
+  expect open_with(plan).texts(css(".race-number")).sorted()
+    == List.filled_by(32, n => "{1057 + n}")
 }
 
 // Each dog's name is a long row of Zs, and all else that the secretary types is one of Qs.
-fn with_long_names(day: Plan) -> Plan {
+fn with_long_names(plan: Plan) -> Plan {
   long = "Q".repeat(50)
   Plan {
-    ..day,
+    ..plan,
     title: long,
     details: long + long,
-    entrants: day.entrants.map(it => Entrant { ..it, dog: "Z".repeat(50), handler: long }),
-    blocks: day.blocks.map(it => Block { ..it, name: long }),
+    entrants: plan.entrants.map(it => Entrant { ..it, dog: "Z".repeat(50), handler: long }),
+    blocks: plan.blocks.map(it => Block { ..it, name: long }),
   }
 }
 
 test "only what the secretary typed is ever cut: a dog's name in the middle, and the rest at the end" {
   set_time_limit(5m)
-  var day = Plan { ..plan_for(:two_cups, each(9, 20, 192)), language: :swedish }
-  day.blocks[0].kind = :pools(12)
-  day.has_lists = day.entrants.size < 192
-  if day.has_lists { day.blocks = tangled_blocks(day.entrants.size) }
-  cut = open_with(with_long_names(day)).texts(css(".wall-sheet text", showing: "…"))
+  var plan = Plan { ..plan_for(:two_cups, each(9, 20, 192)), language: :swedish }
+  plan.blocks[0].kind = :pools(12)
+  plan.has_lists = plan.entrants.size < 192
+  if plan.has_lists { plan.blocks = tangled_blocks(plan.entrants.size) }
+  cut = open_with(with_long_names(plan)).texts(css(".wall-sheet text", showing: "…"))
   expect cut.any(it => it.ends_with("Q…")) and cut.any(it => it.contains("Z…Z"))
   expect Set.of(cut.filter(it => not it.ends_with("Q…") and not it.contains("Z…Z"))).keys() == []
 }
@@ -378,10 +379,10 @@ test "only what the secretary typed is ever cut: a dog's name in the middle, and
 test "litter mates can be told apart wherever they're printed" {
   // In a knockout, the top seed is printed once more, for its bye.
   (format, endings) = each((Format.two_cups, (6, 6)), (Format.knockout, (4, 3)))
-  var day = plan_for(format, 24)
-  day.entrants[0].dog = "Lilla Skogsgläntans Midsommar Dröm"
-  day.entrants[11].dog = "Lilla Skogsgläntans Midsommar Dans"
-  printed = open_with(day).texts(css(".wall-sheet text", showing: "Lilla"))
+  var plan = plan_for(format, 24)
+  plan.entrants[0].dog = "Lilla Skogsgläntans Midsommar Dröm"
+  plan.entrants[11].dog = "Lilla Skogsgläntans Midsommar Dans"
+  printed = open_with(plan).texts(css(".wall-sheet text", showing: "Lilla"))
   expect printed.any(it => it.contains("…"))
   expect printed.count(it => it.ends_with("Dröm")) == endings.0
   expect printed.count(it => it.ends_with("Dans")) == endings.1
@@ -396,9 +397,9 @@ fn is_inside(inner: BoundingBox, outer: BoundingBox) -> Bool {
 test "every box is on the paper, clear of the headings and the margins" {
   set_time_limit(3m)
   format = Format.all[each(0..Format.all.size)]
-  var day = plan_for(format, 5 + 3 * Int(format))
-  day.blocks[day.blocks.size - 1].feeds[0].last = none
-  tab = open_with(with_long_names(day))
+  var plan = plan_for(format, 5 + 3 * Int(format))
+  plan.blocks[plan.blocks.size - 1].feeds[0].last = none
+  tab = open_with(with_long_names(plan))
   (sheets, boxes) =
     (tab.bounding_boxes(css(".wall-sheet")), tab.bounding_boxes(css(".wall-sheet .box")))
   margins = tab.bounding_boxes(css(".heading > path, .event, .folio, .details"))
@@ -410,10 +411,10 @@ test "every box is on the paper, clear of the headings and the margins" {
 
 test "a class's name is the largest print in the margin, and is clear of the rest" {
   set_time_limit(2m)
-  var day = mixed_plan(:league, 4, [:s, none])
-  day.by_size.joins = Join.all.list()
-  day.language = :swedish
-  tab = open_with(with_long_names(day))
+  var plan = mixed_plan(:league, 4, [:s, none])
+  plan.by_size.joins = Join.all.list()
+  plan.language = :swedish
+  tab = open_with(with_long_names(plan))
   expect tab.texts(css(".class-name")) == ["Klass XS–XL", "Utan storlek"]
   others = tab.bounding_boxes(css(".event, .folio, .heading"))
   for banner in tab.bounding_boxes(css(".class-name rect")) {

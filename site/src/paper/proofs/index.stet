@@ -24,17 +24,17 @@ spec fn is_in(next: Destination, runner: Runner, stage: Stage) -> Bool {
   }
 }
 
-proof fn is_in_its_stage(next: Destination, runner: Runner, day: Draw) {
-  require is_next_for(next, runner, day) and next is not :finished(_, _)
-  claim 0 <= stage_of(next) < day.stages.size
-    and is_in(next, runner, day.stages[stage_of(next)])
-    and positions_fed(day.stages, runner) >= positions(day.stages[stage_of(next)], runner) >= 1
+proof fn is_in_its_stage(next: Destination, runner: Runner, draw: Draw) {
+  require is_next_for(next, runner, draw) and next is not :finished(_, _)
+  claim 0 <= stage_of(next) < draw.stages.size
+    and is_in(next, runner, draw.stages[stage_of(next)])
+    and positions_fed(draw.stages, runner) >= positions(draw.stages[stage_of(next)], runner) >= 1
 
   if next is :knockout(id)
-      and day.races.first_where(it => it.fixture == :knockout(id) and it.has(runner))
+      and draw.races.first_where(it => it.fixture == :knockout(id) and it.has(runner))
         is some(race) {
-    prove any stage in day.stages { stage.races.has(race) }
-    prove id.stage < day.stages.size and day.stages[id.stage].races.has(race)
+    prove any stage in draw.stages { stage.races.has(race) }
+    prove id.stage < draw.stages.size and draw.stages[id.stage].races.has(race)
   }
 }
 

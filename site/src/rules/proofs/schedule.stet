@@ -1,15 +1,15 @@
 // Why the classes' dogs add up to the entrants: no class comes twice.
 part of schedule
 
-spec fn dogs_in(day: Plan, order: [Class?]) -> Int {
-  day.entrants.count(it => order.has(day.by_size.class_of(it.size)))
+spec fn dogs_in(plan: Plan, order: [Class?]) -> Int {
+  plan.entrants.count(it => order.has(plan.by_size.class_of(it.size)))
 }
 
-proof fn one_more_class(day: Plan, order: [Class?], at: Size) {
+proof fn one_more_class(plan: Plan, order: [Class?], at: Size) {
   require at < order.size and order.count_of(order[at]) == 1
-  claim dogs_in(day, order[..at + 1])
-    == dogs_in(day, order[..at])
-      + day.entrants.count(it => day.by_size.class_of(it.size) == order[at])
+  claim dogs_in(plan, order[..at + 1])
+    == dogs_in(plan, order[..at])
+      + plan.entrants.count(it => plan.by_size.class_of(it.size) == order[at])
 
   prove not order[..at].has(order[at])
 }
