@@ -94,7 +94,7 @@ pub view EntrantList() {
 view EntrantRow(entrant: Entrant) {
   at = state.current.entrants.find_where(it => it.id == entrant.id) else return
   line = state.day.line_of(at)
-  wall = state.sheets.walls[line.division]
+  wall = state.sheets.wall_of(line)
 
   <span class="seed-number">{at + 1}</span>
   <span class="entrant">

@@ -22,32 +22,32 @@ pub data Listing {
 
 pub Listing is fields.Fields
 
-fn listing(sheets: Printout, at: Size) -> Listing {
-  line = sheets.day.races[at]
-  wall = sheets.walls[line.division]
-  heat = wall.draw.races[line.at]
+fn listing(sheets: Printout, number: Int) -> Listing {
+  line = sheets.day.races[number - 1]
+  wall = sheets.wall_of(line)
+  heat = wall.race_numbered(number)
   Listing {
-    number: at + 1,
-    time: sheets.day.start_of(at + 1) else "",
-    class: wall.class.map(it => it.name(wall.plan.language)) else "",
+    number,
+    time: sheets.day.start_of(number) else "",
+    class: wall.division.class.map(it => it.name(wall.language())) else "",
     round: "{references.round_name(wall, heat.fixture)} · {wall.block_name(heat.fixture.stage())}",
     red: full_name(wall, heat.red),
     blue: full_name(wall, heat.blue),
     page: wall.page_of(heat.fixture),
-    is_hurried: line.at > 0 and wall.draw.races[line.at - 1].may_share_a_dog(heat),
+    is_hurried: line.at > 0 and wall.race_numbered(number - 1).may_share_a_dog(heat),
   }
 }
 
 fn full_name(wall: Wall, runner: Runner) -> Text {
   if runner is :entrant(at) {
-    wall.plan.entrants[at].label()
+    wall.division.plan.entrants[at].label()
   } else {
     references.runner_name(wall, runner)
   }
 }
 
 pub view RaceFinder(on.open: Size, on.close) {
-  live rows = List.filled_by(state.day.races.size, at => listing(state.sheets, at))
+  live rows = List.filled_by(state.day.races.size, at => listing(state.sheets, at + 1))
   live columns = [
     data_table.column("number", "Race", width: 80, cell_class: "wrap"),
     data_table.column(

@@ -1,6 +1,6 @@
 // All the day's sheets: each class's wall in turn, and then the lists that they share.
 import ../rules/classes { Class }
-import ../rules/schedule { Schedule }
+import ../rules/schedule { Line, Schedule }
 import ../rules/words
 import ./columns { headings }
 import ./items { Item, is_listed }
@@ -15,7 +15,7 @@ pub type Printout {
   lists: List<Page>,
 }
   claim @walls.size == @day.divisions.size
-  claim every at, it in @walls { wall.is_wall_of(it, @day.divisions[at]) }
+  claim every at, it in @walls { it.division == @day.divisions[at] }
   // No sheet has two classes on it, and a wall's pages are where its references say that they are.
   claim @pages == @walls.flat_map(it => it.pages) + @lists
   claim every at, it in @walls {
@@ -63,6 +63,9 @@ fn list_pages(day: Schedule) -> List<Page> {
   pages
 }
 
+// The wall of a dog's class, or a race's.
+pub fn Printout.wall_of(self, line: Line) -> read Wall { @walls[line.division] }
+
 // The wall that a sheet of pools, brackets or podiums belongs to.
 pub fn Printout.wall_on(self, page: Int) -> read Wall {
   claim result.pages[page - result.pages_before - 1] == @pages[page - 1]
@@ -71,7 +74,7 @@ pub fn Printout.wall_on(self, page: Int) -> read Wall {
 }
 
 pub fn Printout.class_on(self, page: Int) -> Class? {
-  (try @walls.first_where(it => it.has_page(page))).class
+  (try @walls.first_where(it => it.has_page(page))).division.class
 }
 
 pub fn Printout.say(self, word: words.Word) -> Text { @day.plan.language.say(word) }

@@ -26,8 +26,8 @@ test "ticks change only when races are run, and not the draw, the pages or the d
   after = Printout(Schedule(Plan { ..plan, blocks: ticked(plan.blocks, positions) }))
 
   expect after.pages == before.pages and after.day.races == before.day.races
-  expect after.walls.map(it => it.draw.stages.map(without_tick))
-    == before.walls.map(it => it.draw.stages)
+  expect after.walls.map(it => it.division.draw.stages.map(without_tick))
+    == before.walls.map(it => it.division.draw.stages)
   expect after.day.minutes() == before.day.minutes()
   expect workload.runs_per_dog(after.day) == workload.runs_per_dog(before.day)
 }

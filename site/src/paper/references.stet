@@ -33,7 +33,7 @@ spec fn points_to(
   stage: Size,
 ) -> Bool {
   sign.stage == stage
-    and stage < wall.draw.stages.size
+    and stage < wall.division.draw.stages.size
     and refers_to(
       sign.text,
       wall,
@@ -51,9 +51,9 @@ fn page_note(wall: Wall, page: Int, spot: Spot) -> Text {
 // Such as "Zorro", "2nd in pool B" or "Winner of race 12".
 pub fn runner_name(wall: Wall, runner: Runner) -> Text {
   match runner {
-    :entrant(at) => wall.plan.entrants[at].dog
+    :entrant(at) => wall.division.plan.entrants[at].dog
     :placed(pool, rank) =>
-      "{wall.plan.language.ordinal(rank)} {wall.say(:within)} {wall.pool_name(pool)}"
+      "{wall.language().ordinal(rank)} {wall.say(:within)} {wall.pool_name(pool)}"
     :winner(id) => "{wall.say(:winner_of)} {wall.say(:race)} {wall.number_of(id)}"
     :loser(id) => "{wall.say(:loser_of)} {wall.say(:race)} {wall.number_of(id)}"
   }
@@ -63,7 +63,7 @@ spec fn result_name(wall: Wall, runner: Runner, race_number: Int) -> Str {
   match runner {
     :entrant(_) => ""
     :placed(pool, rank) =>
-      "{wall.plan.language.ordinal(rank)} {wall.say(:within)} {wall.pool_name(pool)}"
+      "{wall.language().ordinal(rank)} {wall.say(:within)} {wall.pool_name(pool)}"
     :winner(_) => "{wall.say(:winner_of)} {wall.say(:race)} {race_number}"
     :loser(_) => "{wall.say(:loser_of)} {wall.say(:race)} {race_number}"
   }
@@ -72,9 +72,9 @@ spec fn result_name(wall: Wall, runner: Runner, race_number: Int) -> Str {
 // Such as "2nd in pool B, p. 1".
 pub fn comes_from(wall: Wall, runner: Runner, spot: Spot) -> Text {
   // It names the race or the pool that settles who the runner is, and the page that has its result.
-  claim every at, race in wall.draw.races {
+  claim every at, race in wall.division.draw.races {
     if settles(race, runner) {
-      name = result_name(wall, runner, wall.races_before + at + 1)
+      name = result_name(wall, runner, wall.division.races_before + at + 1)
       refers_to(result, wall, spot, name, item_for(race.fixture), "")
     }
   }
@@ -94,33 +94,33 @@ pub data Onward { text: Text, stage: Size? }
 // Such as "race 21, p. 3 (Main cup)". The block's name is last, since a long one gets cut short.
 pub fn goes_to(wall: Wall, runner: Runner, spot: Spot) -> Onward {
   // Whichever race, pool or podium has the runner, it names that and the page that it's printed on.
-  claim every at, race in wall.draw.races {
+  claim every at, race in wall.division.draw.races {
     if race.fixture is :knockout(id) and race.has(runner) {
-      name = "{wall.say(:race)} {wall.races_before + at + 1}"
+      name = "{wall.say(:race)} {wall.division.races_before + at + 1}"
       points_to(result, wall, spot, name, :card(id), id.stage)
     }
   }
 
   claim every id: PoolId {
-    if is_next_for(:pool(id), runner, wall.draw) {
+    if is_next_for(:pool(id), runner, wall.division.draw) {
       points_to(result, wall, spot, wall.pool_name(id), :pool(id), id.stage)
     }
   }
 
-  claim every at, stage in wall.draw.stages {
+  claim every at, stage in wall.division.draw.stages {
     every step in 0..stage.seeds.size {
-      if is_next_for(:podium(at, step), runner, wall.draw) {
+      if is_next_for(:podium(at, step), runner, wall.division.draw) {
         points_to(result, wall, spot, step_name(wall, at, step), :step(at, step), at)
       }
     }
   }
 
   // It never sends home a dog that's expected somewhere, or sends on one that isn't.
-  claim (result.stage is none) == (positions_fed(wall.draw.stages, runner) == 0)
+  claim (result.stage is none) == (positions_fed(wall.division.draw.stages, runner) == 0)
 
-  prove every race in wall.draw.races {
+  prove every race in wall.division.draw.races {
     if race.fixture is :knockout(id) and race.has(runner) {
-      is_next_for(:knockout(id), runner, wall.draw)
+      is_next_for(:knockout(id), runner, wall.division.draw)
     }
   }
 
@@ -148,13 +148,13 @@ fn farewell(wall: Wall, runner: Runner, rank: Int, is_shared: Bool) -> Text {
 }
 
 fn step_name(wall: Wall, stage: Size, position: Size) -> Text {
-  podium = wall.draw.stages[stage]
+  podium = wall.stage(stage)
   is_shared = podium.seeds.count(it => it.ties_with(podium.seeds[position])) > 1
   place_name(wall, podium.step_of(position), is_shared)
 }
 
 fn place_name(wall: Wall, rank: Int, is_shared: Bool) -> Text {
-  name = "{wall.plan.language.ordinal(rank)} {wall.say(:place)}"
+  name = "{wall.language().ordinal(rank)} {wall.say(:place)}"
   if is_shared { "{wall.say(:shared)} {name}" } else { name }
 }
 
@@ -163,7 +163,7 @@ pub fn round_name(wall: Wall, fixture: Fixture) -> Text {
   match fixture {
     :pool(id, _) => words.capitalized(wall.pool_name(id))
     :knockout(it) if it.id == bracket.bronze => wall.say(:bronze)
-    :knockout(it) => wall.plan.language.round_name(bracket.round_size(it.id))
+    :knockout(it) => wall.language().round_name(bracket.round_size(it.id))
   }
 }
 

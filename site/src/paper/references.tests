@@ -47,14 +47,14 @@ test "a split bracket points on to its last rounds, in Swedish too" {
 // The claims say what a reference is, for calls that return. This shows that they do.
 fn look_up_everyone(sheets: Wall) {
   spot = Spot { page: 0 }
-  runners =
-    sheets.draw.places.map(it => it.runner) + sheets.draw.races.flat_map(it => [it.red, it.blue])
+  runners = sheets.division.draw.places.map(it => it.runner)
+    + sheets.division.draw.races.flat_map(it => [it.red, it.blue])
   for runner in runners {
     expect not comes_from(sheets, runner, spot).is_empty()
     expect not goes_to(sheets, runner, spot).text.is_empty()
   }
 
-  for heat in sheets.draw.races { expect not sheet_name(sheets, heat.fixture).is_empty() }
+  for heat in sheets.division.draw.races { expect not sheet_name(sheets, heat.fixture).is_empty() }
 }
 
 test "every runner has somewhere to come from and to go" {
@@ -88,7 +88,7 @@ test "the largest field is drawn, and its references hold" {
   sheets = wall_for(:two_cups, max_entrants)
 
   // There are 64 pools of six races, two to a sheet, and then two cups of nine sheets each.
-  expect sheets.draw.races.size == 64 * 6 + 128 + 127
+  expect sheets.division.draw.races.size == 64 * 6 + 128 + 127
   champion = Runner.winner(MatchId { stage: 1, id: bracket.final })
   expect comes_from(sheets, champion, Spot { page: 1 }) == "Winner of race 639, p. 41"
 }

@@ -1,23 +1,18 @@
-// One class as it hangs on the wall: its draw, its pages, and an index of what's where. The index
-// counts within the class, but the methods take and give the day's numbers, letters and pages.
-import ../rules/classes { Class }
-import ../rules/draw { Draw }
-import ../rules/plan { Plan }
+// One class as it hangs on the wall: its pages, and an index of what's where. The index counts
+// within the class, but the methods take and give the day's numbers, letters and pages.
+import ../rules/draw
 import ../rules/race { Fixture, MatchId, PoolId, Race, Runner }
 import ../rules/schedule { Division }
-import ../rules/words
+import ../rules/stage { Stage }
+import ../rules/words { Language }
 import ./index { Destination }
 import ./items { Item, is_drawn, item_for }
 import ./paging { Page, is_on_page, times_printed }
 import ./panels
 
 pub type Wall {
-  pub readonly class: Class?,
-  pub readonly plan: Plan,  // It has only this class's dogs.
-  pub readonly draw: Draw,
+  pub readonly division: Division,
   pub readonly pages: List<Page>,
-  pub readonly races_before: Int,
-  pub readonly pools_before: Int,
   pub readonly pages_before: Int,
   numbers: index.Numbers,
   page_numbers: Map<Item, Int>,
@@ -25,27 +20,19 @@ pub type Wall {
 }
   // Every pool, race, bye and podium place is printed once, and nothing else is.
   claim every item: Item {
-    times_printed(@draw.stages, @pages, item) == Int(is_drawn(item, @draw.stages))
+    times_printed(@division.draw.stages, @pages, item) == Int(is_drawn(item, @division.draw.stages))
   }
   // So every race that has a number has one place to write its result.
-  claim every race in @draw.races {
-    times_printed(@draw.stages, @pages, item_for(race.fixture)) == 1
+  claim every race in @division.draw.races {
+    times_printed(@division.draw.stages, @pages, item_for(race.fixture)) == 1
   }
   // The index is right, and leaves nothing out.
-  claim index.has_numbers(@numbers, @draw.races)
-  claim index.has_pages(@page_numbers, @draw.stages, @pages)
-  claim index.has_destinations(@destinations, @draw)
-
-pub spec fn is_wall_of(wall: Wall, division: Division) -> Bool {
-  wall.class == division.class
-    and wall.plan == division.plan
-    and wall.draw == division.draw
-    and wall.races_before == division.races_before
-    and wall.pools_before == division.pools_before
-}
+  claim index.has_numbers(@numbers, @division.draw.races)
+  claim index.has_pages(@page_numbers, @division.draw.stages, @pages)
+  claim index.has_destinations(@destinations, @division.draw)
 
 pub fn Wall.new(division: Division, pages_before: Int) -> Wall {
-  claim is_wall_of(result, division) and result.pages_before == pages_before
+  claim result.division == division and result.pages_before == pages_before
 
   draw = division.draw
   all = panels.panels_for(draw)
@@ -53,15 +40,11 @@ pub fn Wall.new(division: Division, pages_before: Int) -> Wall {
   proof paging.prints_every_panel(draw.stages, pages, all)
   proof items.races_are_drawn(draw)
   Wall {
-    class: division.class,
-    plan: division.plan,
-    races_before: division.races_before,
-    pools_before: division.pools_before,
+    division,
     pages_before,
     numbers: index.numbers_of(draw.races),
     page_numbers: index.pages_of(draw.stages, pages),
     destinations: index.destinations_of(draw),
-    draw: draw,
     pages,
   }
 }
@@ -71,40 +54,42 @@ pub fn Wall.has_page(self, page: Int) -> Bool {
 }
 
 pub spec fn prints(wall: Wall, item: Item, page: Int) -> Bool {
-  is_on_page(wall.draw.stages, wall.pages, item, page - wall.pages_before)
+  is_on_page(wall.division.draw.stages, wall.pages, item, page - wall.pages_before)
 }
 
 // The number of the race in which these two meet on these courses, if there is one.
 pub fn Wall.number_between(self, red: Runner, blue: Runner) -> Int? {
   claim if result is some(number) {
-    1 <= number - @races_before <= @draw.races.size
-      and @draw.races[number - @races_before - 1].red == red
-      and @draw.races[number - @races_before - 1].blue == blue
+    1 <= number - @division.races_before <= @division.draw.races.size
+      and @division.draw.races[number - @division.races_before - 1].red == red
+      and @division.draw.races[number - @division.races_before - 1].blue == blue
   } else {
-    every race in @draw.races { race.red != red or race.blue != blue }
+    every race in @division.draw.races { race.red != red or race.blue != blue }
   }
 
-  @races_before + (try @numbers.by_runners.get((red, blue)))
+  @division.races_before + (try @numbers.by_runners.get((red, blue)))
 }
 
-pub fn Wall.race_numbered(self, number: Int) -> Race { @draw.races[number - @races_before - 1] }
+pub fn Wall.race_numbered(self, number: Int) -> Race {
+  @division.draw.races[number - @division.races_before - 1]
+}
 
 pub fn Wall.number_of(self, id: MatchId) -> Int {
-  claim 1 <= result - @races_before <= @draw.races.size
-  claim every at, race in @draw.races {
-    (race.fixture == :knockout(id)) == (result == @races_before + at + 1)
+  claim 1 <= result - @division.races_before <= @division.draw.races.size
+  claim every at, race in @division.draw.races {
+    (race.fixture == :knockout(id)) == (result == @division.races_before + at + 1)
   }
 
   number = @numbers.by_match.get(id) else panic("this match isn't in the draw")
-  proof race.match_is_run_once(@draw.races, id, number - 1)
-  @races_before + number
+  proof race.match_is_run_once(@division.draw.races, id, number - 1)
+  @division.races_before + number
 }
 
 pub fn Wall.page_of_item(self, item: Item) -> Int {
   claim every page: Int { prints(self, item, page) == (page == result) }
 
   found = @page_numbers.get(item) else panic("this isn't on a sheet")
-  proof paging.is_on_one_page(@draw.stages, @pages, item, found)
+  proof paging.is_on_one_page(@division.draw.stages, @pages, item, found)
   @pages_before + found
 }
 
@@ -118,19 +103,19 @@ pub fn Wall.page_of(self, fixture: Fixture) -> Int {
 }
 
 pub fn Wall.destination(self, runner: Runner) -> Destination {
-  claim index.is_next_for(result, runner, @draw)
+  claim index.is_next_for(result, runner, @division.draw)
   claim every it: Destination {
-    if index.is_next_for(it, runner, @draw) { it == result }
+    if index.is_next_for(it, runner, @division.draw) { it == result }
   }
 
-  claim (result is :finished(_, _)) == (draw.positions_fed(@draw.stages, runner) == 0)
+  claim (result is :finished(_, _)) == (draw.positions_fed(@division.draw.stages, runner) == 0)
 
   next = @destinations.get(runner) else panic("this runner isn't in the draw")
-  proof index.has_one_next(next, next, runner, @draw)
+  proof index.has_one_next(next, next, runner, @division.draw)
   prove every it: Destination {
-    if index.is_next_for(it, runner, @draw) { it == next }
+    if index.is_next_for(it, runner, @division.draw) { it == next }
   } by {
-    index.has_one_next(it, next, runner, @draw)
+    index.has_one_next(it, next, runner, @division.draw)
   }
 
   next
@@ -139,12 +124,14 @@ pub fn Wall.destination(self, runner: Runner) -> Destination {
 // The letters run on from one block to the next, and one class to the next, so no two pools share
 // one.
 pub fn Wall.pool_name(self, id: PoolId) -> Text {
-  earlier = @pools_before + @draw.stages[..id.stage].sum(it => it.pools.size)
+  earlier = @division.pools_before + @division.draw.stages[..id.stage].sum(it => it.pools.size)
   "{@say(:pool)} {words.letters(earlier + id.index)}"
 }
 
-pub fn Wall.block_name(self, stage: Size) -> Text {
-  @draw.stages[stage].block.title(@plan.language)
-}
+pub fn Wall.stage(self, at: Size) -> read Stage { @division.draw.stages[at] }
 
-pub fn Wall.say(self, word: words.Word) -> Text { @plan.language.say(word) }
+pub fn Wall.block_name(self, stage: Size) -> Text { @stage(stage).block.title(@language()) }
+
+pub fn Wall.language(self) -> Language { @division.plan.language }
+
+pub fn Wall.say(self, word: words.Word) -> Text { @language().say(word) }

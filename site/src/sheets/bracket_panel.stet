@@ -46,8 +46,8 @@ pub view BracketPanel(wall: Wall, branch: Branch, page: Int, height: F64) {
 }
 
 fn summary(wall: Wall, branch: Branch) -> Text {
-  stage = wall.draw.stages[branch.stage]
-  language = wall.plan.language
+  stage = wall.stage(branch.stage)
+  language = wall.language()
   var facts: List<Text> = [
     language.count(stage.seeds.size, :dog, :dogs),
     language.count(stage.races.size, :race, :races),
@@ -71,7 +71,7 @@ view Round(
   gutter: F64,
   height: F64,
 ) {
-  stage = wall.draw.stages[branch.stage]
+  stage = wall.stage(branch.stage)
   pitch = height / F64(ids.size)
 
   // A card has two lanes, and its signposts need about as much as a third.

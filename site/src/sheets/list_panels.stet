@@ -59,7 +59,7 @@ pub view StartList(sheets: Printout, rows: Rows, page: Int, height: F64) {
     <TwoColumns day={sheets.day} list={sheets.day.dogs} rows={rows} height={height}>
       view row(at, pitch) {
         dog = sheets.day.dogs[at]
-        wall = sheets.walls[dog.division]
+        wall = sheets.wall_of(dog)
         <Label
           text="{sheets.day.position_of(dog) + 1}"
           x={6.0}
@@ -105,7 +105,7 @@ pub view RunningOrder(sheets: Printout, rows: Rows, page: Int, height: F64) {
 }
 
 view RaceLine(sheets: Printout, number: Int, spot: Spot, height: F64) {
-  wall = sheets.walls[sheets.day.races[number - 1].division]
+  wall = sheets.wall_of(sheets.day.races[number - 1])
   race = wall.race_numbered(number)
   middle = height / 2.0
   start = sheets.day.start_of(number)
@@ -167,7 +167,7 @@ view RaceLine(sheets: Printout, number: Int, spot: Spot, height: F64) {
 
 // A runner, after its size if it's a dog that has one.
 view SizedRunner(wall: Wall, runner: Runner, spot: Spot, x: F64, width: F64, height: F64) {
-  size = if runner is :entrant(at) { wall.plan.entrants[at].size } else { none }
+  size = if runner is :entrant(at) { wall.division.plan.entrants[at].size } else { none }
   indent = if size is none { 0.0 } else { size_width + 1.0 }
 
   if size is some(it) {

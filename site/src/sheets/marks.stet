@@ -17,7 +17,7 @@ pub table Course | letter: Str | word: Word {
 // Each block has a color, and so does every reference that points to it.
 pub fn tone(wall: Wall, stage: Size?) -> Int {
   at = stage else return 0
-  block_tone(wall.draw.stages[at].block)
+  block_tone(wall.stage(at).block)
 }
 
 pub fn block_tone(block: Block) -> Int { (block.id % 6 - 1).floor_mod(6) + 1 }
@@ -67,7 +67,7 @@ pub view Heading(title: Str, summary: Str, summary_cut: Cut = :nothing, hint: St
 // An entrant's name, or a caption over a space in which to write the name of whoever qualifies.
 pub view RunnerBox(wall: Wall, runner: Runner, spot: Spot, x: F64, width: F64, height: F64) {
   <g class="runner">
-    if runner is :entrant(at) and wall.plan.entrants.get(at) is some(entrant) {
+    if runner is :entrant(at) and wall.division.plan.entrants.get(at) is some(entrant) {
       size = min(height * 0.48, 4.8)
       if entrant.handler.is_empty() {
         <Label

@@ -12,7 +12,7 @@ const floor_gap = 3.0
 const name_gap = 2.0
 
 pub view PodiumPanel(wall: Wall, stage: Size, rows: Rows, page: Int, height: F64) {
-  podium = wall.draw.stages[stage]
+  podium = wall.stage(stage)
   spot = Spot { page, stage }
   steps = if rows.first == 0 { min(rows.end, podium_steps) } else { 0 }
   first_listed = rows.first + steps
@@ -70,7 +70,7 @@ table step_height(places_below_top: Int) -> F64 {
 
 // A step stands on the line y = 0.
 view Step(wall: Wall, stage: Size, position: Size, spot: Spot, tallest: F64) {
-  podium = wall.draw.stages[stage]
+  podium = wall.stage(stage)
   rank = podium.step_of(position)
   height = tallest * step_height(rank - podium.step_of(0))
 

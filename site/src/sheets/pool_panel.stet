@@ -16,7 +16,7 @@ const header_size = 3.2
 const header_padding = 2.0
 
 pub view PoolPanel(wall: Wall, id: PoolId, page: Int, height: F64) {
-  members = wall.draw.stages[id.stage].pools[id.index]
+  members = wall.stage(id.stage).pools[id.index]
   spot = Spot { page, stage: id.stage }
   row = (height - header_height) / F64(members.size)
 
@@ -42,8 +42,8 @@ pub view PoolPanel(wall: Wall, id: PoolId, page: Int, height: F64) {
 }
 
 fn summary(wall: Wall, id: PoolId) -> Text {
-  stage = wall.draw.stages[id.stage]
-  language = wall.plan.language
+  stage = wall.stage(id.stage)
+  language = wall.language()
   dogs = language.count(stage.pools[id.index].size, :dog, :dogs)
   races = stage.races.count(race => race.fixture is :pool(it, _) and it == id)
   "{dogs} · {language.count(races, :race, :races)} · {wall.block_name(id.stage)}"
@@ -125,7 +125,7 @@ view ColumnHeader(text: Str, x: F64, width: F64) {
 view Standing(wall: Wall, id: PoolId, rank: Int, spot: Spot, row: F64) {
   <rect class="box" width={standings_width} height={row}/>
   <Label
-    text={wall.plan.language.ordinal(rank)}
+    text={wall.language().ordinal(rank)}
     x={2.0}
     y={row - 5.5}
     size={4.2}

@@ -139,7 +139,7 @@ view Seeded(wall: Wall, runner: Runner, spot: Spot, from: F64, to: F64, height: 
     />
   }
   if spot.stage is some(at)
-      and wall.draw.stages[at].seeds.find_where(it => it.runner == runner) is some(seed) {
+      and wall.stage(at).seeds.find_where(it => it.runner == runner) is some(seed) {
     if is_caption_beside {
       <Label text="#{seed + 1}" x={from} y={5.6} size={2.4} width={5.0} look="seed bold solid"/>
     } else {
