@@ -1,8 +1,9 @@
 // One block's name, feeds and setting, with what they add up to.
 import icons { Icon }
-import ../rules/advice
 import ../rules/blocks { Block, Kind }
+import ../rules/feed_choices
 import ../rules/stage { Stage }
+import ../rules/warnings
 import ../sheets/marks
 import ../state
 import ./feed_row { FeedRow }
@@ -71,12 +72,12 @@ pub view BlockCard(block: Block) {
         {outcome(stage)}
       </small>
     }
-    <Notes notes={advice.for_block(state.day, at)}/>
+    <Notes notes={warnings.about_one_block(state.day, at)}/>
   </div>
 }
 
 fn add_feed(block: Block, position: Size) {
-  feed = advice.suggest_feed(state.day, position, block.kind)
+  feed = feed_choices.suggest_feed(state.day, position, block.kind)
   state.change_block(block.id, it => it.feeds.push(feed))
 }
 

@@ -3,9 +3,10 @@ import icons { Icon }
 import extra/sortable { Sortable }
 import widgets/menus
 import widgets/toasts
-import ../rules/advice
 import ../rules/blocks { Block, Kind }
+import ../rules/feed_choices
 import ../rules/formats { Format }
+import ../rules/warnings
 import ../state
 import ./block_card { BlockCard, KindIcon }
 import ./notes { Notes }
@@ -17,7 +18,7 @@ fn add_block(kind: Kind) {
   position = blocks.position_for(list, kind)
   id = blocks.unused_id(list)
   name = blocks.unused_name(list, state.current.language.say(kind.word()))
-  feed = advice.suggest_feed(state.day, position, kind)
+  feed = feed_choices.suggest_feed(state.day, position, kind)
   list.insert(position, Block { id, name, kind, feeds: [feed] })
   state.set_blocks(list)
   Window.focus("block-name-{id}")
@@ -44,7 +45,7 @@ pub view BlockList() {
       </menus.Menu>
       <FormatMenu/>
     </div>
-    <Notes notes={advice.for_day(state.day)}/>
+    <Notes notes={warnings.about_idle_entrants(state.day)}/>
     if state.current.blocks.is_empty() {
       <p class="muted">"No blocks yet. Add one, or start from a format."</p>
     } else {

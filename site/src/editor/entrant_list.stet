@@ -4,10 +4,10 @@ import random
 import unicode
 import extra/sortable { Sortable }
 import widgets/toasts
-import ../rules/advice
 import ../rules/entrants { Entrant, Entrants, max_entrants }
 import ../rules/list_reader
 import ../rules/sizes { DogSize }
+import ../rules/warnings
 import ../rules/words
 import ../sheets/marks
 import ../state
@@ -62,7 +62,7 @@ pub view EntrantList() {
         <Icon name={icons.shuffle}/>"Shuffle"
       </button>
     </div>
-    <Notes notes={advice.for_entrants(state.day)}/>
+    <Notes notes={warnings.about_entrants(state.day)}/>
     if @list.is_empty() {
       <p class="muted">
         "No dogs yet. Paste a list from an email or a spreadsheet, or add them one by one."

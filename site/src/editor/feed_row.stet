@@ -1,13 +1,13 @@
 // One feed, which reads as a sentence such as "1st to 2nd in Pools".
 import icons { Icon }
-import ../rules/advice
 import ../rules/blocks { Block, Feed, Rank, Source }
+import ../rules/feed_choices
 import ../rules/words { Language }
 import ../state
 
 pub view FeedRow(block: Block, position: Size, index: Size, feed: Feed) {
   live name = "{block.title(state.current.language)}, feed {index + 1}"
-  live ranks = advice.ranks_for(state.day, feed)
+  live ranks = feed_choices.ranks_for(state.day, feed)
   live source_id: Int? = if feed.source is :block(id) { id } else { none }
 
   fn save(changed: Feed) {

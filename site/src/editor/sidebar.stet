@@ -1,5 +1,5 @@
 import widgets/tabs
-import ../rules/advice
+import ../rules/warnings
 import ../state
 import ./block_list { BlockList }
 import ./entrant_list { EntrantList }
@@ -16,8 +16,8 @@ var step = Step.entrants
 
 fn note_count(tab: Step) -> Int {
   match tab {
-    :entrants => advice.for_entrants(state.day).size
-    :blocks => advice.for_blocks(state.day).size
+    :entrants => warnings.about_entrants(state.day).size
+    :blocks => warnings.about_all_blocks(state.day).size
     :event => 0
   }
 }

@@ -1,13 +1,13 @@
 import icons { Icon }
 import widgets/dialog
-import ../rules/advice
+import ../rules/warnings
 import ../state
 import ./file_menu { FileMenu }
 
 action print_all() {
   skip if running
 
-  notes = advice.for_entrants(state.day) + advice.for_blocks(state.day)
+  notes = warnings.about_entrants(state.day) + warnings.about_all_blocks(state.day)
   is_wanted = notes.is_empty()
     or await dialog.confirm(
       "Is this what you meant?",

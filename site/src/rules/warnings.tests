@@ -1,11 +1,13 @@
 import unicode
 import ../helpers { plan_for, sized_plan, the_six, the_twenty }
+import ./blocks { Feed }
 import ./entrants { Entrant }
 import ./formats { Format }
 import ./list_reader
+import ./race { Runner }
 import ./sketches { Sketch, blocks_from }
 
-fn notes(it: Plan) -> List<Text> { for_blocks(Schedule(it)) }
+fn notes(it: Plan) -> List<Text> { about_all_blocks(Schedule(it)) }
 
 expect notes(plan.example()).is_empty() and notes(plan.example().emptied()).is_empty()
 
@@ -43,20 +45,10 @@ test "a league that has outgrown its one pool has no single winner" {
     == ["Podium: Several dogs would share the top step. A knockout before it would settle that."]
 }
 
-test "a new block is offered the places that are left" {
-  day = Schedule(plan_for(:one_cup, 16))
-  expect suggest_feed(day, 2, :knockout(false)) == Feed { source: :block(1), first: 3 }
-  expect suggest_feed(Schedule(plan.example()), 4, :podium) == Feed { source: :block(3), last: 3 }
-  expect suggest_feed(Schedule(Plan { ..plan_for(:league, 9), blocks: [] }), 0, :pools(4))
-    == Feed { source: :entrants }
-}
-
-expect ranks_for(Schedule(plan.example()), Feed { source: :block(3), last: 9 }) == [1, 2, 3, 5, 9]
-
 test "a handler can't run both courses at once" {
   dogs = list_reader.read("Rex, Åsa\nMolly\nSigge\nZorro, åsa")
   cup = Plan { entrants: dogs, blocks: Format.knockout.blocks(:english) }
-  expect for_entrants(Schedule(cup))
+  expect about_entrants(Schedule(cup))
     == ["Åsa has both dogs in race 1. Move one, or find a stand-in."]
 }
 
@@ -64,32 +56,32 @@ test "a handler is the same person, however a name that looks the same was typed
   other = each("A\u{30a}sa Ek", "Åsa\u{a0}Ek", "Åsa  Ek")
   dogs = list_reader.read("Rex, Åsa Ek\nRex, {other}")
   cup = Plan { entrants: dogs, blocks: Format.knockout.blocks(:english) }
-  expect for_entrants(Schedule(cup)) == [
+  expect about_entrants(Schedule(cup)) == [
     "“Rex, Åsa Ek” is listed more than once.",
     "Åsa Ek has both dogs in race 1. Move one, or find a stand-in.",
   ]
 }
 
-fn warnings(format: Format, listed: Str) -> List<Text> {
+fn clashes_in(format: Format, listed: Str) -> List<Text> {
   plan = Plan { entrants: list_reader.read(listed), blocks: format.blocks(:english) }
-  for_entrants(Schedule(plan))
+  about_entrants(Schedule(plan))
 }
 
 test "one warning names every race in which a handler has both dogs" {
-  expect warnings(:league, "D1, Åsa\nD2, Åsa\nD3, Åsa\nD4, Bo")
+  expect clashes_in(:league, "D1, Åsa\nD2, Åsa\nD3, Åsa\nD4, Bo")
     == ["Åsa has both dogs in races 1, 3 and 5. Move one, or find a stand-in."]
-  expect warnings(:league, "D1, Åsa\nD2, Åsa\nD3, Cia\nD4, Bo")
+  expect clashes_in(:league, "D1, Åsa\nD2, Åsa\nD3, Cia\nD4, Bo")
     == ["Åsa has both dogs in race 5. Move one, or find a stand-in."]
 }
 
 test "whichever of her two dogs wins a semifinal, it meets her third in the final" {
-  expect warnings(:knockout, "D1, Åsa\nD2, Åsa\nD3, Åsa")
+  expect clashes_in(:knockout, "D1, Åsa\nD2, Åsa\nD3, Åsa")
     == ["Åsa has both dogs in races 1 and 2. Move one, or find a stand-in."]
-  expect warnings(:knockout, "D1, Åsa\nD2, Åsa\nD3, Bo") == []
+  expect clashes_in(:knockout, "D1, Åsa\nD2, Åsa\nD3, Bo") == []
 }
 
 test "two dogs that have a pool to themselves meet again in the cup" {
-  expect warnings(:two_cups, "D1, Åsa\nD2, Åsa")
+  expect clashes_in(:two_cups, "D1, Åsa\nD2, Åsa")
     == ["Åsa has both dogs in races 1 and 2. Move one, or find a stand-in."]
 }
 
@@ -127,40 +119,40 @@ test "each handler is told of just the races that can have nobody else's dog" (
       )
     })
 
-    told = for_entrants(Schedule(chosen)).filter(it => it.starts_with(handler.name))
+    told = about_entrants(Schedule(chosen)).filter(it => it.starts_with(handler.name))
     named = told.map(
       note => unicode.split_where(note, c => not c.is_digit()).filter_map(it => it.to_int())
     )
     expect named == if hers.is_empty() { [] } else { [hers] }
   }
 
-  expect for_entrants(Schedule(chosen)).all(it => it.starts_with("anna") or it.starts_with("bo"))
+  expect about_entrants(Schedule(chosen)).all(it => it.starts_with("anna") or it.starts_with("bo"))
 }
 
 test "a handler with dogs in two classes gets one warning, with the day's numbers" {
   var plan = the_twenty()
   for dog in [1, 2, 12] { plan.entrants[dog - 1].handler = "Åsa" }
-  expect for_entrants(Schedule(plan))
+  expect about_entrants(Schedule(plan))
     == ["Åsa has both dogs in race 29. Move one, or find a stand-in."]
   plan.entrants[6].handler = "Åsa"
-  expect for_entrants(Schedule(plan))
+  expect about_entrants(Schedule(plan))
     == ["Åsa has both dogs in races 9 and 29. Move one, or find a stand-in."]
 }
 
 test "dogs that have no size, or are alone in their class, are named" {
-  expect for_entrants(Schedule(the_six()))
+  expect about_entrants(Schedule(the_six()))
     == ["D1 is alone in class XS.", "D6 has no size.", "D6 is alone in class “No size”."]
   var plan = sized_plan(:league, [none, :xs, none, :s, none])
   plan.by_size.joins = [:xs_s]
-  expect for_entrants(Schedule(plan)) == ["D1, D3 and D5 have no size."]
+  expect about_entrants(Schedule(plan)) == ["D1, D3 and D5 have no size."]
   plan.by_size.is_on = false
-  expect for_entrants(Schedule(plan)) == []
+  expect about_entrants(Schedule(plan)) == []
 }
 
 test "a dog that's listed with two sizes is listed twice" {
   var plan = the_twenty()
   plan.entrants[1].dog = "D1"
-  expect for_entrants(Schedule(plan)) == ["“D1” is listed more than once."]
+  expect about_entrants(Schedule(plan)) == ["“D1” is listed more than once."]
 }
 
 test "a warning about the blocks names just the classes that it applies to" {
@@ -173,12 +165,4 @@ test "a warning about the blocks names just the classes that it applies to" {
   var plan = the_twenty()
   plan.blocks[0].feeds[0].last = 8
   expect notes(plan) == ["4 entrants feed no block. This applies to class L."]
-}
-
-test "a feed is offered the places of every class, and a new block those left in the largest" {
-  day = Schedule(sized_plan(:one_cup, [:xs, :s, :s, :s, :s, :l, :l, :l, :l, :l]))
-  expect ranks_for(day, Feed { source: :entrants }) == [1, 2, 3, 4, 5]
-  expect ranks_for(day, Feed { source: :block(1) }) == [1, 2, 3, 4]
-  expect suggest_feed(day, 2, :knockout(false)) == Feed { source: :block(1), first: 3 }
-  expect suggest_feed(Schedule(sized_plan(:one_cup, [])), 2, :podium) == Feed { source: :block(2) }
 }
