@@ -5,9 +5,10 @@ import ../rules/draw { Draw, positions_fed }
 import ../rules/race { MatchId, PoolId, Race, Runner }
 import ../rules/seeding { has_runner }
 import ../rules/stage { Stage, positions, yields }
+import ./branches { Branch }
 import ./items { Item, shows }
 import ./paging { Page, is_on_page }
-import ./panels { Branch, Content, Rows }
+import ./panels { Content, Rows }
 
 part proofs/index
 
@@ -96,7 +97,7 @@ fn cards_in(stages: [Stage], branch: Branch) -> List<Item> {
 
   columns = branch.columns()
   var ids = columns.flatten()
-  prove every id: Size { ids.has(id) == panels.covers(branch, id) } by {
+  prove every id: Size { ids.has(id) == branches.covers(branch, id) } by {
     prove ids.count_of(id) == columns.sum(it => it.count_of(id))
   }
 

@@ -3,6 +3,7 @@ import ../rules/bracket
 import ../rules/draw { Draw }
 import ../rules/race { Fixture, MatchId, PoolId }
 import ../rules/stage { Stage }
+import ./branches
 import ./panels { Content, Rows }
 
 pub type Item =
@@ -53,7 +54,7 @@ pub spec fn shows(stages: [Stage], content: Content, item: Item) -> Bool {
       and if it.id == bracket.bronze {
         branch.has_bronze(stages[it.stage])
       } else {
-        panels.covers(branch, it.id)
+        branches.covers(branch, it.id)
       }
     :podium(stage, rows) =>
       item is :step(podium, position) and podium == stage and has_row(rows, position)

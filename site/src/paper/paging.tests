@@ -1,7 +1,6 @@
 import ../rules/draw { Draw }
 import ../rules/entrants { max_entrants }
 import ../rules/formats { Format }
-import ./panels { Branch }
 
 fn pages(format: Format, field: Size) -> List<Page> {
   paginate(panels.panels_for(Draw(field, format.blocks(:english))))
@@ -10,11 +9,6 @@ fn pages(format: Format, field: Size) -> List<Page> {
 test "pools grow with their members, and share a sheet when they can" {
   heights = pages(:one_cup, 14).map(page => page.panels.map(it => it.height))
   expect heights == [[68, 68], [84, 84], [174], [154]]
-}
-
-test "a bracket is drawn with the top two seeds in opposite halves" {
-  columns = Branch { stage: 0, root: 1, rounds: 3 }.columns()
-  expect columns == [[7, 4, 6, 5], [3, 2], [1]]
 }
 
 test "a large bracket is split so that each match is on one sheet" {

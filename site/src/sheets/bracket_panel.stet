@@ -1,5 +1,6 @@
 // A knockout, or a part of one, as a tree that runs from left to right.
-import ../paper/panels { Branch, body_width, heading_height }
+import ../paper/branches { Branch }
+import ../paper/panels { body_width, heading_height }
 import ../paper/references { Spot }
 import ../paper/wall { Wall }
 import ../rules/bracket
