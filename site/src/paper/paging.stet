@@ -1,7 +1,8 @@
 // Stacks the panels on sheets, in order, and shares out the room that's left on each.
 import ../rules/stage { Stage }
 import ./items { Item, shows }
-import ./panels { Content, Panel, body_height }
+import ./measures { body_height }
+import ./panels { Content, Panel }
 
 const gap = 6
 

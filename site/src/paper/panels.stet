@@ -1,5 +1,4 @@
-// Cuts the draw into panels, each of which fits on a sheet. Lengths are millimeters of A4, lying
-// down. An A3 sheet is the same drawing, enlarged.
+// Cuts a draw into panels, each of which fits on a sheet, and says how tall each one has to be.
 import ../rules/bracket
 import ../rules/draw { Draw }
 import ../rules/race { PoolId }
@@ -7,12 +6,12 @@ import ../rules/stage { Stage }
 import ./branches { Branch }
 import ./columns
 import ./items { Item, has_row, is_drawn, is_in_stage, is_listed, shows }
+import ./measures {
+  body_height, bronze_drop, heading_height, lanes_per_card, list_row, podium_columns, podium_steps,
+  pool_header_height, round_title_height, signposts_height, tallest_lane,
+}
 
 part proofs/panels
-
-pub const body_width = 277.0
-pub const body_height = 174
-pub const heading_height = 10
 
 pub type Height = Int where 0 <= it <= body_height
 
@@ -29,10 +28,28 @@ pub type Content =
 // A panel takes the sheet's whole width, and grows towards `most` if there's room.
 pub data Panel { content: Content, least: Height, most: Int } where least <= most
 
-pub const podium_steps = 4
+// These are the least and the most for a dog's row in a pool.
+const lowest_pool_row = 12
+const tallest_pool_row = 17
+
+// These are for a card in a bracket's first round. A name needs a lane of 6 mm, clear of its lines.
+const lowest_card = 6 * lanes_per_card + 1
+const tallest_card = 40
+
+// A final that has no rounds before it still needs room for its title.
+const lowest_tree = 32
+
+// The final is halfway down, less half its signposts, and the race for third has to end below it.
+const lowest_tree_with_bronze =
+  2 * whole_millimeters(bronze_drop + tallest_lane + signposts_height / 2.0)
+
+// A podium's first sheet has its steps, and this many rows of its list.
 const steps_height = 72
-pub const podium_columns = 3
-pub const list_row = 9
+const podium_rows = 9
+
+fn whole_millimeters(length: F64) -> Int {
+  length.ceil().to_int() else panic("this isn't a length")
+}
 
 pub spec fn times_shown(stages: [Stage], all: [Panel], item: Item) -> Int {
   all.count(it => shows(stages, it.content, item))
@@ -77,7 +94,11 @@ fn pool_panels(stages: [Stage], at: Size) -> List<Panel> {
 
   all = List.filled_by(stages[at].pools.size, index => {
     rows = stages[at].pools[index].size
-    panel(:pool(PoolId { stage: at, index }), 7 + 12 * rows, 7 + 17 * rows)
+    panel(
+      :pool(PoolId { stage: at, index }),
+      pool_header_height + lowest_pool_row * rows,
+      pool_header_height + tallest_pool_row * rows,
+    )
   })
 
   prove every item: Item {
@@ -110,12 +131,13 @@ fn bracket_panels(stages: [Stage], at: Size) -> List<Panel> {
 fn bracket_panel(branch: Branch, stage: Stage) -> Panel {
   claim result.content == :bracket(branch)
 
-  rows = branch.columns()[0].size
-
-  // With any less for a row, its lanes would be under the 6 mm that a name needs. The race for
-  // third place goes under the final, which is halfway down.
-  least = max(19 * rows, if branch.has_bronze(stage) { 116 } else { 32 })
-  panel(:bracket(branch), 6 + least, 6 + 40 * rows)
+  cards = branch.columns()[0].size
+  lowest = if branch.has_bronze(stage) { lowest_tree_with_bronze } else { lowest_tree }
+  panel(
+    :bracket(branch),
+    round_title_height + max(lowest_card * cards, lowest),
+    round_title_height + tallest_card * cards,
+  )
 }
 
 fn podium_panels(stages: [Stage], at: Size) -> List<Panel> {
@@ -124,7 +146,7 @@ fn podium_panels(stages: [Stage], at: Size) -> List<Panel> {
     and stages[at].pools.is_empty()
   claim shows_stage(result, stages, at)
 
-  in_runs(stages[at].seeds.size, podium_steps + 9 * podium_columns).map(rows => {
+  in_runs(stages[at].seeds.size, podium_steps + podium_rows * podium_columns).map(rows => {
     (steps, listed) = if rows.first == 0 {
       (steps_height, max(rows.end - podium_steps, 0))
     } else {

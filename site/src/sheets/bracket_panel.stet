@@ -1,6 +1,9 @@
 // A knockout, or a part of one, as a tree that runs from left to right.
 import ../paper/branches { Branch }
-import ../paper/panels { body_width, heading_height }
+import ../paper/measures {
+  body_width, bronze_drop, heading_height, lanes_per_card, round_title_height, signposts_height,
+  tallest_lane,
+}
 import ../paper/references { Spot }
 import ../paper/wall { Wall }
 import ../rules/bracket
@@ -9,15 +12,9 @@ import ./marks { Heading, Label }
 import ./race_card { ByeCard, RaceCard }
 
 const widest_gutter = 10.0
-const round_title_height = 6.0
-const tallest_lane = 12.0
-const signposts_height = 6.6
 
 // Only a panel's first round can have lanes so low that a caption has to go beside the name.
 const narrowest_first_round = 80.0
-
-// The race for third place is this far below the final.
-const bronze_drop = 42.0
 
 pub view BracketPanel(wall: Wall, branch: Branch, page: Int, height: F64) {
   spot = Spot { page, stage: branch.stage }
@@ -31,7 +28,7 @@ pub view BracketPanel(wall: Wall, branch: Branch, page: Int, height: F64) {
     <Heading title={wall.block_name(branch.stage)} summary={summary(wall, branch)}/>
     for at, ids in branch.columns() key at {
       left = if at == 0 { 0.0 } else { extra + F64(at) * (width + gutter) }
-      <g transform="translate({left} {F64(heading_height) + round_title_height})">
+      <g transform="translate({left} {F64(heading_height + round_title_height)})">
         <Round
           wall={wall}
           branch={branch}
@@ -39,7 +36,7 @@ pub view BracketPanel(wall: Wall, branch: Branch, page: Int, height: F64) {
           spot={spot}
           width={if at == 0 { width + extra } else { width }}
           gutter={gutter}
-          height={height - round_title_height}
+          height={height - F64(round_title_height)}
         />
       </g>
     }
@@ -74,9 +71,7 @@ view Round(
 ) {
   stage = wall.stage(branch.stage)
   pitch = height / F64(ids.size)
-
-  // A card has two lanes, and its signposts need about as much as a third.
-  lane = min(pitch / 3.0, tallest_lane)
+  lane = min(pitch / F64(lanes_per_card), tallest_lane)
 
   // The signposts hang below a card, so the whole tree is lifted by half their height.
   first_middle = (pitch - signposts_height) / 2.0

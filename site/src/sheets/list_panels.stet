@@ -1,7 +1,8 @@
 // The start list, where handlers look up their dogs, and the running order, which the starter ticks
 // off.
 import ../paper/columns
-import ../paper/panels { Rows, body_width, heading_height }
+import ../paper/measures { body_width, heading_height }
+import ../paper/panels { Rows }
 import ../paper/printout { Printout }
 import ../paper/references { Spot }
 import ../paper/wall { Wall }

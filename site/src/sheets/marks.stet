@@ -1,6 +1,6 @@
 // The small pieces that every panel is drawn from. Their styles are in site/sheets.css.
 import ../paper/fitting { Cut }
-import ../paper/panels { body_width }
+import ../paper/measures { body_width }
 import ../paper/references { Spot }
 import ../paper/wall { Wall }
 import ../rules/blocks { Block }

@@ -1,5 +1,6 @@
 // A podium: steps with rosettes for the first few places, and a list for any others.
-import ../paper/panels { Rows, body_width, heading_height, list_row, podium_columns, podium_steps }
+import ../paper/measures { body_width, heading_height, list_row, podium_columns, podium_steps }
+import ../paper/panels { Rows }
 import ../paper/references { Spot }
 import ../paper/wall { Wall }
 import ./marks { Heading, Label, RunnerBox }

@@ -1,6 +1,6 @@
 // A pool: a cross table with a box for each dog's time in each race, and the standings beside it.
 import ../paper/fitting
-import ../paper/panels { body_width, heading_height }
+import ../paper/measures { body_width, heading_height, pool_header_height }
 import ../paper/references { Spot }
 import ../paper/wall { Wall }
 import ../rules/race { PoolId, Runner }
@@ -11,7 +11,7 @@ import ./marks { Course, CourseTab, Heading, Label, RunnerBox, Signpost }
 const table_width = 194.0
 const wins_width = 14.0
 const standings_width = 77.0
-const header_height = 7.0
+const header_height = F64(pool_header_height)
 const header_size = 3.2
 const header_padding = 2.0
 

@@ -1,6 +1,6 @@
 // One printed page. It's a drawing, so that it looks the same at any size, on a screen or on paper.
+import ../paper/measures { body_width, heading_height }
 import ../paper/paging { Placed }
-import ../paper/panels { body_width, heading_height }
 import ../paper/printout { Printout }
 import ./bracket_panel { BracketPanel }
 import ./list_panels { RunningOrder, StartList }
