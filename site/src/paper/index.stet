@@ -141,20 +141,6 @@ pub spec fn is_next_for(next: Destination, runner: Runner, draw: Draw) -> Bool {
   }
 }
 
-// A runner is never printed next in two places, so one signpost is enough.
-pub proof fn has_one_next(a: Destination, b: Destination, runner: Runner, draw: Draw) {
-  require is_next_for(a, runner, draw) and is_next_for(b, runner, draw)
-  claim a == b and (a is :finished(_, _)) == (positions_fed(draw.stages, runner) == 0)
-
-  if a is not :finished(_, _) { is_in_its_stage(a, runner, draw) }
-  if b is not :finished(_, _) { is_in_its_stage(b, runner, draw) }
-  if a != b and a is not :finished(_, _) and b is not :finished(_, _) {
-    if stage_of(a) == stage_of(b) {
-      two_take_two_positions(a, b, runner, draw.stages[stage_of(a)])
-    }
-  }
-}
-
 spec fn are_all_next(found: Map<Runner, Destination>, draw: Draw) -> Bool {
   every runner, next in found { is_next_for(next, runner, draw) }
 }

@@ -6,6 +6,8 @@ import ../rules/stage { Stage }
 import ./branches
 import ./panels { Content, Rows }
 
+part proofs/items
+
 pub type Item =
   | pool(PoolId)
   | card(MatchId)  // A race in a bracket, or the bye in its place.
@@ -68,13 +70,5 @@ pub spec fn is_listed(item: Item, entrants: Size, races: Size) -> Bool {
     :entrant(row) => row < entrants
     :turn(row) => row < races
     :pool(_) | :card(_) | :step(_, _) => false
-  }
-}
-
-pub proof fn races_are_drawn(draw: Draw) {
-  claim every race in draw.races { is_drawn(item_for(race.fixture), draw.stages) } by {
-    if draw.stages.find_where(it => it.races.has(race)) is some(at) {
-      prove is_in_stage(item_for(race.fixture), draw.stages[at], at)
-    }
   }
 }

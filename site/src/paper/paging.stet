@@ -4,6 +4,8 @@ import ./items { Item, shows }
 import ./measures { body_height }
 import ./panels { Content, Panel }
 
+part proofs/paging
+
 const gap = 6
 
 pub data Placed { content: Content, top: Int, height: Int }
@@ -83,21 +85,4 @@ pub spec fn times_printed(stages: [Stage], pages: [Page], item: Item) -> Int {
 pub spec fn is_on_page(stages: [Stage], pages: [Page], item: Item, number: Int) -> Bool {
   1 <= number <= pages.size
     and any it in pages[number - 1].panels { shows(stages, it.content, item) }
-}
-
-pub proof fn prints_every_panel(stages: [Stage], pages: [Page], all: [Panel]) {
-  require contents(pages) == all.map(it => it.content)
-  claim every item: Item {
-    times_printed(stages, pages, item) == panels.times_shown(stages, all, item)
-  } by {
-    prove every n in 0..=pages.size {
-      times_printed(stages, pages[..n], item)
-        == contents(pages[..n]).count(it => shows(stages, it, item))
-    }
-  }
-}
-
-pub proof fn is_on_one_page(stages: [Stage], pages: [Page], item: Item, only: Int) {
-  require times_printed(stages, pages, item) <= 1 and is_on_page(stages, pages, item, only)
-  claim every number: Int { is_on_page(stages, pages, item, number) == (number == only) }
 }

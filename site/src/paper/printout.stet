@@ -43,6 +43,12 @@ pub fn Printout.new(day: Schedule) -> Printout {
 
   var walls = List<Wall>(), pages = List<Page>()
   for division in day.divisions {
+    // The prover can find these itself, but only by a long search.
+    invariant pages.size == walls.sum(it => it.pages.size)
+    invariant every at, it in walls {
+      it.pages_before == walls[..at].sum(earlier => earlier.pages.size)
+    }
+
     next = Wall(division, pages.size)
     pages.extend(next.pages)
     walls.push(next)

@@ -3,6 +3,8 @@ import json { Json }
 import ./sizes { DogSize }
 import ./words { Language }
 
+part proofs/classes
+
 // Two neighboring sizes, which the secretary may put in one class.
 pub table Join | smaller: DogSize | larger: DogSize {
   xs_s         | :xs              | :s
@@ -59,10 +61,6 @@ pub spec fn may_meet(by_size: BySize, a: DogSize?, b: DogSize?) -> Bool {
   every join: Join {
     by_size.joins.has(join) or (Int(one) <= Int(join.smaller)) == (Int(other) <= Int(join.smaller))
   }
-}
-
-pub proof fn classes_follow_joins(by_size: BySize, a: DogSize?, b: DogSize?) {
-  claim (by_size.class_of(a) == by_size.class_of(b)) == may_meet(by_size, a, b)
 }
 
 // The classes go by size, in the direction that was chosen, and "No size" is last either way.

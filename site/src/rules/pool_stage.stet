@@ -4,6 +4,8 @@ import ./pool
 import ./race { PoolId, Race, Runner, is_settled, origin }
 import ./seeding { Place, has_runner }
 
+part proofs/pool_stage
+
 spec fn meetings(races: [Race], pool_id: PoolId, a: Runner, b: Runner) -> Int {
   races.count(
     race => race.fixture is :pool(id, _) and id == pool_id and race.has(a) and race.has(b)
@@ -67,16 +69,6 @@ fn round_robin(id: PoolId, members: [Place]) -> List<Race> {
   })
 }
 
-// A pool's first two members meet, so there's a race behind each of its places.
-pub proof fn standings_are_settled(races: [Race], at: Size, pools: [List<Place>], runner: Runner) {
-  require every index, members in pools {
-    members.size >= 2 and all_meet_once(races, PoolId { stage: at, index }, members)
-  }
-
-  require is_in_standings(runner, at, pools)
-  claim is_settled(runner, races)
-}
-
 // The runner is one of the places in these pools.
 pub spec fn is_in_standings(runner: Runner, at: Size, pools: [List<Place>]) -> Bool {
   :placed(id, rank) = runner else return false
@@ -114,22 +106,4 @@ pub fn pool_places(at: Size, block: Block, pools: [List<Place>]) -> List<Place> 
   }
 
   places
-}
-
-// What `pool.deal` claims of the seeds holds of their runners too.
-pub proof fn dealt_once(pools: [List<Place>], seeds: [Place], runner: Runner) {
-  require seeds.all_distinct(it => it.runner)
-  require every seed: Place { pools.sum(it => it.count_of(seed)) == seeds.count_of(seed) }
-  claim pools.sum(members => members.count(it => it.runner == runner))
-    == Int(has_runner(seeds, runner))
-
-  prove every members in pools {
-    every member in members { seeds.count_of(member) > 0 }
-  }
-
-  if seeds.first_where(it => it.runner == runner) is some(seed) {
-    prove every members in pools {
-      members.count(it => it.runner == runner) == members.count_of(seed)
-    }
-  }
 }

@@ -1,5 +1,7 @@
 // The sheets are printed before anyone has run, so most runners are known only by how they qualify.
 
+part proofs/race
+
 // A stage is a block as it has been drawn, and is named by the block's position in the plan.
 pub data PoolId { stage: Size, index: Size }
 pub data MatchId { stage: Size, id: Size }
@@ -72,15 +74,4 @@ pub spec fn origin(runner: Runner) -> Int {
 
 pub spec fn belongs_to(race: Race, at: Int) -> Bool {
   race.fixture.stage() == at and origin(race.red) <= at and origin(race.blue) <= at
-}
-
-pub proof fn starts_once(races: [Race], runner: Runner, only: Size) {
-  require only < races.size and races[only].red != races[only].blue
-  require every n, it in races { it.has(runner) == (n == only) }
-  claim starts(races, runner) == 1
-}
-
-pub proof fn match_is_run_once(races: [Race], id: MatchId, only: Size) {
-  require has_distinct_matches(races) and only < races.size and races[only].fixture == :knockout(id)
-  claim every at, it in races { (it.fixture == :knockout(id)) == (at == only) }
 }

@@ -3,6 +3,8 @@ import ./blocks { Block }
 import ./bracket
 import ./race { Race }
 
+part proofs/running_order
+
 // No race supplies a runner to itself, or to one that comes before it.
 pub spec fn is_in_order(races: [Race]) -> Bool {
   every later in 0..races.size {
@@ -32,6 +34,7 @@ spec fn are_needed(races: [Race], blocks: [Block]) -> Bool {
 }
 
 // Unless a ticked race supplies an unticked one, all the ticked races come after all the others.
+// Nothing calls this. It's here to prove a promise in README.md.
 pub proof fn ticked_are_last(races: [Race], blocks: [Block], at: Size, later: Size) {
   require is_in_order(races)
     and ticked_are_early_only_if_needed(races, blocks)
@@ -50,20 +53,6 @@ spec fn ticked_supply_only_ticked(races: [Race], blocks: [Block]) -> Bool {
     every other in races {
       if is_ticked(race, blocks) and race.supplies(other) { is_ticked(other, blocks) }
     }
-  }
-}
-
-// Each such race would supply a later one that's ticked too, and the races run out.
-proof fn is_never_needed(races: [Race], blocks: [Block], at: Size) {
-  require is_in_order(races) and ticked_supply_only_ticked(races, blocks)
-  require at < races.size and is_ticked(races[at], blocks)
-  claim not are_needed(races, blocks)
-  decreases races.size - at
-
-  prove every next in at + 1..races.size {
-    if races[at].supplies(races[next]) { not are_needed(races, blocks) }
-  } by {
-    if races[at].supplies(races[next]) { is_never_needed(races, blocks, next) }
   }
 }
 

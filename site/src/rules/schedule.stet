@@ -84,6 +84,7 @@ pub spec fn lists(lines: [Line], counts: [Size]) -> Bool {
 }
 
 // Two dogs are in one draw just if the secretary lets their sizes meet.
+// Nothing calls this. It's here to prove a promise in README.md.
 pub proof fn sizes_never_mix(day: Schedule, at: Size, one: Size, other: Size) {
   require at < day.divisions.size and day.divisions[at].positions.has(one)
   require other < day.plan.entrants.size
@@ -98,6 +99,7 @@ pub proof fn sizes_never_mix(day: Schedule, at: Size, one: Size, other: Size) {
 }
 
 // With the switch off, there's one draw of the plan as it stands, whatever the sizes.
+// Nothing calls this. It's here to prove a promise in README.md.
 pub proof fn off_is_one_draw(day: Schedule) {
   require not day.plan.by_size.is_on and not day.plan.entrants.is_empty()
   claim day.divisions.size == 1 and day.divisions[0].plan == day.plan

@@ -4,6 +4,8 @@ import ./bracket
 import ./pool
 import ./race { Runner }
 
+part proofs/seeding
+
 // A place in the list of entrants, or at the finish of a block. Several may share a rank.
 pub data Place { source: Source, rank: Int, runner: Runner } where rank >= 1
 
@@ -109,11 +111,4 @@ fn meeting_round(a: Size, b: Size) -> Int {
   (higher, lower) = (min(a, b), max(a, b))
   rival = bracket.favorite(lower)
   if rival == higher { bracket.round_size(lower) } else { meeting_round(higher, rival) }
-}
-
-pub proof fn runners_count_once(places: [Place]) {
-  require places.all_distinct(it => it.runner)
-  claim every runner: Runner {
-    places.count(it => it.runner == runner) == Int(has_runner(places, runner))
-  }
 }
