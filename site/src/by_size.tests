@@ -1,8 +1,7 @@
 // Whole days that are raced by size, read back from the page.
 import test_tabs { BrowserTab, css, open_tab }
 import time
-import ./helpers { open_with, sized_plan, the_six, the_twenty }
-import ./rules/blocks { Block, Feed }
+import ./helpers { block, open_with, sized_plan, the_six, the_twenty }
 
 with test_tabs
 
@@ -99,14 +98,7 @@ fn brackets(tab: BrowserTab) -> List<List<Text>> {
 test "places in Entrants count within the class, and follow a change of size" {
   set_time_limit(2m)
   var plan = the_twenty()
-  plan.blocks = [
-    Block {
-      id: 1,
-      name: "Cup",
-      kind: :knockout(true),
-      feeds: [Feed { source: :entrants, last: 4 }],
-    },
-  ]
+  plan.blocks = [block(1, :knockout(true), :entrants, last: 4, name: "Cup")]
   tab = open_with(plan)
   before = brackets(tab)
   expect before == [["D1", "D3", "D5", "D7"], ["D2", "D4", "D6", "D8"]]
@@ -173,7 +165,7 @@ test "random use never breaks a day that's raced by size" {
 test "the pools' letters run on past Z, and the clock past midnight, from one class to the next" {
   set_time_limit(3m)
   var plan = sized_plan(:league, List.filled_by(84, n => some(if n < 78 { :s } else { :l })))
-  plan.blocks = [Block { ..plan.blocks[0], kind: :pools(3) }]
+  plan.blocks = [block(1, :pools(3), :entrants)]
   plan.first_race = time.TimeOfDay.of(20, 0, 0)
   tab = open_with(plan)
   titles = tab.texts(css(".class-name, .pool .title"))

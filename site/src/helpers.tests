@@ -1,7 +1,7 @@
 import json
 import test_tabs { BrowserTab, open_tab }
 import time
-import ./rules/blocks { Block }
+import ./rules/blocks { Block, Feed, Kind, Rank, Source }
 import ./rules/classes { BySize }
 import ./rules/entrants { Entrant }
 import ./rules/formats { Format }
@@ -9,21 +9,31 @@ import ./rules/plan { Plan }
 import ./rules/sizes { DogSize }
 
 // The dogs are called D1, D2 and so on, in the order of their seeding.
+pub fn numbered_dogs(field: Size) -> List<Entrant> {
+  List.filled_by(field, id => Entrant { id, dog: "D{id + 1}" })
+}
+
+// A block that has one feed.
+pub fn block(
+  id: Int,
+  kind: Kind,
+  source: Source,
+  first: Rank = 1,
+  last: Rank? = none,
+  name: Str = "",
+) -> Block {
+  Block { id, name, kind, feeds: [Feed { source, first, last }] }
+}
+
 pub fn plan_for(format: Format, field: Size) -> Plan {
-  Plan {
-    entrants: List.filled_by(field, id => Entrant { id, dog: "D{id + 1}" }),
-    blocks: format.blocks(:english),
-  }
+  Plan { entrants: numbered_dogs(field), blocks: format.blocks(:english) }
 }
 
 // A day that races by size from 10:00, with a dog for each of these sizes.
 pub fn sized_plan(format: Format, dogs: [DogSize?]) -> Plan {
-  Plan {
-    entrants: List.filled_by(dogs.size, id => Entrant { id, dog: "D{id + 1}", size: dogs[id] }),
-    blocks: format.blocks(:english),
-    first_race: time.TimeOfDay.of(10, 0, 0),
-    by_size: BySize { is_on: true },
-  }
+  var plan = plan_for(format, dogs.size)
+  for at, size in dogs { plan.entrants[at].size = size }
+  Plan { ..plan, first_race: time.TimeOfDay.of(10, 0, 0), by_size: BySize { is_on: true } }
 }
 
 // D1, D3 and so on up to D15 are S, and the other twelve are L.

@@ -1,8 +1,7 @@
 // Whole days with a block that's saved for last, read back from the page.
 import test_tabs { BrowserTab, css }
 import time
-import ./helpers { open_with, plan_for, the_twenty }
-import ./rules/blocks { Block, Feed }
+import ./helpers { block, open_with, plan_for, the_twenty }
 import ./rules/formats { Format }
 import ./rules/plan { Plan }
 
@@ -96,12 +95,7 @@ test "rest comes first in the rounds of a ticked knockout that a second chance w
 test "a final pool can be saved until a knockout is over" {
   set_time_limit(2m)
   var plan = plan_for(:final_pool, 12)
-  rest = Block {
-    id: 4,
-    name: "Knockout",
-    kind: :knockout(false),
-    feeds: [Feed { source: :block(1), first: 2 }],
-  }
+  rest = block(4, :knockout(false), :block(1), first: 2, name: "Knockout")
 
   plan.blocks = [plan.blocks[0], plan.blocks[1], rest, plan.blocks[2]]
   tab = open_with(plan)
@@ -124,18 +118,8 @@ test "a handler's warning has the race's new number" {
   var plan = plan_for(:knockout, 4)
   for dog in 0..2 { plan.entrants[dog].handler = "Åsa" }
   plan.blocks = [
-    Block {
-      id: 1,
-      name: "Cup",
-      kind: :knockout(false),
-      feeds: [Feed { source: :entrants, last: 2 }],
-    },
-    Block {
-      id: 2,
-      name: "Plate",
-      kind: :knockout(false),
-      feeds: [Feed { source: :entrants, first: 3 }],
-    },
+    block(1, :knockout(false), :entrants, last: 2, name: "Cup"),
+    block(2, :knockout(false), :entrants, first: 3, name: "Plate"),
   ]
   tab = open_with(plan)
   expect tab.texts(css(".note")) == ["Åsa has both dogs in race 2. Move one, or find a stand-in."]

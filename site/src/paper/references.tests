@@ -1,5 +1,5 @@
-import ../helpers { sized_plan, the_twenty }
-import ../rules/entrants { Entrant, max_entrants }
+import ../helpers { numbered_dogs, sized_plan, the_twenty }
+import ../rules/entrants { max_entrants }
 import ../rules/formats { Format }
 import ../rules/plan { Plan }
 import ../rules/race { MatchId, PoolId }
@@ -8,12 +8,8 @@ import ../rules/sizes { DogSize }
 import ../rules/sketches { Field, Sketch, blocks_from }
 import ./printout { Printout }
 
-fn dogs(field: Size) -> List<Entrant> {
-  List.filled_by(field, id => Entrant { id, dog: "Dog {id + 1}" })
-}
-
 fn wall_for(format: Format, field: Size, language: words.Language = :english) -> Wall {
-  walls(Plan { entrants: dogs(field), blocks: format.blocks(language), language })[0]
+  walls(Plan { entrants: numbered_dogs(field), blocks: format.blocks(language), language })[0]
 }
 
 fn walls(plan: Plan) -> List<Wall> { Printout(Schedule(plan)).walls }
@@ -62,9 +58,8 @@ test "every runner has somewhere to come from and to go" {
 }
 
 test "so has every runner in any plan" (field: Field, sketched: List<Sketch>, has_lists: Bool) {
-  for it in walls(Plan { entrants: dogs(field), blocks: blocks_from(sketched), has_lists }) {
-    look_up_everyone(it)
-  }
+  plan = Plan { entrants: numbered_dogs(field), blocks: blocks_from(sketched), has_lists }
+  for it in walls(plan) { look_up_everyone(it) }
 }
 
 test "and in any class" (sizes: List<DogSize?>, sketched: List<Sketch>) {

@@ -1,5 +1,7 @@
-const pools = Block { id: 1, name: "Pools", kind: :pools(4), feeds: [Feed { source: :entrants }] }
-const podium = Block { id: 5, name: "Podium", kind: :podium, feeds: [Feed { source: :block(1) }] }
+import ../helpers { block }
+
+const pools = block(1, :pools(4), :entrants, name: "Pools")
+const podium = block(5, :podium, :block(1), name: "Podium")
 
 expect is_connected([]) and is_connected([pools, podium])
 expect not is_connected([podium, pools]) and not is_connected([pools, pools])

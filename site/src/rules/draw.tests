@@ -1,11 +1,8 @@
-import ./blocks { Feed, Kind, PoolSize, Rank, Source }
+import ../helpers { block }
+import ./blocks { Kind, PoolSize }
 import ./formats { Format }
 import ./race { MatchId, PoolId, Runner }
 import ./sketches { Field, Sketch, blocks_from }
-
-fn block(id: Int, kind: Kind, source: Source, first: Rank = 1, last: Rank? = none) -> Block {
-  Block { id, name: "", kind, feeds: [Feed { source, first, last }] }
-}
 
 fn two_cups(largest: PoolSize) -> List<Block> {
   [

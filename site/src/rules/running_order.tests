@@ -1,5 +1,4 @@
-import ../helpers { ticked }
-import ./blocks { Feed }
+import ../helpers { block, ticked }
 import ./draw { Draw }
 import ./formats { Format }
 import ./pool
@@ -51,12 +50,7 @@ test "a ticked knockout runs the rounds that a second chance waits for, and save
 
 test "a ticked cup that nothing waits for isn't woven in with one that has to run early" {
   var cups = ticked(Format.two_cups.blocks(:english), [1, 2])
-  cups[3] = Block {
-    id: 4,
-    name: "Plate",
-    kind: :knockout(false),
-    feeds: [Feed { source: :block(2), first: 5 }],
-  }
+  cups[3] = block(4, :knockout(false), :block(2), first: 5, name: "Plate")
 
   // The plate needs the main cup's four quarterfinals, and nothing else.
   before_the_end = blocks_in_turn(16, cups)[24..].cut_last('3').0

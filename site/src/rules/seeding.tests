@@ -1,3 +1,4 @@
+import ../helpers { block }
 import ./blocks { Feed, PoolSize }
 import ./draw { Draw }
 import ./entrants { max_entrants }
@@ -49,8 +50,8 @@ test "with three or four from each pool, no first round has a rematch" {
 // Pools of up to 4, whose 1st and 2nd feed more pools of up to 4.
 fn later_pools(field: Size) -> List<List<Place>> {
   Draw(field, [
-    Block { id: 1, name: "", kind: :pools(4), feeds: [Feed { source: :entrants }] },
-    Block { id: 2, name: "", kind: :pools(4), feeds: [Feed { source: :block(1), last: 2 }] },
+    block(1, :pools(4), :entrants),
+    block(2, :pools(4), :block(1), last: 2),
   ]).stages[1].pools
 }
 
@@ -77,9 +78,9 @@ test "if only 1st and 2nd go on, to two pools or more, no pool mates meet again"
   (first, second) =
     (Feed { source: :block(1), last: 1 }, Feed { source: :block(1), first: 2, last: 2 })
   feeds: List<Feed> = if each(true, false) { [first, second] } else { [second, first] }
-  block = Block { id: 2, name: "", kind: :pools(largest), feeds }
+  later = Block { id: 2, name: "", kind: :pools(largest), feeds }
   for earlier in largest / 2 + 1..=max_entrants.ceil_div(3) {
-    expect reunions(pool.deal(seeds_for(block, pool_places(earlier, 2)), largest)) == 0
+    expect reunions(pool.deal(seeds_for(later, pool_places(earlier, 2)), largest)) == 0
   }
 }
 
@@ -93,18 +94,8 @@ fn Merger.draw(self) -> Draw {
     Feed { source: :block(2) },
   ]
   Draw(@field + 14, [
-    Block {
-      id: 1,
-      name: "",
-      kind: :pools(@sizes.0),
-      feeds: [Feed { source: :entrants, first: 15 }],
-    },
-    Block {
-      id: 2,
-      name: "",
-      kind: :pools(@sizes.1),
-      feeds: [Feed { source: :entrants, first: 4 }],
-    },
+    block(1, :pools(@sizes.0), :entrants, first: 15),
+    block(2, :pools(@sizes.1), :entrants, first: 4),
     Block { id: 3, name: "", kind: :pools(@largest), feeds },
   ])
 }

@@ -1,7 +1,6 @@
 import unicode
-import ../helpers { plan_for, sized_plan, the_six, the_twenty }
+import ../helpers { numbered_dogs, sized_plan, the_six, the_twenty }
 import ./blocks { Feed }
-import ./entrants { Entrant }
 import ./formats { Format }
 import ./list_reader
 import ./race { Runner }
@@ -99,11 +98,10 @@ test "each handler is told of just the races that can have nobody else's dog" (
   format: Format,
   sketched: List<Sketch>?,
 ) {
-  dogs = List.filled_by(min(handlers.size, 12), id => Entrant {
-    id,
-    dog: "D{id + 1}",
-    handler: if handlers[id] == :nobody { "" } else { handlers[id].name },
-  })
+  var dogs = numbered_dogs(min(handlers.size, 12))
+  for at in 0..dogs.size {
+    if handlers[at] != :nobody { dogs[at].handler = handlers[at].name }
+  }
 
   chosen = Plan {
     entrants: dogs,

@@ -1,6 +1,5 @@
 import test_tabs { BoundingBox, BrowserTab, css }
-import ../helpers { open_with, plan_for }
-import ../rules/blocks { Block, Feed }
+import ../helpers { block, open_with, plan_for }
 import ../rules/formats { Format }
 import ../rules/plan { Plan }
 import ../rules/words { Language }
@@ -113,12 +112,10 @@ test "so has a bracket of any size, even one that shares its sheet or is split" 
 
 test "so have three cups of four that fill a sheet, whose lanes are the lowest" {
   var plan = plan_for(:one_cup, 16)
-  plan.blocks = plan.blocks[..1] + [1, 2, 3].map(rank => Block {
-    id: rank + 1,
-    name: "Cup {rank}",
-    kind: :knockout(false),
-    feeds: [Feed { source: :block(1), first: rank, last: rank }],
-  })
+  cups = [1, 2, 3].map(
+    n => block(n + 1, :knockout(false), :block(1), first: n, last: n, name: "Cup {n}")
+  )
+  plan.blocks = plan.blocks[..1] + cups
 
   tab = open_with(plan)
   expect tab.count(css(".pinned:nth-child(3) .bracket")) == 3 and check_writing_spaces(tab) == 18

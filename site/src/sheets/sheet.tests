@@ -1,7 +1,7 @@
 // Reads the wall as a steward would, and follows every reference. It knows only what's printed.
 import random
 import test_tabs { BoundingBox, BrowserTab, css }
-import ../helpers { open_with, plan_for, sized_plan, ticked }
+import ../helpers { block, open_with, plan_for, sized_plan, ticked }
 import ../rules/blocks { Block, Feed, Kind }
 import ../rules/classes { Join }
 import ../rules/entrants { Entrant, max_entrants }
@@ -289,7 +289,7 @@ test "so do those from a knockout to pools, and on to a podium of two sheets" {
   plan.language = each(Language.english, Language.swedish)
   plan.blocks = [
     plan.blocks[0],
-    Block { id: 2, name: "Rest", kind: :pools(7), feeds: [Feed { source: :block(1), first: 17 }] },
+    block(2, :pools(7), :block(1), first: 17, name: "Rest"),
     Block {
       id: 3,
       name: "All",
