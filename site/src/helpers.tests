@@ -1,5 +1,5 @@
 import json
-import test_tabs { BrowserTab, open_tab }
+import test_tabs { BrowserTab, css, open_tab }
 import time
 import ./rules/blocks { Block, Feed, Kind, Rank, Source }
 import ./rules/classes { BySize }
@@ -54,3 +54,6 @@ pub fn open_with(saved: Plan) -> BrowserTab {
   tab.store(:unsent, "plan", json.encode(saved))
   tab
 }
+
+// The dogs as the start list prints them.
+pub fn start_list(tab: BrowserTab) -> List<Text> { tab.texts(css(".start-list .who")) }
