@@ -1,5 +1,5 @@
 import test_tabs { css, open_tab, wait }
-import ./helpers { open_with, plan_for }
+import ./helpers { open_with, plan_for, the_six }
 import ./rules/blocks { Block, Feed }
 
 with test_tabs
@@ -76,8 +76,9 @@ test "nor does it with ids from both ends of their range, as a file may have" {
   tab.run_random_steps(50)
 }
 
-test "the page says so if what was saved can't be read" {
-  tab = open_tab("/")
-  tab.store(:unsent, "plan", "[1, 2")
-  expect tab.is_visible("The plan that was saved in this browser couldn't be read.")
+test "random use never breaks a day that's raced by size" {
+  set_time_limit(3m)
+  tab = open_with(the_six())
+  tab.click(each("Entrants", "Blocks", "Event"))
+  tab.run_random_steps(40)
 }

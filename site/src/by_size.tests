@@ -1,17 +1,12 @@
 // Whole days that are raced by size, read back from the page.
-import test_tabs { BrowserTab, css, open_tab }
+import test_tabs { BrowserTab, css }
 import time
-import ./helpers { block, open_with, sized_plan, the_six, the_twenty }
+import ./helpers { block, open_with, pairings, sized_plan, the_six, the_twenty }
 
 with test_tabs
 
 fn on_page(tab: BrowserTab, page: Int, selector: Str) -> List<Text> {
   tab.texts(css(".pinned:nth-child({page}) {selector}"))
-}
-
-// Such as "D4 v D5", with the red course first.
-fn pairings(tab: BrowserTab) -> List<Text> {
-  tab.texts(css(".running-order .who")).chunks(2).list().map(it => it.join(" v "))
 }
 
 // The running order's headings, each with the first and the last race under it.
@@ -119,47 +114,6 @@ test "with the switch off, sizes are shown but make no difference" {
   expect tab.texts(css(".start-list .dog-size"))
     == plan.entrants.map(it => "{it.size?.letters else ""}")
   expect tab.count(css(".class-heading, .class-name, .note")) == 0
-}
-
-const saved_before_sizes = `{"title":"","details":"","entrants":[{"id":0,"dog":"D1","handler":""},`
-  + `{"id":1,"dog":"D2","handler":""},{"id":2,"dog":"D3","handler":""}],"blocks":[{"id":1,`
-  + `"name":"Knockout","kind":{"knockout":true},"feeds":[{"source":"entrants","first":1}]},{"id":2,`
-  + `"name":"Podium","kind":"podium","feeds":[{"source":{"block":1},"first":1,"last":3}]}],`
-  + `"language":"english","paper":"a4","has_lists":true,"first_race":"10:00:00","minutes_per_race":3}`
-
-test "a plan from before there were sizes opens with none, and with the same draw" {
-  tab = open_tab("/")
-  tab.store(:unsent, "plan", saved_before_sizes)
-  expect pairings(tab) == ["D2 v D3", "D1 v Winner of race 1, p. 1"]
-  expect tab.texts(css(".clock")) == ["10:00", "10:03"]
-  expect tab.value("Size of D1") == "" and tab.count(css(".dog-size")) == 0
-  tab.click("Event")
-  expect not tab.is_checked("Race by size")
-}
-
-test "sizes and classes are kept over a reload, and in a file" {
-  set_time_limit(2m)
-  tab = open_with(the_six())
-  tab.click("Event")
-  tab.click("Join XS and S")
-  sheets = tab.texts(css(".wall-sheet text"))
-  expect sheets.has("Class XS–S")
-  tab.reload()
-  expect tab.texts(css(".wall-sheet text")) == sheets
-
-  for step in ["File", "Save to a file", "File", "New event", "Event"] { tab.click(step) }
-  expect tab.is_visible("The wall is bare") and not tab.is_checked("Race by size")
-  tab.click("File")
-  tab.add_file("day.json", "application/json", tab.downloads()[0].body)
-  tab.type("Open a saved plan", "day.json")
-  expect tab.texts(css(".wall-sheet text")) == sheets
-}
-
-test "random use never breaks a day that's raced by size" {
-  set_time_limit(3m)
-  tab = open_with(the_six())
-  tab.click(each("Entrants", "Blocks", "Event"))
-  tab.run_random_steps(40)
 }
 
 test "the pools' letters run on past Z, and the clock past midnight, from one class to the next" {

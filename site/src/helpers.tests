@@ -44,6 +44,11 @@ pub fn the_twenty() -> Plan {
 // Two of these six are alone in their classes.
 pub fn the_six() -> Plan { sized_plan(:league, [:xs, :s, :s, :l, :l, none]) }
 
+// Sixteen dogs in "Pools and two cups", from 10:00.
+pub fn the_sixteen() -> Plan {
+  Plan { ..plan_for(:two_cups, 16), first_race: time.TimeOfDay.of(10, 0, 0) }
+}
+
 // These blocks, with "Save for last" ticked in those at the given positions.
 pub fn ticked(blocks: [Block], positions: [Int]) -> List<Block> {
   List.filled_by(blocks.size, at => Block { ..blocks[at], is_saved_for_last: positions.has(at) })
@@ -57,3 +62,11 @@ pub fn open_with(saved: Plan) -> BrowserTab {
 
 // The dogs as the start list prints them.
 pub fn start_list(tab: BrowserTab) -> List<Text> { tab.texts(css(".start-list .who")) }
+
+// All the text on all the sheets.
+pub fn sheet_texts(tab: BrowserTab) -> List<Text> { tab.texts(css(".wall-sheet text")) }
+
+// The running order's races, such as "D4 v D5", with the red course first.
+pub fn pairings(tab: BrowserTab) -> List<Text> {
+  tab.texts(css(".running-order .who")).chunks(2).list().map(it => it.join(" v "))
+}

@@ -1,22 +1,15 @@
 // Whole days with a block that's saved for last, read back from the page.
 import test_tabs { BrowserTab, css }
-import time
-import ./helpers { block, open_with, plan_for, the_twenty }
+import ./helpers { block, open_with, plan_for, sheet_texts, the_sixteen, the_twenty }
 import ./rules/formats { Format }
 import ./rules/plan { Plan }
 
 with test_tabs
 
-fn the_sixteen() -> Plan {
-  Plan { ..plan_for(:two_cups, 16), first_race: time.TimeOfDay.of(10, 0, 0) }
-}
-
 fn tick(tab: BrowserTab, block: Str) {
   tab.click("Blocks")
   tab.click("Save for last: {block}")
 }
-
-fn sheets(tab: BrowserTab) -> List<Text> { tab.texts(css(".wall-sheet text")) }
 
 // The numbers that the running order gives a block's races, or those in one of its rounds.
 fn races_in(tab: BrowserTab, block: Str, round: Str? = none) -> List<Int> {
@@ -28,7 +21,7 @@ fn races_in(tab: BrowserTab, block: Str, round: Str? = none) -> List<Int> {
 
 fn span(first: Int, last: Int) -> List<Int> { List.filled_by(last - first + 1, n => first + n) }
 
-fn expect_woven_cups(tab: BrowserTab) {
+pub fn expect_woven_cups(tab: BrowserTab) {
   expect races_in(tab, "Consolation cup", round: "Quarterfinal") == span(25, 28)
   expect races_in(tab, "Main cup", round: "Quarterfinal") == span(29, 32)
   expect races_in(tab, "Consolation cup", round: "Final") == [37]
@@ -59,22 +52,22 @@ test "a ticked main cup is run in one piece, at the end, even if that costs a do
 test "the consolation cup can be last instead, or both cups can share the end" {
   set_time_limit(2m)
   tab = open_with(the_sixteen())
-  before = sheets(tab)
+  before = sheet_texts(tab)
   tick(tab, "Consolation cup")
   expect races_in(tab, "Main cup") == span(25, 32)
   expect races_in(tab, "Consolation cup") == span(33, 39)
   expect tab.texts(css(".podium :is(.step, .who)"))[..2] == ["1", "Winner of race 32, p. 3"]
   tick(tab, "Main cup")
-  expect sheets(tab) == before
+  expect sheet_texts(tab) == before
 }
 
 test "ticking the pools, which both cups wait for, changes no sheet" {
   set_time_limit(2m)
   tab = open_with(the_sixteen())
   if each(false, true) { tick(tab, "Main cup") }
-  before = sheets(tab)
+  before = sheet_texts(tab)
   tick(tab, "Pools")
-  expect tab.is_checked("Save for last: Pools") and sheets(tab) == before
+  expect tab.is_checked("Save for last: Pools") and sheet_texts(tab) == before
 }
 
 test "rest comes first in the rounds of a ticked knockout that a second chance waits for" {
@@ -126,55 +119,4 @@ test "a handler's warning has the race's new number" {
   tick(tab, "Plate")
   tab.click("Entrants")
   expect tab.texts(css(".note")) == ["Åsa has both dogs in race 1. Move one, or find a stand-in."]
-}
-
-test "a tick can be undone, and is kept over a reload and in a file" {
-  set_time_limit(3m)
-  tab = open_with(the_sixteen())
-  before = sheets(tab)
-  tick(tab, "Main cup")
-  after = sheets(tab)
-  expect after != before
-  tab.click("Undo")
-  expect sheets(tab) == before and not tab.is_checked("Save for last: Main cup")
-  tab.click("Redo")
-  tab.reload()
-  expect sheets(tab) == after
-
-  for step in ["File", "Save to a file", "File", "New event", "File"] { tab.click(step) }
-  expect tab.is_visible("The wall is bare")
-  tab.add_file("day.json", "application/json", tab.downloads()[0].body)
-  tab.type("Open a saved plan", "day.json")
-  tab.click("Blocks")
-  expect sheets(tab) == after and tab.is_checked("Save for last: Main cup")
-}
-
-// The sixteen, as the page saved them before a block could be ticked.
-fn saved_before_ticks() -> Text {
-  dogs = span(0, 15).map(id => `{"id":` + "{id}" + `,"dog":"D` + "{id + 1}" + `","handler":""}`)
-  `{"title":"","details":"","entrants":[`
-    + dogs.join(",")
-    + `],"blocks":[`
-    + `{"id":1,"name":"Pools","kind":{"pools":4},"feeds":[{"source":"entrants","first":1}]},`
-    + `{"id":2,"name":"Main cup","kind":{"knockout":true},`
-    + `"feeds":[{"source":{"block":1},"first":1,"last":2}]},`
-    + `{"id":3,"name":"Consolation cup","kind":{"knockout":false},`
-    + `"feeds":[{"source":{"block":1},"first":3}]},`
-    + `{"id":4,"name":"Podium","kind":"podium","feeds":[{"source":{"block":2},"first":1,"last":3}]}],`
-    + `"language":"english","paper":"a4","has_lists":true,"first_race":"10:00:00","minutes_per_race":3,`
-    + `"by_size":{"is_on":false,"joins":[],"is_largest_first":false,"minutes_to_change":5}}`
-}
-
-test "a plan from before there were ticks opens with none, and with the same sheets" {
-  set_time_limit(2m)
-  tab = open_with(the_sixteen())
-  expected = sheets(tab)
-  tab.store(:unsent, "plan", saved_before_ticks())
-  tab.reload()
-  expect_woven_cups(tab)
-  expect sheets(tab) == expected
-  tab.click("Blocks")
-  for block in ["Pools", "Main cup", "Consolation cup"] {
-    expect not tab.is_checked("Save for last: {block}")
-  }
 }

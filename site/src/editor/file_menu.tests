@@ -1,6 +1,6 @@
-import test_tabs { BrowserTab, css, open_tab, role }
+import test_tabs { BrowserTab, TestFile, css, open_tab, role }
 import time
-import ../helpers { open_with, plan_for }
+import ../helpers { open_with, plan_for, sheet_texts, start_list, the_six, the_sixteen }
 
 with test_tabs
 
@@ -10,18 +10,56 @@ fn open_file(tab: BrowserTab, contents: [u8]) {
   tab.type("Open a saved plan", "day.json")
 }
 
+// Saves the plan and starts a new event. It returns the file.
+fn save_and_clear(tab: BrowserTab) -> TestFile {
+  for step in ["File", "Save to a file", "File", "New event"] { tab.click(step) }
+  expect tab.is_visible("The wall is bare")
+  [saved] = tab.downloads() else panic("there isn't just one download")
+  saved
+}
+
 test "a plan that's saved to a file comes back after a new event" {
   tab = open_with(Plan { ..plan_for(:league, 3), title: "Höst" })
-  tab.click("File")
-  tab.click("Save to a file")
-  saved = tab.downloads()
-  expect saved.map(it => it.name) == ["Höst.json"]
-  tab.click("File")
-  tab.click("New event")
-  expect tab.is_visible("The wall is bare")
-  open_file(tab, saved[0].body)
+  saved = save_and_clear(tab)
+  expect saved.name == "Höst.json"
+  open_file(tab, saved.body)
   expect tab.texts(css(".pool .who")) == ["D1", "D2", "D3"]
     and tab.texts(css(".event"))[0] == "Höst"
+}
+
+test "sizes and classes are kept over a reload, and in a file" {
+  set_time_limit(2m)
+  tab = open_with(the_six())
+  tab.click("Event")
+  tab.click("Join XS and S")
+  sheets = sheet_texts(tab)
+  expect sheets.has("Class XS–S")
+  tab.reload()
+  expect sheet_texts(tab) == sheets
+
+  saved = save_and_clear(tab)
+  tab.click("Event")
+  expect not tab.is_checked("Race by size")
+  open_file(tab, saved.body)
+  expect sheet_texts(tab) == sheets
+}
+
+test "a tick can be undone, and is kept over a reload and in a file" {
+  set_time_limit(3m)
+  tab = open_with(the_sixteen())
+  before = sheet_texts(tab)
+  for step in ["Blocks", "Save for last: Main cup"] { tab.click(step) }
+  after = sheet_texts(tab)
+  expect after != before
+  tab.click("Undo")
+  expect sheet_texts(tab) == before and not tab.is_checked("Save for last: Main cup")
+  tab.click("Redo")
+  tab.reload()
+  expect sheet_texts(tab) == after
+
+  open_file(tab, save_and_clear(tab).body)
+  tab.click("Blocks")
+  expect sheet_texts(tab) == after and tab.is_checked("Save for last: Main cup")
 }
 
 test "some other file changes nothing" {
@@ -46,7 +84,7 @@ test "a dog can be added to a plan in which one has the largest id" {
   open_file(tab, json.encode(edited))
   tab.type("One more dog", "Rex")
   tab.press("enter")
-  expect tab.texts(css(".start-list .who")) == ["D1", "D2", "D3", "D4", "Rex"]
+  expect start_list(tab) == ["D1", "D2", "D3", "D4", "Rex"]
 }
 
 test "a podium can be added to a plan in which a block has the largest id, or the smallest" {

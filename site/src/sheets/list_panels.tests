@@ -1,6 +1,6 @@
 import test_tabs { BoundingBox, css }
 import time
-import ../helpers { open_with, plan_for, sized_plan }
+import ../helpers { open_with, plan_for, sized_plan, start_list }
 import ../rules/sizes { DogSize }
 
 with test_tabs
@@ -27,7 +27,7 @@ test "the running order has every race, with its time and its sheet" {
 
 test "long lists run on, and lose no row" {
   tab = open_with(plan_for(:knockout, 37))
-  expect tab.texts(css(".start-list .who")) == List.filled_by(37, n => "D{n + 1}")
+  expect start_list(tab) == List.filled_by(37, n => "D{n + 1}")
   expect tab.count(css(".running-order")) == 2 and tab.count(css(".fixture")) == 37
 }
 
