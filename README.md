@@ -170,10 +170,10 @@ The proofs stop short of these, which are **only tested**:
   draws tables, spells them with every separator and numbering, and expects their dogs back. It also writes
   drawn names out as "Edit" does, and reads them again.
 - **The drawing:** that each name, number and reference is printed in the right box, and whole.
-  [sheet.tests](site/src/sheets/sheet.tests) reads the drawn sheets as a steward would,
+  [steward.tests](site/src/sheets/steward.tests) reads the drawn sheets as a steward would,
   and follows every reference there and back: in each format, in a dozen tangled plans and with 256 dogs.
   On days that are raced by size, it checks that none leads out of the class that its sheet names.
-  It also checks that only typed names are cut, and where, and that no box covers a heading.
+  [sheet.tests](site/src/sheets/sheet.tests) checks that only typed names are cut, and where, and that no box covers a heading.
   [bracket_panel.tests](site/src/sheets/bracket_panel.tests) measures the spaces for names in Chromium.
 - **That the page doesn't crash.** The proofs say what an answer is like, and not that there always is one.
   That a sheet only asks for what's in the draw, and that nothing is taller than a sheet, are checked as

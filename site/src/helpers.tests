@@ -36,6 +36,11 @@ pub fn sized_plan(format: Format, dogs: [DogSize?]) -> Plan {
   Plan { ..plan, first_race: time.TimeOfDay.of(10, 0, 0), by_size: BySize { is_on: true } }
 }
 
+// The dogs take these sizes in turn.
+pub fn mixed_plan(format: Format, field: Size, sizes: [DogSize?]) -> Plan {
+  sized_plan(format, List.filled_by(field, n => sizes[n % sizes.size]))
+}
+
 // D1, D3 and so on up to D15 are S, and the other twelve are L.
 pub fn the_twenty() -> Plan {
   sized_plan(:one_cup, List.filled_by(20, n => some(if n < 16 and n % 2 == 0 { :s } else { :l })))
