@@ -56,7 +56,7 @@ test "random use never breaks the page" {
   tab.run_random_steps(50)
 }
 
-test "nor does it with ids from both ends of their range, as a file may have" {
+test "random use never breaks a plan with ids from both ends of their range, as a file may have" {
   set_time_limit(3m)
   ids = [Int.max_value(), Int.min_value(), 1, -1, Int.max_value() - 1]
   var edited = plan_for(:two_cups, ids.size)

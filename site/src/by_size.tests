@@ -42,7 +42,7 @@ test "twenty dogs in two sizes have pools, a knockout and a podium for each" {
   expect tab.texts(css(".note")) == ["Åsa has both dogs in race 29. Move one, or find a stand-in."]
 }
 
-test "the largest can run first, with no time to change heights" {
+test "the largest dogs can run first, with no time to change heights" {
   set_time_limit(2m)
   tab = open_with(the_twenty())
   tab.click("Event")

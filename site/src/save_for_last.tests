@@ -49,7 +49,7 @@ test "a ticked main cup is run in one piece, at the end, even if that costs a do
   expect tab.texts(css("td:first-child", showing: "No rest")) == ["31 No rest", "38 No rest"]
 }
 
-test "the consolation cup can be last instead, or both cups can share the end" {
+test "the consolation cup can be saved for last, or both cups can share the end" {
   set_time_limit(2m)
   tab = open_with(the_sixteen())
   before = sheet_texts(tab)
@@ -107,7 +107,7 @@ test "a ticked block comes at the end of each class" {
   expect lines[39..42] == ["Class L", "20", "11:02"]
 }
 
-test "a handler's warning has the race's new number" {
+test "after a tick, a handler's warning has the race's new number" {
   var plan = plan_for(:knockout, 4)
   for dog in 0..2 { plan.entrants[dog].handler = "Åsa" }
   plan.blocks = [

@@ -18,6 +18,6 @@ test "the figures are the dogs, races, races per dog, length and sheets" with te
   expect figures(:one_cup, 0) == ["0", "0", "0", "0 min", "0"]
 }
 
-test "they cover every class, and the changes of height" with test_tabs {
+test "the figures cover every class, and the changes of height" with test_tabs {
   expect open_with(the_twenty()).texts(css(".figures dd")) == ["20", "40", "3–6", "2 h 5 min", "10"]
 }

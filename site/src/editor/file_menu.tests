@@ -62,7 +62,7 @@ test "a tick can be undone, and is kept over a reload and in a file" {
   expect sheet_texts(tab) == after and tab.is_checked("Save for last: Main cup")
 }
 
-test "some other file changes nothing" {
+test "opening a file that isn't a plan changes nothing" {
   tab = open_with(plan_for(:league, 3))
   open_file(tab, `{"name": "package"}`)
   expect tab.is_visible("day.json isn't a plan that was saved from this page.")

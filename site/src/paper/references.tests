@@ -53,16 +53,23 @@ fn look_up_everyone(sheets: Wall) {
   for heat in sheets.division.draw.races { expect not sheet_name(sheets, heat.fixture).is_empty() }
 }
 
-test "every runner has somewhere to come from and to go" {
+test "in each format, every runner has somewhere to come from and to go" {
   look_up_everyone(wall_for(Format.all[each(0..6)], each(1, 2, 3, 5, 9, 17, 40)))
 }
 
-test "so has every runner in any plan" (field: Field, sketched: List<Sketch>, has_lists: Bool) {
+test "in any plan, every runner has somewhere to come from and to go" (
+  field: Field,
+  sketched: List<Sketch>,
+  has_lists: Bool,
+) {
   plan = Plan { entrants: numbered_dogs(field), blocks: blocks_from(sketched), has_lists }
   for it in walls(plan) { look_up_everyone(it) }
 }
 
-test "and in any class" (sizes: List<DogSize?>, sketched: List<Sketch>) {
+test "in any class, every runner has somewhere to come from and to go" (
+  sizes: List<DogSize?>,
+  sketched: List<Sketch>,
+) {
   plan = Plan { ..sized_plan(:league, sizes.first_items(40)), blocks: blocks_from(sketched) }
   for it in walls(plan) { look_up_everyone(it) }
 }

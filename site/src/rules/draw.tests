@@ -141,7 +141,7 @@ test "any day can be run in order, and every dog ends it in one place, with the 
   check_day(field, blocks_from(sketched))
 }
 
-test "so can each of the formats, with every field up to 40" {
+test "each format can be run in order with every field up to 40, and gives each dog the rank that it earned" {
   format = Format.all[each(0..Format.all.size)]
   for field in 0..=40 { check_day(field, format.blocks(:english)) }
 }

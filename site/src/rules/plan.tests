@@ -13,7 +13,7 @@ test "suggested names follow the language, and typed ones stay" {
   expect plan.blocks.map(it => it.name) == ["Gruppspel", "A-slutspel", "Korvcupen", "Prispall"]
 }
 
-test "a second podium's suggested name follows the language too" {
+test "a second podium's suggested name follows the language" {
   var plan = example()
   plan.blocks[2].name = blocks.unused_name(plan.blocks, "Podium")
   plan.set_language(:swedish)
@@ -31,7 +31,7 @@ fn built_in(language: Language, format: Format, added: [blocks.Kind]) -> Plan {
   Plan { entrants: [], blocks: list, language }
 }
 
-test "it makes no difference whether the language is chosen first or last" (
+test "the blocks get the same names whether the language is chosen first or last" (
   from: Language,
   to: Language,
   format: Format,

@@ -91,7 +91,7 @@ test "a ticked race comes before an unticked one only if one waits for it, and i
   check_put_off(field, blocks_from(sketched))
 }
 
-test "so it does in each format, whichever blocks are ticked" {
+test "in each format and with any ticks, a ticked race is early only if it's waited for, and is then woven in" {
   format = Format.all[each(0..Format.all.size)]
   for ticks in 0..8 {
     plan = ticked(format.blocks(:english), [0, 1, 2].filter(at => (ticks >> at) & 1 == 1))

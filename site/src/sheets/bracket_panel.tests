@@ -95,7 +95,7 @@ test "two cups of twelve have a sheet each, with room for a name in every lane a
   expect check_writing_spaces(tab) == 2 * (12 + 11) + 2 * 4
 }
 
-test "so has a bracket of any size, even one that shares its sheet or is split" {
+test "a bracket of any size has room for every name, even if it shares its sheet or is split" {
   set_time_limit(3m)
   (format, field) = each(
     (Format.two_cups, 5),
@@ -110,7 +110,7 @@ test "so has a bracket of any size, even one that shares its sheet or is split" 
   expect check_writing_spaces(open_with(plan)) > 0
 }
 
-test "so have three cups of four that fill a sheet, whose lanes are the lowest" {
+test "three cups of four that fill a sheet have room for every name, though their lanes are the lowest" {
   var plan = plan_for(:one_cup, 16)
   cups = [1, 2, 3].map(
     n => block(n + 1, :knockout(false), :block(1), first: n, last: n, name: "Cup {n}")

@@ -256,7 +256,7 @@ test "in each format, every reference leads to its box, and back" {
 }
 
 // A page takes seconds to read, so this tries a few busy plans and not many small ones.
-test "so does every reference in a tangled plan" {
+test "in a tangled plan, every reference leads to its box, and back" {
   set_time_limit(3m)
   seed = each(0..12)
   check_wall(Plan {
@@ -266,7 +266,7 @@ test "so does every reference in a tangled plan" {
   })
 }
 
-test "so do those from a knockout to pools, and on to a podium of two sheets" {
+test "from a knockout to pools and on to a podium of two sheets, every reference leads to its box, and back" {
   set_time_limit(3m)
   var plan = plan_for(:knockout, 35)
   plan.language = each(Language.english, Language.swedish)
@@ -283,12 +283,12 @@ test "so do those from a knockout to pools, and on to a podium of two sheets" {
   check_wall(plan)
 }
 
-test "so do those of the largest field, whose numbers are the longest" {
+test "in the largest field, whose numbers are the longest, every reference leads to its box, and back" {
   set_time_limit(5m)
   check_wall(Plan { ..plan_for(:second_chance, max_entrants), language: :swedish })
 }
 
-test "so do those of a day that's raced by size, and none leads out of its class" {
+test "on a day that's raced by size, every reference leads to its box in its own class, and back" {
   set_time_limit(3m)
   seed = each(0..4)
   var plan = mixed_plan(:two_cups, 9 + 7 * seed, [:l, :s, none, :l, :xs, :m, :l])
@@ -299,12 +299,12 @@ test "so do those of a day that's raced by size, and none leads out of its class
   check_wall(plan)
 }
 
-test "so do those of the largest field, in six classes" {
+test "with the largest field in six classes, every reference leads to its box, and back" {
   set_time_limit(5m)
   check_wall(mixed_plan(:knockout, max_entrants, [:xl, :l, :m, :s, :xs, none]))
 }
 
-test "so do those of a day with a block that's saved for last, even if it feeds another" {
+test "with a block that's saved for last, even one that feeds another, every reference leads to its box, and back" {
   set_time_limit(3m)
   (format, position) = each((Format.two_cups, 1), (Format.second_chance, 0), (Format.final_pool, 0))
   var plan = mixed_plan(format, 16, [:l, :s, :l, :l])
