@@ -64,7 +64,8 @@ fn cut(text: Str, start: Size, separators: [Separator]) -> Cell {
     }
 
     for separator in separators {
-      if text.bytes[at..].starts_with(separator.text) {
+      // Most bytes begin no separator, and looking at just the one is far quicker.
+      if text[at] == separator.text[0] and text.bytes[at..].starts_with(separator.text) {
         return Cell { written: text[..at], separator, rest: text[at + separator.text.size..] }
       }
     }
@@ -112,7 +113,9 @@ pub fn Separator.may_be_stray(self) -> Bool { @text.chars.all(is_stray) }
 pub fn skip_padding(text: Str) -> Str { unicode.split_prefix_where(text, is_padding).1 }
 
 // A quoted cell may have tabs and line breaks at its ends, as well as padding.
-pub fn trimmed(text: Str) -> Str { unicode.trim_where(text, c => c.is_space() or is_padding(c)) }
+pub fn trimmed(text: Str) -> Str {
+  unicode.trim_where(text, c => c is '\t' | '\n' or is_padding(c))
+}
 
 fn ends_its_line(text: Str) -> Bool {
   rest = unicode.split_prefix_where(text, is_stray_or_padding).1
