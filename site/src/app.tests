@@ -1,5 +1,5 @@
 import test_tabs { css, open_tab, wait }
-import ./helpers { open_with, plan_for, the_six }
+import ./helpers { on_page, open_with, pairings, plan_for, the_six }
 import ./rules/blocks { Block, Feed }
 
 with test_tabs
@@ -8,6 +8,31 @@ test "the first visit shows an example's sheets" {
   tab = open_tab("/")
   expect tab.texts(css(".event"))[0] == "Vårduellen"
   expect tab.texts(css(".pool .title")) == ["Pool A", "Pool B", "Pool C", "Pool D"]
+}
+
+test "the example in README.md gives the sheets that it describes" {
+  tab = open_tab("/")
+  for step in ["Start your own", "Paste a list"] { tab.click(step) }
+  tab.paste(
+    "One dog to a line",
+    "Zorro, Anna\nTindra, Erik\nSigge, Sara\nRonja, Johan\nLoke, Elin\nVilda, Oskar",
+  )
+  for step in ["Use this list", "Event"] { tab.click(step) }
+  tab.type("Name of the event", "Höstduellen")
+  tab.type("First race at", "10:00")
+  tab.click("Print")
+  expect tab.count(css("dialog")) == 0 and tab.texts(css(".event")) == List.filled(4, "Höstduellen")
+
+  expect on_page(tab, 1, ":is(.title, .who)")
+    == ["Pool A", "Zorro", "Ronja", "Loke", "Pool B", "Tindra", "Sigge", "Vilda"]
+  signs = on_page(tab, 1, ".signpost")
+  expect signs[0] == "→ race 7, p. 2 (Knockout)" and signs[2] == "Finished for the day"
+  expect on_page(tab, 2, ".race-7 :is(.who, .signpost)")
+    == ["1st in pool A, p. 1", "2nd in pool B, p. 1", "Winner → race 10", "Loser → race 9"]
+  expect on_page(tab, 3, ":is(.step, .who)")[..2] == ["1", "Winner of race 10, p. 2"]
+  expect on_page(tab, 4, ".title") == ["Start list", "Running order"]
+  clocks = on_page(tab, 4, ".clock")
+  expect pairings(tab)[0] == "Loke v Zorro" and clocks[0] == "10:00" and clocks[9..] == ["10:27"]
 }
 
 test "a printout has the sheets and nothing else" {

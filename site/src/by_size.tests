@@ -1,13 +1,9 @@
 // Whole days that are raced by size, read back from the page.
 import test_tabs { BrowserTab, css }
 import time
-import ./helpers { block, open_with, pairings, sized_plan, the_six, the_twenty }
+import ./helpers { block, on_page, open_with, pairings, sized_plan, the_six, the_twenty }
 
 with test_tabs
-
-fn on_page(tab: BrowserTab, page: Int, selector: Str) -> List<Text> {
-  tab.texts(css(".pinned:nth-child({page}) {selector}"))
-}
 
 // The running order's headings, each with the first and the last race under it.
 fn spans(tab: BrowserTab) -> List<Text> {

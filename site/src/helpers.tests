@@ -75,3 +75,7 @@ pub fn sheet_texts(tab: BrowserTab) -> List<Text> { tab.texts(css(".wall-sheet t
 pub fn pairings(tab: BrowserTab) -> List<Text> {
   tab.texts(css(".running-order .who")).chunks(2).list().map(it => it.join(" v "))
 }
+
+pub fn on_page(tab: BrowserTab, page: Int, selector: Str) -> List<Text> {
+  tab.texts(css(".pinned:nth-child({page}) {selector}"))
+}
